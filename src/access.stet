@@ -1,5 +1,6 @@
 // Who may see and do what. Queries and mutations get their rows from these functions, and don't
 // test the user themselves.
+import calls
 import server/backend { User }
 import ./state { Exhibit, State }
 
@@ -7,3 +8,15 @@ import ./state { Exhibit, State }
 pub fn own_exhibits(db: State, user: User) -> List<(Text, Exhibit)> {
   db.exhibits.all_with_key(it => it.builder, user.id).to_list()
 }
+
+// Returns an exhibit for its builder to change. To anyone else, one in a workshop doesn't exist.
+pub fn own_exhibit(db: State, user_id: Str, id: Str) -> Exhibit {
+  claim succeeds == (db.exhibits.row(id)?.builder_id == user_id)
+
+  saved = db.exhibits.get(id) else fail calls.not_found(gone)
+  if saved.builder_id == user_id { return saved }
+  if saved.square is none { fail calls.not_found(gone) }
+  fail calls.forbidden("Only its builder can change {saved.details.name}.")
+}
+
+const gone = "That exhibit is no longer there."

@@ -4,27 +4,39 @@ import server/members
 import server/saved_state
 import server/store
 import ../share/exhibit { Details }
+import ../share/floor { Floor }
+import ../share/square { Square }
 import ./roles { Role }
 
 // A form shows the message that follows each `where`.
 pub type UserName = Text
   where not it.is_blank() and it.char_count() <= 100, "Enter a name of up to 100 characters."
 
-pub data Exhibit { builder_id: Text, details: Details }
+// One that has no square is in its builder's workshop.
+pub data Exhibit { builder_id: Text, details: Details, square: Square? = none }
 
-pub data ExhibitIndexes { builder: store.Index<Text> }
+pub data ExhibitIndexes { builder: store.Index<Text>, square: store.Index<Int> }
 
 pub ExhibitIndexes is store.Indexes<Text, Exhibit> {
-  fn add_keys(edit self, _id: Text, saved: Exhibit) { @builder.add(saved.builder_id) }
+  fn add_keys(edit self, _id: Text, saved: Exhibit) {
+    @builder.add(saved.builder_id)
+    if saved.square is some(spot) { @square.add(spot.index()) }
+  }
 }
 
 pub type State {
   // By user id. Show these to others, and not email addresses.
   pub names: store.Table<Text, UserName> = store.Table(),
   pub exhibits: store.Table<Text, Exhibit, store.InMemory, ExhibitIndexes> = store.Table(),
+  pub floor: Floor = Floor {},
 }
 
 pub State is store.Tables
+
+// How many exhibits stand on a square.
+pub fn State.count_on(self, spot: Square) -> Int {
+  @exhibits.count_by(it => it.square, spot.index())
+}
 
 pub const database = saved_state.Database<State>.new()
 
@@ -47,7 +59,7 @@ pub State is saved_state.Stored {
   // This runs after every change, whichever mutation made it. If a rule is broken, nothing is
   // saved. Each `proved require` has `stet prove` show that no mutation can break that rule.
   fn rules(before: State, after: State, edit tx: saved_state.Tx) {
-    State { names, exhibits } = after
+    State { names, exhibits, floor: _ } = after
     is_designer = tx.role >= Role.designer.rank()
 
     only_own_name = names.all_changes(before.names, (member_id, _, _) => member_id == tx.user_id)
@@ -62,5 +74,24 @@ pub State is saved_state.Stored {
 
     kept_own = tx.keeps_rule("builders change only their own exhibits", only_own_exhibits)
     proved require kept_own
+  }
+
+  // These are proved too, and a release tests them on the rows that it starts with.
+  fn invariants(before: State, after: State, edit checks: saved_state.Checks) {
+    is_alone = after.exhibits.all_new_values(
+      before.exhibits,
+      saved => saved.square,
+      place => if place is some(spot) { after.count_on(spot) <= 1 } else { true },
+    )
+    kept_alone = checks.keeps_rule("two exhibits are never on one square", is_alone)
+    proved require kept_alone
+
+    is_on_open_floor = after.exhibits.all_new_values(
+      before.exhibits,
+      saved => saved.square,
+      place => if place is some(spot) { after.floor.is_open(spot) } else { true },
+    )
+    kept_open = checks.keeps_rule("an exhibit is only put on an open square", is_on_open_floor)
+    proved require kept_open
   }
 }

@@ -1,15 +1,20 @@
 // These tests break each rule on purpose. The mutations never do, so nothing else would notice if
 // a rule were weakened or removed.
+import ../share/square { at }
 
 const drum = Exhibit {
   builder_id: "ann",
   details: Details { name: "Drum", noise: 8, tolerance: 5 },
+  square: Square { column: 5, row: 5 },
 }
 
-// Returns whether the rules let `user_id` make this edit to a gallery that has Ann's drum.
+// Returns whether the rules let `user_id` make this edit to a gallery that has Ann's drum on F6, a
+// walkway on A1 and a partition on B1.
 fn is_allowed(user_id: Str, role: Role = :builder, make_edit: fn(edit State)) -> Bool {
   var before = State {}
   before.exhibits.insert("drum", drum)
+  before.floor.tiles[at("A1").index()] = :walkway
+  before.floor.tiles[at("B1").index()] = :partition
   var after = copy before, tx = saved_state.fake_tx(user_id, Moment.epoch(), role.rank())
   make_edit(edit after)
   saved_state.run_rules(before, after, edit tx)
@@ -23,7 +28,7 @@ test "only a designer can set someone else's name" {
 }
 
 test "only its builder can add, edit or delete an exhibit" {
-  quieter = Exhibit { ..drum, details: Details { ..drum.details, noise: 1 } }
+  quieter = Exhibit { ..drum, details: Details { ..drum.details, noise: 1 }, square: none }
   (id, role) = (each("drum", "another"), each(Role.builder, Role.designer, Role.admin))
   expect is_allowed("ann", db => db.exhibits.put(id, quieter))
   expect not is_allowed("bo", role, db => db.exhibits.put(id, quieter))
@@ -34,4 +39,25 @@ test "only its builder can add, edit or delete an exhibit" {
 test "an exhibit never changes hands" {
   given = Exhibit { ..drum, builder_id: "bo" }
   expect not is_allowed(each("ann", "bo"), :admin, db => db.exhibits.put("drum", given))
+}
+
+fn drum_on(name: Str) -> Exhibit { Exhibit { ..drum, square: at(name) } }
+
+test "only its builder can move an exhibit" {
+  expect is_allowed("ann", db => db.exhibits.put("drum", drum_on("C1")))
+  expect not is_allowed(
+    "bo",
+    each(Role.builder, Role.admin),
+    db => db.exhibits.put("drum", drum_on("C1")),
+  )
+}
+
+test "two exhibits are never on one square" {
+  expect is_allowed("ann", db => db.exhibits.put("another", drum_on("F7")))
+  expect not is_allowed("ann", db => db.exhibits.put("another", drum_on("F6")))
+}
+
+test "an exhibit is only put on an open square" {
+  closed = each("A1", "B1", "U1", "A13")
+  expect not is_allowed("ann", db => db.exhibits.put("drum", drum_on(closed)))
 }

@@ -1,0 +1,34 @@
+// The gallery's floor, as the designer has laid it out.
+import ./square { Square, max_columns, max_rows, max_squares }
+
+pub type Tile = open | walkway | partition
+
+pub type Width = Int where 4 <= it <= max_columns, "Enter a whole number from 4 to 26."
+pub type Depth = Int where 4 <= it <= max_rows, "Enter a whole number from 4 to 20."
+
+// There's a tile for every square of the largest gallery, so shrinking the floor loses none.
+pub type Tiles = List<Tile> where it.size == max_squares
+
+pub data Floor {
+  width: Width = 20,
+  depth: Depth = 12,
+  tiles: Tiles = List.filled(max_squares, Tile.open),
+}
+
+// It's none for a square that's outside the gallery.
+pub fn Floor.tile(self, spot: Square) -> Tile? {
+  if spot.column < @width and spot.row < @depth { @tiles[spot.index()] } else { none }
+}
+
+// Whether an exhibit may stand there, if no other does.
+pub fn Floor.is_open(self, spot: Square) -> Bool { @tile(spot) is some(:open) }
+
+// Every square of the gallery, a row at a time.
+pub fn Floor.squares(self) -> List<Square> {
+  var squares = List<Square>()
+  for row in 0..@depth {
+    for column in 0..@width { squares.push(Square { column, row }) }
+  }
+
+  squares
+}

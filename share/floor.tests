@@ -1,0 +1,23 @@
+import ./square { at }
+
+// The floor in a picture, where # is a partition and = is a walkway.
+pub fn drawn(picture: Str) -> Floor {
+  lines = picture.lines()
+  var ground = Floor { width: lines[0].size, depth: lines.size }
+  for spot in ground.squares() {
+    ground.tiles[spot.index()] = match lines[spot.row][spot.column] {
+      '#' => :partition
+      '=' => :walkway
+      else => :open
+    }
+  }
+
+  ground
+}
+
+test "only a plain square inside the gallery is open" {
+  ground = drawn(".#=..\n.....\n.....\n.....")
+  expect ground.is_open(at(each("A1", "E4")))
+  expect not ground.is_open(at(each("B1", "C1", "F1", "A5")))
+  expect ground.squares().size == 20
+}

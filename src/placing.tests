@@ -1,0 +1,103 @@
+import tasks
+import server/scenarios { TestClient, anonymous }
+import ../share/exhibit { Details, Name, Points }
+import ../share/square { at }
+import ./account { joined, signed_in }
+import ./exhibits
+import ./main { play }
+
+with scenarios
+
+// Adds an exhibit to a builder's workshop, and returns its id.
+pub fn built(builder: TestClient, name: Name, noise: Points = 0, tolerance: Points = 0) -> Text {
+  builder.send(Server.exhibits.add(Details { name, noise, tolerance }))
+}
+
+fn onto(name: Str) -> Move { Move { from: none, to: at(name) } }
+
+// Where each of a builder's exhibits is.
+pub fn places(builder: TestClient) -> List<Text> {
+  builder.send(Server.exhibits.mine()).map(own => own.square?.name() else "workshop")
+}
+
+test "a builder places an exhibit, moves it and takes it off, which frees each square" {
+  play(() => {
+    (ann, bo) = (joined("ann"), joined("bo"))
+    (drum, bell) = (built(ann, "Drum"), built(bo, "Bell"))
+    ann.send(Server.placing.move(drum, onto("A1")))
+    ann.send(Server.placing.move(drum, Move { from: at("A1"), to: at("T12") }))
+    bo.send(Server.placing.move(bell, onto("A1")))
+    expect places(ann) == ["T12"] and places(bo) == ["A1"]
+
+    ann.send(Server.placing.take_off(drum, at("T12")))
+    bo.send(Server.placing.move(bell, Move { from: at("A1"), to: at("T12") }))
+    expect places(ann) == ["workshop"] and places(bo) == ["T12"]
+  })
+}
+
+test "nobody else can move an exhibit, not even an admin" {
+  play(() => {
+    ann = joined("ann")
+    drum = built(ann, "Drum")
+    ann.send(Server.placing.move(drum, onto("A1")))
+    shove = Server.placing.move(drum, Move { from: at("A1"), to: at("B1") })
+    for other in [joined("bo"), signed_in("admin")] {
+      expect other.send(shove) fails e and e.message == "Only its builder can change Drum."
+      expect other.send(Server.placing.take_off(drum, at("A1"))) fails e and e.kind is :forbidden
+    }
+
+    expect anonymous().send(shove) fails e and e.kind is :signed_out
+    expect places(ann) == ["A1"]
+  })
+}
+
+test "a square that's taken or outside the gallery is refused" {
+  play(() => {
+    ann = joined("ann")
+    (drum, bell) = (built(ann, "Drum"), built(ann, "Bell"))
+    ann.send(Server.placing.move(drum, onto("C4")))
+    expect ann.send(Server.placing.move(bell, onto("C4"))) fails e
+      and e.message == "Another exhibit has taken C4."
+    for outside in ["U1", "A13"] {
+      expect ann.send(Server.placing.move(bell, onto(outside))) fails e
+        and e.message == "{outside} is outside the gallery."
+    }
+  })
+}
+
+test "a screen that's out of date can't undo a later move" {
+  play(() => {
+    ann = joined("ann")
+    drum = built(ann, "Drum")
+    ann.send(Server.placing.move(drum, onto("C4")))
+    expect ann.send(Server.placing.move(drum, onto("A1"))) fails e
+      and e.message == "Drum has been moved to C4 since you saw it."
+    expect ann.send(Server.placing.take_off(drum, at("A1"))) fails e and e.kind is :invalid
+    expect places(ann) == ["C4"]
+  })
+}
+
+test "four builders race for one square, and exactly one gets it" {
+  play(() => {
+    builders = ["ann", "bo", "cy", "di"].map(name => joined(name))
+    ids = builders.map(builder => built(builder, "Drum"))
+    simulate(only: [], () => {
+      replies =
+        tasks.map_index(4, i => builders[i].post_call(Server.placing.move(ids[i], onto("C4"))))
+      expect replies.count(reply => reply.contains("Another exhibit has taken C4.")) == 3
+    })
+
+    expect builders.count(builder => places(builder) == ["C4"]) == 1
+  })
+}
+
+test "a move is made once, even if the server crashes or its disk fails" {
+  play(() => {
+    ann = joined("ann")
+    moving = Server.placing.move(built(ann, "Drum"), onto("C4"))
+    same_call = ann.with_header("idempotency-key", "first-move")
+    _ = simulate(() => same_call.post_call(moving))
+    same_call.send(moving)
+    expect places(ann) == ["C4"]
+  })
+}

@@ -1,0 +1,37 @@
+// The brief's rule for how noise travels, stated as plainly as we can. It never runs. The code that
+// does is proved to agree with it, so this shares none of that code's helpers for getting about.
+import ./floor { Floor }
+import ./square { Square }
+
+pub spec fn are_side_by_side(a: Square, b: Square) -> Bool {
+  (a.row == b.row and (a.column == b.column + 1 or b.column == a.column + 1))
+    or (a.column == b.column and (a.row == b.row + 1 or b.row == a.row + 1))
+}
+
+// Whether noise can go from one square to another in a single step.
+pub spec fn is_step(ground: Floor, from: Square, to: Square) -> Bool {
+  are_side_by_side(from, to) and ground.tile(to) is some(:open) | some(:walkway)
+}
+
+// Whether there's a path of at most this many steps.
+pub spec fn is_within(ground: Floor, from: Square, to: Square, steps: Int) -> Bool {
+  decreases steps
+
+  if steps <= 0 { return to == from }
+  is_within(ground, from, to, steps - 1)
+    or any last: Square { is_step(ground, last, to) and is_within(ground, from, last, steps - 1) }
+}
+
+// What's left of `noise` when it gets to `to`.
+pub spec fn reaching(ground: Floor, from: Square, noise: Int, to: Square) -> Int {
+  left_after(ground, from, noise, to, 0)
+}
+
+// This tries ever longer paths, from `steps` on, so it charges for the shortest.
+pub spec fn left_after(ground: Floor, from: Square, noise: Int, to: Square, steps: Int) -> Int {
+  decreases noise - steps
+
+  if steps >= noise { return 0 }
+  if is_within(ground, from, to, steps) { return noise - steps }
+  left_after(ground, from, noise, to, steps + 1)
+}

@@ -1,4 +1,5 @@
 // What a builder says about an exhibit. A form shows the message that follows each `where`.
+import ./square { Square }
 
 pub type Name = Text
   where not it.is_blank() and it.char_count() <= 60, "Enter a name of up to 60 characters."
@@ -7,3 +8,6 @@ pub type Points = Int where 0 <= it <= 99, "Enter a whole number from 0 to 99."
 
 // `noise` is what it makes, and `tolerance` is the most that it can put up with from the others.
 pub data Details { name: Name, noise: Points, tolerance: Points }
+
+// An exhibit on the floor, as everyone sees it. `builder` is a person's name.
+pub data Placed { key id: Text, builder: Text, details: Details, square: Square }

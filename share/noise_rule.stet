@@ -1,5 +1,6 @@
 // The brief's rule for how noise travels, stated as plainly as we can. It never runs. The code that
 // does is proved to agree with it, so this shares none of that code's helpers for getting about.
+import ./exhibit { Placed }
 import ./floor { Floor }
 import ./square { Square }
 
@@ -34,4 +35,11 @@ pub spec fn left_after(ground: Floor, from: Square, noise: Int, to: Square, step
   if steps >= noise { return 0 }
   if is_within(ground, from, to, steps) { return noise - steps }
   left_after(ground, from, noise, to, steps + 1)
+}
+
+// The noise at an exhibit is the sum of what reaches it from all the others.
+pub spec fn heard(ground: Floor, exhibits: [Placed], listener: Placed) -> Int {
+  exhibits.sum(other => {
+    if other.id == listener.id { 0 } else { reaching(ground, other.square, other.details.noise, listener.square) }
+  })
 }

@@ -1,0 +1,94 @@
+// The noise of all the exhibits together.
+import ./exhibit { Placed }
+import ./floor { Floor }
+import ./noise_rule { heard, reaching }
+import ./spread { Spread }
+import ./square { Square }
+
+// An exhibit, and the noise that reaches it from the others.
+pub data Reading { exhibit: Placed, hears: Int }
+
+// How far it's over its tolerance. That's negative if it has points to spare.
+pub fn Reading.excess(self) -> Int { @hears - @exhibit.details.tolerance }
+
+pub fn Reading.is_drowned(self) -> Bool { @excess() > 0 }
+
+data Source { exhibit: Placed, sound: Spread }
+
+pub type Soundscape {
+  pub readonly ground: Floor,
+  pub readonly exhibits: List<Placed>,
+  pub readonly readings: List<Reading>,
+  sources: List<Source>,
+}
+  // Every exhibit has a reading, which is just what the brief says.
+  claim @readings.map(reading => reading.exhibit) == @exhibits
+  claim every reading in @readings { reading.hears == heard(@ground, @exhibits, reading.exhibit) }
+
+pub fn Soundscape.new(ground: Floor, exhibits: [Placed]) -> Soundscape {
+  claim result.ground == ground and result.exhibits == exhibits
+
+  sources = exhibits.map(placed => Source {
+    exhibit: placed,
+    sound: Spread(ground, placed.square, placed.details.noise),
+  })
+
+  readings = exhibits.map(placed => Reading { exhibit: placed, hears: total(sources, placed) })
+  Soundscape { ground, exhibits, readings, sources }
+}
+
+fn total(sources: [Source], listener: Placed) -> Int {
+  sources.sum(source => source.amount_at(listener))
+}
+
+fn Source.amount_at(self, listener: Placed) -> Int {
+  if @exhibit.id == listener.id { 0 } else { @sound.at(listener.square) }
+}
+
+// What a visitor would hear on a square, from every exhibit.
+pub fn Soundscape.level_at(self, spot: Square) -> Int {
+  @sources.sum(source => source.sound.at(spot))
+}
+
+pub fn Soundscape.reading_of(self, id: Str) -> Reading? {
+  @readings.first_where(reading => reading.exhibit.id == id)
+}
+
+pub fn Soundscape.reading_on(self, spot: Square) -> Reading? {
+  @readings.first_where(reading => reading.exhibit.square == spot)
+}
+
+// The part of one exhibit's noise that reaches another.
+pub data Share { from: Placed, to: Reading, amount: Int }
+
+// The length of its shortest path.
+pub fn Share.steps(self) -> Int { @from.details.noise - @amount }
+
+pub fn Share.is_detoured(self) -> Bool { @steps() > @from.square.distance_to(@to.exhibit.square) }
+
+// Where the noise at an exhibit comes from, loudest first.
+pub fn Soundscape.shares_to(self, listener: Reading) -> List<Share> { shares(@sources, [listener]) }
+
+// Where an exhibit's own noise is heard, loudest first.
+pub fn Soundscape.shares_from(self, id: Str) -> List<Share> {
+  shares(@sources.filter(source => source.exhibit.id == id), @readings)
+}
+
+fn shares(sources: [Source], listeners: [Reading]) -> List<Share> {
+  var found = List<Share>()
+  for source in sources {
+    for listener in listeners {
+      amount = source.amount_at(listener.exhibit)
+      if amount > 0 {
+        found.push(Share { from: source.exhibit, to: listener, amount })
+      }
+    }
+  }
+
+  found.sorted_by(share => -share.amount)
+}
+
+pub fn Soundscape.path_of(self, share: Share) -> List<Square> {
+  source = @sources.first_where(it => it.exhibit.id == share.from.id) else return []
+  source.sound.path_to(share.to.exhibit.square)
+}

@@ -25,6 +25,10 @@ pub fn Floor.is_open(self, spot: Square) -> Bool { @tile(spot) is some(:open) }
 
 // Every square of the gallery, a row at a time.
 pub fn Floor.squares(self) -> List<Square> {
+  claim every spot: Square {
+    result.has(spot) == (spot.column < @width and spot.row < @depth)
+  }
+
   var squares = List<Square>()
   for row in 0..@depth {
     for column in 0..@width { squares.push(Square { column, row }) }

@@ -19,8 +19,9 @@ pub spec fn is_within(ground: Floor, from: Square, to: Square, steps: Int) -> Bo
   decreases steps
 
   if steps <= 0 { return to == from }
-  is_within(ground, from, to, steps - 1)
-    or any last: Square { is_step(ground, last, to) and is_within(ground, from, last, steps - 1) }
+  is_within(ground, from, to, steps - 1) or any last: Square {
+    is_step(ground, last, to) and is_within(ground, from, last, steps - 1)
+  }
 }
 
 // What's left of `noise` when it gets to `to`.
@@ -40,6 +41,22 @@ pub spec fn left_after(ground: Floor, from: Square, noise: Int, to: Square, step
 // The noise at an exhibit is the sum of what reaches it from all the others.
 pub spec fn heard(ground: Floor, exhibits: [Placed], listener: Placed) -> Int {
   exhibits.sum(other => {
-    if other.id == listener.id { 0 } else { reaching(ground, other.square, other.details.noise, listener.square) }
+    if other.id == listener.id {
+      0
+    } else {
+      reaching(ground, other.square, other.details.noise, listener.square)
+    }
   })
+}
+
+// New noise bothers an exhibit if some of it gets there, and the total is then over its tolerance.
+pub spec fn would_bother(
+  ground: Floor,
+  exhibits: [Placed],
+  noise: Int,
+  from: Square,
+  listener: Placed,
+) -> Bool {
+  added = reaching(ground, from, noise, listener.square)
+  added > 0 and heard(ground, exhibits, listener) + added > listener.details.tolerance
 }

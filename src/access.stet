@@ -2,7 +2,19 @@
 // test the user themselves.
 import calls
 import server/backend { User }
+import ../share/exhibit { Placed }
+import ./account
 import ./state { Exhibit, State }
+
+// The exhibits that everyone who is signed in may see, oldest first.
+pub fn on_floor(db: State) -> List<Placed> {
+  db.exhibits.all().to_list().filter_map(((id, saved)) => Placed {
+    id,
+    builder: account.name_of(db, saved.builder_id),
+    details: saved.details,
+    square: try saved.square,
+  })
+}
 
 // The user's own exhibits with their ids, oldest first.
 pub fn own_exhibits(db: State, user: User) -> List<(Text, Exhibit)> {

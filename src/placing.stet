@@ -1,18 +1,23 @@
 // Putting exhibits on the floor, moving them and taking them off.
 import calls
 import server/backend { Tx }
+import ../share/forecast
 import ../share/square { Square }
 import ./access
 import ./state { Exhibit, State }
 
-// `from` is where the builder saw the exhibit, or none if that was in their workshop.
-pub data Move { from: Square?, to: Square }
+pub data Move {
+  from: Square?,  // Where the builder saw the exhibit, or none if that was in their workshop.
+  to: Square,
+  warned_of: List<Text> = [],  // The ids of the exhibits that they were told it would bother.
+}
 
 export mutation move(edit db: State, edit tx: Tx, id: Text, wanted: Move) {
   saved = access.own_exhibit(db, tx.user_id, id)
   check_still_at(saved, wanted.from)
   if saved.square == wanted.to { return }
   check_free(db, wanted.to)
+  check_warned(db, id, saved, wanted)
   db.exhibits.put(id, Exhibit { ..saved, square: wanted.to })
 }
 
@@ -38,4 +43,15 @@ fn check_free(db: State, spot: Square) {
   if db.count_on(spot) > 0 {
     fail calls.invalid("Another exhibit has taken {spot.name()}.")
   }
+}
+
+// Two moves that each bother nobody may do so together, so this forecasts from the floor as it is
+// now.
+fn check_warned(db: State, id: Str, saved: Exhibit, wanted: Move) {
+  others = forecast.without(id, db.floor, access.on_floor(db))
+  bothered = forecast.bothered(others, saved.details.noise, wanted.to)
+  unexpected = bothered.first_where(other => not wanted.warned_of.has(other.id)) else return
+  fail calls.invalid(
+    "On {wanted.to.name()}, {saved.details.name} would now bother {unexpected.details.name}, so it hasn't been moved."
+  )
 }

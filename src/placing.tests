@@ -91,6 +91,36 @@ test "four builders race for one square, and exactly one gets it" {
   })
 }
 
+test "a builder may bother a neighbor, but only one that they were warned of" {
+  play(() => {
+    (ann, bo) = (joined("ann"), joined("bo"))
+    (ear, drum) = (built(ann, "Ear", tolerance: 2), built(bo, "Drum", noise: 6))
+    ann.send(Server.placing.move(ear, onto("A1")))
+    expect bo.send(Server.placing.move(drum, onto("D1"))) fails e
+      and e.message == "On D1, Drum would now bother Ear, so it hasn't been moved."
+    bo.send(Server.placing.move(drum, Move { ..onto("D1"), warned_of: [ear] }))
+
+    // Its noise from D1 doesn't count against it on E1.
+    bo.send(Server.placing.move(drum, Move { from: at("D1"), to: at("E1") }))
+  })
+}
+
+test "of two moves at once that would only drown an exhibit out together, one is stopped" {
+  play(() => {
+    (ann, builders) = (joined("ann"), [joined("bo"), joined("cy")])
+    ann.send(Server.placing.move(built(ann, "Ear", tolerance: 3), onto("E1")))
+    ids = builders.map(builder => built(builder, "Drum", noise: 6))
+    moves = [onto("A1"), onto("I1")]
+    simulate(only: [], () => {
+      replies =
+        tasks.map_index(2, i => builders[i].post_call(Server.placing.move(ids[i], moves[i])))
+      expect replies.count(reply => reply.contains("would now bother Ear")) == 1
+    })
+
+    expect builders.count(builder => places(builder) == ["workshop"]) == 1
+  })
+}
+
 test "a move is made once, even if the server crashes or its disk fails" {
   play(() => {
     ann = joined("ann")

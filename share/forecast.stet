@@ -1,0 +1,54 @@
+// What would happen if an exhibit stood on some square. Each function takes the soundscape of the
+// others, so that the exhibit's noise from where it stands now isn't counted as well.
+import ./exhibit { Placed, Points }
+import ./floor { Floor }
+import ./noise_rule { heard, would_bother }
+import ./soundscape { Soundscape }
+import ./spread { Spread }
+import ./square { Square }
+
+// The soundscape of every exhibit but one.
+pub fn without(id: Str, ground: Floor, exhibits: [Placed]) -> Soundscape {
+  Soundscape(ground, exhibits.filter(placed => placed.id != id))
+}
+
+pub fn is_free(others: Soundscape, spot: Square) -> Bool {
+  others.ground.is_open(spot) and others.exhibits.all(placed => placed.square != spot)
+}
+
+// The exhibits that would be bothered by this much noise from a square.
+pub fn bothered(others: Soundscape, noise: Points, spot: Square) -> List<Placed> {
+  claim result == others.exhibits.filter(
+    other => would_bother(others.ground, others.exhibits, noise, spot, other)
+  )
+
+  sound = Spread(others.ground, spot, noise)
+  others.readings
+    .filter(reading => {
+      added = sound.at(reading.exhibit.square)
+      added > 0 and reading.excess() + added > 0
+    })
+    .map(reading => reading.exhibit)
+}
+
+// The free squares from which this much noise would bother nobody.
+pub fn quiet_squares(others: Soundscape, noise: Points) -> List<Square> {
+  claim every spot: Square {
+    result.has(spot)
+      == (others.ground.tile(spot) is some(:open) and every other in others.exhibits {
+        other.square != spot
+          and not would_bother(others.ground, others.exhibits, noise, spot, other)
+      })
+  }
+
+  others.ground.squares()
+    .filter(spot => is_free(others, spot) and bothered(others, noise, spot).is_empty())
+}
+
+// Whoever takes a quiet square drowns out nobody, and adds nothing for those who already were.
+pub proof fn quiet_squares_do_no_harm(others: Soundscape, newcomer: Placed, neighbor: Placed) {
+  require others.exhibits.has(neighbor)
+  require quiet_squares(others, newcomer.details.noise).has(newcomer.square)
+  claim heard(others.ground, others.exhibits + [newcomer], neighbor)
+    <= max(neighbor.details.tolerance, heard(others.ground, others.exhibits, neighbor))
+}

@@ -1,0 +1,29 @@
+import ./floor { drawn }
+import ./soundscape { standing }
+import ./square { at }
+
+// The floor with an o on each quiet square.
+fn picture(others: Soundscape, noise: Points) -> List<Text> {
+  quiet = quiet_squares(others, noise)
+  marks = others.ground.squares().map(spot => if quiet.has(spot) { "o" } else { "." })
+  marks.chunks(others.ground.width).map(row => row.join(""))
+}
+
+test "a partition makes the squares behind it quiet, and only free squares are offered" {
+  others = Soundscape(drawn(".#..\n.#..\n....\n...="), [standing("Ear", "A1", 0, 1)])
+  expect picture(others, 5) == ["..oo", "..oo", "..oo", ".oo."]
+  expect picture(others, 0) == ["..oo", "o.oo", "oooo", "ooo."]
+}
+
+test "what an exhibit hears already uses up its tolerance, but not if that's from the mover" {
+  ground = drawn("....\n....\n....\n....")
+  exhibits = [standing("Ear", "A1", 0, 2), standing("Drum", "C1", 4, 99)]
+  expect picture(without("Bell", ground, exhibits), 4) == ["....", "...o", "..oo", ".ooo"]
+  expect picture(without("Drum", ground, exhibits), 4) == ["..oo", ".ooo", "oooo", "oooo"]
+}
+
+test "an exhibit that's already drowned out is bothered by one more point, but not by none" {
+  others = Soundscape(Floor {}, [standing("Ear", "A1", 0, 0), standing("Drum", "B1", 9, 99)])
+  expect bothered(others, 3, at("A3")).map(it => it.id) == ["Ear"]
+  expect bothered(others, 3, at("A4")).is_empty()
+}

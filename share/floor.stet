@@ -1,4 +1,5 @@
 // The gallery's floor, as the designer has laid it out.
+import json { Json }
 import ./square { Square, max_columns, max_rows, max_squares }
 
 pub type Tile = open | walkway | partition
@@ -14,6 +15,9 @@ pub data Floor {
   depth: Depth = 12,
   tiles: Tiles = List.filled(max_squares, Tile.open),
 }
+
+// Everyone may see all of the floor, so it's sent just as it's saved.
+pub Floor is Json
 
 // It's none for a square that's outside the gallery.
 pub fn Floor.tile(self, spot: Square) -> Tile? {

@@ -13,6 +13,19 @@ pub fn built(builder: TestClient, name: Name, noise: Points = 0, tolerance: Poin
   builder.send(Server.exhibits.add(Details { name, noise, tolerance }))
 }
 
+// Adds an exhibit and puts it on the floor, and returns its id.
+pub fn placed(
+  builder: TestClient,
+  name: Name,
+  place: Str,
+  noise: Points = 0,
+  tolerance: Points = 0,
+) -> Text {
+  id = built(builder, name, noise, tolerance)
+  builder.send(Server.placing.move(id, onto(place)))
+  id
+}
+
 fn onto(name: Str) -> Move { Move { from: none, to: at(name) } }
 
 // Where each of a builder's exhibits is.

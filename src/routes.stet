@@ -4,6 +4,7 @@ import server/http
 import ./account
 import ./account_mail
 import ./exhibits
+import ./gallery
 import ./people
 import ./placing
 import ./reset
@@ -20,6 +21,7 @@ pub fn config() -> http.Config {
 pub fn add(edit router: backend.Router) {
   account.add_routes(edit router)
   exhibits.add_routes(edit router)
+  gallery.add_routes(edit router)
   people.add_routes(edit router)
   placing.add_routes(edit router)
   reset.add_routes(edit router)

@@ -1,0 +1,61 @@
+/* A narrow screen scrolls the plan sideways, so that a square stays large enough to tap. */
+.plan-frame { overflow-x: auto; padding: 0 6px 4px 0 }
+
+.plan {
+  display: grid;
+  grid-template: ". letters" 1.25rem "numbers squares" auto / 1.25rem minmax(0, 1fr);
+  min-width: calc(var(--columns) * 1.8rem + 1.25rem);
+  max-width: calc((100dvh - 17rem) * var(--columns) / var(--rows));
+  margin-inline: auto;
+  user-select: none;
+}
+
+.letters, .numbers { display: grid; font-size: .7rem; color: var(--muted-foreground) }
+.letters { grid-area: letters; grid-auto-flow: column; grid-auto-columns: 1fr; text-align: center }
+.numbers { grid-area: numbers; grid-auto-rows: 1fr; align-items: center }
+
+.squares {
+  grid-area: squares;
+  position: relative;
+  isolation: isolate;
+  container-type: inline-size;
+  display: grid;
+  grid-template-columns: repeat(var(--columns), minmax(0, 1fr));
+  border: 3px solid var(--wall);
+  border-radius: 3px;
+}
+
+.square {
+  position: relative;
+  display: grid;
+  place-items: center;
+  aspect-ratio: 1;
+  min-height: 0;
+  padding: 0;
+  border-radius: 0;
+  box-shadow: inset -1px -1px 0 light-dark(#0000000f, #ffffff0f);
+  font-size: min(1.1rem, 32cqw / var(--columns));
+  line-height: 1;
+}
+
+.square.partition { box-shadow: none }
+.square:hover, .square:focus-visible { outline: 2px solid var(--primary); outline-offset: -2px }
+.square :global(.token) { position: absolute; inset: 7%; z-index: 2; width: auto; height: auto; font-size: 1em }
+.square .excess { position: absolute; top: -12%; right: -16%; z-index: 3; pointer-events: none }
+.level { font-size: .85em; opacity: .72 }
+
+.legend { display: flex; flex-wrap: wrap; gap: .5rem 1.1rem; margin: 0; padding: 0 0 0 1.25rem; font-size: .8rem }
+.legend :global(li) { display: flex; align-items: center; gap: .4rem; margin: 0 }
+.scale { display: flex; overflow: hidden; border: 1px solid var(--border); border-radius: 4px }
+.scale span { min-width: 1.9rem; font-size: .7rem; text-align: center }
+
+.excess {
+  padding: .15em .35em;
+  border: 1.5px solid white;
+  border-radius: 1em;
+  background: var(--too-loud);
+  color: white;
+  font-size: .8em;
+  font-weight: 700;
+  line-height: 1;
+}

@@ -1,0 +1,105 @@
+// The shaded floor. Each square is a button, and the arrow keys move among them.
+import ../../share/soundscape { Reading, Soundscape }
+import ../../share/square { Direction, Square, column_letter }
+import ./shading { shade_of }
+import ./token { Token }
+
+// `mine` has the ids of the user's own exhibits.
+pub view FloorPlan(scape: Soundscape, mine: [Text] = []) {
+  var focused = Square { column: 0, row: 0 }
+  live ground = scape.ground
+
+  // The Tab key stops at just one square, which has to be there even if the floor has shrunk.
+  live tab_stop = if @ground.tile(@focused) is none {
+    Square { column: 0, row: 0 }
+  } else {
+    @focused
+  }
+
+  fn go(direction: Direction) {
+    next = @tab_stop.step(direction) else return
+    if @ground.tile(next) is not none { Window.focus("square-{next.index()}") }
+  }
+
+  <div class="plan-frame">
+    <div class="plan" style.--columns={@ground.width} style.--rows={@ground.depth}>
+      <div class="letters" aria-hidden="true">
+        for column in 0..@ground.width { <span>{column_letter(column)}</span> }
+      </div>
+      <div class="numbers" aria-hidden="true">
+        for row in 1..=@ground.depth { <span>"{row}"</span> }
+      </div>
+      <div
+        class="squares"
+        role="group"
+        aria-label="Floor plan"
+        on.keydown.up.prevent={go(:up)}
+        on.keydown.down.prevent={go(:down)}
+        on.keydown.left.prevent={go(:left)}
+        on.keydown.right.prevent={go(:right)}
+      >
+        for spot in @ground.squares() key spot.index() {
+          <FloorSquare
+            scape={scape}
+            spot={spot}
+            mine={mine}
+            tabindex={if spot == @tab_stop { 0 } else { -1 }}
+            on.focus={@focused = spot}
+          />
+        }
+      </div>
+    </div>
+  </div>
+}
+
+view FloorSquare(scape: Soundscape, spot: Square, mine: [Text], ...button) {
+  live tile = scape.ground.tile(spot) else :open
+  live level = scape.level_at(spot)
+  live occupant = scape.reading_on(spot)
+  live contents = match (@occupant, @tile) {
+    (some(reading), _) => describe(reading)
+    (none, :partition) => "partition"
+    (none, :walkway) => "walkway, noise {@level}"
+    (none, :open) => "noise {@level}"
+  }
+
+  <button
+    id="square-{spot.index()}"
+    class="plain square {@tile.name} shade-{shade_of(@level)}"
+    aria-label="{spot.name()}: {@contents}"
+    data-tip={if @occupant is not none { @contents }}
+    ...
+  >
+    if @occupant is some(reading) {
+      <Token name={reading.exhibit.details.name} is_mine={mine.has(reading.exhibit.id)}/>
+      if reading.is_drowned() { <span class="excess">"+{reading.excess()}"</span> }
+    } else if @level > 0 {
+      <span class="level">"{@level}"</span>
+    }
+  </button>
+}
+
+fn describe(reading: Reading) -> Text {
+  details = reading.exhibit.details
+  "{details.name} hears {reading.hears} and tolerates {details.tolerance}"
+}
+
+// `children` are any further entries.
+pub view Legend(children: view()) {
+  <ul class="legend" aria-label="Key">
+    <li>
+      "Noise"
+      <span class="scale">
+        for least in shading.thresholds {
+          <span class="shade-{shade_of(least)}">
+            "{least}" if least > 0 { "+" }
+          </span>
+        }
+      </span>
+    </li>
+    <li><span class="swatch walkway shade-0"></span>"Walkway"</li>
+    <li><span class="swatch partition"></span>"Partition"</li>
+    <li><span class="excess">"+2"</span>"Over its tolerance"</li>
+    children()
+  </ul>
+}

@@ -1,0 +1,13 @@
+// The gallery as everyone sees it.
+import server/backend { User }
+import ../share/exhibit { Placed }
+import ../share/floor { Floor }
+import ./access
+import ./state { State }
+
+// The page works out the noise from this, so that it can show a change before that's saved.
+pub data Plan { floor: Floor, exhibits: List<Placed> }
+
+export query plan(_: User, db: State) -> Plan {
+  Plan { floor: db.floor, exhibits: access.on_floor(db) }
+}

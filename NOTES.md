@@ -17,7 +17,7 @@ The brief leaves these open. Each has the answer that the app gives today.
 - Everyone who is signed in is a builder. They see the floor, every exhibit on it and who built it.
 - Only its builder can place, move, edit or delete an exhibit, and it never changes hands.
 - An exhibit that's off the floor is in its builder's workshop, where nobody else sees it.
-- Only a designer marks walkways, adds partitions, renames or resizes the gallery, or sends someone else's exhibit back.
+- Only a designer marks walkways, adds partitions, resizes the gallery, or sends someone else's exhibit back.
 - A designer invites and disables builders. An admin is a designer who also gives out roles. Only those two see email addresses.
 
 ### The floor
@@ -36,3 +36,4 @@ The brief leaves these open. Each has the answer that the app gives today.
 - Exhibits don't block noise, and one in a workshop makes none.
 - Noise scores and tolerances are whole numbers from 0 to 99.
 - There's one gallery. It starts at 20 by 12 squares, and can be from 4 by 4 to 26 by 20. Squares are named A1 to Z20.
+- Shrinking the gallery hides the walkways and partitions that fall outside it, and growing it brings them back.

@@ -40,3 +40,14 @@ pub fn Floor.squares(self) -> List<Square> {
 
   squares
 }
+
+// A change to one square. `was` is what the designer saw there.
+pub data Dab { square: Square, was: Tile, now: Tile }
+
+pub type Stroke = List<Dab> where it.size <= max_squares
+
+pub fn Floor.painted(self, dabs: [Dab]) -> Floor {
+  var ground = copy self
+  for dab in dabs { ground.tiles[dab.square.index()] = dab.now }
+  ground
+}

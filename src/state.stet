@@ -15,6 +15,12 @@ pub type UserName = Text
 // One that has no square is in its builder's workshop.
 pub data Exhibit { builder_id: Text, details: Details, square: Square? = none }
 
+pub fn Exhibit.fits_on(self, ground: Floor) -> Bool {
+  claim if @square is some(spot) { result == (ground.tile(spot) is some(:open)) } else { result }
+
+  ground.is_open(@square else return true)
+}
+
 pub data ExhibitIndexes { builder: store.Index<Text>, square: store.Index<Int> }
 
 pub ExhibitIndexes is store.Indexes<Text, Exhibit> {
@@ -74,6 +80,10 @@ pub State is saved_state.Stored {
 
     kept_own = tx.keeps_rule("builders change only their own exhibits", only_own_exhibits)
     proved require kept_own
+
+    only_designers_floor = is_designer or after.floor == before.floor
+    kept_floor = tx.keeps_rule("only a designer changes the floor", only_designers_floor)
+    proved require kept_floor
   }
 
   // These are proved too, and a release tests them on the rows that it starts with.
@@ -93,5 +103,10 @@ pub State is saved_state.Stored {
     )
     kept_open = checks.keeps_rule("an exhibit is only put on an open square", is_on_open_floor)
     proved require kept_open
+
+    all_still_fit = after.floor == before.floor
+      or after.exhibits.all().values().all(saved => saved.fits_on(after.floor))
+    kept_fit = checks.keeps_rule("the floor is never taken from under an exhibit", all_still_fit)
+    proved require kept_fit
   }
 }

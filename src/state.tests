@@ -1,5 +1,6 @@
 // These tests break each rule on purpose. The mutations never do, so nothing else would notice if
 // a rule were weakened or removed.
+import ../share/floor { Tile }
 import ../share/square { at }
 
 const drum = Exhibit {
@@ -60,4 +61,17 @@ test "two exhibits are never on one square" {
 test "an exhibit is only put on an open square" {
   closed = each("A1", "B1", "U1", "A13")
   expect not is_allowed("ann", db => db.exhibits.put("drum", drum_on(closed)))
+}
+
+test "only a designer changes the floor" {
+  role = each(Role.builder, Role.designer, Role.admin)
+  expect is_allowed("bo", role, db => { db.floor.width = 6 }) == (role != :builder)
+  expect is_allowed("bo", role, db => { db.floor.tiles[0] = :open }) == (role != :builder)
+}
+
+test "the floor is never taken from under an exhibit" {
+  tile = each(Tile.walkway, Tile.partition)
+  expect not is_allowed("bo", :admin, db => { db.floor.tiles[at("F6").index()] = tile })
+  expect not is_allowed("bo", :admin, db => { db.floor.width = 5 })
+  expect not is_allowed("bo", :admin, db => { db.floor.depth = 5 })
 }

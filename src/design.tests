@@ -1,0 +1,109 @@
+import tasks
+import server/scenarios { TestClient, kill, start }
+import ../share/floor { Dab, Tile }
+import ../share/square { at }
+import ./account { joined, signed_in }
+import ./gallery
+import ./main { play }
+import ./people { invited }
+import ./placing { Move, built, placed, places }
+
+with scenarios
+
+// A stroke over the squares that are named, as in "B1 B2".
+pub fn stroke_over(names: Str, now: Tile, was: Tile = :open) -> Stroke {
+  names.split(' ').list().map(name => Dab { square: at(name), was, now })
+}
+
+fn tiles(viewer: TestClient, names: Str) -> List<Text> {
+  ground = viewer.send(Server.gallery.plan()).floor
+  names.split(' ').list().map(name => Text(ground.tile(at(name))?.name else "outside"))
+}
+
+fn sized(width: Width, depth: Depth) -> Dimensions { Dimensions { width, depth } }
+
+test "walkways and partitions last through a restart, and keep exhibits off" {
+  play(() => {
+    ((dana, _), ann) = (invited("dana", :designer), joined("ann"))
+    dana.send(Server.design.paint(stroke_over("A1", :walkway) + stroke_over("B1", :partition)))
+    kill()
+    start([])
+    drum = built(ann, "Drum")
+    for (name, tile) in [("A1", "walkway"), ("B1", "partition")] {
+      expect ann.send(Server.placing.move(drum, Move { from: none, to: at(name) })) fails e
+        and e.message == "{name} is a {tile}, so nothing can stand there."
+    }
+  })
+}
+
+test "a builder can't change the floor" {
+  play(() => {
+    ann = joined("ann")
+    expect ann.send(Server.design.paint(stroke_over("A1", :partition))) fails e
+      and e.kind is :forbidden
+    expect ann.send(Server.design.resize(Edit.of(sized(20, 12), sized(4, 4)))) fails e
+      and e.kind is :forbidden
+  })
+}
+
+test "a stroke that covers an exhibit or leaves the gallery saves nothing" {
+  play(() => {
+    admin = signed_in("admin")
+    _ = placed(joined("ann"), "Drum", "B1")
+    for tile in [Tile.walkway, Tile.partition] {
+      expect admin.send(Server.design.paint(stroke_over("A1 B1", tile))) fails e
+        and e.message == "Drum is in the way, so the floor hasn't been changed."
+      expect admin.send(Server.design.paint(stroke_over("A1 U1", tile))) fails e
+        and e.message == "U1 is outside the gallery."
+    }
+
+    expect tiles(admin, "A1 B1") == ["open", "open"]
+  })
+}
+
+test "a designer can't paint over a change that they haven't seen" {
+  play(() => {
+    ((dana, _), admin) = (invited("dana", :designer), signed_in("admin"))
+    dana.send(Server.design.paint(stroke_over("B1", :partition)))
+    expect admin.send(Server.design.paint(stroke_over("A1 B1", :walkway))) fails e
+      and e.message == "B1 has been changed since you saw it."
+    admin.send(Server.design.paint(stroke_over("B1 C1", :partition)))  // They agree about B1.
+    expect tiles(dana, "A1 B1 C1") == ["open", "partition", "partition"]
+  })
+}
+
+test "the gallery can't shrink past an exhibit, and its partitions come back when it grows" {
+  play(() => {
+    admin = signed_in("admin")
+    _ = placed(joined("ann"), "Drum", "H6")
+    admin.send(Server.design.paint(stroke_over("I1", :partition)))
+    for too_small in [sized(7, 6), sized(8, 5)] {
+      expect admin.send(Server.design.resize(Edit.of(sized(20, 12), too_small))) fails e
+        and e.message.contains("Drum is in the way")
+    }
+
+    _ = admin.send(Server.design.resize(Edit.of(sized(20, 12), sized(8, 6))))
+    expect tiles(admin, "H6 I1 A7") == ["open", "outside", "outside"]
+    expect admin.send(Server.design.resize(Edit.of(sized(20, 12), sized(9, 9)))) fails e
+      and e.code == "changed_elsewhere"
+    _ = admin.send(Server.design.resize(Edit.of(sized(8, 6), sized(26, 20))))
+    expect tiles(admin, "I1 Z20") == ["partition", "open"]
+  })
+}
+
+test "a partition and an exhibit race for a square, and exactly one gets it" {
+  play(() => {
+    (admin, ann) = (signed_in("admin"), joined("ann"))
+    moving = Server.placing.move(built(ann, "Drum"), Move { from: none, to: at("C4") })
+    painting = Server.design.paint(stroke_over("C4", :partition))
+    simulate(only: [], () => {
+      _ = tasks.map_index(2, i => if i == 0 {
+        admin.post_call(painting)
+      } else {
+        ann.post_call(moving)
+      })
+    })
+
+    expect (tiles(ann, "C4") == ["partition"]) != (places(ann) == ["C4"])
+  })
+}

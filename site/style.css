@@ -9,7 +9,8 @@
 }
 
 /* The frame */
-.shell > main { max-width: 100rem }
+.shell > main { max-width: none; padding-top: 1.5rem }
+.shell > :is(header, main) { padding-inline: max(1rem, 2.5vw, 50vw - 50rem) }
 h1 { font-size: 1.9rem }
 .workspace { display: grid; grid-template-columns: minmax(0, 1fr) 21.5rem; gap: 1.25rem; align-items: start }
 @media (max-width: 60rem) { .workspace { grid-template-columns: minmax(0, 1fr) } }
@@ -49,12 +50,14 @@ h1 { font-size: 1.9rem }
 
 /* The panels beside the floor */
 .panel { display: grid; grid-template-columns: minmax(0, 1fr); gap: .6rem; padding: 1rem; overflow-wrap: anywhere }
-.panel h2 { font-size: 1.2rem }
-.panel p { font-size: .875rem }
+.panel h2 { margin: 0; font-size: 1.2rem }
+.panel p { margin: 0; font-size: .875rem }
 .entries { margin: 0 -.5rem; padding: 0; list-style: none }
 .entries:empty { display: none }
 .entries li { margin: 0 }
 .entry { display: flex; align-items: center; gap: .65rem; width: 100%; padding: .4rem .5rem; border-radius: var(--radius) }
+a.entry { align-items: start; color: inherit; text-decoration: none }
+.entry:is(a, button):hover { background: var(--muted) }
 .entry .badge { flex: none }
 .words { display: grid; flex: 1; min-width: 0; line-height: 1.3; text-align: start }
 .words strong { font-weight: 600 }

@@ -1,7 +1,8 @@
 import test_tabs { BrowserTab, css }
 import server/scenarios { TestClient, anonymous, becomes_true }
 import ../share/square { at }
-import ./account { joined }
+import ./account { joined, signed_in }
+import ./design { stroke_over }
 import ./main { play }
 import ./placing { built, placed }
 
@@ -45,7 +46,7 @@ test "the floor is shaded by the total noise, and marks whoever is drowned out" 
 
     // That's 5 from the drum and 1 from each of the others.
     expect tab.texts(on_plan("B1")) == ["7"]
-    expect (tab.attribute(on_plan("B1"), "class") else "").contains("shade-3")
+    expect (tab.attribute(on_plan("B1"), "class") else "").contains("shade-2")
     expect label_of(tab, "N1") == "N1: noise 1" and label_of(tab, "O1") == "O1: noise 0"
     expect label_of(tab, "A1") == "A1: Ear hears 6 and tolerates 5"
     expect tab.texts(css(".square .excess")) == ["+1"]
@@ -69,5 +70,54 @@ test "the arrow keys move over the floor, and stop at its edge" with test_tabs {
     tab.focus(on_plan("S1"))
     for key in ["up", "right", "right", "down", "down", "left", "up"] { tab.press(key) }
     expect tab.is_focused(on_plan("S2"))
+  })
+}
+
+test "the overview says whose machines drown out whose, worst first" with test_tabs {
+  play(() => {
+    (ann, bo) = neighbors()
+    _ = placed(ann, "Harp", "J1", tolerance: 2)
+    tab = bo.open_tab("/")
+    expect tab.texts(css("#conflicts li")) == [
+      "ann's Harp 5 from bo's Drum 3 over",
+      "ann's Ear 4 from bo's Drum 2 from bo's Bell 1 over",
+    ]
+    tab.click(css("#conflicts a", showing: "Ear"))
+    expect tab.texts(css("#selected h2")) == ["Ear"]
+  })
+}
+
+test "picking an exhibit shows the sources of its noise, and who hears its own" with test_tabs {
+  play(() => {
+    _ = neighbors()
+    tab = joined("cy").open_tab("/")
+    tab.click(on_plan("A1"))
+    expect tab.is_visible("ann · A1")
+      and tab.is_visible("Makes 2")
+      and tab.is_visible("Tolerates 5")
+    expect tab.is_visible("It hears 6") and tab.is_visible("Its noise reaches no other exhibit.")
+    expect tab.texts(css("#incoming li"))
+      == ["Dr Drum · bo Makes 9, goes 5 squares 4", "Be Bell · bo Makes 5, goes 3 squares 2"]
+
+    tab.click(css("#incoming button", showing: "Drum"))
+    tab.reload()
+    expect tab.is_visible("It hears 0") and tab.count(css(".paths polyline")) == 0
+    expect tab.texts(css("#outgoing li"))
+      == ["Ea Ear · ann Makes 9, goes 5 squares 1 over 4", "Be Bell · bo Makes 9, goes 8 squares 1"]
+  })
+}
+
+test "a source's path is drawn around a partition" with test_tabs {
+  play(() => {
+    (ann, _) = neighbors()
+    signed_in("admin").send(Server.design.paint(stroke_over("B1 C1 D1 E1", :partition)))
+    tab = ann.open_tab("/")
+    tab.click(on_plan("A1"))
+    expect tab.is_visible("It hears 4")
+      and tab.is_visible("Makes 9, goes 7 squares around a partition")
+    expect tab.attribute(css(".paths polyline:last-child"), "points")
+      == "5,0 5,1 4,1 3,1 2,1 1,1 0,1 0,0"
+    expect (tab.attribute(css(".gauge span:first-child"), "style") else "").contains("40%")
+    expect label_of(tab, "B1") == "B1: partition"
   })
 }

@@ -43,6 +43,20 @@
 .square :global(.token) { position: absolute; inset: 7%; z-index: 2; width: auto; height: auto; font-size: 1em }
 .square .excess { position: absolute; top: -12%; right: -16%; z-index: 3; pointer-events: none }
 .level { font-size: .85em; opacity: .72 }
+.square[aria-current] :global(.token) { box-shadow: 0 0 0 2px var(--card), 0 0 0 5px var(--primary) }
+
+.paths {
+  position: absolute;
+  inset: 0;
+  z-index: 1;
+  width: 100%;
+  height: 100%;
+  fill: none;
+  stroke: var(--primary-text);
+  stroke-linejoin: round;
+  stroke-opacity: .5;
+  pointer-events: none;
+}
 
 .legend { display: flex; flex-wrap: wrap; gap: .5rem 1.1rem; margin: 0; padding: 0 0 0 1.25rem; font-size: .8rem }
 .legend :global(li) { display: flex; align-items: center; gap: .4rem; margin: 0 }

@@ -4,10 +4,11 @@ import ../../share/square { Direction, Square, column_letter }
 import ./shading { shade_of }
 import ./token { Token }
 
-// `mine` has the ids of the user's own exhibits.
-pub view FloorPlan(scape: Soundscape, mine: [Text] = []) {
+// `mine` has the ids of the user's own exhibits. The paths of the noise are drawn to the one that's `selected`.
+pub view FloorPlan(scape: Soundscape, mine: [Text] = [], selected: Str = "", on.pick: Square) {
   var focused = Square { column: 0, row: 0 }
   live ground = scape.ground
+  live listener = scape.reading_of(selected)
 
   // The Tab key stops at just one square, which has to be there even if the floor has shrunk.
   live tab_stop = if @ground.tile(@focused) is none {
@@ -45,8 +46,11 @@ pub view FloorPlan(scape: Soundscape, mine: [Text] = []) {
             mine={mine}
             tabindex={if spot == @tab_stop { 0 } else { -1 }}
             on.focus={@focused = spot}
+            aria-current={if @listener?.exhibit.square == spot { "true" }}
+            on.click={on.pick(spot)}
           />
         }
+        if @listener is some(reading) { <Paths scape={scape} listener={reading}/> }
       </div>
     </div>
   </div>
@@ -82,6 +86,18 @@ view FloorSquare(scape: Soundscape, spot: Square, mine: [Text], ...button) {
 fn describe(reading: Reading) -> Text {
   details = reading.exhibit.details
   "{details.name} hears {reading.hears} and tolerates {details.tolerance}"
+}
+
+// A line from each exhibit that the listener hears. The more it hears, the thicker the line.
+view Paths(scape: Soundscape, listener: Reading) {
+  <svg class="paths" viewBox="-0.5 -0.5 {scape.ground.width} {scape.ground.depth}" aria-hidden="true">
+    for share in scape.shares_to(listener) key share.from.id {
+      <polyline
+        points={scape.path_of(share).map(spot => "{spot.column},{spot.row}").join(" ")}
+        stroke-width={0.05 + 0.012 * F64(min(share.amount, 12))}
+      />
+    }
+  </svg>
 }
 
 // `children` are any further entries.

@@ -1,4 +1,5 @@
 // How the gallery is doing as a whole.
+import ../../share/exhibit { Placed }
 import ../../share/soundscape { Soundscape }
 import ../../src/exhibits { OwnExhibit }
 import ./token { StatusBadge, Token }
@@ -16,7 +17,7 @@ pub view Verdict(scape: Soundscape) {
   }
 }
 
-pub view OwnExhibits(scape: Soundscape, mine: [OwnExhibit]) {
+pub view OwnExhibits(scape: Soundscape, mine: [OwnExhibit], on.select: Text) {
   <section class="card panel" id="own-exhibits">
     <h2>"Your exhibits"</h2>
     if mine.is_empty() {
@@ -26,15 +27,44 @@ pub view OwnExhibits(scape: Soundscape, mine: [OwnExhibit]) {
     }
     <ul class="entries">
       for own in mine {
-        <li class="entry">
-          <Token name={own.details.name} is_mine={true}/>
-          <span class="words">
-            <strong>{own.details.name}</strong>
-            <small>{own.square?.name() else "In your workshop"}</small>
-          </span>
-          if scape.reading_of(own.id) is some(reading) { <StatusBadge reading={reading}/> }
+        <li>
+          <button class="plain entry" on.click={on.select(own.id)}>
+            <Token name={own.details.name} is_mine={true}/>
+            <span class="words">
+              <strong>{own.details.name}</strong>
+              <small>{own.square?.name() else "In your workshop"}</small>
+            </span>
+            if scape.reading_of(own.id) is some(reading) { <StatusBadge reading={reading}/> }
+          </button>
         </li>
       }
     </ul>
   </section>
 }
+
+// Each exhibit that's drowned out, worst first, and whose machines are doing it.
+pub view Conflicts(scape: Soundscape) {
+  live drowned = scape.readings.filter(it => it.is_drowned()).sorted_by(it => -it.excess())
+
+  <section class="card panel" id="conflicts">
+    <h2>"Who is drowning out whom"</h2>
+    if @drowned.is_empty() { <p class="muted">"Nobody. No exhibit hears more than it can tolerate."</p> }
+    <ul class="entries">
+      for reading in @drowned key reading.exhibit.id {
+        <li>
+          <a class="entry" href="/?selected={reading.exhibit.id}">
+            <span class="words">
+              <strong>{whose(reading.exhibit)}</strong>
+              for share in scape.shares_to(reading) key share.from.id {
+                <small>"{share.amount} from {whose(share.from)}"</small>
+              }
+            </span>
+            <StatusBadge reading={reading}/>
+          </a>
+        </li>
+      }
+    </ul>
+  </section>
+}
+
+fn whose(placed: Placed) -> Text { "{placed.builder}'s {placed.details.name}" }

@@ -1,0 +1,3 @@
+.heading { display: flex; align-items: center; gap: .65rem }
+.scores { display: flex; gap: 1.25rem; font-weight: 600 }
+.scores span { display: flex; align-items: center; gap: .4rem }

@@ -11,3 +11,5 @@ pub data Details { name: Name, noise: Points, tolerance: Points }
 
 // An exhibit on the floor, as everyone sees it. `builder` is a person's name.
 pub data Placed { key id: Text, builder: Text, details: Details, square: Square }
+
+pub fn Placed.full_name(self) -> Text { "{@builder}'s {@details.name}" }

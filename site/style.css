@@ -5,6 +5,7 @@
 :root {
   --font-heading: "Iowan Old Style", "Palatino Linotype", Georgia, "Liberation Serif", serif;
   --wall: light-dark(#37343f, #b4b0be);
+  --quiet: light-dark(#0b7a5b, #4fd6a8);
   --too-loud: #c11530;
 }
 
@@ -29,6 +30,10 @@ h1 { font-size: 1.9rem }
   --stripe: light-dark(#3a4a8030, #c4ccf030);
   background-image: repeating-linear-gradient(135deg, var(--stripe) 0 5%, transparent 5% 12.5%);
 }
+
+/* A square where the selected exhibit would bother nobody */
+.offer { flex: none; width: 1.05em; height: 1.05em; border: 2px solid var(--quiet); border-radius: 50% }
+.offer.good { background: var(--quiet); box-shadow: 0 0 0 2px var(--card) }
 
 /* An exhibit */
 .token {

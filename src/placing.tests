@@ -1,9 +1,11 @@
 import tasks
-import server/scenarios { TestClient, anonymous }
+import test_tabs { BrowserTab, css }
+import server/scenarios { TestClient, anonymous, becomes_true, wait }
 import ../share/exhibit { Details, Name, Points }
 import ../share/square { at }
 import ./account { joined, signed_in }
 import ./exhibits
+import ./gallery { label_of, on_plan }
 import ./main { play }
 
 with scenarios
@@ -142,5 +144,97 @@ test "a move is made once, even if the server crashes or its disk fails" {
     _ = simulate(() => same_call.post_call(moving))
     same_call.send(moving)
     expect places(ann) == ["C4"]
+  })
+}
+
+// ## Through the page
+
+// Returns Bo's tab, with his drum selected in his workshop. From up to 3 squares away it would
+// bother Ann's ear on A1, and from up to 5 it would be drowned out by that.
+fn choosing_a_square(ann: TestClient, bo: TestClient) -> BrowserTab {
+  _ = placed(ann, "Ear", "A1", noise: 7, tolerance: 2)
+  bo.open_tab("/?selected={built(bo, "Drum", noise: 6, tolerance: 1)}")
+}
+
+test "a builder sees the free squares where their exhibit would bother nobody" with test_tabs {
+  play(() => {
+    tab = choosing_a_square(joined("ann"), joined("bo"))
+    expect tab.is_visible(
+      "It would bother nobody on 230 free squares. It would be drowned out itself on 11."
+    )
+    expect tab.count(css(".square .good")) == 219 and tab.count(css(".square .too_loud")) == 11
+    expect label_of(tab, "D1") == "D1: noise 4"
+    expect label_of(tab, "F1") == "F1: noise 2, bothers nobody, but too loud for it"
+    expect label_of(tab, "G1") == "G1: noise 1, bothers nobody"
+  })
+}
+
+test "an exhibit that's too loud for any square says so" with test_tabs {
+  play(() => {
+    ann = joined("ann")
+    _ = placed(ann, "Ear", "A1")
+    tab = ann.open_tab("/?selected={built(ann, "Jet", noise: 99)}")
+    expect tab.is_visible("There's no free square where it would bother nobody.")
+  })
+}
+
+test "trying a square shows what would happen, and saves nothing until it's confirmed"
+    with test_tabs {
+  play(() => {
+    bo = joined("bo")
+    tab = choosing_a_square(joined("ann"), bo)
+    tab.click(on_plan("D1"))
+    expect tab.is_visible("On D1 it would bother ann's Ear.") and tab.is_visible("It would hear 4")
+    expect label_of(tab, "A1") == "A1: Ear hears 3 and tolerates 2"
+    tab.click("Cancel")
+    expect label_of(tab, "A1") == "A1: Ear hears 0 and tolerates 2" and places(bo) == ["workshop"]
+
+    tab.click(on_plan("G1"))
+    tab.click("Place on G1")
+    expect places(bo) == ["G1"] and tab.is_visible("It hears 1")
+    expect tab.is_visible("It would bother nobody on 229 free squares.")
+    tab.click(on_plan("B1"))
+    tab.click("Move to B1 anyway")
+    expect places(bo) == ["B1"] and tab.is_visible("2 of 2 exhibits drowned out")
+  })
+}
+
+test "a builder is told if the square that they're trying is taken meanwhile" with test_tabs {
+  play(() => {
+    ann = joined("ann")
+    tab = choosing_a_square(ann, joined("bo"))
+    tab.click(on_plan("G1"))
+    _ = placed(ann, "Harp", "G1")
+    expect becomes_true(2s, () => tab.is_visible("G1 isn't free. Pick another square."))
+  })
+}
+
+test "a slow move that would bother a new neighbor is stopped, and can then be made anyway"
+    with test_tabs {
+  play(() => {
+    (ann, bo) = (joined("ann"), joined("bo"))
+    tab = choosing_a_square(ann, bo)
+    tab.click(on_plan("M5"))
+    tab.set_network(:late_request(2s))
+    tab.click("Place on M5")
+    _ = placed(ann, "Harp", "M6")
+    wait(4s)
+    expect tab.has_text(css("body"), "On M5, Drum would now bother Harp")
+      and places(bo) == ["workshop"]
+    tab.set_network(:ok)
+    tab.click("Place on M5 anyway")
+    expect places(bo) == ["M5"]
+  })
+}
+
+test "a move whose reply is lost isn't reported as a clash with itself" with test_tabs {
+  play(() => {
+    bo = joined("bo")
+    tab = choosing_a_square(joined("ann"), bo)
+    tab.click(on_plan("M5"))
+    tab.set_network(:lost_reply(1))
+    tab.click("Place on M5")
+    expect becomes_true(40s, () => tab.is_visible("Drum is now on M5."))
+    expect places(bo) == ["M5"]
   })
 }

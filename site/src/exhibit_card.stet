@@ -4,7 +4,13 @@ import ../../share/exhibit { Details }
 import ./token { Token }
 
 // `whereabouts` says whose it is and where it stands, and `children` are what can be done with it.
-pub view ExhibitCard(details: Details, whereabouts: Str, is_mine: Bool, children: view(), on.close) {
+pub view ExhibitCard(
+  details: Details,
+  whereabouts: Str,
+  is_mine: Bool,
+  children: view(),
+  on.close,
+) {
   <section class="card panel" id="selected">
     <div class="heading">
       <Token name={details.name} is_mine={is_mine}/>

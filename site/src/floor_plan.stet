@@ -3,9 +3,17 @@ import ../../share/soundscape { Reading, Soundscape }
 import ../../share/square { Direction, Square, column_letter }
 import ./shading { shade_of }
 import ./token { Token }
+import ./trial { Fit, Offers }
 
-// `mine` has the ids of the user's own exhibits. The paths of the noise are drawn to the one that's `selected`.
-pub view FloorPlan(scape: Soundscape, mine: [Text] = [], selected: Str = "", on.pick: Square) {
+// `mine` has the ids of the user's own exhibits. The paths of the noise are drawn to the one that's
+// `selected`.
+pub view FloorPlan(
+  scape: Soundscape,
+  mine: [Text] = [],
+  selected: Str = "",
+  offers: Offers = Map(),
+  on.pick: Square,
+) {
   var focused = Square { column: 0, row: 0 }
   live ground = scape.ground
   live listener = scape.reading_of(selected)
@@ -44,6 +52,7 @@ pub view FloorPlan(scape: Soundscape, mine: [Text] = [], selected: Str = "", on.
             scape={scape}
             spot={spot}
             mine={mine}
+            fit={offers.get(spot)}
             tabindex={if spot == @tab_stop { 0 } else { -1 }}
             on.focus={@focused = spot}
             aria-current={if @listener?.exhibit.square == spot { "true" }}
@@ -56,7 +65,7 @@ pub view FloorPlan(scape: Soundscape, mine: [Text] = [], selected: Str = "", on.
   </div>
 }
 
-view FloorSquare(scape: Soundscape, spot: Square, mine: [Text], ...button) {
+view FloorSquare(scape: Soundscape, spot: Square, mine: [Text], fit: Fit?, ...button) {
   live tile = scape.ground.tile(spot) else :open
   live level = scape.level_at(spot)
   live occupant = scape.reading_on(spot)
@@ -64,7 +73,11 @@ view FloorSquare(scape: Soundscape, spot: Square, mine: [Text], ...button) {
     (some(reading), _) => describe(reading)
     (none, :partition) => "partition"
     (none, :walkway) => "walkway, noise {@level}"
-    (none, :open) => "noise {@level}"
+    (none, :open) => if fit is some(offered) {
+      "noise {@level}, {offered.words}"
+    } else {
+      "noise {@level}"
+    }
   }
 
   <button
@@ -77,6 +90,8 @@ view FloorSquare(scape: Soundscape, spot: Square, mine: [Text], ...button) {
     if @occupant is some(reading) {
       <Token name={reading.exhibit.details.name} is_mine={mine.has(reading.exhibit.id)}/>
       if reading.is_drowned() { <span class="excess">"+{reading.excess()}"</span> }
+    } else if fit is some(offered) {
+      <span class="offer {offered.name}"></span>
     } else if @level > 0 {
       <span class="level">"{@level}"</span>
     }
@@ -90,7 +105,11 @@ fn describe(reading: Reading) -> Text {
 
 // A line from each exhibit that the listener hears. The more it hears, the thicker the line.
 view Paths(scape: Soundscape, listener: Reading) {
-  <svg class="paths" viewBox="-0.5 -0.5 {scape.ground.width} {scape.ground.depth}" aria-hidden="true">
+  <svg
+    class="paths"
+    viewBox="-0.5 -0.5 {scape.ground.width} {scape.ground.depth}"
+    aria-hidden="true"
+  >
     for share in scape.shares_to(listener) key share.from.id {
       <polyline
         points={scape.path_of(share).map(spot => "{spot.column},{spot.row}").join(" ")}

@@ -2,51 +2,109 @@
 import icons { Icon }
 import ../../share/soundscape { Soundscape }
 import ../../share/square { Square }
+import ../../src/account
 import ../../src/exhibits
 import ../../src/gallery
 import ./exhibit_card { ExhibitCard }
 import ./exhibit_forms { NewExhibitDialog }
 import ./floor_plan { FloorPlan, Legend }
 import ./layout { Shell }
+import ./move_prompt { MovePrompt }
 import ./overview { Conflicts, OwnExhibits, Verdict }
 import ./sources { Sources }
+import ./trial { trial }
 
 // The selected exhibit's id is in the address, so a builder can send a neighbor a link to it.
 view FloorScreen(edit selected: Text = "") at "/" in Shell {
   live plan = await Server.gallery.plan()
   live mine = await Server.exhibits.mine()
-  live own_ids = @mine.map(own => own.id)
-  live scape = Soundscape(@plan.floor, @plan.exhibits)
+  live my_name = await Server.account.my_name()
+  live own_ids = @mine.map(it => it.id)
+  live own = @mine.first_where(it => it.id == @selected)
+  live trying = trial(@plan, @own, @my_name)
+  live scape = Soundscape(@plan.floor, @trying.shown)
+  live reading = @scape.reading_of(@selected)
   var is_adding = false
 
-  fn select(id: Str) { @selected = id }
+  fn select(id: Str) {
+    if id != @selected { @trying.cancel() }
+    @selected = id
+  }
 
-  fn pick(spot: Square) { select(@scape.reading_on(spot)?.exhibit.id else "") }
+  fn pick(spot: Square) {
+    if @scape.reading_on(spot) is some(occupant) {
+      select(occupant.exhibit.id)
+    } else if @own is some(own) {
+      @trying.try_on(own.id, spot)
+    } else {
+      select("")
+    }
+  }
 
   <header>
     <hgroup><h1>"Gallery floor"</h1><Verdict scape={@scape}/></hgroup>
-    <button class="primary" on.click={@is_adding = true}><Icon name={icons.plus}/>"New exhibit"</button>
+    <button class="primary" on.click={@is_adding = true}>
+      <Icon name={icons.plus}/>"New exhibit"
+    </button>
   </header>
   <div class="workspace">
     <div class="stack">
-      <FloorPlan scape={@scape} mine={@own_ids} selected={@selected} on.pick={pick(value)}/>
-      <Legend><li><span class="swatch token mine"></span>"Yours"</li></Legend>
+      <FloorPlan
+        scape={@scape}
+        mine={@own_ids}
+        selected={@selected}
+        offers={@trying.offers}
+        on.pick={pick(value)}
+      />
+      <Legend>
+        <li><span class="swatch token mine"></span>"Yours"</li>
+        if @own is not none {
+          <li><span class="offer good"></span>"Bothers nobody"</li>
+          <li><span class="offer too_loud"></span>"Bothers nobody, but too loud for it"</li>
+        }
+      </Legend>
     </div>
     <aside class="stack" tabindex="-1">
-      if @scape.reading_of(@selected) is some(reading) {
-        placed = reading.exhibit
+      if @own is some(own) {
         <ExhibitCard
+          key={own.id}
+          details={own.details}
+          whereabouts="Yours · {own.square?.name() else "in your workshop"}"
+          is_mine={true}
+          on.close={select("")}
+        >
+          <MovePrompt own={own} trying={@trying}/>
+        </ExhibitCard>
+      } else if @reading?.exhibit is some(placed) {
+        <ExhibitCard
+          key={placed.id}
           details={placed.details}
           whereabouts="{placed.builder} · {placed.square.name()}"
-          is_mine={@own_ids.has(placed.id)}
+          is_mine={false}
           on.close={select("")}
         />
-        <Sources scape={@scape} reading={reading} mine={@own_ids} on.select={select(value)}/>
       } else {
         <OwnExhibits scape={@scape} mine={@mine} on.select={select(value)}/>
         <Conflicts scape={@scape}/>
       }
+      if @reading is some(reading) {
+        <Sources
+          scape={@scape}
+          reading={reading}
+          mine={@own_ids}
+          is_trial={@trying.moved is not none}
+          on.select={select(value)}
+        />
+      }
     </aside>
   </div>
-  if @is_adding { <NewExhibitDialog on.add={@is_adding = false} on.close={@is_adding = false}/> }
+  if @is_adding {
+    <NewExhibitDialog
+      on.add={
+        @is_adding = false
+        select(value)
+      }
+      on.close={@is_adding = false}
+    />
+  }
 }

@@ -1,5 +1,4 @@
 // How the gallery is doing as a whole.
-import ../../share/exhibit { Placed }
 import ../../share/soundscape { Soundscape }
 import ../../src/exhibits { OwnExhibit }
 import ./token { StatusBadge, Token }
@@ -48,15 +47,17 @@ pub view Conflicts(scape: Soundscape) {
 
   <section class="card panel" id="conflicts">
     <h2>"Who is drowning out whom"</h2>
-    if @drowned.is_empty() { <p class="muted">"Nobody. No exhibit hears more than it can tolerate."</p> }
+    if @drowned.is_empty() {
+      <p class="muted">"Nobody. No exhibit hears more than it can tolerate."</p>
+    }
     <ul class="entries">
       for reading in @drowned key reading.exhibit.id {
         <li>
           <a class="entry" href="/?selected={reading.exhibit.id}">
             <span class="words">
-              <strong>{whose(reading.exhibit)}</strong>
+              <strong>{reading.exhibit.full_name()}</strong>
               for share in scape.shares_to(reading) key share.from.id {
-                <small>"{share.amount} from {whose(share.from)}"</small>
+                <small>"{share.amount} from {share.from.full_name()}"</small>
               }
             </span>
             <StatusBadge reading={reading}/>
@@ -66,5 +67,3 @@ pub view Conflicts(scape: Soundscape) {
     </ul>
   </section>
 }
-
-fn whose(placed: Placed) -> Text { "{placed.builder}'s {placed.details.name}" }

@@ -4,17 +4,27 @@ import ../../share/soundscape { Reading, Share, Soundscape }
 import ./token { StatusBadge, Token }
 
 // `on.select` is given the id of an exhibit that's picked from either list.
-pub view Sources(scape: Soundscape, reading: Reading, mine: [Text], on.select: Text) {
+pub view Sources(
+  scape: Soundscape,
+  reading: Reading,
+  mine: [Text],
+  is_trial: Bool,
+  on.select: Text,
+) {
   live incoming = scape.shares_to(reading)
   live outgoing = scape.shares_from(reading.exhibit.id)
 
   <section class="card panel" id="incoming">
     <div class="row">
-      <h2>"It hears {reading.hears}"</h2>
+      <h2>
+        if is_trial { "It would hear {reading.hears}" } else { "It hears {reading.hears}" }
+      </h2>
       <span class="end"><StatusBadge reading={reading}/></span>
     </div>
     <Gauge reading={reading} shares={@incoming}/>
-    if @incoming.is_empty() { <p class="muted">"No other exhibit's noise gets this far."</p> }
+    if @incoming.is_empty() {
+      <p class="muted">"No other exhibit's noise gets this far."</p>
+    }
     <ul class="entries">
       for share in @incoming key share.from.id {
         <ShareRow share={share} other={share.from} mine={mine} on.click={on.select(share.from.id)}/>
@@ -22,7 +32,9 @@ pub view Sources(scape: Soundscape, reading: Reading, mine: [Text], on.select: T
     </ul>
   </section>
   <section class="card panel" id="outgoing">
-    <h2>"Who hears it"</h2>
+    <h2>
+      if is_trial { "Who would hear it" } else { "Who hears it" }
+    </h2>
     if @outgoing.is_empty() { <p class="muted">"Its noise reaches no other exhibit."</p> }
     <ul class="entries">
       for share in @outgoing key share.to.exhibit.id {

@@ -1,0 +1,70 @@
+// Helps a builder to choose a square, and says what the move would do before it's made.
+import widgets/toasts
+import ../../share/exhibit { Placed }
+import ../../src/exhibits { OwnExhibit }
+import ../../src/placing { Move }
+import ./trial { Offers, trial }
+
+pub view MovePrompt(own: OwnExhibit, trying: trial) {
+  <div class="move" class.deciding={trying.target is not none} role="status">
+    if trying.moved is some(placed) {
+      <Decision own={own} placed={placed} trying={trying}/>
+    } else if trying.target is some(spot) {
+      <p class="danger">"{spot.name()} isn't free. Pick another square."</p>
+    } else {
+      <Prospects offers={trying.offers}/>
+    }
+  </div>
+}
+
+view Prospects(offers: Offers) {
+  live good = offers.count((_, fit) => fit == :good)
+
+  if offers.size == 0 {
+    <p><strong>"There's no free square where it would bother nobody."</strong></p>
+    <p class="muted">
+      "Turn it down, ask the designer for a partition, or pick a square to see who would mind."
+    </p>
+  } else {
+    <p>
+      <strong>
+        "It would bother nobody on {offers.size.with_noun("free square", "free squares")}."
+      </strong>
+      if @good < offers.size { " It would be drowned out itself on {offers.size - @good}." }
+    </p>
+    <p class="muted">"Pick any square to try it there."</p>
+  }
+}
+
+view Decision(own: OwnExhibit, placed: Placed, trying: trial) {
+  live where_to = placed.square.name()
+  live verb = if own.square is none { "Place on" } else { "Move to" }
+
+  fn save() {
+    wanted = Move {
+      from: own.square,
+      to: placed.square,
+      warned_of: trying.bothered.map(it => it.id),
+    }
+
+    news = "{own.details.name} is now on {@where_to}."
+    await Server.placing.move(own.id, wanted)
+    trying.cancel()
+    toasts.show(news, kind: :success)
+  }
+
+  if trying.bothered.is_empty() {
+    <p class="success"><strong>"On {@where_to} it would bother nobody."</strong></p>
+  } else {
+    names = trying.bothered.map(it => it.full_name()).join(", ")
+    <p class="danger"><strong>"On {@where_to} it would bother {names}."</strong></p>
+  }
+  <div class="row">
+    if trying.bothered.is_empty() {
+      <button class="primary" on.click={await save()}>"{@verb} {@where_to}"</button>
+    } else {
+      <button class="danger" on.click={await save()}>"{@verb} {@where_to} anyway"</button>
+    }
+    <button on.click={trying.cancel()}>"Cancel"</button>
+  </div>
+}

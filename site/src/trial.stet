@@ -1,0 +1,67 @@
+// A builder tries an exhibit on a square before they move it there. Nobody else sees that.
+import ../../share/exhibit { Placed }
+import ../../share/forecast
+import ../../share/soundscape { Soundscape }
+import ../../share/square { Square }
+import ../../src/exhibits { OwnExhibit }
+import ../../src/gallery { Plan }
+
+// What a square that bothers nobody would be like for the exhibit itself.
+pub table Fit | words: Str {
+  good        | "bothers nobody"
+  too_loud    | "bothers nobody, but too loud for it"
+}
+
+pub type Offers = Map<Square, Fit>
+
+// `own` is the selected exhibit, if that's one of the user's.
+pub helper trial(plan: Plan, own: OwnExhibit?, builder: Str) {
+  var tried: (Text, Square)? = none
+  live others = forecast.without(own?.id else "", plan.floor, plan.exhibits)
+
+  // The square that they've picked for it, even if that isn't free.
+  pub live target: Square? = if @tried is some((id, spot))
+      and own?.id == id
+      and own?.square != spot {
+    spot
+  } else {
+    none
+  }
+
+  // The exhibit as it would stand there.
+  pub live moved: Placed? = if own is some(mover)
+      and @target is some(spot)
+      and forecast.is_free(@others, spot) {
+    Placed { id: mover.id, builder, details: mover.details, square: spot }
+  } else {
+    none
+  }
+
+  // What to draw on the floor.
+  pub live shown: List<Placed> = if @moved is some(placed) {
+    @others.exhibits + [placed]
+  } else {
+    plan.exhibits
+  }
+
+  pub live bothered: List<Placed> =
+    @moved.map(placed => forecast.bothered(@others, placed.details.noise, placed.square)) else []
+
+  pub live offers: Offers = own.map(mover => offers_for(mover, @others)) else Map()
+
+  pub fn try_on(id: Str, spot: Square) { @tried = (Text(id), spot) }
+
+  pub fn cancel() { @tried = none }
+}
+
+// The quiet squares, apart from the one that the exhibit is on.
+fn offers_for(own: OwnExhibit, others: Soundscape) -> Offers {
+  quiet = forecast.quiet_squares(others, own.details.noise).filter(spot => own.square != spot)
+  Map.of(
+    quiet,
+    spot => (
+      spot,
+      if others.level_at(spot) <= own.details.tolerance { Fit.good } else { Fit.too_loud },
+    ),
+  )
+}

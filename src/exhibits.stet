@@ -1,4 +1,5 @@
 // A builder's own exhibits.
+import calls { Edit, Seen }
 import server/backend { Tx, User }
 import ../share/exhibit { Details }
 import ../share/square { Square }
@@ -20,4 +21,19 @@ export mutation add(user: User, edit db: State, edit tx: Tx, details: Details) -
   id = tx.new_id()
   db.exhibits.insert(id, Exhibit { builder_id: user.id, details })
   id
+}
+
+// A score is a fact about the machine, so it's saved whoever that drowns out.
+export mutation update(edit db: State, edit tx: Tx, id: Text, change: Edit<Details>) -> Details {
+  saved = access.own_exhibit(db, tx.user_id, id)
+  details = change.over(saved.details)
+  db.exhibits.put(id, Exhibit { ..saved, details })
+  details
+}
+
+export mutation delete(edit db: State, edit tx: Tx, seen: Seen<OwnExhibit>) {
+  id = seen.value.id
+  saved = access.own_exhibit(db, tx.user_id, id)
+  seen.check_unchanged(OwnExhibit(id, saved))
+  db.exhibits.remove(id)
 }

@@ -1,7 +1,9 @@
 import test_tabs { css }
 import server/scenarios { anonymous, kill, start }
-import ./account { joined }
+import ./account { joined, signed_in }
+import ./gallery { label_of, neighbors, on_plan }
 import ./main { play }
+import ./placing { placed, places }
 
 const drum = Details { name: "Drum", noise: 8, tolerance: 5 }
 
@@ -16,6 +18,36 @@ test "an exhibit is added once, even if it's sent again after the server is kill
     expect ann.send(Server.exhibits.mine()).map(it => it.details) == [drum]
     expect joined("bo").send(Server.exhibits.mine()).is_empty()
     expect anonymous().send(Server.exhibits.add(drum)) fails e and e.kind is :signed_out
+  })
+}
+
+test "nobody else can edit or delete an exhibit, or learn of one in a workshop" with scenarios {
+  play(() => {
+    ann = joined("ann")
+    _ = (placed(ann, "Bell", "A1"), ann.send(Server.exhibits.add(drum)))
+    before = ann.send(Server.exhibits.mine())
+    for other in [joined("bo"), signed_in("admin")] {
+      for own in before {
+        kind: calls.CallErrorKind = if own.square is none { :not_found } else { :forbidden }
+        expect other.send(Server.exhibits.update(own.id, Edit.of(own.details, drum))) fails e
+          and e.kind == kind
+        expect other.send(Server.exhibits.delete(Seen.of(own))) fails e and e.kind == kind
+      }
+    }
+
+    expect ann.send(Server.exhibits.mine()) == before
+  })
+}
+
+test "a screen that's out of date can't overwrite or delete an edit" with scenarios {
+  play(() => {
+    ann = joined("ann")
+    id = ann.send(Server.exhibits.add(drum))
+    seen = Seen.of(ann.send(Server.exhibits.mine())[0])
+    _ = ann.send(Server.exhibits.update(id, Edit.of(drum, Details { ..drum, noise: 1 })))
+    renaming = Server.exhibits.update(id, Edit.of(drum, Details { ..drum, name: "Gong" }))
+    expect ann.send(renaming) fails e and e.code == "changed_elsewhere"
+    expect ann.send(Server.exhibits.delete(seen)) fails e and e.code == "changed_elsewhere"
   })
 }
 
@@ -35,5 +67,29 @@ test "a builder adds an exhibit, once its numbers make sense" with scenarios, te
     tab.click("Add exhibit")
     expect tab.is_visible("Drum")
     expect ann.send(Server.exhibits.mine()).map(it => it.details) == [drum]
+  })
+}
+
+test "turning an exhibit down, taking it off or deleting it relieves its neighbor"
+    with scenarios, test_tabs {
+  play(() => {
+    (_, bo) = neighbors()
+    tab = bo.open_tab("/")
+    tab.click(on_plan("A1"))
+    expect not tab.is_visible("Edit") and not tab.is_visible("Delete")
+
+    tab.click(on_plan("F1"))
+    tab.click("Edit")
+    tab.type(css("#noise"), "8")
+    tab.click("Save")
+    expect label_of(tab, "A1") == "A1: Ear hears 5 and tolerates 5"
+    tab.click("Take off the floor")
+    expect label_of(tab, "A1") == "A1: Ear hears 2 and tolerates 5"
+
+    tab.click(on_plan("A4"))
+    tab.click("Delete")
+    tab.click("Delete exhibit")
+    expect label_of(tab, "A1") == "A1: Ear hears 0 and tolerates 5"
+    expect places(bo) == ["workshop"] and tab.is_visible("Your exhibits")
   })
 }

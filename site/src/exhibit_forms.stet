@@ -2,7 +2,7 @@
 import editing { Draft }
 import widgets/dialog
 import ../../share/exhibit { Details }
-import ../../src/exhibits
+import ../../src/exhibits { OwnExhibit }
 import ./layout { Field }
 
 // `on.add` is given the new exhibit's id.
@@ -23,6 +23,28 @@ pub view NewExhibitDialog(on.add: Text, on.close) {
       <footer>
         <button type="button" on.click={on.close()}>"Cancel"</button>
         <button class="primary">"Add exhibit"</button>
+      </footer>
+    </form>
+  </dialog.Dialog>
+}
+
+pub view EditExhibitDialog(own: OwnExhibit, on.close) {
+  var draft = Draft.of(own.details)
+
+  <dialog.Dialog aria-label="Edit exhibit" on.close={on.close()}>
+    <h2>"Edit exhibit"</h2>
+    <form
+      edits={edit @draft}
+      key={own.id}
+      on.submit={
+        await Server.exhibits.update(own.id, form)
+        on.close()
+      }
+    >
+      <DetailFields draft={edit @draft}/>
+      <footer>
+        <button type="button" on.click={on.close()}>"Cancel"</button>
+        <button class="primary">"Save"</button>
       </footer>
     </form>
   </dialog.Dialog>

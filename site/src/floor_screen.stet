@@ -5,6 +5,7 @@ import ../../share/square { Square }
 import ../../src/account
 import ../../src/exhibits
 import ../../src/gallery
+import ./exhibit_actions { BuilderActions }
 import ./exhibit_card { ExhibitCard }
 import ./exhibit_forms { NewExhibitDialog }
 import ./floor_plan { FloorPlan, Legend }
@@ -74,6 +75,7 @@ view FloorScreen(edit selected: Text = "") at "/" in Shell {
           on.close={select("")}
         >
           <MovePrompt own={own} trying={@trying}/>
+          <BuilderActions own={own}/>
         </ExhibitCard>
       } else if @reading?.exhibit is some(placed) {
         <ExhibitCard

@@ -1,8 +1,12 @@
-// What a builder says about an exhibit. A form shows the message that follows each `where`.
+// What people say about an exhibit. A form shows the message that follows each `where`.
 import ./square { Square }
 
 pub type Name = Text
   where not it.is_blank() and it.char_count() <= 60, "Enter a name of up to 60 characters."
+
+// Why a designer has sent an exhibit back to its workshop.
+pub type Reason = Text
+  where not it.is_blank() and it.char_count() <= 300, "Give a reason, in up to 300 characters."
 
 pub type Points = Int where 0 <= it <= 99, "Enter a whole number from 0 to 99."
 

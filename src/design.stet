@@ -1,8 +1,10 @@
 // What a designer does to the floor. An export that takes `Staff` refuses a builder.
-import calls { Edit }
+import calls { Edit, Seen }
 import server/backend { Staff }
+import ../share/exhibit { Placed, Reason }
 import ../share/floor { Depth, Floor, Stroke, Width }
-import ./state { State }
+import ./access
+import ./state { Exhibit, State }
 
 // A stroke is saved whole or not at all.
 export mutation paint(_: Staff, edit db: State, stroke: Stroke) {
@@ -31,4 +33,13 @@ fn replace_floor(edit db: State, ground: Floor) {
   }
 
   db.floor = ground
+}
+
+// Returns an exhibit to its builder's workshop, where they see the reason until they place it
+// again.
+export mutation send_back(designer: Staff, edit db: State, seen: Seen<Placed>, reason: Reason) {
+  id = seen.value.id
+  saved = access.exhibit_to_send_back(db, designer, id)
+  seen.check_unchanged(access.shown(db, id, saved) else panic("it's on the floor"))
+  db.exhibits.put(id, Exhibit { ..saved, square: none, sent_back: reason })
 }

@@ -1,9 +1,10 @@
 import tasks
+import test_tabs { css }
 import server/scenarios { TestClient, kill, start }
 import ../share/floor { Dab, Tile }
 import ../share/square { at }
 import ./account { joined, signed_in }
-import ./gallery
+import ./gallery { on_plan }
 import ./main { play }
 import ./people { invited }
 import ./placing { Move, built, placed, places }
@@ -105,5 +106,40 @@ test "a partition and an exhibit race for a square, and exactly one gets it" {
     })
 
     expect (tiles(ann, "C4") == ["partition"]) != (places(ann) == ["C4"])
+  })
+}
+
+test "only a designer sends an exhibit back, and only from where they saw it" {
+  play(() => {
+    (admin, ann) = (signed_in("admin"), joined("ann"))
+    drum = placed(ann, "Drum", "A1")
+    sending = Server.design.send_back(Seen.of(admin.send(Server.gallery.plan()).exhibits[0]), "No.")
+    expect joined("bo").send(sending) fails e and e.kind is :forbidden
+    ann.send(Server.placing.move(drum, Move { from: at("A1"), to: at("B1") }))
+    expect admin.send(sending) fails e and e.code == "changed_elsewhere"
+    ann.send(Server.placing.take_off(drum, at("B1")))
+    expect admin.send(sending) fails e and e.kind is :not_found
+  })
+}
+
+// ## Through the page
+
+test "a builder sees why their exhibit was sent back, until they place it again" with test_tabs {
+  play(() => {
+    ann = joined("ann")
+    address = "/?selected={placed(ann, "Drum", "A1")}"
+    expect not joined("bo").open_tab(address).is_visible("Send back to its builder")
+    office = invited("dana", :designer).0.open_tab(address)
+    office.click("Send back to its builder")
+    office.type("Reason", "It blocks the door.")
+    office.click("Send back")
+    expect office.is_visible("Nothing is on the floor yet.")
+
+    tab = ann.open_tab("/")
+    tab.click(css("#own-exhibits button", showing: "Sent back"))
+    expect tab.texts(css(".alert")) == ["A designer sent it back: It blocks the door."]
+    tab.click(on_plan("B2"))
+    tab.click("Place on B2")
+    expect tab.count(css(".alert")) == 0
   })
 }

@@ -6,10 +6,10 @@ import ../share/square { Square }
 import ./access
 import ./state { Exhibit, State }
 
-pub data OwnExhibit { key id: Text, details: Details, square: Square? }
+pub data OwnExhibit { key id: Text, details: Details, square: Square?, sent_back: Text? }
 
 fn OwnExhibit.new(id: Str, saved: Exhibit) -> OwnExhibit {
-  OwnExhibit { id, details: saved.details, square: saved.square }
+  OwnExhibit { id, details: saved.details, square: saved.square, sent_back: saved.sent_back }
 }
 
 export query mine(user: User, db: State) -> List<OwnExhibit> {

@@ -18,7 +18,7 @@ export mutation move(edit db: State, edit tx: Tx, id: Text, wanted: Move) {
   if saved.square == wanted.to { return }
   check_free(db, wanted.to)
   check_warned(db, id, saved, wanted)
-  db.exhibits.put(id, Exhibit { ..saved, square: wanted.to })
+  db.exhibits.put(id, Exhibit { ..saved, square: wanted.to, sent_back: none })
 }
 
 export mutation take_off(edit db: State, edit tx: Tx, id: Text, from: Square) {

@@ -3,7 +3,7 @@
 import server/members
 import server/saved_state
 import server/store
-import ../share/exhibit { Details }
+import ../share/exhibit { Details, Reason }
 import ../share/floor { Floor }
 import ../share/square { Square }
 import ./roles { Role }
@@ -13,7 +13,12 @@ pub type UserName = Text
   where not it.is_blank() and it.char_count() <= 100, "Enter a name of up to 100 characters."
 
 // One that has no square is in its builder's workshop.
-pub data Exhibit { builder_id: Text, details: Details, square: Square? = none }
+pub data Exhibit {
+  builder_id: Text,
+  details: Details,
+  square: Square? = none,
+  sent_back: Reason? = none,
+}
 
 pub fn Exhibit.fits_on(self, ground: Floor) -> Bool {
   claim if @square is some(spot) { result == (ground.tile(spot) is some(:open)) } else { result }
@@ -72,8 +77,11 @@ pub State is saved_state.Stored {
     tx.guard_rule("only a designer can set someone else's name", only_own_name or is_designer)
 
     only_own_exhibits = exhibits.all_changes(before.exhibits, (_, was, now) => match (was, now) {
-      (some(earlier), some(later)) =>
-        earlier.builder_id == tx.user_id and later.builder_id == tx.user_id
+      (some(earlier), some(later)) if earlier.builder_id == tx.user_id =>
+        later.builder_id == tx.user_id
+      // All that a designer can do to someone else's exhibit is send it back.
+      (some(earlier), some(later)) => is_designer
+        and later == Exhibit { ..earlier, square: none, sent_back: later.sent_back }
       (some(only), none) | (none, some(only)) => only.builder_id == tx.user_id
       (none, none) => true
     })

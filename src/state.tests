@@ -53,6 +53,12 @@ test "only its builder can move an exhibit" {
   )
 }
 
+test "a designer can take someone else's exhibit off the floor, and a builder can't" {
+  returned = Exhibit { ..drum, square: none, sent_back: "It blocks the door." }
+  expect is_allowed("bo", :designer, db => db.exhibits.put("drum", returned))
+  expect not is_allowed("bo", db => db.exhibits.put("drum", returned))
+}
+
 test "two exhibits are never on one square" {
   expect is_allowed("ann", db => db.exhibits.put("another", drum_on("F7")))
   expect not is_allowed("ann", db => db.exhibits.put("another", drum_on("F6")))

@@ -5,7 +5,7 @@ import ../../share/square { Square }
 import ../../src/account
 import ../../src/exhibits
 import ../../src/gallery
-import ./exhibit_actions { BuilderActions }
+import ./exhibit_actions { BuilderActions, DesignerActions }
 import ./exhibit_card { ExhibitCard }
 import ./exhibit_forms { NewExhibitDialog }
 import ./floor_plan { FloorPlan, Legend }
@@ -20,6 +20,7 @@ view FloorScreen(edit selected: Text = "") at "/" in Shell {
   live plan = await Server.gallery.plan()
   live mine = await Server.exhibits.mine()
   live my_name = await Server.account.my_name()
+  live is_designer = await Server.account.is_designer()
   live own_ids = @mine.map(it => it.id)
   live own = @mine.first_where(it => it.id == @selected)
   live trying = trial(@plan, @own, @my_name)
@@ -74,6 +75,9 @@ view FloorScreen(edit selected: Text = "") at "/" in Shell {
           is_mine={true}
           on.close={select("")}
         >
+          if own.sent_back is some(reason) {
+            <p class="alert warning">"A designer sent it back: {reason}"</p>
+          }
           <MovePrompt own={own} trying={@trying}/>
           <BuilderActions own={own}/>
         </ExhibitCard>
@@ -84,7 +88,9 @@ view FloorScreen(edit selected: Text = "") at "/" in Shell {
           whereabouts="{placed.builder} · {placed.square.name()}"
           is_mine={false}
           on.close={select("")}
-        />
+        >
+          if @is_designer { <DesignerActions placed={placed}/> }
+        </ExhibitCard>
       } else {
         <OwnExhibits scape={@scape} mine={@mine} on.select={select(value)}/>
         <Conflicts scape={@scape}/>

@@ -33,6 +33,7 @@ pub view OwnExhibits(scape: Soundscape, mine: [OwnExhibit], on.select: Text) {
               <strong>{own.details.name}</strong>
               <small>{own.square?.name() else "In your workshop"}</small>
             </span>
+            if own.sent_back is not none { <span class="badge warning">"Sent back"</span> }
             if scape.reading_of(own.id) is some(reading) { <StatusBadge reading={reading}/> }
           </button>
         </li>

@@ -13,6 +13,7 @@
 .shell > main { max-width: none; padding-top: 1.5rem }
 .shell > :is(header, main) { padding-inline: max(1rem, 2.5vw, 50vw - 50rem) }
 h1 { font-size: 1.9rem }
+h1 .badge { margin-inline-start: .75rem; font-family: var(--font-sans); letter-spacing: 0; vertical-align: middle }
 .workspace { display: grid; grid-template-columns: minmax(0, 1fr) 21.5rem; gap: 1.25rem; align-items: start }
 @media (max-width: 60rem) { .workspace { grid-template-columns: minmax(0, 1fr) } }
 
@@ -32,7 +33,7 @@ h1 { font-size: 1.9rem }
 }
 
 /* A square where the selected exhibit would bother nobody */
-.offer { flex: none; width: 1.05em; height: 1.05em; border: 2px solid var(--quiet); border-radius: 50% }
+.offer { flex: none; width: .875rem; height: .875rem; border: 2px solid var(--quiet); border-radius: 50% }
 .offer.good { background: var(--quiet); box-shadow: 0 0 0 2px var(--card) }
 
 /* An exhibit */

@@ -34,14 +34,15 @@
   padding: 0;
   border-radius: 0;
   box-shadow: inset -1px -1px 0 light-dark(#0000000f, #ffffff0f);
-  font-size: min(1.1rem, 32cqw / var(--columns));
+  font-size: clamp(.72rem, 32cqw / var(--columns), 1.1rem);
   line-height: 1;
 }
 
 .square.partition { box-shadow: none }
 .square:hover, .square:focus-visible { outline: 2px solid var(--primary); outline-offset: -2px }
 .square :global(.token) { position: absolute; inset: 7%; z-index: 2; width: auto; height: auto; font-size: 1em }
-.square .excess { position: absolute; top: -12%; right: -16%; z-index: 3; pointer-events: none }
+.square .excess { position: absolute; top: -12%; right: -16%; z-index: 3 }
+.square > :global(*) { pointer-events: none }
 .level { font-size: .85em; opacity: .72 }
 .square[aria-current] :global(.token) { box-shadow: 0 0 0 2px var(--card), 0 0 0 5px var(--primary) }
 

@@ -1,6 +1,7 @@
 // The shaded floor. Each square is a button, and the arrow keys move among them.
 import ../../share/soundscape { Reading, Soundscape }
 import ../../share/square { Direction, Square, column_letter }
+import ./dragging { Span, dragging }
 import ./shading { shade_of }
 import ./token { Token }
 import ./trial { Fit, Offers }
@@ -13,10 +14,14 @@ pub view FloorPlan(
   selected: Str = "",
   offers: Offers = Map(),
   on.pick: Square,
+  on.grab: Square,
+  on.drag: Span,
+  on.drop: Span?,
 ) {
   var focused = Square { column: 0, row: 0 }
   live ground = scape.ground
   live listener = scape.reading_of(selected)
+  live pointer = dragging(on.grab: on.grab(value), on.drag: on.drag(value), on.drop: on.drop(value))
 
   // The Tab key stops at just one square, which has to be there even if the floor has shrunk.
   live tab_stop = if @ground.tile(@focused) is none {
@@ -46,6 +51,8 @@ pub view FloorPlan(
         on.keydown.down.prevent={go(:down)}
         on.keydown.left.prevent={go(:left)}
         on.keydown.right.prevent={go(:right)}
+        on.keydown.escape={@pointer.cancel()}
+        on.pointercancel={@pointer.cancel()}
       >
         for spot in @ground.squares() key spot.index() {
           <FloorSquare
@@ -57,6 +64,8 @@ pub view FloorPlan(
             on.focus={@focused = spot}
             aria-current={if @listener?.exhibit.square == spot { "true" }}
             on.click={on.pick(spot)}
+            on.pointerdown={if event.button == 0 and not event.touch { @pointer.press(spot) }}
+            on.pointerenter={@pointer.enter(spot)}
           />
         }
         if @listener is some(reading) { <Paths scape={scape} listener={reading}/> }

@@ -27,6 +27,7 @@ view FloorScreen(edit selected: Text = "") at "/" in Shell {
   live scape = Soundscape(@plan.floor, @trying.shown)
   live reading = @scape.reading_of(@selected)
   var is_adding = false
+  var held: Text? = none  // The id of the exhibit that's being dragged.
 
   fn select(id: Str) {
     if id != @selected { @trying.cancel() }
@@ -43,13 +44,23 @@ view FloorScreen(edit selected: Text = "") at "/" in Shell {
     }
   }
 
+  fn grab(spot: Square) {
+    id = @scape.reading_on(spot)?.exhibit.id else return
+    if not @own_ids.has(id) { return }
+    select(id)
+    @held = id
+  }
+
   <header>
-    <hgroup><h1>"Gallery floor"</h1><Verdict scape={@scape}/></hgroup>
+    <hgroup>
+      <h1>"Gallery floor" if @trying.moved is not none { <span class="badge primary">"Preview"</span> }</h1>
+      <Verdict scape={@scape}/>
+    </hgroup>
     <button class="primary" on.click={@is_adding = true}>
       <Icon name={icons.plus}/>"New exhibit"
     </button>
   </header>
-  <div class="workspace">
+  <div class="workspace" on.keydown.escape={if @trying.target is none { select("") } else { @trying.cancel() }}>
     <div class="stack">
       <FloorPlan
         scape={@scape}
@@ -57,6 +68,9 @@ view FloorScreen(edit selected: Text = "") at "/" in Shell {
         selected={@selected}
         offers={@trying.offers}
         on.pick={pick(value)}
+        on.grab={grab(value)}
+        on.drag={if @held is some(id) { @trying.try_on(id, value.to) }}
+        on.drop={@held = none}
       />
       <Legend>
         <li><span class="swatch token mine"></span>"Yours"</li>

@@ -12,12 +12,12 @@ pub view MovePrompt(own: OwnExhibit, trying: trial) {
     } else if trying.target is some(spot) {
       <p class="danger">"{spot.name()} isn't free. Pick another square."</p>
     } else {
-      <Prospects offers={trying.offers}/>
+      <Prospects offers={trying.offers} is_placed={own.square is not none}/>
     }
   </div>
 }
 
-view Prospects(offers: Offers) {
+view Prospects(offers: Offers, is_placed: Bool) {
   live good = offers.count((_, fit) => fit == :good)
 
   if offers.size == 0 {
@@ -32,7 +32,7 @@ view Prospects(offers: Offers) {
       </strong>
       if @good < offers.size { " It would be drowned out itself on {offers.size - @good}." }
     </p>
-    <p class="muted">"Pick any square to try it there."</p>
+    <p class="muted">"Pick any square to try it there." if is_placed { <span class="wide-only">" You can also drag it."</span> }</p>
   }
 }
 

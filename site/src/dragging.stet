@@ -1,0 +1,35 @@
+// Follows a drag from square to square. A finger scrolls the plan instead, so it only taps.
+import ../../share/square { Square }
+
+pub data Span { from: Square, to: Square }
+
+// `on.grab` comes when the pointer first leaves the square that was pressed. `on.drop` is given none
+// if the drag is canceled, or ends where it began, which the browser reports as a click.
+pub helper dragging(on.grab: Square, on.drag: Span, on.drop: Span?) {
+  var span: Span? = none
+  var has_moved = false
+
+  // The window hears the release, so a drag can overshoot the edge of the floor.
+  pub action press(spot: Square) {
+    restart if running
+
+    @span = Span { from: spot, to: spot }
+    @has_moved = false
+    await Window.wait_for(["pointerup"])
+    if @span is some(span) and @has_moved { on.drop(if span.from != span.to { span } else { none }) }
+    @span = none
+  }
+
+  pub fn enter(spot: Square) {
+    start = @span?.from else return
+    if not @has_moved { on.grab(start) }
+    @has_moved = true
+    @span = Span { from: start, to: spot }
+    on.drag(Span { from: start, to: spot })
+  }
+
+  pub fn cancel() {
+    if @span is not none { on.drop(none) }
+    @span = none
+  }
+}

@@ -21,8 +21,14 @@ export mutation paint(_: Staff, edit db: State, stroke: Stroke) {
 
 pub data Dimensions { width: Width, depth: Depth }
 
+fn Dimensions.new(ground: Floor) -> Dimensions {
+  Dimensions { width: ground.width, depth: ground.depth }
+}
+
+export query dimensions(_: Staff, db: State) -> Dimensions { Dimensions(db.floor) }
+
 export mutation resize(_: Staff, edit db: State, change: Edit<Dimensions>) -> Dimensions {
-  size = change.over(Dimensions { width: db.floor.width, depth: db.floor.depth })
+  size = change.over(Dimensions(db.floor))
   replace_floor(edit db, Floor { ..db.floor, width: size.width, depth: size.depth })
   size
 }

@@ -1,10 +1,10 @@
 import tasks
 import test_tabs { css }
-import server/scenarios { TestClient, kill, start }
+import server/scenarios { TestClient, kill, start, wait }
 import ../share/floor { Dab, Tile }
 import ../share/square { at }
 import ./account { joined, signed_in }
-import ./gallery { on_plan }
+import ./gallery { label_of, neighbors, on_plan }
 import ./main { play }
 import ./people { invited }
 import ./placing { Move, built, placed, places }
@@ -141,5 +141,102 @@ test "a builder sees why their exhibit was sent back, until they place it again"
     tab.click(on_plan("B2"))
     tab.click("Place on B2")
     expect tab.count(css(".alert")) == 0
+  })
+}
+
+test "a builder isn't offered the design screen, and can't open it" with test_tabs {
+  play(() => {
+    tab = joined("ann").open_tab("/")
+    expect not tab.is_visible("Design")
+    tab.visit("/design")
+    expect tab.is_visible("Go to the floor") and tab.count(css(".square")) == 0
+  })
+}
+
+test "a designer drags out a partition, sees it help before letting go, and undoes it"
+    with test_tabs {
+  play(() => {
+    (ann, _) = neighbors()
+    tab = invited("dana", :designer).0.open_tab("/design")
+    tab.hover(on_plan("C2"))
+    tab.pointer_down()
+    tab.point_at(on_plan("C1"), 10.0, 10.0)
+    expect label_of(tab, "A1") == "A1: Ear hears 2 and tolerates 5" and tiles(ann, "C1") == ["open"]
+    tab.pointer_up()
+    expect tiles(ann, "C1 C2 C3") == ["partition", "partition", "open"]
+
+    tab.click("Undo")
+    expect tiles(ann, "C1 C2") == ["open", "open"] and tab.is_disabled("Undo")
+    expect tab.is_visible("1 of 3 exhibits drowned out")
+  })
+}
+
+test "Escape drops a stroke that's being dragged" with test_tabs {
+  play(() => {
+    tab = signed_in("admin").open_tab("/design")
+    tab.hover(on_plan("C2"))
+    tab.pointer_down()
+    tab.point_at(on_plan("E2"), 10.0, 10.0)
+    tab.press("escape")
+    tab.pointer_up()
+    expect tab.count(css(".square.partition")) == 0
+  })
+}
+
+test "a walkway is painted around an exhibit, and a square of it erased" with test_tabs {
+  play(() => {
+    admin = signed_in("admin")
+    _ = placed(joined("ann"), "Drum", "B2")
+    tab = admin.open_tab("/design")
+    tab.press("w")
+    tab.drag(on_plan("C2"), on_plan("A1"))
+    expect tab.count(css(".square.walkway")) == 5
+    tab.click(on_plan("B2"))
+    expect tab.is_visible("ann's Drum is on B2.")
+    tab.click("Erase")
+    tab.press_in(on_plan("A1"), "enter")
+    expect tiles(admin, "A1 B1 B2") == ["open", "walkway", "open"]
+    tab.press("ctrl+z")
+    expect tiles(admin, "A1") == ["walkway"]
+  })
+}
+
+test "a slow stroke shows at once, and goes if a builder gets there first" with test_tabs {
+  play(() => {
+    (ann, tab) = (joined("ann"), signed_in("admin").open_tab("/design"))
+    tab.set_network(:late_request(2s))
+    tab.drag(on_plan("A1"), on_plan("C1"))
+    expect tab.count(css(".square.partition")) == 3
+    _ = placed(ann, "Drum", "B1")
+    wait(4s)
+    expect tab.count(css(".square.partition")) == 0 and tab.is_disabled("Undo")
+    expect tab.has_text(css("body"), "Drum is in the way")
+  })
+}
+
+test "an erasure doesn't overtake the slow stroke that it erases" with test_tabs {
+  play(() => {
+    admin = signed_in("admin")
+    tab = admin.open_tab("/design")
+    tab.set_network(:late_request(2s))
+    tab.drag(on_plan("A1"), on_plan("B1"))
+    tab.set_network(:ok)
+    tab.click("Erase")
+    tab.click(on_plan("A1"))
+    wait(6s)
+    expect tiles(admin, "A1 B1") == ["open", "partition"]
+  })
+}
+
+test "a designer resizes the gallery, within its limits" with test_tabs {
+  play(() => {
+    tab = signed_in("admin").open_tab("/design")
+    tab.type("Squares across", "27")
+    tab.type("Squares down", "5")
+    tab.click("Resize")
+    expect tab.is_visible("Enter a whole number from 4 to 26.")
+    tab.type("Squares across", "26")
+    tab.click("Resize")
+    expect tab.count(css(".square")) == 130 and label_of(tab, "Z5") == "Z5: noise 0"
   })
 }

@@ -39,6 +39,7 @@ pub view Shell(children: view()) in Layout {
       <nav>
         <NavLink section="" icon={icons.map} label="Floor"/>
         if @is_designer {
+          <NavLink section="design" icon={icons.pencil_ruler} label="Design"/>
           <NavLink section="people" icon={icons.users} label="People"/>
         }
       </nav>

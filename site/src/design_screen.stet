@@ -1,0 +1,133 @@
+// Where a designer paints walkways and partitions, and sees at once what they do to the noise.
+import editing { Draft }
+import icons { Icon }
+import widgets/shortcuts { Command }
+import widgets/toasts
+import ../../share/floor { Dab, Floor, Tile }
+import ../../share/soundscape { Soundscape }
+import ../../share/square { Square }
+import ../../src/design { Dimensions }
+import ../../src/gallery
+import ./dragging { Span }
+import ./floor_plan { FloorPlan, Legend }
+import ./layout { Field, Shell }
+import ./overview { Conflicts, Verdict }
+import ./strokes
+
+type Action = choose(Tile) | undo
+
+const commands: List<Command<Action>> = [
+  Command { id: :choose(:partition), label: "Partition", keys: "p" },
+  Command { id: :choose(:walkway), label: "Walkway", keys: "w" },
+  Command { id: :choose(:open), label: "Erase", keys: "e" },
+  Command { id: :undo, label: "Undo", keys: "mod+z" },
+]
+
+view DesignScreen() at "/design" in Shell {
+  live size = await Server.design.dimensions()
+  live plan = await Server.gallery.plan()
+  var brush = Tile.partition
+  var dragged: Span? = none
+  var done: List<List<Dab>> = []
+  var listener = shortcuts.Listener()
+
+  // Strokes show while they're being saved, and go again if they're refused.
+  live ground: Floor = @plan.floor.painted(Server.design.paint.pending.flat_map(call => call.args.stroke))
+  live sketch = @dragged.map(span => stroke_for(span)) else []
+  live scape = Soundscape(@ground.painted(@sketch), @plan.exhibits)
+
+  fn stroke_for(span: Span) -> List<Dab> {
+    strokes.filling(span, @brush, @ground, @plan.exhibits.map(placed => placed.square))
+  }
+
+  action paint(span: Span) {
+    overlap if running
+
+    stroke = stroke_for(span)
+    if stroke.is_empty() { return }
+    await Server.design.paint(stroke)
+    @done.push(stroke)
+  }
+
+  // While a stroke is being saved, the last one that's done isn't the one that they mean.
+  live can_undo = not @done.is_empty() and not paint.running
+
+  action undo() {
+    overlap if running
+
+    if not @can_undo { return }
+    await Server.design.paint(strokes.undoing(@done.pop() else return))
+  }
+
+  fn pick(spot: Square) {
+    occupant = @scape.reading_on(spot) else return paint(Span { from: spot, to: spot })
+    toasts.show("{occupant.exhibit.full_name()} is on {spot.name()}.")
+  }
+
+  <div
+    class="stack"
+    on.keydown={
+      match @listener.press(event, commands) {
+        some(:choose(tile)) => @brush = tile
+        some(:undo) => undo()
+        none => {}
+      }
+    }
+  >
+    <title>"Design the gallery"</title>
+    <header class="toolbar">
+      <hgroup><h1>"Design the gallery"</h1><Verdict scape={@scape}/></hgroup>
+      <Brushes brush={edit @brush}/>
+      <button disabled={not @can_undo} on.click={undo()}><Icon name={icons.undo_2}/>"Undo"</button>
+    </header>
+    <div class="workspace">
+      <div class="stack">
+        <FloorPlan
+          scape={@scape}
+          on.pick={pick(value)}
+          on.drag={@dragged = value}
+          on.drop={
+            @dragged = none
+            if value is some(span) { paint(span) }
+          }
+        />
+        <Legend/>
+      </div>
+      <aside class="stack">
+        <section class="card panel">
+          <h2>"Walkways and partitions"</h2>
+          <p class="muted">
+            "Pick a square to paint it, or drag a mouse over several. Noise crosses a walkway, but has to go around a partition. No exhibit can stand on either."
+          </p>
+        </section>
+        <Conflicts scape={@scape}/>
+        <SizeForm size={@size}/>
+      </aside>
+    </div>
+  </div>
+}
+
+view Brushes(edit brush: Tile) {
+  <div class="segmented" role="group" aria-label="Brush">
+    for command in commands key command.label {
+      :choose(tile) = command.id else continue
+      <button aria-pressed={@brush == tile} data-tip="Press {command.keys.upper_ascii()}" on.click={@brush = tile}>
+        <span class="swatch shade-0 {tile.name}"></span>
+        {command.label}
+      </button>
+    }
+  </div>
+}
+
+view SizeForm(size: Dimensions) {
+  var draft = Draft.of(size)
+
+  <form class="card panel" edits={edit @draft} key={1} on.submit={await Server.design.resize(form)}>
+    <h2>"Size"</h2>
+    <div class="pair">
+      <Field label="Squares across" type="number" value={edit @draft.width} required/>
+      <Field label="Squares down" type="number" value={edit @draft.depth} required/>
+    </div>
+    <button>"Resize"</button>
+  </form>
+}

@@ -121,3 +121,19 @@ test "a source's path is drawn around a partition" with test_tabs {
     expect label_of(tab, "B1") == "B1: partition"
   })
 }
+
+test "the report lists every exhibit, worst off first, and whom each drowns out" with test_tabs {
+  play(() => {
+    tab = joined("cy").open_tab("/report")
+    expect tab.is_visible("Exhibits are listed here once they're on the floor.")
+    _ = neighbors()
+    tab.reload()
+    expect tab.texts(css("tbody tr")) == [
+      "Ear ann A1 2 5 6 1 over",
+      "Bell bo A4 5 1 1 At its limit Ear (2)",
+      "Drum bo F1 9 20 0 20 to spare Ear (4)",
+    ]
+    tab.click("Bell")
+    expect tab.is_visible("It hears 1")
+  })
+}

@@ -32,7 +32,8 @@ view DesignScreen() at "/design" in Shell {
   var listener = shortcuts.Listener()
 
   // Strokes show while they're being saved, and go again if they're refused.
-  live ground: Floor = @plan.floor.painted(Server.design.paint.pending.flat_map(call => call.args.stroke))
+  live ground: Floor =
+    @plan.floor.painted(Server.design.paint.pending.flat_map(call => call.args.stroke))
   live sketch = @dragged.map(span => stroke_for(span)) else []
   live scape = Soundscape(@ground.painted(@sketch), @plan.exhibits)
 
@@ -66,13 +67,11 @@ view DesignScreen() at "/design" in Shell {
 
   <div
     class="stack"
-    on.keydown={
-      match @listener.press(event, commands) {
-        some(:choose(tile)) => @brush = tile
-        some(:undo) => undo()
-        none => {}
-      }
-    }
+    on.keydown={match @listener.press(event, commands) {
+      some(:choose(tile)) => @brush = tile
+      some(:undo) => undo()
+      none => {}
+    }}
   >
     <title>"Design the gallery"</title>
     <header class="toolbar">
@@ -111,7 +110,11 @@ view Brushes(edit brush: Tile) {
   <div class="segmented" role="group" aria-label="Brush">
     for command in commands key command.label {
       :choose(tile) = command.id else continue
-      <button aria-pressed={@brush == tile} data-tip="Press {command.keys.upper_ascii()}" on.click={@brush = tile}>
+      <button
+        aria-pressed={@brush == tile}
+        data-tip="Press {command.keys.upper_ascii()}"
+        on.click={@brush = tile}
+      >
         <span class="swatch shade-0 {tile.name}"></span>
         {command.label}
       </button>

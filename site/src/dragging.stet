@@ -3,8 +3,8 @@ import ../../share/square { Square }
 
 pub data Span { from: Square, to: Square }
 
-// `on.grab` comes when the pointer first leaves the square that was pressed. `on.drop` is given none
-// if the drag is canceled, or ends where it began, which the browser reports as a click.
+// `on.grab` comes when the pointer first leaves the square that was pressed. `on.drop` is given
+// none if the drag is canceled, or ends where it began, which the browser reports as a click.
 pub helper dragging(on.grab: Square, on.drag: Span, on.drop: Span?) {
   var span: Span? = none
   var has_moved = false
@@ -16,7 +16,10 @@ pub helper dragging(on.grab: Square, on.drag: Span, on.drop: Span?) {
     @span = Span { from: spot, to: spot }
     @has_moved = false
     await Window.wait_for(["pointerup"])
-    if @span is some(span) and @has_moved { on.drop(if span.from != span.to { span } else { none }) }
+    if @span is some(span) and @has_moved {
+      on.drop(if span.from != span.to { span } else { none })
+    }
+
     @span = none
   }
 

@@ -53,14 +53,20 @@ view FloorScreen(edit selected: Text = "") at "/" in Shell {
 
   <header>
     <hgroup>
-      <h1>"Gallery floor" if @trying.moved is not none { <span class="badge primary">"Preview"</span> }</h1>
+      <h1>
+        "Gallery floor"
+        if @trying.moved is not none { <span class="badge primary">"Preview"</span> }
+      </h1>
       <Verdict scape={@scape}/>
     </hgroup>
     <button class="primary" on.click={@is_adding = true}>
       <Icon name={icons.plus}/>"New exhibit"
     </button>
   </header>
-  <div class="workspace" on.keydown.escape={if @trying.target is none { select("") } else { @trying.cancel() }}>
+  <div
+    class="workspace"
+    on.keydown.escape={if @trying.target is none { select("") } else { @trying.cancel() }}
+  >
     <div class="stack">
       <FloorPlan
         scape={@scape}

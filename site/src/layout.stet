@@ -38,6 +38,7 @@ pub view Shell(children: view()) in Layout {
       <a class="brand" href="/"><Icon name={icons.audio_lines}/>"Quiet Enough"</a>
       <nav>
         <NavLink section="" icon={icons.map} label="Floor"/>
+        <NavLink section="report" icon={icons.clipboard_list} label="Report"/>
         if @is_designer {
           <NavLink section="design" icon={icons.pencil_ruler} label="Design"/>
           <NavLink section="people" icon={icons.users} label="People"/>

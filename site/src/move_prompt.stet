@@ -32,7 +32,10 @@ view Prospects(offers: Offers, is_placed: Bool) {
       </strong>
       if @good < offers.size { " It would be drowned out itself on {offers.size - @good}." }
     </p>
-    <p class="muted">"Pick any square to try it there." if is_placed { <span class="wide-only">" You can also drag it."</span> }</p>
+    <p class="muted">
+      "Pick any square to try it there."
+      if is_placed { <span class="wide-only">" You can also drag it."</span> }
+    </p>
   }
 }
 

@@ -34,7 +34,9 @@ pub view OwnExhibits(scape: Soundscape, mine: [OwnExhibit], on.select: Text) {
               <small>{own.square?.name() else "In your workshop"}</small>
             </span>
             if own.sent_back is not none { <span class="badge warning">"Sent back"</span> }
-            if scape.reading_of(own.id) is some(reading) { <StatusBadge reading={reading}/> }
+            if scape.reading_of(own.id) is some(reading) {
+              <StatusBadge excess={reading.excess()}/>
+            }
           </button>
         </li>
       }
@@ -61,7 +63,7 @@ pub view Conflicts(scape: Soundscape) {
                 <small>"{share.amount} from {share.from.full_name()}"</small>
               }
             </span>
-            <StatusBadge reading={reading}/>
+            <StatusBadge excess={reading.excess()}/>
           </a>
         </li>
       }

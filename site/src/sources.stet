@@ -19,7 +19,7 @@ pub view Sources(
       <h2>
         if is_trial { "It would hear {reading.hears}" } else { "It hears {reading.hears}" }
       </h2>
-      <span class="end"><StatusBadge reading={reading}/></span>
+      <span class="end"><StatusBadge excess={reading.excess()}/></span>
     </div>
     <Gauge reading={reading} shares={@incoming}/>
     if @incoming.is_empty() {
@@ -40,7 +40,7 @@ pub view Sources(
       for share in @outgoing key share.to.exhibit.id {
         listener = share.to.exhibit
         <ShareRow share={share} other={listener} mine={mine} on.click={on.select(listener.id)}>
-          if share.to.is_drowned() { <StatusBadge reading={share.to}/> }
+          if share.to.is_drowned() { <StatusBadge excess={share.to.excess()}/> }
         </ShareRow>
       }
     </ul>

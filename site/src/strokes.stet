@@ -3,7 +3,8 @@ import ../../share/floor { Dab, Floor, Tile }
 import ../../share/square { Square }
 import ./dragging { Span }
 
-// Paints the rectangle that has the span's ends for corners, leaving out the squares that are taken.
+// Paints the rectangle that has the span's ends for corners, leaving out the squares that are
+// taken.
 pub fn filling(span: Span, brush: Tile, ground: Floor, taken: [Square]) -> List<Dab> {
   var dabs = List<Dab>()
   for spot in ground.squares() {

@@ -1,18 +1,18 @@
 // The small pieces that stand for an exhibit, on the floor and in lists.
 import unicode
-import ../../share/soundscape { Reading }
 
 pub view Token(name: Str, is_mine: Bool = false) {
   <span class="token" class.mine={is_mine} aria-hidden="true">{initials(name)}</span>
 }
 
-pub view StatusBadge(reading: Reading) {
-  if reading.is_drowned() {
-    <span class="badge danger">"{reading.excess()} over"</span>
-  } else if reading.excess() == 0 {
+// `excess` is how far an exhibit is over its tolerance.
+pub view StatusBadge(excess: Int) {
+  if excess > 0 {
+    <span class="badge danger">"{excess} over"</span>
+  } else if excess == 0 {
     <span class="badge warning">"At its limit"</span>
   } else {
-    <span class="badge success">"{-reading.excess()} to spare"</span>
+    <span class="badge success">"{-excess} to spare"</span>
   }
 }
 

@@ -68,6 +68,9 @@ a.entry { align-items: start; color: inherit; text-decoration: none }
 .words { display: grid; flex: 1; min-width: 0; line-height: 1.3; text-align: start }
 .words strong { font-weight: 600 }
 .words small { color: var(--muted-foreground) }
+.news { display: grid; gap: .4rem; margin: 0; padding: 0; list-style: none; font-size: .825rem; line-height: 1.35 }
+.news li { margin: 0 }
+.news time { color: var(--muted-foreground); white-space: nowrap }
 
 /* Signing in */
 .sign-in { width: 100%; max-width: 24rem; margin-inline: auto }

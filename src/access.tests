@@ -13,6 +13,7 @@ test "each route keeps users apart" with scenarios {
     :shared("/_calls/account/join"),
     :shared("/_calls/reset/*"),
     :shared("/_calls/gallery/plan"),
+    :shared("/_calls/news/latest"),
   ])
 }
 

@@ -1,13 +1,14 @@
 // What a designer does to the floor. An export that takes `Staff` refuses a builder.
 import calls { Edit, Seen }
-import server/backend { Staff }
+import server/backend { Staff, Tx }
 import ../share/exhibit { Placed, Reason }
 import ../share/floor { Depth, Floor, Stroke, Width }
 import ./access
+import ./news
 import ./state { Exhibit, State }
 
 // A stroke is saved whole or not at all.
-export mutation paint(_: Staff, edit db: State, stroke: Stroke) {
+export mutation paint(_: Staff, edit db: State, edit tx: Tx, stroke: Stroke) {
   for dab in stroke {
     tile = db.floor.tile(dab.square)
       else fail calls.invalid("{dab.square.name()} is outside the gallery.")
@@ -17,6 +18,7 @@ export mutation paint(_: Staff, edit db: State, stroke: Stroke) {
   }
 
   replace_floor(edit db, db.floor.painted(stroke))
+  news.announce(edit db, edit tx, "changed the walkways or partitions")
 }
 
 pub data Dimensions { width: Width, depth: Depth }
@@ -27,9 +29,16 @@ fn Dimensions.new(ground: Floor) -> Dimensions {
 
 export query dimensions(_: Staff, db: State) -> Dimensions { Dimensions(db.floor) }
 
-export mutation resize(_: Staff, edit db: State, change: Edit<Dimensions>) -> Dimensions {
+export mutation resize(
+  _: Staff,
+  edit db: State,
+  edit tx: Tx,
+  change: Edit<Dimensions>,
+) -> Dimensions {
   size = change.over(Dimensions(db.floor))
+  if size == Dimensions(db.floor) { return size }
   replace_floor(edit db, Floor { ..db.floor, width: size.width, depth: size.depth })
+  news.announce(edit db, edit tx, "made the gallery {size.width} by {size.depth}")
   size
 }
 
@@ -43,9 +52,16 @@ fn replace_floor(edit db: State, ground: Floor) {
 
 // Returns an exhibit to its builder's workshop, where they see the reason until they place it
 // again.
-export mutation send_back(designer: Staff, edit db: State, seen: Seen<Placed>, reason: Reason) {
+export mutation send_back(
+  designer: Staff,
+  edit db: State,
+  edit tx: Tx,
+  seen: Seen<Placed>,
+  reason: Reason,
+) {
   id = seen.value.id
   saved = access.exhibit_to_send_back(db, designer, id)
   seen.check_unchanged(access.shown(db, id, saved) else panic("it's on the floor"))
   db.exhibits.put(id, Exhibit { ..saved, square: none, sent_back: reason })
+  news.announce(edit db, edit tx, "sent {saved.details.name} back to its builder")
 }

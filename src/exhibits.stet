@@ -4,6 +4,7 @@ import server/backend { Tx, User }
 import ../share/exhibit { Details }
 import ../share/square { Square }
 import ./access
+import ./news
 import ./state { Exhibit, State }
 
 pub data OwnExhibit { key id: Text, details: Details, square: Square?, sent_back: Text? }
@@ -28,6 +29,15 @@ export mutation update(edit db: State, edit tx: Tx, id: Text, change: Edit<Detai
   saved = access.own_exhibit(db, tx.user_id, id)
   details = change.over(saved.details)
   db.exhibits.put(id, Exhibit { ..saved, details })
+  if saved.square is not none and details != saved.details {
+    Details { name, noise, tolerance } = details
+    news.announce(
+      edit db,
+      edit tx,
+      "edited {name}, which now makes {noise} and tolerates {tolerance}",
+    )
+  }
+
   details
 }
 
@@ -36,4 +46,7 @@ export mutation delete(edit db: State, edit tx: Tx, seen: Seen<OwnExhibit>) {
   saved = access.own_exhibit(db, tx.user_id, id)
   seen.check_unchanged(OwnExhibit(id, saved))
   db.exhibits.remove(id)
+  if saved.square is not none {
+    news.announce(edit db, edit tx, "took {saved.details.name} off the floor")
+  }
 }

@@ -4,6 +4,7 @@ import server/backend { Tx }
 import ../share/forecast
 import ../share/square { Square }
 import ./access
+import ./news
 import ./state { Exhibit, State }
 
 pub data Move {
@@ -19,12 +20,21 @@ export mutation move(edit db: State, edit tx: Tx, id: Text, wanted: Move) {
   check_free(db, wanted.to)
   check_warned(db, id, saved, wanted)
   db.exhibits.put(id, Exhibit { ..saved, square: wanted.to, sent_back: none })
+  (name, to) = (saved.details.name, wanted.to.name())
+  deed = if wanted.from is some(from) {
+    "moved {name} from {from.name()} to {to}"
+  } else {
+    "placed {name} on {to}"
+  }
+
+  news.announce(edit db, edit tx, deed)
 }
 
 export mutation take_off(edit db: State, edit tx: Tx, id: Text, from: Square) {
   saved = access.own_exhibit(db, tx.user_id, id)
   check_still_at(saved, from)
   db.exhibits.put(id, Exhibit { ..saved, square: none })
+  news.announce(edit db, edit tx, "took {saved.details.name} off the floor")
 }
 
 fn check_still_at(saved: Exhibit, seen: Square?) {

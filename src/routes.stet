@@ -6,6 +6,7 @@ import ./account_mail
 import ./design
 import ./exhibits
 import ./gallery
+import ./news
 import ./people
 import ./placing
 import ./reset
@@ -24,6 +25,7 @@ pub fn add(edit router: backend.Router) {
   design.add_routes(edit router)
   exhibits.add_routes(edit router)
   gallery.add_routes(edit router)
+  news.add_routes(edit router)
   people.add_routes(edit router)
   placing.add_routes(edit router)
   reset.add_routes(edit router)

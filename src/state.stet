@@ -35,11 +35,14 @@ pub ExhibitIndexes is store.Indexes<Text, Exhibit> {
   }
 }
 
+pub data Announcement { id: Text, at: Moment, user_id: Text, deed: Text }
+
 pub type State {
   // By user id. Show these to others, and not email addresses.
   pub names: store.Table<Text, UserName> = store.Table(),
   pub exhibits: store.Table<Text, Exhibit, store.InMemory, ExhibitIndexes> = store.Table(),
   pub floor: Floor = Floor {},
+  pub news: List<Announcement> = [],  // Only the last few are kept, oldest first.
 }
 
 pub State is store.Tables
@@ -70,7 +73,7 @@ pub State is saved_state.Stored {
   // This runs after every change, whichever mutation made it. If a rule is broken, nothing is
   // saved. Each `proved require` has `stet prove` show that no mutation can break that rule.
   fn rules(before: State, after: State, edit tx: saved_state.Tx) {
-    State { names, exhibits, floor: _ } = after
+    State { names, exhibits, floor: _, news: _ } = after
     is_designer = tx.role >= Role.designer.rank()
 
     only_own_name = names.all_changes(before.names, (member_id, _, _) => member_id == tx.user_id)

@@ -5,13 +5,14 @@ import ../../share/square { Square }
 import ../../src/account
 import ../../src/exhibits
 import ../../src/gallery
+import ../../src/news
 import ./exhibit_actions { BuilderActions, DesignerActions }
 import ./exhibit_card { ExhibitCard }
 import ./exhibit_forms { NewExhibitDialog }
 import ./floor_plan { FloorPlan, Legend }
 import ./layout { Shell }
 import ./move_prompt { MovePrompt }
-import ./overview { Conflicts, OwnExhibits, Verdict }
+import ./overview { Conflicts, LatestChanges, OwnExhibits, Verdict }
 import ./sources { Sources }
 import ./trial { trial }
 
@@ -19,6 +20,7 @@ import ./trial { trial }
 view FloorScreen(edit selected: Text = "") at "/" in Shell {
   live plan = await Server.gallery.plan()
   live mine = await Server.exhibits.mine()
+  live latest = await Server.news.latest()
   live my_name = await Server.account.my_name()
   live is_designer = await Server.account.is_designer()
   live own_ids = @mine.map(it => it.id)
@@ -114,6 +116,7 @@ view FloorScreen(edit selected: Text = "") at "/" in Shell {
       } else {
         <OwnExhibits scape={@scape} mine={@mine} on.select={select(value)}/>
         <Conflicts scape={@scape}/>
+        <LatestChanges items={@latest}/>
       }
       if @reading is some(reading) {
         <Sources

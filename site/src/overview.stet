@@ -1,6 +1,8 @@
 // How the gallery is doing as a whole.
+import widgets/relative_time { RelativeTime }
 import ../../share/soundscape { Soundscape }
 import ../../src/exhibits { OwnExhibit }
+import ../../src/news
 import ./token { StatusBadge, Token }
 
 pub view Verdict(scape: Soundscape) {
@@ -66,6 +68,18 @@ pub view Conflicts(scape: Soundscape) {
             <StatusBadge excess={reading.excess()}/>
           </a>
         </li>
+      }
+    </ul>
+  </section>
+}
+
+pub view LatestChanges(items: [news.Item]) {
+  if items.is_empty() { return }
+  <section class="card panel" id="news">
+    <h2>"Latest changes"</h2>
+    <ul class="news">
+      for item in items {
+        <li><span>{item.text}</span>" "<RelativeTime at={item.at} is_past={true}/></li>
       }
     </ul>
   </section>

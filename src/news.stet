@@ -1,0 +1,29 @@
+// The latest changes to the floor, so that a builder can tell why it has become louder. Everyone
+// reads these, so nothing that happens in a workshop is announced.
+import server/backend { Tx, User }
+import ./account
+import ./state { Announcement, State }
+
+const most_kept = 8
+
+pub data Item { key id: Text, at: Moment, text: Text }
+
+// Newest first.
+export query latest(_: User, db: State) -> List<Item> {
+  db.news.reversed().map(saved => Item {
+    id: saved.id,
+    at: saved.at,
+    text: "{account.name_of(db, saved.user_id)} {saved.deed}",
+  })
+}
+
+// `deed` follows the user's name, as in "moved Drum from A1 to B2".
+pub fn announce(edit db: State, edit tx: Tx, deed: Str) {
+  // A run of a designer's strokes would otherwise push out everything else.
+  if db.news.last() is some(last) and last.user_id == tx.user_id and last.deed == deed {
+    _ = db.news.pop()
+  }
+
+  db.news.push(Announcement { id: tx.new_id(), at: tx.now, user_id: tx.user_id, deed })
+  if db.news.size > most_kept { _ = db.news.remove(0) }
+}

@@ -1,0 +1,84 @@
+import calls { Edit, Seen }
+import test_tabs { css }
+import server/scenarios { TestClient, wait }
+import ../share/exhibit { Details }
+import ../share/square { at }
+import ./account { joined, signed_in }
+import ./design { Dimensions, stroke_over }
+import ./exhibits
+import ./gallery
+import ./main { play }
+import ./placing { Move, placed }
+
+with scenarios
+
+fn headlines(reader: TestClient) -> List<Text> {
+  reader.send(Server.news.latest()).map(item => item.text)
+}
+
+fn set_noise(builder: TestClient, noise: Int) {
+  own = copy builder.send(Server.exhibits.mine())[0]
+  _ = builder.send(Server.exhibits.update(own.id, Edit.of(own.details, Details {
+    ..own.details,
+    noise,
+  })))
+}
+
+fn delete_first(builder: TestClient) {
+  builder.send(Server.exhibits.delete(Seen.of(builder.send(Server.exhibits.mine())[0])))
+}
+
+test "what a builder does on the floor is announced, and not what they do in their workshop" {
+  play(() => {
+    ann = joined("ann")
+    drum = placed(ann, "Drum", "A1")
+    ann.send(Server.placing.move(drum, Move { from: at("A1"), to: at("B2") }))
+    set_noise(ann, 7)
+    ann.send(Server.placing.take_off(drum, at("B2")))
+    set_noise(ann, 9)
+    delete_first(ann)
+    _ = placed(ann, "Bell", "C3")
+    delete_first(ann)
+    expect headlines(joined("bo")).reversed() == [
+      "ann placed Drum on A1",
+      "ann moved Drum from A1 to B2",
+      "ann edited Drum, which now makes 7 and tolerates 0",
+      "ann took Drum off the floor",
+      "ann placed Bell on C3",
+      "ann took Bell off the floor",
+    ]
+  })
+}
+
+test "only the last eight changes are kept" {
+  play(() => {
+    ann = joined("ann")
+    for row in 1..=9 { _ = placed(ann, "Drum", "A{row}") }
+    expect headlines(ann).size == 8 and headlines(ann).last() == "ann placed Drum on A2"
+  })
+}
+
+test "the overview has a designer's changes, with a run of strokes as one" with test_tabs {
+  play(() => {
+    (ann, admin) = (joined("ann"), signed_in("admin"))
+    _ = placed(ann, "Drum", "A1")
+    wait(2h)
+    for name in ["B1", "B2"] {
+      admin.send(Server.design.paint(stroke_over(name, :partition)))
+    }
+
+    admin.send(
+      Server.design.send_back(Seen.of(admin.send(Server.gallery.plan()).exhibits[0]), "No.")
+    )
+    size = admin.send(Server.design.dimensions())
+    _ = admin.send(Server.design.resize(Edit.of(size, Dimensions { width: 9, depth: 5 })))
+    tab = ann.open_tab("/")
+    expect tab.texts(css("#news li span")) == [
+      "Admin made the gallery 9 by 5",
+      "Admin sent Drum back to its builder",
+      "Admin changed the walkways or partitions",
+      "ann placed Drum on A1",
+    ]
+    expect tab.texts(css("#news time")).last() == "2 hours ago"
+  })
+}

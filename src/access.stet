@@ -33,7 +33,7 @@ pub fn own_exhibit(db: State, user_id: Str, id: Str) -> Exhibit {
   saved = db.exhibits.get(id) else fail calls.not_found(gone)
   if saved.builder_id == user_id { return saved }
   if saved.square is none { fail calls.not_found(gone) }
-  fail calls.forbidden("Only its builder can change {saved.details.name}.")
+  fail calls.forbidden("Only its builder can change that exhibit.")
 }
 
 // Even to a designer, an exhibit in a workshop doesn't exist.

@@ -1,9 +1,14 @@
 import server/access_test { Customer }
 import server/scenarios { anonymous }
 import server/two_worlds
+import ../share/exhibit { Details }
+import ../share/square { at }
 import ./account { joined, signed_in }
+import ./design { stroke_over }
+import ./exhibits
 import ./main { play }
 import ./people { invited }
+import ./placing { Move, built, placed }
 
 // This fails if a user can see or change what's another's, or use what's only for designers. It
 // finds each export by itself. What the app is meant to share is listed here.
@@ -29,6 +34,22 @@ test "only designers can tell what a builder's email address is" with scenarios 
       () => admin.post_call(Server.people.invite("Ann", "ann@example.com", :builder)),
       () => admin.post_call(Server.people.invite("Ann", "amy@example.com", :builder)),
     )
+    _ = bo.post_call(Server.design.paint(stroke_over("A1", :walkway)))
+  })
+}
+
+test "nobody can tell what's in a builder's workshop, not even an admin" with scenarios {
+  set_time_limit(5m)
+  two_worlds.run(play, worlds => {
+    (ann, bo, admin) = (joined("ann"), joined("bo"), signed_in("admin"))
+    _ = worlds.secretly_either(
+      owner: ann,
+      outsiders: [bo, admin, anonymous()],
+      () => ann.post_call(Server.exhibits.add(Details { name: "Drum", noise: 9, tolerance: 50 })),
+      () => ann.post_call(Server.exhibits.add(Details { name: "Ear", noise: 0, tolerance: 0 })),
+    )
+    _ = placed(bo, "Bell", "B2", noise: 9)
+    admin.send(Server.design.paint(stroke_over("A1", :walkway)))
   })
 }
 
@@ -45,6 +66,15 @@ fn set_up_users(name: Str) -> Customer {
   expect signed_out.post("/_calls/sign_out", "").status() == 204
   ((clerk, _), (leaver, leaver_id)) =
     (invited("clerk-{name}", :designer), invited("left-{name}", :designer))
+
+  // The two users share a floor, so each has a column of their own.
+  column = if name == access_test.names[0] { "A" } else { "B" }
+  _ = (built(user, "{name}'s harp"), built(leaver, "{name}'s gong"))
+  drum = placed(user, "{name}'s drum", "{column}1")
+  user.send(Server.placing.move(drum, Move { from: at("{column}1"), to: at("{column}3") }))
+  admin.send(Server.design.paint(stroke_over("{column}4", :walkway)))
+  admin.send(Server.design.paint(stroke_over("{column}5", :partition)))
+  user.send(Server.placing.take_off(placed(user, "{name}'s bell", "{column}2"), at("{column}2")))
   Customer {
     people: [user],
     staff: [copy admin, copy clerk],  // They may see every user's data.

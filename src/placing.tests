@@ -57,7 +57,7 @@ test "nobody else can move an exhibit, not even an admin" {
     ann.send(Server.placing.move(drum, onto("A1")))
     shove = Server.placing.move(drum, Move { from: at("A1"), to: at("B1") })
     for other in [joined("bo"), signed_in("admin")] {
-      expect other.send(shove) fails e and e.message == "Only its builder can change Drum."
+      expect other.send(shove) fails e and e.message == "Only its builder can change that exhibit."
       expect other.send(Server.placing.take_off(drum, at("A1"))) fails e and e.kind is :forbidden
     }
 

@@ -73,6 +73,9 @@ a.entry { align-items: start; color: inherit; text-decoration: none }
 .news time { color: var(--muted-foreground); white-space: nowrap }
 
 /* Signing in */
+main:has(> .welcome) { padding-inline: max(1rem, 50vw - 31rem) }
+.welcome { display: grid; grid-template-columns: repeat(auto-fit, minmax(min(100%, 20rem), 1fr)); gap: 2rem 3rem; align-items: center; min-height: 80dvh }
+.welcome h1 { font-size: 2.4rem }
 .sign-in { width: 100%; max-width: 24rem; margin-inline: auto }
 .signed-out { visibility: hidden }
 .sign-in-again { width: 26rem; border: 0; background: none; box-shadow: none }

@@ -77,7 +77,9 @@ view DesignScreen() at "/design" in Shell {
     <header class="toolbar">
       <hgroup><h1>"Design the gallery"</h1><Verdict scape={@scape}/></hgroup>
       <Brushes brush={edit @brush}/>
-      <button disabled={not @can_undo} on.click={undo()}><Icon name={icons.undo_2}/>"Undo"</button>
+      <button disabled={not @can_undo} aria-label="Undo" on.click={undo()}>
+        <Icon name={icons.undo_2}/><span class="wide-only">"Undo"</span>
+      </button>
     </header>
     <div class="workspace">
       <div class="stack">

@@ -1,10 +1,11 @@
+import calls { Edit }
 import test_tabs { BrowserTab, css }
 import server/scenarios { TestClient, anonymous, becomes_true }
 import ../share/square { at }
 import ./account { joined, signed_in }
-import ./design { stroke_over }
+import ./design { Dimensions, stroke_over }
 import ./main { play }
-import ./placing { built, placed }
+import ./placing { Move, built, placed }
 
 with scenarios
 
@@ -135,5 +136,43 @@ test "the report lists every exhibit, worst off first, and whom each drowns out"
     ]
     tab.click("Bell")
     expect tab.is_visible("It hears 1")
+  })
+}
+
+test "a crowded gallery of the largest size names only the worst few" with test_tabs {
+  set_time_limit(3m)
+  play(() => {
+    (ann, admin) = (joined("ann"), signed_in("admin"))
+    size = admin.send(Server.design.dimensions())
+    _ = admin.send(Server.design.resize(Edit.of(size, Dimensions { width: 26, depth: 20 })))
+    var ids = List<Text>()
+    for column in ["A", "M", "Z"] {
+      for row in 1..=20 {
+        id = built(ann, "Jet {column}{row}", noise: 99)
+        ann.send(Server.placing.move(id, Move {
+          from: none,
+          to: at("{column}{row}"),
+          warned_of: ids,
+        }))
+
+        ids.push(id)
+      }
+    }
+
+    tab = ann.open_tab("/")
+    expect tab.is_visible("60 of 60 exhibits drowned out")
+
+    // The other 59 are 100 + (240 + 100) + (260 + 100) squares from M10 in all, so it hears 5041.
+    expect tab.texts(css("#conflicts li:first-child small")) == [
+      "98 from ann's Jet M9",
+      "98 from ann's Jet M11",
+      "97 from ann's Jet M8",
+      "4748 from 56 others",
+    ]
+    tab.click(on_plan("A1"))
+    tab.click(on_plan("B1"))
+    expect tab.is_visible(
+      "On B1 it would bother ann's Jet A2, ann's Jet A3, ann's Jet A4 and 56 more."
+    )
   })
 }

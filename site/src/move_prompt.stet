@@ -59,8 +59,9 @@ view Decision(own: OwnExhibit, placed: Placed, trying: trial) {
   if trying.bothered.is_empty() {
     <p class="success"><strong>"On {@where_to} it would bother nobody."</strong></p>
   } else {
-    names = trying.bothered.map(it => it.full_name()).join(", ")
-    <p class="danger"><strong>"On {@where_to} it would bother {names}."</strong></p>
+    <p class="danger">
+      <strong>"On {@where_to} it would bother {names_of(trying.bothered)}."</strong>
+    </p>
   }
   <div class="row">
     if trying.bothered.is_empty() {
@@ -70,4 +71,10 @@ view Decision(own: OwnExhibit, placed: Placed, trying: trial) {
     }
     <button on.click={trying.cancel()}>"Cancel"</button>
   </div>
+}
+
+fn names_of(bothered: [Placed]) -> Text {
+  named = min(bothered.size, 3)
+  names = bothered[..named].map(it => it.full_name()).join(", ")
+  if named == bothered.size { names } else { "{names} and {bothered.size - named} more" }
 }

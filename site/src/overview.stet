@@ -1,6 +1,6 @@
 // How the gallery is doing as a whole.
 import widgets/relative_time { RelativeTime }
-import ../../share/soundscape { Soundscape }
+import ../../share/soundscape { Share, Soundscape }
 import ../../src/exhibits { OwnExhibit }
 import ../../src/news
 import ./token { StatusBadge, Token }
@@ -61,9 +61,7 @@ pub view Conflicts(scape: Soundscape) {
           <a class="entry" href="/?selected={reading.exhibit.id}">
             <span class="words">
               <strong>{reading.exhibit.full_name()}</strong>
-              for share in scape.shares_to(reading) key share.from.id {
-                <small>"{share.amount} from {share.from.full_name()}"</small>
-              }
+              <Culprits shares={scape.shares_to(reading)}/>
             </span>
             <StatusBadge excess={reading.excess()}/>
           </a>
@@ -71,6 +69,19 @@ pub view Conflicts(scape: Soundscape) {
       }
     </ul>
   </section>
+}
+
+// Names the loudest three, and adds up the rest.
+view Culprits(shares: [Share]) {
+  named = min(shares.size, 3)
+  rest = shares[named..]
+
+  for share in shares[..named] key share.from.id {
+    <small>"{share.amount} from {share.from.full_name()}"</small>
+  }
+  if not rest.is_empty() {
+    <small>"{rest.sum(share => share.amount)} from {rest.size.with_noun("other", "others")}"</small>
+  }
 }
 
 pub view LatestChanges(items: [news.Item]) {

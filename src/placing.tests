@@ -255,3 +255,13 @@ test "dragging tries a move, but only of one's own exhibit, and Escape backs out
     expect tab.is_visible("Your exhibits")
   })
 }
+
+test "taking an exhibit off the floor ends its preview" with test_tabs {
+  play(() => {
+    bo = joined("bo")
+    tab = bo.open_tab("/?selected={placed(bo, "Drum", "H5")}")
+    tab.click(on_plan("K7"))
+    tab.click("Take off the floor")
+    expect tab.is_visible("Nothing is on the floor yet.")
+  })
+}

@@ -14,16 +14,20 @@ pub table Fit | words: Str {
 
 pub type Offers = Map<Square, Fit>
 
+// An attempt lapses once its exhibit is no longer where it started `from`.
+data Attempt { id: Text, from: Square?, to: Square }
+
 // `own` is the selected exhibit, if that's one of the user's.
 pub helper trial(plan: Plan, own: OwnExhibit?, builder: Str) {
-  var tried: (Text, Square)? = none
+  var tried: Attempt? = none
   live others = forecast.without(own?.id else "", plan.floor, plan.exhibits)
 
   // The square that they've picked for it, even if that isn't free.
-  pub live target: Square? = if @tried is some((id, spot))
+  pub live target: Square? = if @tried is some(Attempt { id, from, to })
       and own?.id == id
-      and own?.square != spot {
-    spot
+      and own?.square == from
+      and from != to {
+    to
   } else {
     none
   }
@@ -49,7 +53,10 @@ pub helper trial(plan: Plan, own: OwnExhibit?, builder: Str) {
 
   pub live offers: Offers = own.map(mover => offers_for(mover, @others)) else Map()
 
-  pub fn try_on(id: Str, spot: Square) { @tried = (Text(id), spot) }
+  pub fn try_on(id: Str, spot: Square) {
+    from = plan.exhibits.first_where(placed => placed.id == id)?.square
+    @tried = Attempt { id, from, to: spot }
+  }
 
   pub fn cancel() { @tried = none }
 }

@@ -8,7 +8,9 @@ import ./state { Exhibit, State }
 
 // The exhibits that everyone who is signed in may see, oldest first.
 pub fn on_floor(db: State) -> List<Placed> {
-  db.exhibits.all().to_list().filter_map(((id, saved)) => shown(db, id, saved))
+  // The index leaves out the workshops, so this never reads more rows than the floor has squares.
+  rows = db.exhibits.all_by(it => it.square).to_list()
+  rows.filter_map(((id, saved)) => shown(db, id, saved)).sorted_by(placed => placed.id)
 }
 
 // An exhibit as everyone sees it, or none if it's in a workshop.

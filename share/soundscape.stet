@@ -24,6 +24,14 @@ pub type Soundscape {
   // Every exhibit has a reading, which is just what the brief says.
   claim @readings.map(reading => reading.exhibit) == @exhibits
   claim every reading in @readings { reading.hears == heard(@ground, @exhibits, reading.exhibit) }
+  // Every exhibit is a source, whose noise has spread as the brief says.
+  claim @sources.map(source => source.exhibit) == @exhibits
+  claim every source in @sources {
+    every spot: Square {
+      source.sound.at(spot)
+        == reaching(@ground, source.exhibit.square, source.exhibit.details.noise, spot)
+    }
+  }
 
 pub fn Soundscape.new(ground: Floor, exhibits: [Placed]) -> Soundscape {
   claim result.ground == ground and result.exhibits == exhibits
@@ -47,6 +55,9 @@ fn Source.amount_at(self, listener: Placed) -> Int {
 
 // What a visitor would hear on a square, from every exhibit.
 pub fn Soundscape.level_at(self, spot: Square) -> Int {
+  claim result
+    == @exhibits.sum(placed => reaching(@ground, placed.square, placed.details.noise, spot))
+
   @sources.sum(source => source.sound.at(spot))
 }
 

@@ -45,3 +45,14 @@ test "shares are listed loudest first, without those that fade on the way" {
     == ["Bell 4", "Ear 3"]
   expect scape.shares_from("Ear").is_empty()
 }
+
+test "the shares that are listed for an exhibit add up to what it hears" (
+  machines: List<(Square, Points)>,
+) {
+  var exhibits = List<Placed>()
+  for i, (spot, noise) in machines { exhibits.push(standing("{i}", spot.name(), noise, 0)) }
+  scape = Soundscape(Floor { width: 26, depth: 20 }, exhibits)
+  for reading in scape.readings {
+    expect scape.shares_to(reading).sum(share => share.amount) == reading.hears
+  }
+}

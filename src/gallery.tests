@@ -119,6 +119,7 @@ test "a source's path is drawn around a partition" with test_tabs {
     expect tab.attribute(css(".paths polyline:last-child"), "points")
       == "5,0 5,1 4,1 3,1 2,1 1,1 0,1 0,0"
     expect (tab.attribute(css(".gauge span:first-child"), "style") else "").contains("40%")
+    expect (tab.attribute(css(".gauge i"), "style") else "").contains("100%")
     expect label_of(tab, "B1") == "B1: partition"
   })
 }

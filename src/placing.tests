@@ -194,6 +194,7 @@ test "trying a square shows what would happen, and saves nothing until it's conf
     expect places(bo) == ["G1"] and tab.is_visible("It hears 1")
     expect tab.is_visible("It would bother nobody on 229 free squares.")
     tab.click(on_plan("B1"))
+    expect tab.count(css(".square .mine")) == 1  // The preview leaves no copy on G1.
     tab.click("Move to B1 anyway")
     expect places(bo) == ["B1"] and tab.is_visible("2 of 2 exhibits drowned out")
   })

@@ -12,9 +12,31 @@
 /* The frame */
 .shell > main { max-width: none; padding-top: 1.5rem }
 .shell > :is(header, main) { padding-inline: max(1rem, 2.5vw, 50vw - 50rem) }
+
+.error-page {
+  display: grid;
+  justify-items: center;
+  gap: 1rem;
+  padding: 4rem 1rem;
+  text-align: center;
+}
+
 h1 { font-size: 1.9rem }
-h1 .badge { margin-inline-start: .75rem; font-family: var(--font-sans); letter-spacing: 0; vertical-align: middle }
-.workspace { display: grid; grid-template-columns: minmax(0, 1fr) 21.5rem; gap: 1.25rem; align-items: start }
+
+h1 .badge {
+  margin-inline-start: .75rem;
+  font-family: var(--font-sans);
+  letter-spacing: 0;
+  vertical-align: middle;
+}
+
+.workspace {
+  display: grid;
+  grid-template-columns: minmax(0, 1fr) 21.5rem;
+  gap: 1.25rem;
+  align-items: start;
+}
+
 @media (max-width: 60rem) { .workspace { grid-template-columns: minmax(0, 1fr) } }
 
 /* The floor's colors, which its key shares */
@@ -33,7 +55,14 @@ h1 .badge { margin-inline-start: .75rem; font-family: var(--font-sans); letter-s
 }
 
 /* A square where the selected exhibit would bother nobody */
-.offer { flex: none; width: .875rem; height: .875rem; border: 2px solid var(--quiet); border-radius: 50% }
+.offer {
+  flex: none;
+  width: .875rem;
+  height: .875rem;
+  border: 2px solid var(--quiet);
+  border-radius: 50%;
+}
+
 .offer.good { background: var(--quiet); box-shadow: 0 0 0 2px var(--card) }
 
 /* An exhibit */
@@ -51,30 +80,76 @@ h1 .badge { margin-inline-start: .75rem; font-family: var(--font-sans); letter-s
   font-weight: 700;
 }
 
-.token.mine { border-color: var(--primary); background: var(--primary); color: var(--primary-foreground) }
-.swatch { position: relative; flex: none; width: 1.1rem; height: 1.1rem; border: 1px solid var(--border) }
+.token.mine {
+  border-color: var(--primary);
+  background: var(--primary);
+  color: var(--primary-foreground);
+}
+
+.swatch {
+  position: relative;
+  flex: none;
+  width: 1.1rem;
+  height: 1.1rem;
+  border: 1px solid var(--border);
+}
 
 /* The panels beside the floor */
-.panel { display: grid; grid-template-columns: minmax(0, 1fr); gap: .6rem; padding: 1rem; overflow-wrap: anywhere }
+.panel {
+  display: grid;
+  grid-template-columns: minmax(0, 1fr);
+  gap: .6rem;
+  padding: 1rem;
+  overflow-wrap: anywhere;
+}
+
 .panel h2 { margin: 0; font-size: 1.2rem }
 .panel p { margin: 0; font-size: .875rem }
 .entries { margin: 0 -.5rem; padding: 0; list-style: none }
 .entries:empty { display: none }
 .entries li { margin: 0 }
-.entry { display: flex; align-items: center; gap: .65rem; width: 100%; padding: .4rem .5rem; border-radius: var(--radius) }
+
+.entry {
+  display: flex;
+  align-items: center;
+  gap: .65rem;
+  width: 100%;
+  padding: .4rem .5rem;
+  border-radius: var(--radius);
+}
+
 a.entry { align-items: start; color: inherit; text-decoration: none }
 .entry:is(a, button):hover { background: var(--muted) }
 .entry .badge { flex: none }
 .words { display: grid; flex: 1; min-width: 0; line-height: 1.3; text-align: start }
 .words strong { font-weight: 600 }
 .words small { color: var(--muted-foreground) }
-.news { display: grid; gap: .4rem; margin: 0; padding: 0; list-style: none; font-size: .825rem; line-height: 1.35 }
+
+.news {
+  display: grid;
+  gap: .4rem;
+  margin: 0;
+  padding: 0;
+  list-style: none;
+  font-size: .825rem;
+  line-height: 1.35;
+}
+
 .news li { margin: 0 }
 .news time { color: var(--muted-foreground); white-space: nowrap }
 
 /* Signing in */
-main:has(> .welcome) { padding-inline: max(1rem, 50vw - 31rem) }
-.welcome { display: grid; grid-template-columns: repeat(auto-fit, minmax(min(100%, 20rem), 1fr)); gap: 2rem 3rem; align-items: center; min-height: 80dvh }
+.welcome {
+  display: grid;
+  grid-template-columns: repeat(auto-fit, minmax(min(100%, 20rem), 1fr));
+  gap: 2rem 3rem;
+  align-items: center;
+  max-width: 64rem;
+  min-height: 92dvh;
+  margin-inline: auto;
+  padding: 2rem 1rem;
+}
+
 .welcome h1 { font-size: 2.4rem }
 .sign-in { width: 100%; max-width: 24rem; margin-inline: auto }
 .signed-out { visibility: hidden }

@@ -21,7 +21,9 @@ view ErrorPage(error: CallError) at else in Lobby {
   if error.kind is :signed_out and not Server.session_ended {
     <Welcome/>
   } else {
-    <h1>{error.message}</h1>
-    <a href="/">"Go to the floor"</a>
+    <div class="error-page">
+      <h1>{error.message}</h1>
+      <a href="/">"Go to the floor"</a>
+    </div>
   }
 }

@@ -40,11 +40,23 @@
 
 .square.partition { box-shadow: none }
 .square:hover, .square:focus-visible { outline: 2px solid var(--primary); outline-offset: -2px }
-.square :global(.token) { position: absolute; inset: 7%; z-index: 2; width: auto; height: auto; font-size: 1em }
+
+.square :global(.token) {
+  position: absolute;
+  inset: 7%;
+  z-index: 2;
+  width: auto;
+  height: auto;
+  font-size: 1em;
+}
+
 .square .excess { position: absolute; top: -12%; right: -16%; z-index: 3 }
 .square > :global(*) { pointer-events: none }
 .level { font-size: .85em; opacity: .72 }
-.square[aria-current] :global(.token) { box-shadow: 0 0 0 2px var(--card), 0 0 0 5px var(--primary) }
+
+.square[aria-current] :global(.token) {
+  box-shadow: 0 0 0 2px var(--card), 0 0 0 5px var(--primary);
+}
 
 .paths {
   position: absolute;
@@ -59,7 +71,15 @@
   pointer-events: none;
 }
 
-.legend { display: flex; flex-wrap: wrap; gap: .5rem 1.1rem; margin: 0; padding: 0 0 0 1.25rem; font-size: .8rem }
+.legend {
+  display: flex;
+  flex-wrap: wrap;
+  gap: .5rem 1.1rem;
+  margin: 0;
+  padding: 0 0 0 1.25rem;
+  font-size: .8rem;
+}
+
 .legend :global(li) { display: flex; align-items: center; gap: .4rem; margin: 0 }
 .scale { display: flex; overflow: hidden; border: 1px solid var(--border); border-radius: 4px }
 .scale span { min-width: 1.9rem; font-size: .7rem; text-align: center }

@@ -1,4 +1,10 @@
-.move { display: grid; gap: .5rem; padding: .75rem; border-radius: var(--radius); background: var(--muted) }
+.move {
+  display: grid;
+  gap: .5rem;
+  padding: .75rem;
+  border-radius: var(--radius);
+  background: var(--muted);
+}
 
 /* Here the panel is below the floor, so the question is held where it can be seen. */
 @media (max-width: 60rem) {

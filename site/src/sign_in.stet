@@ -7,7 +7,7 @@ import ./poster { Poster }
 
 // What a visitor sees.
 pub view Welcome() {
-  <div class="welcome">
+  <main class="welcome">
     <div class="stack">
       <h1>"A Quiet Enough Gallery"</h1>
       <p class="muted">
@@ -16,7 +16,7 @@ pub view Welcome() {
       <Poster/>
     </div>
     <SignInForm/>
-  </div>
+  </main>
 }
 
 view SignInForm() {

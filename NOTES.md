@@ -24,7 +24,7 @@ The brief leaves these open. Each has the answer that the app gives today.
 - Two exhibits never end up on one square.
 - No exhibit ever stands on a walkway, in a partition or outside the gallery, whichever of them came first.
 - Nobody's move bothers an exhibit that they weren't warned of.
-- A screen that's out of date never overwrites what someone has changed since.
+- A change is refused if what it would replace is no longer what the person saw.
 
 ### Noise
 - Noise loses a point for each square of its shortest path around the partitions, and never goes below zero.

@@ -24,7 +24,7 @@ It shows these for every mutation, trusting Stet's store. They're also checked o
 
 - Two exhibits are never on one square.
 - No exhibit is put on a walkway, on a partition or outside the gallery, and no change to the floor leaves one there.
-- Only its builder adds, moves, edits or deletes an exhibit. All that a designer can do to it is take it off the floor, with a reason.
+- Only its builder adds, moves, edits or deletes an exhibit. All that a designer can do to it is take it off the floor and leave a note on it.
 - Only a designer or an admin changes the floor.
 
 ## What's only tested

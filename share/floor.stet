@@ -1,5 +1,6 @@
 // The gallery's floor, as the designer has laid it out.
 import json { Json }
+import ./floor_rule { can_stand_on, is_inside, is_painted, marking }
 import ./square { Square, max_columns, max_rows, max_squares }
 
 pub type Tile = open | walkway | partition
@@ -21,11 +22,17 @@ pub Floor is Json
 
 // It's none for a square that's outside the gallery.
 pub fn Floor.tile(self, spot: Square) -> Tile? {
+  claim if is_inside(self, spot) { result == marking(self, spot) } else { result is none }
+
   if spot.column < @width and spot.row < @depth { @tiles[spot.index()] } else { none }
 }
 
 // Whether an exhibit may stand there, if no other does.
-pub fn Floor.is_open(self, spot: Square) -> Bool { @tile(spot) is some(:open) }
+pub fn Floor.is_open(self, spot: Square) -> Bool {
+  claim result == can_stand_on(self, spot)
+
+  @tile(spot) is some(:open)
+}
 
 // Every square of the gallery, a row at a time.
 pub fn Floor.squares(self) -> List<Square> {
@@ -47,6 +54,8 @@ pub data Dab { square: Square, was: Tile, now: Tile }
 pub type Stroke = List<Dab> where it.size <= max_squares
 
 pub fn Floor.painted(self, dabs: [Dab]) -> Floor {
+  claim is_painted(self, dabs, result)
+
   var ground = copy self
   for dab in dabs { ground.tiles[dab.square.index()] = dab.now }
   ground

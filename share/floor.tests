@@ -21,3 +21,13 @@ test "only a plain square inside the gallery is open" {
   expect not ground.is_open(at(each("B1", "C1", "F1", "A5")))
   expect ground.squares().size == 20
 }
+
+test "a stroke changes just its own squares, and the last dab on a square shows" {
+  dabs = [
+    Dab { square: at("B1"), was: :partition, now: :open },
+    Dab { square: at("A2"), was: :open, now: :partition },
+    Dab { square: at("A2"), was: :open, now: :walkway },
+  ]
+
+  expect drawn(".#=.\n....\n....\n...#").painted(dabs) == drawn("..=.\n=...\n....\n...#")
+}

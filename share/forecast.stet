@@ -2,6 +2,7 @@
 // others, so that the exhibit's noise from where it stands now isn't counted as well.
 import ./exhibit { Placed, Points }
 import ./floor { Floor }
+import ./floor_rule { can_stand_on }
 import ./noise_rule { heard, would_bother }
 import ./soundscape { Soundscape }
 import ./spread { Spread }
@@ -35,7 +36,7 @@ pub fn bothered(others: Soundscape, noise: Points, spot: Square) -> List<Placed>
 pub fn quiet_squares(others: Soundscape, noise: Points) -> List<Square> {
   claim every spot: Square {
     result.has(spot)
-      == (others.ground.tile(spot) is some(:open) and every other in others.exhibits {
+      == (can_stand_on(others.ground, spot) and every other in others.exhibits {
         other.square != spot
           and not would_bother(others.ground, others.exhibits, noise, spot, other)
       })

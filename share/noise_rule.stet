@@ -1,7 +1,8 @@
 // The brief's rule for how noise travels, stated as plainly as we can. It never runs. The code that
-// does is proved to agree with it, so this shares none of that code's helpers for getting about.
+// does is proved to agree with it, so this calls none of that code.
 import ./exhibit { Placed }
 import ./floor { Floor }
+import ./floor_rule { is_inside, marking }
 import ./square { Square }
 
 pub spec fn are_side_by_side(a: Square, b: Square) -> Bool {
@@ -11,7 +12,7 @@ pub spec fn are_side_by_side(a: Square, b: Square) -> Bool {
 
 // Whether noise can go from one square to another in a single step.
 pub spec fn is_step(ground: Floor, from: Square, to: Square) -> Bool {
-  are_side_by_side(from, to) and ground.tile(to) is some(:open) | some(:walkway)
+  are_side_by_side(from, to) and is_inside(ground, to) and marking(ground, to) is :open | :walkway
 }
 
 // Whether there's a path of at most this many steps.

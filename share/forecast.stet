@@ -10,10 +10,19 @@ import ./square { Square }
 
 // The soundscape of every exhibit but one.
 pub fn without(id: Str, ground: Floor, exhibits: [Placed]) -> Soundscape {
+  claim result.ground == ground
+  claim every placed: Placed {
+    result.exhibits.count_of(placed) == if placed.id == id { 0 } else { exhibits.count_of(placed) }
+  }
+
   Soundscape(ground, exhibits.filter(placed => placed.id != id))
 }
 
 pub fn is_free(others: Soundscape, spot: Square) -> Bool {
+  claim result
+    == (can_stand_on(others.ground, spot)
+      and every other in others.exhibits { other.square != spot })
+
   others.ground.is_open(spot) and others.exhibits.all(placed => placed.square != spot)
 }
 
@@ -50,6 +59,14 @@ pub fn quiet_squares(others: Soundscape, noise: Points) -> List<Square> {
 pub proof fn quiet_squares_do_no_harm(others: Soundscape, newcomer: Placed, neighbor: Placed) {
   require others.exhibits.has(neighbor)
   require quiet_squares(others, newcomer.details.noise).has(newcomer.square)
+  claim heard(others.ground, others.exhibits + [newcomer], neighbor)
+    <= max(neighbor.details.tolerance, heard(others.ground, others.exhibits, neighbor))
+}
+
+// Nor does a newcomer on any square harm a neighbor that the warning leaves out.
+pub proof fn warnings_miss_nobody(others: Soundscape, newcomer: Placed, neighbor: Placed) {
+  require others.exhibits.has(neighbor)
+  require not bothered(others, newcomer.details.noise, newcomer.square).has(neighbor)
   claim heard(others.ground, others.exhibits + [newcomer], neighbor)
     <= max(neighbor.details.tolerance, heard(others.ground, others.exhibits, neighbor))
 }

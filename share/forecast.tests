@@ -27,3 +27,9 @@ test "an exhibit that's already drowned out is bothered by one more point, but n
   expect bothered(others, 3, at("A3")).map(it => it.id) == ["Ear"]
   expect bothered(others, 3, at("A4")).is_empty()
 }
+
+test "a forecast leaves out the mover, and not another exhibit that's just like it" {
+  twins = [standing("Drum", "A1", 4, 0), Placed { ..standing("Drum", "C1", 4, 0), id: "twin" }]
+  expect without("Drum", Floor {}, twins).exhibits.map(it => it.id) == ["twin"]
+  expect without("", Floor {}, twins).exhibits == twins
+}

@@ -1,6 +1,6 @@
 // The brief's rule for how noise travels, stated as plainly as we can. It never runs. The code that
 // does is proved to agree with it, so this calls none of that code.
-import ./exhibit { Placed }
+import ./exhibit { Placed, Points }
 import ./floor { Floor }
 import ./floor_rule { is_inside, marking }
 import ./square { Square }
@@ -33,21 +33,22 @@ pub spec fn reaching(ground: Floor, from: Square, noise: Int, to: Square) -> Int
 // This tries ever longer paths, from `steps` on, so it charges for the shortest.
 pub spec fn left_after(ground: Floor, from: Square, noise: Int, to: Square, steps: Int) -> Int {
   decreases noise - steps
+  claim result >= 0
 
   if steps >= noise { return 0 }
   if is_within(ground, from, to, steps) { return noise - steps }
   left_after(ground, from, noise, to, steps + 1)
 }
 
+// What one exhibit adds to the noise at another.
+pub spec fn contribution(ground: Floor, source: Placed, listener: Placed) -> Int {
+  if source.id == listener.id { return 0 }
+  reaching(ground, source.square, source.details.noise, listener.square)
+}
+
 // The noise at an exhibit is the sum of what reaches it from all the others.
 pub spec fn heard(ground: Floor, exhibits: [Placed], listener: Placed) -> Int {
-  exhibits.sum(other => {
-    if other.id == listener.id {
-      0
-    } else {
-      reaching(ground, other.square, other.details.noise, listener.square)
-    }
-  })
+  exhibits.sum(other => contribution(ground, other, listener))
 }
 
 // New noise bothers an exhibit if some of it gets there, and the total is then over its tolerance.
@@ -60,4 +61,12 @@ pub spec fn would_bother(
 ) -> Bool {
   added = reaching(ground, from, noise, listener.square)
   added > 0 and heard(ground, exhibits, listener) + added > listener.details.tolerance
+}
+
+// This checks the rule itself. What's lost on the way is the length of a path, and none is shorter.
+pub proof fn noise_takes_a_shortest_path(ground: Floor, from: Square, noise: Points, to: Square) {
+  spec lost = noise - reaching(ground, from, noise, to)
+  claim 0 <= lost <= noise
+  claim if lost < noise { is_within(ground, from, to, lost) }
+  claim every steps in 0..lost { not is_within(ground, from, to, steps) }
 }

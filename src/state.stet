@@ -5,6 +5,7 @@ import server/saved_state
 import server/store
 import ../share/exhibit { Details, Reason }
 import ../share/floor { Floor }
+import ../share/floor_rule { can_stand_on }
 import ../share/square { Square }
 import ./roles { Role }
 
@@ -21,7 +22,7 @@ pub data Exhibit {
 }
 
 pub fn Exhibit.fits_on(self, ground: Floor) -> Bool {
-  claim if @square is some(spot) { result == (ground.tile(spot) is some(:open)) } else { result }
+  claim if @square is some(spot) { result == can_stand_on(ground, spot) } else { result }
 
   ground.is_open(@square else return true)
 }
@@ -49,7 +50,53 @@ pub State is store.Tables
 
 // How many exhibits stand on a square.
 pub fn State.count_on(self, spot: Square) -> Int {
+  claim (result > 0) == @is_taken(spot)
+
   @exhibits.count_by(it => it.square, spot.index())
+}
+
+// These speak of the saved rows, so an exhibit that an index left out wouldn't escape them.
+pub spec fn State.is_taken(self, spot: Square) -> Bool {
+  any id: Text { @exhibits.row(id)?.square == spot }
+}
+
+pub spec fn State.all_fit_on(self, ground: Floor) -> Bool {
+  every id: Text {
+    if @exhibits.row(id)?.square is some(spot) { can_stand_on(ground, spot) }
+  }
+}
+
+spec fn State.is_valid(self) -> Bool {
+  @all_fit_on(@floor) and every one: Text {
+    every other: Text {
+      if @exhibits.row(one)?.square is some(spot) and one != other {
+        @exhibits.row(other)?.square != spot
+      }
+    }
+  }
+}
+
+pub proof fn new_gallery_is_valid() { claim State {}.is_valid() }
+
+// This reads every row and no index, which is too slow to do for each change.
+fn State.has_valid_rows(self) -> Bool {
+  claim if result { @is_valid() }
+
+  rows = @exhibits.all().to_list()
+  var occupants = Map<Square, Text>()
+  for done, (id, saved) in rows {
+    invariant every (earlier_id, earlier) in rows[..done] {
+      if earlier.square is some(spot) {
+        can_stand_on(@floor, spot) and occupants.get(spot) == earlier_id
+      }
+    }
+
+    spot = saved.square else continue
+    if occupants.has(spot) or not @floor.is_open(spot) { return false }
+    occupants[spot] = id
+  }
+
+  true
 }
 
 pub const database = saved_state.Database<State>.new()
@@ -119,5 +166,10 @@ pub State is saved_state.Stored {
       or after.exhibits.all().values().all(saved => saved.fits_on(after.floor))
     kept_fit = checks.keeps_rule("the floor is never taken from under an exhibit", all_still_fit)
     proved require kept_fit
+
+    // At a start, `before` is empty. So the rows are valid then, and every change keeps them so.
+    starts_valid = before.exhibits.size() > 0 or after.has_valid_rows()
+    checks.guard_rule("each placed exhibit has an open square to itself", starts_valid)
+    proved require if before.is_valid() and checks.have_passed() { after.is_valid() }
   }
 }

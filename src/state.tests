@@ -81,3 +81,13 @@ test "the floor is never taken from under an exhibit" {
   expect not is_allowed("bo", :admin, db => { db.floor.width = 5 })
   expect not is_allowed("bo", :admin, db => { db.floor.depth = 5 })
 }
+
+test "a release starts on rows only if each placed exhibit has an open square to itself" {
+  (place, is_fine) = each(("F7", true), ("T12", true), ("F6", false), ("A1", false), ("U1", false))
+  var db = State {}
+  db.floor.tiles[at("A1").index()] = :walkway
+  db.exhibits.insert("drum", drum)
+  db.exhibits.insert("another", drum_on(place))
+  for id in ["spare", "unfinished"] { db.exhibits.insert(id, Exhibit { ..drum, square: none }) }
+  expect db.has_valid_rows() == is_fine
+}

@@ -8,9 +8,44 @@ import ./state { Exhibit, State }
 
 // The exhibits that everyone who is signed in may see, oldest first.
 pub fn on_floor(db: State) -> List<Placed> {
+  claim lists_the_floor(db, result)
+
   // The index leaves out the workshops, so this never reads more rows than the floor has squares.
-  rows = db.exhibits.all_by(it => it.square).to_list()
-  rows.filter_map(((id, saved)) => shown(db, id, saved)).sorted_by(placed => placed.id)
+  // A proof can't tell that a walk of an index meets each row just once, so they go into a Map.
+  rows = db.exhibits.all_by(it => it.square).to_map()
+  var listed = List<Placed>()
+  for id, saved in rows {
+    invariant every placed in listed { is_as_saved(db, placed) and not _rest.has(placed.id) }
+    invariant every other_id, other in rows {
+      _rest.has(other_id) or other.square is none or any placed in listed { placed.id == other_id }
+    }
+
+    invariant listed.all_distinct(placed => placed.id)
+
+    listed.push(shown(db, id, saved) else continue)
+  }
+
+  listed.sorted_by(placed => placed.id)
+}
+
+// Whether a list has each exhibit that's on the floor just once, as it's saved, and nothing else.
+pub spec fn lists_the_floor(db: State, listed: [Placed]) -> Bool {
+  is_complete = every id: Text {
+    if db.exhibits.row(id)?.square is not none {
+      any placed in listed { placed.id == id }
+    }
+  }
+
+  is_complete
+    and listed.all_distinct(placed => placed.id)
+    and every placed in listed { is_as_saved(db, placed) }
+}
+
+pub spec fn is_as_saved(db: State, placed: Placed) -> Bool {
+  db.exhibits.row(placed.id) is some(saved)
+    and saved.square == placed.square
+    and saved.details == placed.details
+    and placed.builder == (db.names.row(saved.builder_id) else "")
 }
 
 // An exhibit as everyone sees it, or none if it's in a workshop.
@@ -25,6 +60,13 @@ pub fn shown(db: State, id: Str, saved: Exhibit) -> Placed? {
 
 // The user's own exhibits with their ids, oldest first.
 pub fn own_exhibits(db: State, user: User) -> List<(Text, Exhibit)> {
+  claim every (id, saved) in result { db.exhibits.row(id) == saved and saved.builder_id == user.id }
+  claim every id: Text {
+    if db.exhibits.row(id)?.builder_id == user.id {
+      any own in result { own.0 == id }
+    }
+  }
+
   db.exhibits.all_with_key(it => it.builder, user.id).to_list()
 }
 

@@ -9,5 +9,7 @@ import ./state { State }
 pub data Plan { floor: Floor, exhibits: List<Placed> }
 
 export query plan(_: User, db: State) -> Plan {
+  claim succeeds and result.floor == db.floor and access.lists_the_floor(db, result.exhibits)
+
   Plan { floor: db.floor, exhibits: access.on_floor(db) }
 }

@@ -30,6 +30,17 @@ test "a visitor can't see the plan" {
   })
 }
 
+test "the plan has each placed exhibit once, oldest first, out to the largest gallery's corners" {
+  play(() => {
+    (ann, admin) = (joined("ann"), signed_in("admin"))
+    size = admin.send(Server.design.dimensions())
+    _ = admin.send(Server.design.resize(Edit.of(size, Dimensions { width: 26, depth: 20 })))
+    corners: List<Text> = ["Z20", "A1", "Z1", "A20"]
+    for corner in corners { _ = (placed(ann, "Drum", corner), built(ann, "Spare")) }
+    expect admin.send(Server.gallery.plan()).exhibits.map(it => it.square.name()) == corners
+  })
+}
+
 test "a new gallery is silent, whatever is in a workshop" with test_tabs {
   play(() => {
     ann = joined("ann")

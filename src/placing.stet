@@ -1,7 +1,9 @@
 // Putting exhibits on the floor, moving them and taking them off.
 import calls
 import server/backend { Tx }
+import ../share/floor_rule { can_stand_on }
 import ../share/forecast
+import ../share/noise_rule { would_bother }
 import ../share/square { Square }
 import ./access
 import ./news
@@ -14,6 +16,19 @@ pub data Move {
 }
 
 export mutation move(edit db: State, edit tx: Tx, id: Text, wanted: Move) {
+  spec before = old db
+  claim succeeds
+    == (before.exhibits.row(id) is some(was)
+      and was.builder_id == old tx.user_id
+      and was.square == wanted.from
+      and (was.square == wanted.to
+        or (is_free(before, wanted.to) and warns_of_all(before, id, was, wanted))))
+  claim if succeeds and before.exhibits.row(id) is some(was) and was.square != wanted.to {
+    db.has_only_set(before, id, Exhibit { ..was, square: wanted.to, sent_back: none })
+  } else {
+    identical(db, before)
+  }
+
   saved = access.own_exhibit(db, tx.user_id, id)
   check_still_at(saved, wanted.from)
   if saved.square == wanted.to { return }
@@ -31,6 +46,17 @@ export mutation move(edit db: State, edit tx: Tx, id: Text, wanted: Move) {
 }
 
 export mutation take_off(edit db: State, edit tx: Tx, id: Text, from: Square) {
+  spec before = old db
+  claim succeeds
+    == (before.exhibits.row(id) is some(was)
+      and was.builder_id == old tx.user_id
+      and was.square == from)
+  claim if succeeds and before.exhibits.row(id) is some(was) {
+    db.has_only_set(before, id, Exhibit { ..was, square: none })
+  } else {
+    identical(db, before)
+  }
+
   saved = access.own_exhibit(db, tx.user_id, id)
   check_still_at(saved, from)
   db.exhibits.put(id, Exhibit { ..saved, square: none })
@@ -43,7 +69,13 @@ fn check_still_at(saved: Exhibit, seen: Square?) {
   fail calls.invalid("{saved.details.name} has been moved {place} since you saw it.")
 }
 
+spec fn is_free(db: State, spot: Square) -> Bool {
+  can_stand_on(db.floor, spot) and not db.is_taken(spot)
+}
+
 fn check_free(db: State, spot: Square) {
+  claim succeeds == is_free(db, spot)
+
   match db.floor.tile(spot) {
     none => fail calls.invalid("{spot.name()} is outside the gallery.")
     some(:open) => {}
@@ -55,9 +87,21 @@ fn check_free(db: State, spot: Square) {
   }
 }
 
+// Whether the builder was warned of every exhibit that their move would bother.
+spec fn warns_of_all(db: State, id: Str, mover: Exhibit, wanted: Move) -> Bool {
+  others = access.on_floor(db).filter(placed => placed.id != id)
+  every other in others {
+    if would_bother(db.floor, others, mover.details.noise, wanted.to, other) {
+      wanted.warned_of.has(other.id)
+    }
+  }
+}
+
 // Two moves that each bother nobody may do so together, so this forecasts from the floor as it is
 // now.
 fn check_warned(db: State, id: Str, saved: Exhibit, wanted: Move) {
+  claim succeeds == warns_of_all(db, id, saved, wanted)
+
   others = forecast.without(id, db.floor, access.on_floor(db))
   bothered = forecast.bothered(others, saved.details.noise, wanted.to)
   unexpected = bothered.first_where(other => not wanted.warned_of.has(other.id)) else return

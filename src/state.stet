@@ -66,6 +66,15 @@ pub spec fn State.all_fit_on(self, ground: Floor) -> Bool {
   }
 }
 
+// Whether this is `before` with one exhibit's row set or removed, and no other change but the news.
+pub spec fn State.has_only_set(self, before: State, id: Text, row: Exhibit?) -> Bool {
+  require id.size <= Size.max_items()
+
+  @exhibits.row(id) == row
+    and @exhibits.differs_only_at(before.exhibits, id)
+    and identical(self, State { ..before, exhibits: @exhibits, news: @news })
+}
+
 spec fn State.is_valid(self) -> Bool {
   @all_fit_on(@floor) and every one: Text {
     every other: Text {

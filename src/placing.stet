@@ -1,12 +1,14 @@
 // Putting exhibits on the floor, moving them and taking them off.
 import calls
 import server/backend { Tx }
+import ../share/exhibit { Placed }
 import ../share/floor_rule { can_stand_on }
 import ../share/forecast
-import ../share/noise_rule { would_bother }
+import ../share/noise_rule { reaching }
 import ../share/square { Square }
 import ./access
 import ./news
+import ./saved_noise { noise_at, noise_without }
 import ./state { Exhibit, State }
 
 pub data Move {
@@ -27,6 +29,16 @@ export mutation move(edit db: State, edit tx: Tx, id: Text, wanted: Move) {
     db.has_only_set(before, id, Exhibit { ..was, square: wanted.to, sent_back: none })
   } else {
     identical(db, before)
+  }
+
+  // An exhibit that they weren't warned of ends up within its tolerance, or hears no more than it
+  // did.
+  claim every other: Placed {
+    if is_unwarned(before, id, wanted, other) {
+      noise_at(db, other) <= max(other.details.tolerance, noise_at(before, other))
+    }
+  } by {
+    if succeeds { saved_noise.changes_by_one_row(before, db, id, other) }
   }
 
   saved = access.own_exhibit(db, tx.user_id, id)
@@ -89,12 +101,16 @@ fn check_free(db: State, spot: Square) {
 
 // Whether the builder was warned of every exhibit that their move would bother.
 spec fn warns_of_all(db: State, id: Str, mover: Exhibit, wanted: Move) -> Bool {
-  others = access.on_floor(db).filter(placed => placed.id != id)
-  every other in others {
-    if would_bother(db.floor, others, mover.details.noise, wanted.to, other) {
-      wanted.warned_of.has(other.id)
+  every other: Placed {
+    if is_unwarned(db, id, wanted, other) {
+      added = reaching(db.floor, wanted.to, mover.details.noise, other.square)
+      added == 0 or noise_without(db, id, other) + added <= other.details.tolerance
     }
   }
+}
+
+spec fn is_unwarned(db: State, id: Str, wanted: Move, other: Placed) -> Bool {
+  access.is_as_saved(db, other) and other.id != id and not wanted.warned_of.has(other.id)
 }
 
 // Two moves that each bother nobody may do so together, so this forecasts from the floor as it is
@@ -102,7 +118,9 @@ spec fn warns_of_all(db: State, id: Str, mover: Exhibit, wanted: Move) -> Bool {
 fn check_warned(db: State, id: Str, saved: Exhibit, wanted: Move) {
   claim succeeds == warns_of_all(db, id, saved, wanted)
 
-  others = forecast.without(id, db.floor, access.on_floor(db))
+  listed = access.on_floor(db)
+  others = forecast.without(id, db.floor, listed)
+  proof saved_noise.a_forecast_sums_the_other_rows(db, listed, id)
   bothered = forecast.bothered(others, saved.details.noise, wanted.to)
   unexpected = bothered.first_where(other => not wanted.warned_of.has(other.id)) else return
   fail calls.invalid(

@@ -2,13 +2,24 @@
 import calls { Edit, Seen }
 import server/backend { Staff, Tx }
 import ../share/exhibit { Placed, Reason }
-import ../share/floor { Depth, Floor, Stroke, Width }
+import ../share/floor { Dab, Depth, Floor, Stroke, Width }
+import ../share/floor_rule { is_inside, is_painted, marking, marking_after }
 import ./access
+import ./edits { asked_for }
 import ./news
 import ./state { Exhibit, State }
 
 // A stroke is saved whole or not at all.
 export mutation paint(_: Staff, edit db: State, edit tx: Tx, stroke: Stroke) {
+  spec before = old db
+  claim succeeds
+    == (stroke.all(dab => is_current(before.floor, dab)) and covers_nobody(before, stroke))
+  claim if succeeds {
+    is_painted(before.floor, stroke, db.floor) and db.has_only_a_new_floor(before)
+  } else {
+    identical(db, before)
+  }
+
   for dab in stroke {
     tile = db.floor.tile(dab.square)
       else fail calls.invalid("{dab.square.name()} is outside the gallery.")
@@ -19,6 +30,20 @@ export mutation paint(_: Staff, edit db: State, edit tx: Tx, stroke: Stroke) {
 
   replace_floor(edit db, db.floor.painted(stroke))
   news.announce(edit db, edit tx, "changed the walkways or partitions")
+}
+
+// Whether a dab's square is as the designer saw it, or is already what they want it to be.
+spec fn is_current(ground: Floor, dab: Dab) -> Bool {
+  tile = marking(ground, dab.square)
+  is_inside(ground, dab.square) and (tile == dab.was or tile == dab.now)
+}
+
+spec fn covers_nobody(db: State, stroke: [Dab]) -> Bool {
+  every id: Text {
+    if db.exhibits.row(id)?.square is some(spot) {
+      is_inside(db.floor, spot) and marking_after(db.floor, stroke, spot) is :open
+    }
+  }
 }
 
 pub data Dimensions { width: Width, depth: Depth }
@@ -35,6 +60,20 @@ export mutation resize(
   edit tx: Tx,
   change: Edit<Dimensions>,
 ) -> Dimensions {
+  spec before = old db
+  spec current = Dimensions { width: before.floor.width, depth: before.floor.depth }
+  claim succeeds
+    == (asked_for(change, current) is some(asked)
+      and (asked == current
+        or before.all_fit_on(Floor { ..before.floor, width: asked.width, depth: asked.depth })))
+  claim if succeeds {
+    asked_for(change, current) == result
+      and db.floor == Floor { ..before.floor, width: result.width, depth: result.depth }
+      and db.has_only_a_new_floor(before)
+  } else {
+    identical(db, before)
+  }
+
   size = change.over(Dimensions(db.floor))
   if size == Dimensions(db.floor) { return size }
   replace_floor(edit db, Floor { ..db.floor, width: size.width, depth: size.depth })
@@ -43,6 +82,9 @@ export mutation resize(
 }
 
 fn replace_floor(edit db: State, ground: Floor) {
+  claim succeeds == (old db).all_fit_on(ground)
+  claim identical(db, if succeeds { State { ..old db, floor: ground } } else { old db })
+
   if db.exhibits.all().values().first_where(saved => not saved.fits_on(ground)) is some(blocker) {
     fail calls.invalid("{blocker.details.name} is in the way, so the floor hasn't been changed.")
   }
@@ -59,6 +101,14 @@ export mutation send_back(
   seen: Seen<Placed>,
   reason: Reason,
 ) {
+  spec before = old db
+  claim succeeds == access.is_as_saved(before, seen.value)
+  claim if succeeds and before.exhibits.row(seen.value.id) is some(was) {
+    db.has_only_set(before, seen.value.id, Exhibit { ..was, square: none, sent_back: reason })
+  } else {
+    identical(db, before)
+  }
+
   id = seen.value.id
   saved = access.exhibit_to_send_back(db, designer, id)
   seen.check_unchanged(access.shown(db, id, saved) else panic("it's on the floor"))

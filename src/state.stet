@@ -75,6 +75,11 @@ pub spec fn State.has_only_set(self, before: State, id: Text, row: Exhibit?) -> 
     and identical(self, State { ..before, exhibits: @exhibits, news: @news })
 }
 
+// Whether this differs from `before` in nothing but its floor and its news.
+pub spec fn State.has_only_a_new_floor(self, before: State) -> Bool {
+  identical(self, State { ..before, floor: @floor, news: @news })
+}
+
 spec fn State.is_valid(self) -> Bool {
   @all_fit_on(@floor) and every one: Text {
     every other: Text {

@@ -4,6 +4,7 @@ import server/backend { Tx, User }
 import ../share/exhibit { Details }
 import ../share/square { Square }
 import ./access
+import ./edits { asked_for }
 import ./news
 import ./state { Exhibit, State }
 
@@ -13,12 +14,39 @@ fn OwnExhibit.new(id: Str, saved: Exhibit) -> OwnExhibit {
   OwnExhibit { id, details: saved.details, square: saved.square, sent_back: saved.sent_back }
 }
 
+spec fn OwnExhibit.is_saved_for(self, db: State, user_id: Str) -> Bool {
+  db.exhibits.row(@id) is some(saved)
+    and saved.builder_id == user_id
+    and saved.details == @details
+    and saved.square == @square
+    and saved.sent_back == @sent_back
+}
+
 export query mine(user: User, db: State) -> List<OwnExhibit> {
+  claim succeeds and every own in result { own.is_saved_for(db, user.id) }
+  claim succeeds and every id: Text {
+    if db.exhibits.row(id)?.builder_id == user.id {
+      any own in result { own.id == id }
+    }
+  }
+
   access.own_exhibits(db, user).map(((id, saved)) => OwnExhibit(id, saved))
 }
 
 // A new exhibit starts in its builder's workshop. This returns its id.
 export mutation add(user: User, edit db: State, edit tx: Tx, details: Details) -> Text {
+  spec before = old db
+  claim succeeds
+    and before.exhibits.row(result) is none
+    and db.has_only_set(before, result, Exhibit {
+      builder_id: user.id,
+      details,
+      square: none,
+      sent_back: none,
+    })
+
+  claim identical(db.news, before.news)
+
   id = tx.new_id()
   db.exhibits.insert(id, Exhibit { builder_id: user.id, details })
   id
@@ -26,6 +54,20 @@ export mutation add(user: User, edit db: State, edit tx: Tx, details: Details) -
 
 // A score is a fact about the machine, so it's saved whoever that drowns out.
 export mutation update(edit db: State, edit tx: Tx, id: Text, change: Edit<Details>) -> Details {
+  spec before = old db
+  claim succeeds
+    == (before.exhibits.row(id) is some(was)
+      and was.builder_id == old tx.user_id
+      and asked_for(change, was.details) is not none)
+  claim if succeeds and before.exhibits.row(id) is some(was) {
+    asked_for(change, was.details) == result
+      and db.has_only_set(before, id, Exhibit { ..was, details: result })
+  } else {
+    identical(db, before)
+  }
+
+  claim if before.exhibits.row(id)?.square is none { identical(db.news, before.news) }
+
   saved = access.own_exhibit(db, tx.user_id, id)
   details = change.over(saved.details)
   db.exhibits.put(id, Exhibit { ..saved, details })
@@ -42,6 +84,11 @@ export mutation update(edit db: State, edit tx: Tx, id: Text, change: Edit<Detai
 }
 
 export mutation delete(edit db: State, edit tx: Tx, seen: Seen<OwnExhibit>) {
+  spec before = old db
+  claim succeeds == seen.value.is_saved_for(before, old tx.user_id)
+  claim if succeeds { db.has_only_set(before, seen.value.id, none) } else { identical(db, before) }
+  claim if seen.value.square is none { identical(db.news, before.news) }
+
   id = seen.value.id
   saved = access.own_exhibit(db, tx.user_id, id)
   seen.check_unchanged(OwnExhibit(id, saved))

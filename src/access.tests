@@ -1,14 +1,16 @@
+import calls { Edit }
 import server/access_test { Customer }
-import server/scenarios { anonymous }
+import server/scenarios { anonymous, checkpoint }
 import server/two_worlds
 import ../share/exhibit { Details }
 import ../share/square { at }
-import ./account { joined, signed_in }
+import ./account { joined, mailed_code, signed_in }
 import ./design { stroke_over }
 import ./exhibits
 import ./main { play }
 import ./people { invited }
 import ./placing { Move, built, placed }
+import ./reset
 
 // This fails if a user can see or change what's another's, or use what's only for designers. It
 // finds each export by itself. What the app is meant to share is listed here.
@@ -50,6 +52,14 @@ test "nobody can tell what's in a builder's workshop, not even an admin" with sc
     )
     _ = placed(bo, "Bell", "B2", noise: 9)
     admin.send(Server.design.paint(stroke_over("A1", :walkway)))
+
+    // A mailed code can't be made up, so each outsider is given one that resets someone's password.
+    for i, outsider in [bo, admin, anonymous()] {
+      _ = joined("cy{i}")
+      since = checkpoint()
+      outsider.send(Server.reset.send_link("cy{i}@example.com"))
+      outsider.send(Server.reset.set_password(mailed_code("cy{i}", since), "another-password"))
+    }
   })
 }
 
@@ -71,10 +81,25 @@ fn set_up_users(name: Str) -> Customer {
   column = if name == access_test.names[0] { "A" } else { "B" }
   _ = (built(user, "{name}'s harp"), built(leaver, "{name}'s gong"))
   drum = placed(user, "{name}'s drum", "{column}1")
+  ears = ["{column}6", "{column}7"].map(place => placed(user, "{name}'s ear", place))
   user.send(Server.placing.move(drum, Move { from: at("{column}1"), to: at("{column}3") }))
+
+  // The test sends this one many times, so it stays on its square.
+  user.send(Server.placing.move(drum, Move {
+    from: at("{column}3"),
+    to: at("{column}3"),
+    warned_of: ears,
+  }))
+
   admin.send(Server.design.paint(stroke_over("{column}4", :walkway)))
   admin.send(Server.design.paint(stroke_over("{column}5", :partition)))
+  admin.send(Server.design.paint(stroke_over("{column}8", :partition)))
+  admin.send(Server.design.paint(stroke_over("{column}8", :open, was: :partition)))
   user.send(Server.placing.take_off(placed(user, "{name}'s bell", "{column}2"), at("{column}2")))
+
+  // This gives the test an id that works for the leaver, and has to stop working.
+  gong = copy leaver.send(Server.exhibits.mine())[0]
+  _ = leaver.send(Server.exhibits.update(gong.id, Edit.of(gong.details, gong.details)))
   Customer {
     people: [user],
     staff: [copy admin, copy clerk],  // They may see every user's data.

@@ -1,4 +1,5 @@
-import calls { Edit }
+import calls { Edit, Seen }
+import json
 import server/access_test { Customer }
 import server/scenarios { anonymous, checkpoint }
 import server/two_worlds
@@ -11,6 +12,7 @@ import ./main { play }
 import ./people { invited }
 import ./placing { Move, built, placed }
 import ./reset
+import ./gallery
 
 // This fails if a user can see or change what's another's, or use what's only for designers. It
 // finds each export by itself. What the app is meant to share is listed here.
@@ -60,6 +62,35 @@ test "nobody can tell what's in a builder's workshop, not even an admin" with sc
       outsider.send(Server.reset.send_link("cy{i}@example.com"))
       outsider.send(Server.reset.set_password(mailed_code("cy{i}", since), "another-password"))
     }
+  })
+}
+
+test "no other builder can tell why an exhibit was sent back" with scenarios {
+  set_time_limit(5m)
+  two_worlds.run(play, worlds => {
+    (ann, (bo, _), admin) = (joined("ann"), invited("bo"), signed_in("admin"))
+    _ = placed(ann, "Drum", "B2")
+    seen = Seen.of(admin.send(Server.gallery.plan()).exhibits[0])
+    _ = worlds.secretly_either(
+      owner: ann,
+      outsiders: [bo, anonymous()],
+      () => admin.post_call(Server.design.send_back(seen, "It blocks the door.")),
+      () => admin.post_call(Server.design.send_back(seen, "It isn't safe.")),
+    )
+    _ = bo.post_call(Server.design.paint(stroke_over("A1", :walkway)))
+  })
+}
+
+test "nobody can tell that a workshop has anything in it, even by naming its id" with scenarios {
+  set_time_limit(5m)
+  two_worlds.run(play, worlds => {
+    (ann, (bo, _)) = (joined("ann"), invited("bo"))
+    adding = Server.exhibits.add(Details { name: "Ear", noise: 9, tolerance: 0 })
+    reply = worlds.secretly(owner: ann, outsiders: [bo], () => ann.post_call(adding))
+    secret_id = json.decode<Text>(reply.body)
+    bell = built(bo, "Bell", noise: 9)
+    _ = bo.post_call(Server.placing.move(secret_id, Move { from: none, to: at("B2") }))
+    bo.send(Server.placing.move(bell, Move { from: none, to: at("B2"), warned_of: [secret_id] }))
   })
 }
 

@@ -29,7 +29,7 @@ export mutation paint(_: Staff, edit db: State, edit tx: Tx, stroke: Stroke) {
   }
 
   replace_floor(edit db, db.floor.painted(stroke))
-  news.announce(edit db, edit tx, "changed the walkways or partitions")
+  news.announce_stroke(edit db, edit tx)
 }
 
 // Whether a dab's square is as the designer saw it, or is already what they want it to be.

@@ -19,11 +19,16 @@ export query latest(_: User, db: State) -> List<Item> {
 
 // `deed` follows the user's name, as in "moved Drum from A1 to B2".
 pub fn announce(edit db: State, edit tx: Tx, deed: Str) {
-  // A run of a designer's strokes would otherwise push out everything else.
+  db.news.push(Announcement { id: tx.new_id(), at: tx.now, user_id: tx.user_id, deed })
+  if db.news.size > most_kept { _ = db.news.remove(0) }
+}
+
+// A run of a designer's strokes counts as one, or it would push out everything else.
+pub fn announce_stroke(edit db: State, edit tx: Tx) {
+  deed = "changed the walkways or partitions"
   if db.news.last() is some(last) and last.user_id == tx.user_id and last.deed == deed {
     _ = db.news.pop()
   }
 
-  db.news.push(Announcement { id: tx.new_id(), at: tx.now, user_id: tx.user_id, deed })
-  if db.news.size > most_kept { _ = db.news.remove(0) }
+  announce(edit db, edit tx, deed)
 }

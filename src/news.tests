@@ -8,6 +8,7 @@ import ./design { Dimensions, stroke_over }
 import ./exhibits
 import ./gallery
 import ./main { play }
+import ./people { invited }
 import ./placing { Move, placed }
 
 with scenarios
@@ -46,6 +47,32 @@ test "what a builder does on the floor is announced, and not what they do in the
       "ann took Drum off the floor",
       "ann placed Bell on C3",
       "ann took Bell off the floor",
+    ]
+  })
+}
+
+test "two changes that read alike are both announced" {
+  play(() => {
+    ann = joined("ann")
+    (first, second) = (placed(ann, "Drum", "A1"), placed(ann, "Drum", "B1"))
+    ann.send(Server.placing.take_off(first, at("A1")))
+    ann.send(Server.placing.take_off(second, at("B1")))
+    expect headlines(ann).count(line => line == "ann took Drum off the floor") == 2
+  })
+}
+
+test "strokes count as one only while they're by one designer, with nothing in between" {
+  play(() => {
+    (admin, (dana, _)) = (signed_in("admin"), invited("dana", :designer))
+    admin.send(Server.design.paint(stroke_over("A1", :walkway)))
+    for name in ["A2", "A3"] { dana.send(Server.design.paint(stroke_over(name, :walkway))) }
+    _ = placed(dana, "Drum", "B1")
+    dana.send(Server.design.paint(stroke_over("A4", :walkway)))
+    expect headlines(admin).reversed() == [
+      "Admin changed the walkways or partitions",
+      "dana changed the walkways or partitions",
+      "dana placed Drum on B1",
+      "dana changed the walkways or partitions",
     ]
   })
 }

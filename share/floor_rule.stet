@@ -25,6 +25,12 @@ pub spec fn is_painted(before: Floor, dabs: [Dab], after: Floor) -> Bool {
 }
 
 pub spec fn marking_after(ground: Floor, dabs: [Dab], spot: Square) -> Tile {
+  claim if every dab in dabs { dab.square != spot } {
+    result == marking(ground, spot)
+  } else {
+    any dab in dabs { dab.square == spot and dab.now == result }
+  }
+
   last = dabs.last() else return marking(ground, spot)
   if last.square == spot { last.now } else { marking_after(ground, dabs[..dabs.size - 1], spot) }
 }

@@ -1,13 +1,22 @@
 // Turns a designer's drag into changes to the floor.
 import ../../share/floor { Dab, Floor, Tile }
+import ../../share/floor_rule { is_inside, marking }
 import ../../share/square { Square }
 import ./dragging { Span }
 
 // Paints the rectangle that has the span's ends for corners, leaving out the squares that are
 // taken.
 pub fn filling(span: Span, brush: Tile, ground: Floor, taken: [Square]) -> List<Dab> {
+  claim every dab: Dab { result.has(dab) == is_meant(dab, span, brush, ground, taken) }
+
   var dabs = List<Dab>()
-  for spot in ground.squares() {
+  squares = ground.squares()
+  for done, spot in squares {
+    invariant every dab: Dab {
+      dabs.has(dab)
+        == (squares[..done].has(dab.square) and is_meant(dab, span, brush, ground, taken))
+    }
+
     was = ground.tile(spot) else continue
     if covers(span, spot) and was != brush and not taken.has(spot) {
       dabs.push(Dab { square: spot, was, now: brush })
@@ -15,6 +24,21 @@ pub fn filling(span: Span, brush: Tile, ground: Floor, taken: [Square]) -> List<
   }
 
   dabs
+}
+
+spec fn is_meant(dab: Dab, span: Span, brush: Tile, ground: Floor, taken: [Square]) -> Bool {
+  spot = dab.square
+  is_between(span.from.column, spot.column, span.to.column)
+    and is_between(span.from.row, spot.row, span.to.row)
+    and is_inside(ground, spot)
+    and not taken.has(spot)
+    and dab.was == marking(ground, spot)
+    and dab.was != brush
+    and dab.now == brush
+}
+
+spec fn is_between(one_end: Int, middle: Int, other_end: Int) -> Bool {
+  one_end <= middle <= other_end or other_end <= middle <= one_end
 }
 
 fn covers(span: Span, spot: Square) -> Bool {
@@ -25,4 +49,9 @@ fn covers(span: Span, spot: Square) -> Bool {
 
 pub fn undoing(dabs: [Dab]) -> List<Dab> {
   dabs.map(dab => Dab { square: dab.square, was: dab.now, now: dab.was })
+}
+
+pub proof fn undo_restores_every_square(ground: Floor, dabs: [Dab], spot: Square) {
+  require every dab in dabs { dab.was == marking(ground, dab.square) }
+  claim marking(ground.painted(dabs).painted(undoing(dabs)), spot) == marking(ground, spot)
 }

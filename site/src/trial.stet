@@ -1,6 +1,8 @@
 // A builder tries an exhibit on a square before they move it there. Nobody else sees that.
 import ../../share/exhibit { Placed }
+import ../../share/floor_rule { can_stand_on }
 import ../../share/forecast
+import ../../share/noise_rule { reaching, would_bother }
 import ../../share/soundscape { Soundscape }
 import ../../share/square { Square }
 import ../../src/exhibits { OwnExhibit }
@@ -63,6 +65,23 @@ pub helper trial(plan: Plan, own: OwnExhibit?, builder: Str) {
 
 // The quiet squares, apart from the one that the exhibit is on.
 fn offers_for(own: OwnExhibit, others: Soundscape) -> Offers {
+  claim every spot: Square {
+    result.has(spot)
+      == (own.square != spot
+        and can_stand_on(others.ground, spot)
+        and every other in others.exhibits {
+          other.square != spot
+            and not would_bother(others.ground, others.exhibits, own.details.noise, spot, other)
+        })
+  }
+
+  claim every spot, fit in result {
+    (fit == :good)
+      == (others.exhibits.sum(
+        other => reaching(others.ground, other.square, other.details.noise, spot)
+      ) <= own.details.tolerance)
+  }
+
   quiet = forecast.quiet_squares(others, own.details.noise).filter(spot => own.square != spot)
   Map.of(
     quiet,

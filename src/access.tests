@@ -1,6 +1,7 @@
 import calls { Edit, Seen }
 import json
 import server/access_test { Customer }
+import server/request_search
 import server/scenarios { anonymous, checkpoint }
 import server/two_worlds
 import ../share/exhibit { Details }
@@ -12,6 +13,7 @@ import ./main { play }
 import ./people { invited }
 import ./placing { Move, built, placed }
 import ./reset
+import ./roles { Role }
 import ./gallery
 
 // This fails if a user can see or change what's another's, or use what's only for designers. It
@@ -26,7 +28,21 @@ test "each route keeps users apart" with scenarios {
   ])
 }
 
-// The test above lets a `:shared` route send anything. This one plays a scene twice, changing only
+// A claim says nothing of a call that panics, so this looks for one.
+test "no request panics or breaks a rule" (seed: request_search.Seed) with scenarios {
+  set_time_limit(5m)
+
+  // These two use up a code or an invitation, which the search can't replace. Each has a scene.
+  request_search.run(
+    play,
+    seed,
+    set_up_users,
+    except: ["POST /_calls/reset/set_password", "POST /_calls/people/withdraw"],
+    requests: 250,
+  )
+}
+
+// The first test lets a `:shared` route send anything. This one plays a scene twice, changing only
 // a secret, and fails if any route then sends an outsider something different.
 test "only designers can tell what a builder's email address is" with scenarios {
   set_time_limit(5m)
@@ -100,17 +116,29 @@ const only_for_admins = """
   /_calls/people/set_disabled
   """
 
+const only_for_members = """
+  /_calls/* except /_calls/account/join /_calls/account/sign_in /_calls/reset/* /_calls/session
+  /_calls/sign_out
+  """
+
 // This is called for each of two users, on one server. If the test can't make an export work, it
 // prints a line to add here, and a release waits for that.
 fn set_up_users(name: Str) -> Customer {
   (user, signed_out, admin) = (joined(name), joined("old-{name}"), signed_in("admin"))
   expect signed_out.post("/_calls/sign_out", "").status() == 204
-  ((clerk, _), (leaver, leaver_id)) =
+  ((clerk, clerk_id), (leaver, leaver_id)) =
     (invited("clerk-{name}", :designer), invited("left-{name}", :designer))
+  for role in [Role.builder, :designer] { admin.send(Server.people.set_role(clerk_id, role)) }
 
   // The two users share a floor, so each has a column of their own.
   column = if name == access_test.names[0] { "A" } else { "B" }
   _ = (built(user, "{name}'s harp"), built(leaver, "{name}'s gong"))
+  harp = copy user.send(Server.exhibits.mine())[0]
+  _ = user.send(Server.exhibits.update(harp.id, Edit.of(harp.details, Details {
+    ..harp.details,
+    noise: 3,
+  })))
+
   drum = placed(user, "{name}'s drum", "{column}1")
   ears = ["{column}6", "{column}7"].map(place => placed(user, "{name}'s ear", place))
   user.send(Server.placing.move(drum, Move { from: at("{column}1"), to: at("{column}3") }))
@@ -126,6 +154,9 @@ fn set_up_users(name: Str) -> Customer {
   admin.send(Server.design.paint(stroke_over("{column}5", :partition)))
   admin.send(Server.design.paint(stroke_over("{column}8", :partition)))
   admin.send(Server.design.paint(stroke_over("{column}8", :open, was: :partition)))
+  horn = placed(user, "{name}'s horn", "{column}9")
+  shown = admin.send(Server.gallery.plan()).exhibits.first_where(it => it.id == horn)
+  admin.send(Server.design.send_back(Seen.of(shown else panic("it was placed")), "No, {name}."))
   user.send(Server.placing.take_off(placed(user, "{name}'s bell", "{column}2"), at("{column}2")))
 
   // This gives the test an id that works for the leaver, and has to stop working.
@@ -135,7 +166,7 @@ fn set_up_users(name: Str) -> Customer {
     people: [user],
     staff: [copy admin, copy clerk],  // They may see every user's data.
     staff_only: ["/_calls/design/*", "/_calls/people/*"],
-    refused: [(signed_out, "/_calls/account/my_name"), (clerk, only_for_admins)],
+    refused: [(signed_out, only_for_members), (clerk, only_for_admins)],
     leavers: [(leaver, admin.new_call(Server.people.set_disabled(leaver_id, true)))],
   }
 }

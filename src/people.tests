@@ -61,3 +61,16 @@ test "an admin can disable another, even the first, but not themselves" with sce
     expect ann.send(Server.people.set_disabled(ann_id, true)) fails e and e.kind is :forbidden
   })
 }
+
+test "an invitation that's withdrawn lets nobody in, and one that was accepted can't be"
+    with scenarios {
+  play(() => {
+    (admin, (_, bo_id), since) = (signed_in("admin"), invited("bo"), checkpoint())
+    admin.send(Server.people.invite("ann", "ann@example.com", :designer))
+    code = mailed_code("ann", since)
+    admin.send(Server.people.withdraw(id_of(admin, "ann")))
+    expect anonymous().send(Server.reset.set_password(code, "a-password")) fails _
+    expect admin.send(Server.people.withdraw(bo_id)) fails _
+    expect admin.send(Server.people.list()).map(it => it.name) == ["Admin", "bo"]
+  })
+}

@@ -38,5 +38,7 @@ The brief leaves these open. Each has the answer that the app gives today.
 - There's one gallery. It starts at 20 by 12 squares, and can be from 4 by 4 to 26 by 20. Squares are named A1 to Z20.
 - Shrinking the gallery hides the walkways and partitions that fall outside it, and growing it brings them back.
 - A builder may change a placed exhibit's scores, even if that drowns someone out.
+- The warning before a move names three of the exhibits that it would bother, and counts the rest.
+- A stroke isn't refused for a square that someone has since painted the same way, as it replaces nothing there.
 - A designer's drag paints a rectangle and skips the exhibits in it. Undo covers their own strokes, until they leave the screen.
 - Everyone sees the last eight changes to the floor. A run of one designer's strokes counts as one.

@@ -14,27 +14,47 @@ SPEC.md is the brief, and NOTES.md has the rules and the questions that the brie
 Open http://127.0.0.1:8081. Sign in as that admin to design the floor or to appoint a designer, or create an account to be a builder. Mail, such as the code to join, is printed in the terminal. It also starts with no settings, but then has no admin. This and `stet test` need Node 22.15 or later.
 
 ## What's proved
-`stet prove` shows these for every floor and every set of exhibits. share/noise_rule.stet states the noise rule, apart from the code that follows it.
+`stet prove` shows all of these. share/floor_rule.stet, share/noise_rule.stet and src/saved_noise.stet state the rules, apart from the code that follows them.
 
+**Noise,** for every floor and every set of exhibits:
 - The noise on a square is the sum of each exhibit's score, less a point for each step of its shortest path around the partitions, with nothing from one that fades on the way.
-- The noise at an exhibit is that sum over all the others, and never counts its own.
-- The quiet squares are exactly the free ones where an exhibit would bother none of the others. Taking one drowns out nobody, and adds nothing for anyone who already was.
+- The noise at an exhibit is that sum over all the others, and never counts its own. It's drowned out exactly when that's over its tolerance.
+- An exhibit's sources are just the others that it hears, each once and with the right amount, loudest first. They add up to what it hears. The list of those that hear it is as exact.
+- The squares offered for an exhibit are exactly the free ones, other than its own, where it would bother nobody. Taking one drowns out no other exhibit, and adds nothing for one that already was. An offer is marked too loud exactly when the exhibit would be drowned out there itself.
+- A forecast leaves out the exhibit that's being moved, and no other.
 
-It shows these for every mutation, trusting Stet's store. They're also checked on every save.
+**What the server sends:**
+- The plan has the saved floor and every placed exhibit, once each and as it's saved, and none from a workshop. So a sum over the plan is the sum over what's saved.
+- A builder's list has all of their own exhibits, and nobody else's.
 
-- Two exhibits are never on one square.
-- No exhibit is put on a walkway, on a partition or outside the gallery, and no change to the floor leaves one there.
+**Every mutation,** including one that's added later:
+- Two exhibits are never on one square, and none is on a walkway, on a partition or outside the gallery. That's proved of the saved exhibits themselves, and not just of an index.
 - Only its builder adds, moves, edits or deletes an exhibit. All that a designer can do to it is take it off the floor and leave a note on it.
 - Only a designer or an admin changes the floor.
 
+**Today's eight changes,** which add, edit, delete, move, take off or send back an exhibit, or paint or resize the floor:
+- Each is accepted exactly when NOTES.md allows it, which includes that its screen was up to date.
+- One that's accepted makes the change that was asked for, and touches nothing else in the gallery but the news. One that's refused changes nothing. Work in a workshop makes no news.
+- After a move, each other exhibit that its builder wasn't warned of is within its tolerance, or hears no more than it did.
+
+**A designer's drag** paints just the squares of its rectangle that it's told are free. Undoing that stroke straight away puts every square back.
+
+### Where the proofs stop
+- They trust Stet's store, its sign-in, its test that a form's edit is up to date, and its refusal of a builder who calls a designer's export. They say nothing of a call that panics.
+- On the server, they end at each export. "Warned of" there means that the request lists that exhibit's id. A new export that moved exhibits would need its own claim about warnings.
+- On the page, they end at the functions that work out the answers. What the screens pass to those, and how they show the results, is only tested.
+
+## What's checked at run time
+- The three rules for every mutation are also checked on each save.
+- A release doesn't start on data in which an exhibit shares its square, or isn't on open floor.
+- Only a designer or an admin sets someone else's name. That's checked on each save, and isn't proved.
+
 ## What's only tested
-- The small helpers that those claims share with the code: looking up a square's tile, and the index of which exhibit is on which square.
-- Gathering the exhibits for the noise sums, and leaving out the one that's being moved.
-- That a change which is allowed is really saved, and the words of each refusal.
-- That a move is stopped if it would bother an exhibit that its builder wasn't warned of, and a change is stopped if its screen was out of date.
-- That workshops and email addresses stay private. Exhibits aren't `Private` rows, since everyone sees them once they're placed.
-- All that the page shows, including who is drowned out, each source's share and its path.
-- People acting at once, lost replies, crashes and restarts.
+- All that the page shows, including each source's drawn path, and that it warns of the exhibits that it tells the server it warned of.
+- That the running server accepts and keeps what a plain model does, through drawn requests and restarts (src/routes.tests), and that no request panics.
+- That a visitor sees nothing, and that no reply or refusal gives away a workshop, the reason for a sending back or an email address. Exhibits aren't `Private` rows, since everyone sees them once they're placed.
+- The news, the order of the exhibits, the words of each refusal, and accounts.
+- People acting at once, lost replies and crashes. Each race is tried in only about a dozen orders.
 
 ## The code
 - share/ has the floor and the noise model. The page uses it for previews, and the server to check a move.

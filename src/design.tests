@@ -1,6 +1,9 @@
 import tasks
 import test_tabs { css }
+import server/rules
+import server/saved_state
 import server/scenarios { TestClient, kill, start, wait }
+import ../share/exhibit { Details }
 import ../share/floor { Dab, Tile }
 import ../share/square { at }
 import ./account { joined, signed_in }
@@ -8,6 +11,8 @@ import ./gallery { label_of, neighbors, on_plan }
 import ./main { play }
 import ./people { invited }
 import ./placing { Move, built, placed, places }
+import ./roles { Role }
+import ./state { database }
 
 with scenarios
 
@@ -107,6 +112,33 @@ test "a partition and an exhibit race for a square, and exactly one gets it" {
 
     expect (tiles(ann, "C4") == ["partition"]) != (places(ann) == ["C4"])
   })
+}
+
+// A request has 256 MiB, so this is a small copy of a server whose workshops hold a million rows.
+test "changing the floor takes little memory, however full the workshops are" {
+  with saved_state.Store = database.open() {
+    details = Details { name: "Drum", noise: 8, tolerance: 5 }
+    for builder in 0..10 {
+      database.change(rules.no_caller(), (db, tx) => {
+        builder_id: Text = "builder {builder}"
+        saved_state.act_as(edit tx, builder_id)
+        for _ in 0..1000 {
+          db.exhibits.insert(tx.new_id(), Exhibit { builder_id, details })
+        }
+      })
+    }
+
+    before = database.state()
+    is_saved = tasks.isolated(limits: tasks.Limits { memory: 512 << 10 }, () => {
+      var after = copy before.value
+      var tx = saved_state.fake_tx("dana", Moment.epoch(), Role.designer.rank())
+      replace_floor(edit after, before.floor.painted(stroke_over("A1", :partition)))
+      saved_state.run_rules(before.value, after, edit tx)
+      tx.broken_rule is none
+    })
+
+    expect is_saved
+  }
 }
 
 test "only a designer sends an exhibit back, and only from where they saw it" {

@@ -1,6 +1,7 @@
 // What a designer does to the floor. An export that takes `Staff` refuses a builder.
 import calls { Edit, Seen }
 import server/backend { Staff, Tx }
+import server/store
 import ../share/exhibit { Placed, Reason }
 import ../share/floor { Dab, Depth, Floor, Stroke, Width }
 import ../share/floor_rule { is_inside, is_painted, marking, marking_after }
@@ -19,6 +20,8 @@ export mutation paint(_: Staff, edit db: State, edit tx: Tx, stroke: Stroke) {
   } else {
     identical(db, before)
   }
+
+  claim never uses store.Table.all
 
   for dab in stroke {
     tile = db.floor.tile(dab.square)
@@ -73,6 +76,8 @@ export mutation resize(
   } else {
     identical(db, before)
   }
+
+  claim never uses store.Table.all
 
   size = change.over(Dimensions(db.floor))
   if size == Dimensions(db.floor) { return size }

@@ -1,6 +1,7 @@
 // Putting exhibits on the floor, moving them and taking them off.
 import calls
 import server/backend { Tx }
+import server/store
 import ../share/exhibit { Placed }
 import ../share/floor_rule { can_stand_on }
 import ../share/forecast
@@ -40,6 +41,8 @@ export mutation move(edit db: State, edit tx: Tx, id: Text, wanted: Move) {
   } by {
     if succeeds { saved_noise.changes_by_one_row(before, db, id, other) }
   }
+
+  claim never uses store.Table.all
 
   saved = access.own_exhibit(db, tx.user_id, id)
   check_still_at(saved, wanted.from)

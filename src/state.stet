@@ -134,6 +134,8 @@ pub State is saved_state.Stored {
   // This runs after every change, whichever mutation made it. If a rule is broken, nothing is
   // saved. Each `proved require` has `stet prove` show that no mutation can break that rule.
   fn rules(before: State, after: State, edit tx: saved_state.Tx) {
+    claim never uses store.Table.all
+
     State { names, exhibits, floor: _, news: _ } = after
     is_designer = tx.role >= Role.designer.rank()
 
@@ -160,6 +162,9 @@ pub State is saved_state.Stored {
 
   // These are proved too, and a release tests them on the rows that it starts with.
   fn invariants(before: State, after: State, edit checks: saved_state.Checks) {
+    // Workshops can hold far more exhibits than the floor, so only a start may read every row.
+    claim never uses store.Table.all except [State.has_valid_rows]
+
     is_alone = after.exhibits.all_new_values(
       before.exhibits,
       saved => saved.square,

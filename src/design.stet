@@ -90,7 +90,7 @@ fn replace_floor(edit db: State, ground: Floor) {
   claim succeeds == (old db).all_fit_on(ground)
   claim identical(db, if succeeds { State { ..old db, floor: ground } } else { old db })
 
-  if db.exhibits.all().values().first_where(saved => not saved.fits_on(ground)) is some(blocker) {
+  if db.blocker_of(ground) is some(blocker) {
     fail calls.invalid("{blocker.details.name} is in the way, so the floor hasn't been changed.")
   }
 

@@ -21,7 +21,7 @@ pub data Exhibit {
   sent_back: Reason? = none,
 }
 
-pub fn Exhibit.fits_on(self, ground: Floor) -> Bool {
+fn Exhibit.fits_on(self, ground: Floor) -> Bool {
   claim if @square is some(spot) { result == can_stand_on(ground, spot) } else { result }
 
   ground.is_open(@square else return true)
@@ -53,6 +53,14 @@ pub fn State.count_on(self, spot: Square) -> Int {
   claim (result > 0) == @is_taken(spot)
 
   @exhibits.count_by(it => it.square, spot.index())
+}
+
+// An exhibit that couldn't stay where it is on that floor. The index leaves out the workshops.
+pub fn State.blocker_of(self, ground: Floor) -> Exhibit? {
+  claim (result is none) == @all_fit_on(ground)
+  claim if result is some(blocker) { blocker.square is not none }
+
+  @exhibits.all_by(it => it.square).values().first_where(saved => not saved.fits_on(ground))
 }
 
 // These speak of the saved rows, so an exhibit that an index left out wouldn't escape them.
@@ -181,8 +189,7 @@ pub State is saved_state.Stored {
     kept_open = checks.keeps_rule("an exhibit is only put on an open square", is_on_open_floor)
     proved require kept_open
 
-    all_still_fit = after.floor == before.floor
-      or after.exhibits.all().values().all(saved => saved.fits_on(after.floor))
+    all_still_fit = after.floor == before.floor or after.blocker_of(after.floor) is none
     kept_fit = checks.keeps_rule("the floor is never taken from under an exhibit", all_still_fit)
     proved require kept_fit
 

@@ -51,6 +51,23 @@ test "a screen that's out of date can't overwrite or delete an edit" with scenar
   })
 }
 
+// That's enough to fill the largest floor, and have nearly as many to spare.
+test "a builder can have 1,000 exhibits and no more, which doesn't limit anyone else"
+    with scenarios {
+  set_time_limit(2m)
+  play(() => {
+    ann = joined("ann")
+    _ = placed(ann, "Bell", "A1")
+    for _ in 1..1000 { _ = ann.send(Server.exhibits.add(drum)) }
+    expect ann.send(Server.exhibits.add(drum)) fails e
+      and e.message == "You have 1,000 exhibits or more. Delete some before you add another."
+    _ = joined("bo").send(Server.exhibits.add(drum))
+
+    ann.send(Server.exhibits.delete(Seen.of(ann.send(Server.exhibits.mine())[0])))
+    _ = ann.send(Server.exhibits.add(drum))
+  })
+}
+
 // ## Through the page
 
 test "a builder adds an exhibit, once its numbers make sense" with scenarios, test_tabs {

@@ -13,6 +13,9 @@ import ./roles { Role }
 pub type UserName = Text
   where not it.is_blank() and it.char_count() <= 100, "Enter a name of up to 100 characters."
 
+// Enough for one builder to fill the largest floor, and too few for them to fill the server.
+pub const most_exhibits_each = 1000
+
 // One that has no square is in its builder's workshop.
 pub data Exhibit {
   builder_id: Text,
@@ -162,6 +165,15 @@ pub State is saved_state.Stored {
 
     kept_own = tx.keeps_rule("builders change only their own exhibits", only_own_exhibits)
     proved require kept_own
+
+    // This isn't an invariant, so that a release can start on rows that are over the limit.
+    is_within_limit = exhibits.all_new_values(
+      before.exhibits,
+      saved => saved.builder_id,
+      builder_id => exhibits.count_by(it => it.builder, builder_id) <= most_exhibits_each,
+    )
+    kept_limit = tx.keeps_rule("no exhibit takes its builder over their limit", is_within_limit)
+    proved require kept_limit
 
     only_designers_floor = is_designer or after.floor == before.floor
     kept_floor = tx.keeps_rule("only a designer changes the floor", only_designers_floor)

@@ -37,6 +37,13 @@ test "only its builder can add, edit or delete an exhibit" {
   expect not is_allowed("bo", role, db => db.exhibits.remove("drum"))
 }
 
+test "no change takes a builder over 1,000 exhibits" {
+  count = each(999, 1000)
+  expect is_allowed("ann", db => {
+    for i in 0..count { db.exhibits.insert("{i}", Exhibit { ..drum, square: none }) }
+  }) == (count == 999)
+}
+
 test "an exhibit never changes hands" {
   given = Exhibit { ..drum, builder_id: "bo" }
   expect not is_allowed(each("ann", "bo"), :admin, db => db.exhibits.put("drum", given))

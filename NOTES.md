@@ -34,6 +34,7 @@ The brief leaves these open. Each has the answer that the app gives today.
 ## Other rules
 - An exhibit is drowned out when it hears more than its tolerance. Hearing exactly that much is fine.
 - Exhibits don't block noise, and one in a workshop makes none.
+- A builder can have 1,000 exhibits, on the floor and in their workshop together.
 - Noise scores and tolerances are whole numbers from 0 to 99.
 - There's one gallery. It starts at 20 by 12 squares, and can be from 4 by 4 to 26 by 20. Squares are named A1 to Z20.
 - Shrinking the gallery hides the walkways and partitions that fall outside it, and growing it brings them back.

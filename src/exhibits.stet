@@ -6,7 +6,7 @@ import ../share/square { Square }
 import ./access
 import ./edits { asked_for }
 import ./news
-import ./state { Exhibit, State }
+import ./state { Exhibit, State, most_exhibits_each }
 
 pub data OwnExhibit { key id: Text, details: Details, square: Square?, sent_back: Text? }
 
@@ -37,15 +37,24 @@ export query mine(user: User, db: State) -> List<OwnExhibit> {
 export mutation add(user: User, edit db: State, edit tx: Tx, details: Details) -> Text {
   spec before = old db
   claim succeeds
-    and before.exhibits.row(result) is none
-    and db.has_only_set(before, result, Exhibit {
+    == (before.exhibits.rows_with(it => it.builder, user.id).size() < most_exhibits_each)
+  claim if succeeds {
+    before.exhibits.row(result) is none and db.has_only_set(before, result, Exhibit {
       builder_id: user.id,
       details,
       square: none,
       sent_back: none,
     })
+  } else {
+    identical(db, before)
+  }
 
   claim identical(db.news, before.news)
+
+  if db.exhibits.count_by(it => it.builder, user.id) >= most_exhibits_each {
+    most = most_exhibits_each.with_commas()
+    fail calls.invalid("You have {most} exhibits or more. Delete some before you add another.")
+  }
 
   id = tx.new_id()
   db.exhibits.insert(id, Exhibit { builder_id: user.id, details })

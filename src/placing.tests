@@ -120,6 +120,18 @@ test "a builder may bother a neighbor, but only one that they were warned of" {
   })
 }
 
+test "a move can list a warning for every square of the largest floor, and no more" {
+  play(() => {
+    ann = joined("ann")
+    count = each(520, 521)
+    ids = List.filled(count, `"x"`).join(",")
+    wanted = `{"from":null,"to":{"column":0,"row":0},"warned_of":[` + ids + "]}"
+    reply =
+      ann.post("/_calls/placing/move", "\{\"id\":\"{built(ann, "Drum")}\",\"wanted\":{wanted}}")
+    expect reply.status() == if count == 520 { 200 } else { 400 }
+  })
+}
+
 test "of two moves at once that would only drown an exhibit out together, one is stopped" {
   play(() => {
     (ann, builders) = (joined("ann"), [joined("bo"), joined("cy")])

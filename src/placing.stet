@@ -6,16 +6,19 @@ import ../share/exhibit { Placed }
 import ../share/floor_rule { can_stand_on }
 import ../share/forecast
 import ../share/noise_rule { reaching }
-import ../share/square { Square }
+import ../share/square { Square, max_squares }
 import ./access
 import ./news
 import ./saved_noise { noise_at, noise_without }
 import ./state { Exhibit, State }
 
+// Everyone's changes wait while this is searched, so it's no longer than a real warning can be.
+pub type ExhibitIds = List<Text> where it.size <= max_squares
+
 pub data Move {
   from: Square?,  // Where the builder saw the exhibit, or none if that was in their workshop.
   to: Square,
-  warned_of: List<Text> = [],  // The ids of the exhibits that they were told it would bother.
+  warned_of: ExhibitIds = [],  // The ids of the exhibits that they were told it would bother.
 }
 
 export mutation move(edit db: State, edit tx: Tx, id: Text, wanted: Move) {

@@ -260,6 +260,32 @@ test "an erasure doesn't overtake the slow stroke that it erases" with test_tabs
   })
 }
 
+test "Undo leaves a square that another designer painted first" with test_tabs {
+  play(() => {
+    (admin, tab) = (signed_in("admin"), invited("dana", :designer).0.open_tab("/design"))
+    tab.set_network(:late_request(2s))
+    tab.drag(on_plan("A1"), on_plan("C1"))
+    _ = admin.send(Server.design.paint(stroke_over("B1", :partition)))
+    wait(4s)
+    tab.click("Undo")
+    expect tiles(admin, "A1 B1 C1") == ["open", "partition", "open"]
+  })
+}
+
+test "erasing part of a stroke that's then refused leaves nothing to undo" with test_tabs {
+  play(() => {
+    (ann, tab) = (joined("ann"), signed_in("admin").open_tab("/design"))
+    tab.set_network(:late_request(2s))
+    tab.drag(on_plan("A1"), on_plan("C1"))
+    tab.click("Erase")
+    tab.click(on_plan("A1"))
+    _ = placed(ann, "Drum", "B1")
+    wait(6s)
+    tab.press("ctrl+z")
+    expect tiles(ann, "A1 B1 C1") == ["open", "open", "open"] and tab.is_disabled("Undo")
+  })
+}
+
 test "a designer resizes the gallery, within its limits" with test_tabs {
   play(() => {
     tab = signed_in("admin").open_tab("/design")

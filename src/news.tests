@@ -77,6 +77,17 @@ test "strokes count as one only while they're by one designer, with nothing in b
   })
 }
 
+test "a stroke that changes nothing isn't announced" {
+  play(() => {
+    (admin, (dana, _)) = (signed_in("admin"), invited("dana", :designer))
+    for designer in [admin, dana] {
+      _ = designer.send(Server.design.paint(stroke_over("A1", :walkway)))
+    }
+
+    expect headlines(dana) == ["Admin changed the walkways or partitions"]
+  })
+}
+
 test "only the last eight changes are kept" {
   play(() => {
     ann = joined("ann")

@@ -34,3 +34,13 @@ pub spec fn marking_after(ground: Floor, dabs: [Dab], spot: Square) -> Tile {
   last = dabs.last() else return marking(ground, spot)
   if last.square == spot { last.now } else { marking_after(ground, dabs[..dabs.size - 1], spot) }
 }
+
+// Whether these dabs are on just the squares that differ, and say what each was and now is.
+pub spec fn lists_the_changes(before: Floor, after: Floor, dabs: [Dab]) -> Bool {
+  every dab: Dab {
+    dabs.has(dab)
+      == (dab.was != dab.now
+        and dab.was == marking(before, dab.square)
+        and dab.now == marking(after, dab.square))
+  }
+}

@@ -69,7 +69,7 @@ test "nobody can tell what's in a builder's workshop, not even an admin" with sc
       () => ann.post_call(Server.exhibits.add(Details { name: "Ear", noise: 0, tolerance: 0 })),
     )
     _ = placed(bo, "Bell", "B2", noise: 9)
-    admin.send(Server.design.paint(stroke_over("A1", :walkway)))
+    _ = admin.send(Server.design.paint(stroke_over("A1", :walkway)))
 
     // A mailed code can't be made up, so each outsider is given one that resets someone's password.
     for i, outsider in [bo, admin, anonymous()] {
@@ -150,10 +150,10 @@ fn set_up_users(name: Str) -> Customer {
     warned_of: ears,
   }))
 
-  admin.send(Server.design.paint(stroke_over("{column}4", :walkway)))
-  admin.send(Server.design.paint(stroke_over("{column}5", :partition)))
-  admin.send(Server.design.paint(stroke_over("{column}8", :partition)))
-  admin.send(Server.design.paint(stroke_over("{column}8", :open, was: :partition)))
+  _ = admin.send(Server.design.paint(stroke_over("{column}4", :walkway)))
+  _ = admin.send(Server.design.paint(stroke_over("{column}5", :partition)))
+  _ = admin.send(Server.design.paint(stroke_over("{column}8", :partition)))
+  _ = admin.send(Server.design.paint(stroke_over("{column}8", :open, was: :partition)))
   horn = placed(user, "{name}'s horn", "{column}9")
   shown = admin.send(Server.gallery.plan()).exhibits.first_where(it => it.id == horn)
   admin.send(Server.design.send_back(Seen.of(shown else panic("it was placed")), "No, {name}."))

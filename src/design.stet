@@ -4,14 +4,15 @@ import server/backend { Staff, Tx }
 import server/store
 import ../share/exhibit { Placed, Reason }
 import ../share/floor { Dab, Depth, Floor, Stroke, Width }
-import ../share/floor_rule { is_inside, is_painted, marking, marking_after }
+import ../share/floor_rule { is_inside, is_painted, lists_the_changes, marking, marking_after }
 import ./access
 import ./edits { asked_for }
 import ./news
 import ./state { Exhibit, State }
 
-// A stroke is saved whole or not at all.
-export mutation paint(_: Staff, edit db: State, edit tx: Tx, stroke: Stroke) {
+// A stroke is saved whole or not at all. This returns what it changed, for Undo, which may be less
+// than it asked for.
+export mutation paint(_: Staff, edit db: State, edit tx: Tx, stroke: Stroke) -> List<Dab> {
   spec before = old db
   claim succeeds
     == (stroke.all(dab => is_current(before.floor, dab)) and covers_nobody(before, stroke))
@@ -21,6 +22,8 @@ export mutation paint(_: Staff, edit db: State, edit tx: Tx, stroke: Stroke) {
     identical(db, before)
   }
 
+  claim if succeeds { lists_the_changes(before.floor, db.floor, result) }
+  claim if succeeds and result.is_empty() { identical(db.news, before.news) }
   claim never uses store.Table.all
 
   for dab in stroke {
@@ -33,6 +36,7 @@ export mutation paint(_: Staff, edit db: State, edit tx: Tx, stroke: Stroke) {
 
   replace_floor(edit db, db.floor.painted(stroke))
   news.announce_stroke(edit db, edit tx)
+  stroke
 }
 
 // Whether a dab's square is as the designer saw it, or is already what they want it to be.

@@ -31,7 +31,7 @@ fn sized(width: Width, depth: Depth) -> Dimensions { Dimensions { width, depth }
 test "walkways and partitions last through a restart, and keep exhibits off" {
   play(() => {
     ((dana, _), ann) = (invited("dana", :designer), joined("ann"))
-    dana.send(Server.design.paint(stroke_over("A1", :walkway) + stroke_over("B1", :partition)))
+    _ = dana.send(Server.design.paint(stroke_over("A1", :walkway) + stroke_over("B1", :partition)))
     kill()
     start([])
     drum = built(ann, "Drum")
@@ -70,10 +70,10 @@ test "a stroke that covers an exhibit or leaves the gallery saves nothing" {
 test "a designer can't paint over a change that they haven't seen" {
   play(() => {
     ((dana, _), admin) = (invited("dana", :designer), signed_in("admin"))
-    dana.send(Server.design.paint(stroke_over("B1", :partition)))
+    _ = dana.send(Server.design.paint(stroke_over("B1", :partition)))
     expect admin.send(Server.design.paint(stroke_over("A1 B1", :walkway))) fails e
       and e.message == "B1 has been changed since you saw it."
-    admin.send(Server.design.paint(stroke_over("B1 C1", :partition)))  // They agree about B1.
+    _ = admin.send(Server.design.paint(stroke_over("B1 C1", :partition)))  // They agree about B1.
     expect tiles(dana, "A1 B1 C1") == ["open", "partition", "partition"]
   })
 }
@@ -82,7 +82,7 @@ test "the gallery can't shrink past an exhibit, and its partitions come back whe
   play(() => {
     admin = signed_in("admin")
     _ = placed(joined("ann"), "Drum", "H6")
-    admin.send(Server.design.paint(stroke_over("I1", :partition)))
+    _ = admin.send(Server.design.paint(stroke_over("I1", :partition)))
     for too_small in [sized(7, 6), sized(8, 5)] {
       expect admin.send(Server.design.resize(Edit.of(sized(20, 12), too_small))) fails e
         and e.message.contains("Drum is in the way")

@@ -122,7 +122,7 @@ test "picking an exhibit shows the sources of its noise, and who hears its own" 
 test "a source's path is drawn around a partition" with test_tabs {
   play(() => {
     (ann, _) = neighbors()
-    signed_in("admin").send(Server.design.paint(stroke_over("B1 C1 D1 E1", :partition)))
+    _ = signed_in("admin").send(Server.design.paint(stroke_over("B1 C1 D1 E1", :partition)))
     tab = ann.open_tab("/")
     tab.click(on_plan("A1"))
     expect tab.is_visible("It hears 4")

@@ -64,10 +64,13 @@ test "two changes that read alike are both announced" {
 test "strokes count as one only while they're by one designer, with nothing in between" {
   play(() => {
     (admin, (dana, _)) = (signed_in("admin"), invited("dana", :designer))
-    admin.send(Server.design.paint(stroke_over("A1", :walkway)))
-    for name in ["A2", "A3"] { dana.send(Server.design.paint(stroke_over(name, :walkway))) }
+    _ = admin.send(Server.design.paint(stroke_over("A1", :walkway)))
+    for name in ["A2", "A3"] {
+      _ = dana.send(Server.design.paint(stroke_over(name, :walkway)))
+    }
+
     _ = placed(dana, "Drum", "B1")
-    dana.send(Server.design.paint(stroke_over("A4", :walkway)))
+    _ = dana.send(Server.design.paint(stroke_over("A4", :walkway)))
     expect headlines(admin).reversed() == [
       "Admin changed the walkways or partitions",
       "dana changed the walkways or partitions",
@@ -102,7 +105,7 @@ test "the overview has a designer's changes, with a run of strokes as one" with 
     _ = placed(ann, "Drum", "A1")
     wait(2h)
     for name in ["B1", "B2"] {
-      admin.send(Server.design.paint(stroke_over(name, :partition)))
+      _ = admin.send(Server.design.paint(stroke_over(name, :partition)))
     }
 
     admin.send(

@@ -46,8 +46,8 @@ view DesignScreen() at "/design" in Shell {
 
     stroke = stroke_for(span)
     if stroke.is_empty() { return }
-    await Server.design.paint(stroke)
-    @done.push(stroke)
+    changes = await Server.design.paint(stroke)
+    if not changes.is_empty() { @done.push(changes) }
   }
 
   // While a stroke is being saved, the last one that's done isn't the one that they mean.
@@ -57,7 +57,7 @@ view DesignScreen() at "/design" in Shell {
     overlap if running
 
     if not @can_undo { return }
-    await Server.design.paint(strokes.undoing(@done.pop() else return))
+    _ = await Server.design.paint(strokes.undoing(@done.pop() else return))
   }
 
   fn pick(spot: Square) {

@@ -1,6 +1,6 @@
 // Turns a designer's drag into changes to the floor.
 import ../../share/floor { Dab, Floor, Tile }
-import ../../share/floor_rule { is_inside, marking }
+import ../../share/floor_rule { is_inside, lists_the_changes, marking }
 import ../../share/square { Square }
 import ./dragging { Span }
 
@@ -51,7 +51,8 @@ pub fn undoing(dabs: [Dab]) -> List<Dab> {
   dabs.map(dab => Dab { square: dab.square, was: dab.now, now: dab.was })
 }
 
-pub proof fn undo_restores_every_square(ground: Floor, dabs: [Dab], spot: Square) {
-  require every dab in dabs { dab.was == marking(ground, dab.square) }
-  claim marking(ground.painted(dabs).painted(undoing(dabs)), spot) == marking(ground, spot)
+// The server's `paint` returns such a list, whatever the designer saw when they drew their stroke.
+pub proof fn undo_restores_every_square(before: Floor, after: Floor, dabs: [Dab], spot: Square) {
+  require lists_the_changes(before, after, dabs)
+  claim marking(after.painted(undoing(dabs)), spot) == marking(before, spot)
 }

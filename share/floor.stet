@@ -1,6 +1,6 @@
 // The gallery's floor, as the designer has laid it out.
 import json { Json }
-import ./floor_rule { can_stand_on, is_inside, is_painted, marking }
+import ./floor_rule { can_stand_on, is_inside, is_painted, lists_the_changes, marking }
 import ./square { Square, max_columns, max_rows, max_squares }
 
 pub type Tile = open | walkway | partition
@@ -59,4 +59,13 @@ pub fn Floor.painted(self, dabs: [Dab]) -> Floor {
   var ground = copy self
   for dab in dabs { ground.tiles[dab.square.index()] = dab.now }
   ground
+}
+
+// The dabs that would turn this floor's tiles into another's.
+pub fn Floor.changes_to(self, other: Floor) -> List<Dab> {
+  claim lists_the_changes(self, other, result)
+
+  Floor { width: max_columns, depth: max_rows }.squares()
+    .map(square => Dab { square, was: @tiles[square.index()], now: other.tiles[square.index()] })
+    .filter(dab => dab.was != dab.now)
 }

@@ -34,9 +34,11 @@ export mutation paint(_: Staff, edit db: State, edit tx: Tx, stroke: Stroke) -> 
     }
   }
 
-  replace_floor(edit db, db.floor.painted(stroke))
-  news.announce_stroke(edit db, edit tx)
-  stroke
+  ground = db.floor.painted(stroke)
+  changes = db.floor.changes_to(ground)
+  replace_floor(edit db, ground)
+  if not changes.is_empty() { news.announce_stroke(edit db, edit tx) }
+  changes
 }
 
 // Whether a dab's square is as the designer saw it, or is already what they want it to be.

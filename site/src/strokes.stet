@@ -55,4 +55,15 @@ pub fn undoing(dabs: [Dab]) -> List<Dab> {
 pub proof fn undo_restores_every_square(before: Floor, after: Floor, dabs: [Dab], spot: Square) {
   require lists_the_changes(before, after, dabs)
   claim marking(after.painted(undoing(dabs)), spot) == marking(before, spot)
+
+  // Either the square changed, and has a dab, or it needs none.
+  spec own = Dab { square: spot, was: marking(before, spot), now: marking(after, spot) }
+  prove dabs.has(own) == (own.was != own.now)
+  prove every dab in dabs {
+    if dab.square == spot { dab == own }
+  }
+
+  prove every dab in undoing(dabs) {
+    if dab.square == spot { dab.now == own.was }
+  }
 }

@@ -2,7 +2,7 @@ import tasks
 import test_tabs { css }
 import server/rules
 import server/saved_state
-import server/scenarios { TestClient, kill, start, wait }
+import server/scenarios { TestClient, becomes_true, kill, start, wait }
 import ../share/exhibit { Details }
 import ../share/floor { Dab, Tile }
 import ../share/square { at }
@@ -283,6 +283,21 @@ test "erasing part of a stroke that's then refused leaves nothing to undo" with 
     wait(6s)
     tab.press("ctrl+z")
     expect tiles(ann, "A1 B1 C1") == ["open", "open", "open"] and tab.is_disabled("Undo")
+  })
+}
+
+test "an Undo that doesn't reach the server can be pressed again" with test_tabs {
+  play(() => {
+    admin = signed_in("admin")
+    tab = admin.open_tab("/design")
+    for name in ["A1", "B1"] { tab.click(on_plan(name)) }
+    tab.set_network(:offline)
+    tab.click("Undo")
+    wait(1m)
+    tab.set_network(:ok)
+    tab.click("Undo")
+    expect becomes_true(1m, () => tiles(admin, "A1 B1") != ["partition", "partition"])
+    expect tiles(admin, "A1 B1") == ["partition", "open"]
   })
 }
 

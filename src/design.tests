@@ -1,4 +1,5 @@
 import tasks
+import test_server { NetworkMode }
 import test_tabs { css }
 import server/rules
 import server/saved_state
@@ -298,6 +299,50 @@ test "an Undo that doesn't reach the server can be pressed again" with test_tabs
     tab.click("Undo")
     expect becomes_true(1m, () => tiles(admin, "A1 B1") != ["partition", "partition"])
     expect tiles(admin, "A1 B1") == ["partition", "open"]
+  })
+}
+
+// Each stroke is wider than the last and covers it, so they can only be undone newest first.
+test "whatever goes wrong with some presses of Undo, more of them clear the floor" with test_tabs {
+  set_time_limit(3m)
+  (fault, presses) = (
+    each(NetworkMode.offline, :lost_request(99), :lost_reply(99), :late_request(45s), :repeat(5s)),
+    each(1, 2),
+  )
+
+  play(() => {
+    admin = signed_in("admin")
+    tab = admin.open_tab("/design")
+    for (brush, end) in [("p", "B1"), ("w", "C1"), ("p", "D1")] {
+      tab.press(brush)
+      tab.drag(on_plan("A1"), on_plan(end))
+    }
+
+    tab.set_network(fault)
+    for _ in 0..presses { tab.press("ctrl+z") }
+    wait(2m)
+    tab.set_network(:ok)
+    wait(1m)
+    for _ in 0..3 { tab.press("ctrl+z") }
+    expect tiles(admin, "A1 B1 C1 D1") == ["open", "open", "open", "open"]
+    expect tab.is_disabled("Undo")
+  })
+}
+
+test "an Undo that the floor refuses is dropped, so that it doesn't hold up the earlier ones"
+    with test_tabs {
+  play(() => {
+    (ann, admin) = (joined("ann"), signed_in("admin"))
+    _ = admin.send(Server.design.paint(stroke_over("B1", :partition)))
+    tab = admin.open_tab("/design")
+    tab.click(on_plan("A1"))
+    tab.click("Erase")
+    tab.click(on_plan("B1"))
+    _ = placed(ann, "Drum", "B1")
+    tab.click("Undo")
+    expect tab.has_text(css("body"), "Drum is in the way")
+    tab.click("Undo")
+    expect tiles(ann, "A1 B1") == ["open", "open"] and tab.is_disabled("Undo")
   })
 }
 

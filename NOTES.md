@@ -41,5 +41,5 @@ The brief leaves these open. Each has the answer that the app gives today.
 - A builder may change a placed exhibit's scores, even if that drowns someone out.
 - The warning before a move names three of the exhibits that it would bother, and counts the rest.
 - A stroke isn't refused for a square that someone has since painted the same way, as it replaces nothing there. Undo leaves that square alone, and a stroke that changes nothing makes no news.
-- A designer's drag paints a rectangle and skips the exhibits in it. Undo covers their own strokes, until they leave the screen.
+- A designer's drag paints a rectangle and skips the exhibits in it. Undo covers their own strokes, until they leave the screen. An Undo that's lost in an outage can be pressed again, and one that the floor no longer allows is dropped.
 - Everyone sees the last eight changes to the floor. A run of one designer's strokes counts as one.

@@ -57,7 +57,13 @@ view DesignScreen() at "/design" in Shell {
     overlap if running
 
     if not @can_undo { return }
-    _ = await Server.design.paint(strokes.undoing(@done.pop() else return))
+    stroke = @done.pop() else return
+    position = @done.size
+    _ = await Server.design.paint(strokes.undoing(stroke)) catch error {
+      // One that the floor refuses is dropped, or it would hold up the earlier ones.
+      if error.kind is not :invalid { @done.insert(min(position, @done.size), stroke) }
+      fail error
+    }
   }
 
   fn pick(spot: Square) {

@@ -216,6 +216,20 @@ test "Escape drops a stroke that's being dragged" with test_tabs {
   })
 }
 
+test "a stroke that's dropped by Escape paints nothing, even if it's let go where it began"
+    with test_tabs {
+  play(() => {
+    tab = signed_in("admin").open_tab("/design")
+    tab.hover(on_plan("C2"))
+    tab.pointer_down()
+    tab.point_at(on_plan("E2"), 10.0, 10.0)
+    tab.press("escape")
+    tab.point_at(on_plan("C2"), 10.0, 10.0)
+    tab.pointer_up()
+    expect tab.count(css(".square.partition")) == 0
+  })
+}
+
 test "a walkway is painted around an exhibit, and a square of it erased" with test_tabs {
   play(() => {
     admin = signed_in("admin")

@@ -204,29 +204,27 @@ test "a designer drags out a partition, sees it help before letting go, and undo
   })
 }
 
-test "Escape drops a stroke that's being dragged" with test_tabs {
-  play(() => {
-    tab = signed_in("admin").open_tab("/design")
-    tab.hover(on_plan("C2"))
-    tab.pointer_down()
-    tab.point_at(on_plan("E2"), 10.0, 10.0)
-    tab.press("escape")
-    tab.pointer_up()
-    expect tab.count(css(".square.partition")) == 0
-  })
-}
-
-test "a stroke that's dropped by Escape paints nothing, even if it's let go where it began"
+test "Escape drops a stroke wherever the pointer goes, and the next pick still paints"
     with test_tabs {
+  set_time_limit(3m)
+  (at_escape, at_release, next) = (each("C2", "E2"), each("C2", "E2"), each("click", "key", "tap"))
   play(() => {
     tab = signed_in("admin").open_tab("/design")
     tab.hover(on_plan("C2"))
     tab.pointer_down()
-    tab.point_at(on_plan("E2"), 10.0, 10.0)
+    tab.point_at(on_plan(at_escape), 10.0, 10.0)
     tab.press("escape")
-    tab.point_at(on_plan("C2"), 10.0, 10.0)
+    tab.point_at(on_plan(at_release), 10.0, 10.0)
     tab.pointer_up()
     expect tab.count(css(".square.partition")) == 0
+
+    match next {
+      "click" => tab.click(on_plan("C2"))
+      "key" => tab.press_in(on_plan("C2"), "enter")
+      else => tab.tap(on_plan("C2"))
+    }
+
+    expect tab.count(css(".square.partition")) == 1
   })
 }
 

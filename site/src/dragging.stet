@@ -8,9 +8,19 @@ pub data Span { from: Square, to: Square }
 pub helper dragging(on.grab: Square, on.drag: Span, on.drop: Span?) {
   var span: Span? = none
   var has_moved = false
+  var is_canceled = false
+
+  pub fn press(spot: Square, event: PointerEvent) {
+    @is_canceled = false
+    if event.button == 0 and not event.touch { follow(spot) }
+  }
+
+  // A canceled drag still ends in a click, if it's let go where it began. A key's click has no
+  // count.
+  pub fn is_pick(click: PointerEvent) -> Bool { click.click_count == 0 or not @is_canceled }
 
   // The window hears the release, so a drag can overshoot the edge of the floor.
-  pub action press(spot: Square) {
+  action follow(spot: Square) {
     restart if running
 
     @span = Span { from: spot, to: spot }
@@ -32,7 +42,9 @@ pub helper dragging(on.grab: Square, on.drag: Span, on.drop: Span?) {
   }
 
   pub fn cancel() {
-    if @span is not none { on.drop(none) }
+    if @span is none { return }
+    on.drop(none)
+    @is_canceled = true
     @span = none
   }
 }

@@ -63,8 +63,8 @@ pub view FloorPlan(
             tabindex={if spot == @tab_stop { 0 } else { -1 }}
             on.focus={@focused = spot}
             aria-current={if @listener?.exhibit.square == spot { "true" }}
-            on.click={on.pick(spot)}
-            on.pointerdown={if event.button == 0 and not event.touch { @pointer.press(spot) }}
+            on.click={if @pointer.is_pick(event) { on.pick(spot) }}
+            on.pointerdown={@pointer.press(spot, event)}
             on.pointerenter={@pointer.enter(spot)}
           />
         }

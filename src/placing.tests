@@ -240,6 +240,30 @@ test "a slow move that would bother a new neighbor is stopped, and can then be m
   })
 }
 
+test "a move that's on its way can't be made to look canceled" with test_tabs {
+  play(() => {
+    tab = choosing_a_square(joined("ann"), joined("bo"))
+    tab.click(on_plan("M5"))
+    tab.set_network(:late_request(2s))
+    tab.click("Place on M5")
+    expect tab.is_disabled("Cancel")
+  })
+}
+
+test "a slow move doesn't end the preview of another exhibit" with test_tabs {
+  play(() => {
+    bo = joined("bo")
+    _ = (placed(bo, "Drum", "A1"), placed(bo, "Bell", "B1"))
+    tab = bo.open_tab("/")
+    tab.drag(on_plan("A1"), on_plan("K7"))
+    tab.set_network(:late_request(2s))
+    tab.click("Move to K7")
+    tab.drag(on_plan("B1"), on_plan("M7"))
+    wait(4s)
+    expect places(bo) == ["K7", "B1"] and tab.is_visible("Move to M7")
+  })
+}
+
 test "a move whose reply is lost isn't reported as a clash with itself" with test_tabs {
   play(() => {
     bo = joined("bo")

@@ -240,13 +240,26 @@ test "a slow move that would bother a new neighbor is stopped, and can then be m
   })
 }
 
-test "a move that's on its way can't be made to look canceled" with test_tabs {
+test "a move that's on its way is shown where it will land, whatever is pressed" with test_tabs {
+  set_time_limit(2m)
+  meanwhile = each("escape", "pick", "pick its old square", "drag")
   play(() => {
-    tab = choosing_a_square(joined("ann"), joined("bo"))
+    bo = joined("bo")
+    tab = bo.open_tab("/?selected={placed(bo, "Drum", "A1")}")
     tab.click(on_plan("M5"))
     tab.set_network(:late_request(2s))
-    tab.click("Place on M5")
+    tab.click("Move to M5")
+    match meanwhile {
+      "escape" => tab.press("escape")
+      "pick" => tab.click(on_plan("K7"))
+      "pick its old square" => tab.click(on_plan("A1"))
+      else => tab.drag(on_plan("M5"), on_plan("K7"))
+    }
+
+    expect label_of(tab, "M5") == "M5: Drum hears 0 and tolerates 0"
     expect tab.is_disabled("Cancel")
+    wait(4s)
+    expect places(bo) == ["M5"] and not tab.is_visible("Preview")
   })
 }
 

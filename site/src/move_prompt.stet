@@ -51,8 +51,8 @@ view Decision(own: OwnExhibit, placed: Placed, trying: trial) {
     }
 
     news = "{own.details.name} is now on {@where_to}."
-    await Server.placing.move(own.id, wanted)
-    trying.cancel()
+    await Server.placing.move(placed.id, wanted)
+    trying.finish(placed.id)
     toasts.show(news, kind: :success)
   }
 
@@ -69,7 +69,7 @@ view Decision(own: OwnExhibit, placed: Placed, trying: trial) {
     } else {
       <button class="danger" on.click={await save()}>"{@verb} {@where_to} anyway"</button>
     }
-    <button on.click={trying.cancel()}>"Cancel"</button>
+    <button disabled={trying.is_saving(own.id)} on.click={trying.cancel()}>"Cancel"</button>
   </div>
 }
 

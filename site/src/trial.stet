@@ -7,6 +7,7 @@ import ../../share/soundscape { Soundscape }
 import ../../share/square { Square }
 import ../../src/exhibits { OwnExhibit }
 import ../../src/gallery { Plan }
+import ../../src/placing
 
 // What a square that bothers nobody would be like for the exhibit itself.
 pub table Fit | words: Str {
@@ -55,12 +56,23 @@ pub helper trial(plan: Plan, own: OwnExhibit?, builder: Str) {
 
   pub live offers: Offers = own.map(mover => offers_for(mover, @others)) else Map()
 
+  // A move that has been sent can't be called back, so its attempt stays until that's over.
+  pub fn is_saving(id: Str) -> Bool { Server.placing.move.pending_for(id) is not none }
+
   pub fn try_on(id: Str, spot: Square) {
+    if is_saving(id) { return }
     from = plan.exhibits.first_where(placed => placed.id == id)?.square
     @tried = Attempt { id, from, to: spot }
   }
 
-  pub fn cancel() { @tried = none }
+  pub fn cancel() {
+    if not is_saving(@tried?.id else return) { @tried = none }
+  }
+
+  // By the time that a move has been saved, they may be trying another exhibit.
+  pub fn finish(id: Str) {
+    if @tried?.id == id { @tried = none }
+  }
 }
 
 // The quiet squares, apart from the one that the exhibit is on.

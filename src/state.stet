@@ -156,8 +156,10 @@ pub State is saved_state.Stored {
     only_own_exhibits = exhibits.all_changes(before.exhibits, (_, was, now) => match (was, now) {
       (some(earlier), some(later)) if earlier.builder_id == tx.user_id =>
         later.builder_id == tx.user_id
-      // All that a designer can do to someone else's exhibit is send it back.
+      // All that a designer can do to someone else's exhibit is send it back, with a reason.
       (some(earlier), some(later)) => is_designer
+        and earlier.square is not none
+        and later.sent_back is not none
         and later == Exhibit { ..earlier, square: none, sent_back: later.sent_back }
       (some(only), none) | (none, some(only)) => only.builder_id == tx.user_id
       (none, none) => true

@@ -9,11 +9,14 @@ const drum = Exhibit {
   square: Square { column: 5, row: 5 },
 }
 
-// Returns whether the rules let `user_id` make this edit to a gallery that has Ann's drum on F6, a
-// walkway on A1 and a partition on B1.
+const spare: Exhibit = Exhibit { ..drum, square: none }
+
+// Returns whether the rules let `user_id` make this edit to a gallery that has Ann's drum on F6,
+// her spare in her workshop, a walkway on A1 and a partition on B1.
 fn is_allowed(user_id: Str, role: Role = :builder, make_edit: fn(edit State)) -> Bool {
   var before = State {}
   before.exhibits.insert("drum", drum)
+  before.exhibits.insert("spare", spare)
   before.floor.tiles[at("A1").index()] = :walkway
   before.floor.tiles[at("B1").index()] = :partition
   var after = copy before, tx = saved_state.fake_tx(user_id, Moment.epoch(), role.rank())
@@ -38,10 +41,10 @@ test "only its builder can add, edit or delete an exhibit" {
 }
 
 test "no change takes a builder over 1,000 exhibits" {
-  count = each(999, 1000)
+  total = each(1000, 1001)
   expect is_allowed("ann", db => {
-    for i in 0..count { db.exhibits.insert("{i}", Exhibit { ..drum, square: none }) }
-  }) == (count == 999)
+    for i in db.exhibits.size()..total { db.exhibits.insert("{i}", spare) }
+  }) == (total == 1000)
 }
 
 test "an exhibit never changes hands" {
@@ -64,6 +67,17 @@ test "a designer can take someone else's exhibit off the floor, and a builder ca
   returned = Exhibit { ..drum, square: none, sent_back: "It blocks the door." }
   expect is_allowed("bo", :designer, db => db.exhibits.put("drum", returned))
   expect not is_allowed("bo", db => db.exhibits.put("drum", returned))
+}
+
+test "a designer has to leave a reason, and can't reach into a workshop" {
+  expect not is_allowed("bo", :admin, db => db.exhibits.put("drum", Exhibit {
+    ..drum,
+    square: none,
+  }))
+
+  noted = Exhibit { ..spare, sent_back: "Don't bring it in." }
+  expect is_allowed("ann", db => db.exhibits.put("spare", noted))
+  expect not is_allowed("bo", :admin, db => db.exhibits.put("spare", noted))
 }
 
 test "two exhibits are never on one square" {
@@ -95,6 +109,6 @@ test "a release starts on rows only if each placed exhibit has an open square to
   db.floor.tiles[at("A1").index()] = :walkway
   db.exhibits.insert("drum", drum)
   db.exhibits.insert("another", drum_on(place))
-  for id in ["spare", "unfinished"] { db.exhibits.insert(id, Exhibit { ..drum, square: none }) }
+  for id in ["spare", "unfinished"] { db.exhibits.insert(id, spare) }
   expect db.has_valid_rows() == is_fine
 }

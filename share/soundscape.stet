@@ -166,6 +166,7 @@ fn shares(sources: [Source], listeners: [Reading]) -> List<Share> {
 }
 
 pub fn Soundscape.path_of(self, share: Share) -> List<Square> {
-  source = @sources.first_where(it => it.exhibit.id == share.from.id) else return []
+  source = @sources.first_where(it => it.exhibit.id == share.from.id)
+    else panic("the share is from this soundscape")
   source.sound.path_to(share.to.exhibit.square)
 }

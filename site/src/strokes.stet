@@ -17,7 +17,7 @@ pub fn filling(span: Span, brush: Tile, ground: Floor, taken: [Square]) -> List<
         == (squares[..done].has(dab.square) and is_meant(dab, span, brush, ground, taken))
     }
 
-    was = ground.tile(spot) else continue
+    was = ground.tile(spot) else panic("the floor has each of its squares")
     if covers(span, spot) and was != brush and not taken.has(spot) {
       dabs.push(Dab { square: spot, was, now: brush })
     }

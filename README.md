@@ -29,15 +29,16 @@ Open http://127.0.0.1:8081. Sign in as that admin to design the floor or to appo
 
 **Every mutation,** including one that's added later:
 - Two exhibits are never on one square, and none is on a walkway, on a partition or outside the gallery. That's proved of the saved exhibits themselves, and not just of an index.
-- Only its builder adds, moves, edits or deletes an exhibit. All that a designer can do to it is take it off the floor and leave a note on it.
+- Only its builder adds, moves, edits or deletes an exhibit. All that a designer can do to it is take it off the floor, with a reason.
+- No exhibit is added that takes its builder over their limit. That the limit is 1,000 is only tested.
 - Only a designer or an admin changes the floor.
 
 **Today's eight changes,** which add, edit, delete, move, take off or send back an exhibit, or paint or resize the floor:
 - Each is accepted exactly when NOTES.md allows it, which includes that its screen was up to date.
-- One that's accepted makes the change that was asked for, and touches nothing else in the gallery but the news. One that's refused changes nothing. Work in a workshop makes no news.
+- One that's accepted makes the change that was asked for, and touches nothing else in the gallery but the news. One that's refused changes nothing. Work in a workshop makes no news, and nor does a stroke that changes nothing.
 - After a move, each other exhibit that its builder wasn't warned of is within its tolerance, or hears no more than it did.
 
-**A designer's drag** paints just the squares of its rectangle that it's told are free. Undoing that stroke straight away puts every square back.
+**A designer's drag** paints just the squares of its rectangle that it's told are free. The server returns just the squares that a stroke changed, and undoing those straight away gives the floor as it was, whatever the designer had seen. Keeping the list of strokes to undo is only tested.
 
 ### Where the proofs stop
 - They trust Stet's store, its sign-in, its test that a form's edit is up to date, and its refusal of a builder who calls a designer's export. They say nothing of a call that panics.
@@ -45,7 +46,7 @@ Open http://127.0.0.1:8081. Sign in as that admin to design the floor or to appo
 - On the page, they end at the functions that work out the answers. What the screens pass to those, and how they show the results, is only tested.
 
 ## What's checked at run time
-- The three rules for every mutation are also checked on each save.
+- The four rules for every mutation are also checked on each save.
 - A release doesn't start on data in which an exhibit shares its square, or isn't on open floor.
 - Only a designer or an admin sets someone else's name. That's checked on each save, and isn't proved.
 
@@ -53,6 +54,7 @@ Open http://127.0.0.1:8081. Sign in as that admin to design the floor or to appo
 - All that the page shows, including each source's drawn path, and that it warns of the exhibits that it tells the server it warned of.
 - That the running server accepts and keeps what a plain model does, through drawn requests and restarts (src/routes.tests), and that no request panics.
 - That a visitor sees nothing, and that no reply or refusal gives away a workshop, the reason for a sending back or an email address. Exhibits aren't `Private` rows, since everyone sees them once they're placed.
+- That full workshops don't make a change to the floor costly. The compiler also checks that the plan, a move, a stroke, a resize and the rules never call `Table.all`, but not what an index walk reads.
 - The news, the order of the exhibits, the words of each refusal, and accounts.
 - People acting at once, lost replies and crashes. Each race is tried in only about a dozen orders.
 

@@ -4,16 +4,12 @@ import server/backend { Tx }
 import server/store
 import ../share/exhibit { Placed }
 import ../share/floor_rule { can_stand_on }
-import ../share/forecast
-import ../share/noise_rule { reaching }
-import ../share/square { Square, max_squares }
+import ../share/square { Square }
 import ./access
 import ./news
-import ./saved_noise { noise_at, noise_without }
+import ./saved_noise { noise_at }
 import ./state { Exhibit, State }
-
-// Everyone's changes wait while this is searched, so it's no longer than a real warning can be.
-pub type ExhibitIds = List<Text> where it.size <= max_squares
+import ./warnings { ExhibitIds, is_unwarned, warns_of_all }
 
 pub data Move {
   from: Square?,  // Where the builder saw the exhibit, or none if that was in their workshop.
@@ -28,7 +24,8 @@ export mutation move(edit db: State, edit tx: Tx, id: Text, wanted: Move) {
       and was.builder_id == old tx.user_id
       and was.square == wanted.from
       and (was.square == wanted.to
-        or (is_free(before, wanted.to) and warns_of_all(before, id, was, wanted))))
+        or (is_free(before, wanted.to)
+          and warns_of_all(before, id, was.details.noise, wanted.to, wanted.warned_of))))
   claim if succeeds and before.exhibits.row(id) is some(was) and was.square != wanted.to {
     db.has_only_set(before, id, Exhibit { ..was, square: wanted.to, sent_back: none })
   } else {
@@ -38,7 +35,7 @@ export mutation move(edit db: State, edit tx: Tx, id: Text, wanted: Move) {
   // An exhibit that they weren't warned of ends up within its tolerance, or hears no more than it
   // did.
   claim every other: Placed {
-    if is_unwarned(before, id, wanted, other) {
+    if is_unwarned(before, id, wanted.warned_of, other) {
       noise_at(db, other) <= max(other.details.tolerance, noise_at(before, other))
     }
   } by {
@@ -105,31 +102,12 @@ fn check_free(db: State, spot: Square) {
   }
 }
 
-// Whether the builder was warned of every exhibit that their move would bother.
-spec fn warns_of_all(db: State, id: Str, mover: Exhibit, wanted: Move) -> Bool {
-  every other: Placed {
-    if is_unwarned(db, id, wanted, other) {
-      added = reaching(db.floor, wanted.to, mover.details.noise, other.square)
-      added == 0 or noise_without(db, id, other) + added <= other.details.tolerance
-    }
-  }
-}
-
-spec fn is_unwarned(db: State, id: Str, wanted: Move, other: Placed) -> Bool {
-  access.is_as_saved(db, other) and other.id != id and not wanted.warned_of.has(other.id)
-}
-
-// Two moves that each bother nobody may do so together, so this forecasts from the floor as it is
-// now.
 fn check_warned(db: State, id: Str, saved: Exhibit, wanted: Move) {
-  claim succeeds == warns_of_all(db, id, saved, wanted)
+  claim succeeds == warns_of_all(db, id, saved.details.noise, wanted.to, wanted.warned_of)
 
-  listed = access.on_floor(db)
-  others = forecast.without(id, db.floor, listed)
-  proof saved_noise.a_forecast_sums_the_other_rows(db, listed, id)
-  bothered = forecast.bothered(others, saved.details.noise, wanted.to)
-  unexpected = bothered.first_where(other => not wanted.warned_of.has(other.id)) else return
+  missed =
+    warnings.first_missed(db, id, saved.details.noise, wanted.to, wanted.warned_of) else return
   fail calls.invalid(
-    "On {wanted.to.name()}, {saved.details.name} would now bother {unexpected.details.name}, so it hasn't been moved."
+    "On {wanted.to.name()}, {saved.details.name} would now bother {missed.details.name}, so it hasn't been moved."
   )
 }

@@ -1,0 +1,43 @@
+// A move, or an edit that turns an exhibit up, may bother only those that its builder was warned of.
+import ../share/exhibit { Placed, Points }
+import ../share/forecast
+import ../share/noise_rule { reaching }
+import ../share/square { Square, max_squares }
+import ./access
+import ./saved_noise { noise_without }
+import ./state { State }
+
+// Everyone's changes wait while this is searched, so it's no longer than a real warning can be.
+pub type ExhibitIds = List<Text> where it.size <= max_squares
+
+// Whether the builder was warned of every exhibit that theirs would bother, making this much noise
+// on this square.
+pub spec fn warns_of_all(
+  db: State,
+  id: Str,
+  noise: Points,
+  spot: Square,
+  warned_of: [Text],
+) -> Bool {
+  every other: Placed {
+    if is_unwarned(db, id, warned_of, other) {
+      added = reaching(db.floor, spot, noise, other.square)
+      added == 0 or noise_without(db, id, other) + added <= other.details.tolerance
+    }
+  }
+}
+
+pub spec fn is_unwarned(db: State, id: Str, warned_of: [Text], other: Placed) -> Bool {
+  access.is_as_saved(db, other) and other.id != id and not warned_of.has(other.id)
+}
+
+// The oldest exhibit that the warning left out. Two changes that each bother nobody may do so
+// together, so this forecasts from the floor as it is now.
+pub fn first_missed(db: State, id: Str, noise: Points, spot: Square, warned_of: [Text]) -> Placed? {
+  claim (result is none) == warns_of_all(db, id, noise, spot, warned_of)
+
+  listed = access.on_floor(db)
+  others = forecast.without(id, db.floor, listed)
+  proof saved_noise.a_forecast_sums_the_other_rows(db, listed, id)
+  forecast.bothered(others, noise, spot).first_where(other => not warned_of.has(other.id))
+}

@@ -25,6 +25,7 @@ test "each route keeps users apart" with scenarios {
     :shared("/_calls/reset/*"),
     :shared("/_calls/gallery/plan"),
     :shared("/_calls/news/latest"),
+    :shared_reply("/_calls/exhibits/update"),  // A refusal names an exhibit that's on the floor.
   ])
 }
 
@@ -58,6 +59,9 @@ test "only designers can tell what a builder's email address is" with scenarios 
   })
 }
 
+const bell_at_9 = Details { name: "Bell", noise: 9, tolerance: 0 }
+const turning_up = Edit.of(bell_at_9, Details { ..bell_at_9, noise: 99 })
+
 test "nobody can tell what's in a builder's workshop, not even an admin" with scenarios {
   set_time_limit(5m)
   two_worlds.run(play, worlds => {
@@ -68,7 +72,9 @@ test "nobody can tell what's in a builder's workshop, not even an admin" with sc
       () => ann.post_call(Server.exhibits.add(Details { name: "Drum", noise: 9, tolerance: 50 })),
       () => ann.post_call(Server.exhibits.add(Details { name: "Ear", noise: 0, tolerance: 0 })),
     )
-    _ = placed(bo, "Bell", "B2", noise: 9)
+    bell = placed(bo, "Bell", "B2", noise: 9)
+    _ = placed(admin, "Harp", "T12")
+    expect bo.post_call(Server.exhibits.update(bell, turning_up)).contains("would now bother Harp")
     _ = admin.send(Server.design.paint(stroke_over("A1", :walkway)))
 
     // A mailed code can't be made up, so each outsider is given one that resets someone's password.
@@ -107,6 +113,8 @@ test "nobody can tell that a workshop has anything in it, even by naming its id"
     bell = built(bo, "Bell", noise: 9)
     _ = bo.post_call(Server.placing.move(secret_id, Move { from: none, to: at("B2") }))
     bo.send(Server.placing.move(bell, Move { from: none, to: at("B2"), warned_of: [secret_id] }))
+    _ = bo.post_call(Server.exhibits.update(secret_id, turning_up))
+    _ = bo.send(Server.exhibits.update(bell, turning_up, [secret_id]))
   })
 }
 

@@ -1,12 +1,15 @@
 // A builder's own exhibits.
 import calls { Edit, Seen }
 import server/backend { Tx, User }
-import ../share/exhibit { Details }
+import server/store
+import ../share/exhibit { Details, Placed }
 import ../share/square { Square }
 import ./access
 import ./edits { asked_for }
 import ./news
+import ./saved_noise { noise_at }
 import ./state { Exhibit, State, most_exhibits_each }
+import ./warnings { ExhibitIds, is_unwarned, warns_of_all }
 
 pub data OwnExhibit { key id: Text, details: Details, square: Square?, sent_back: Text? }
 
@@ -61,13 +64,23 @@ export mutation add(user: User, edit db: State, edit tx: Tx, details: Details) -
   id
 }
 
-// A score is a fact about the machine, so it's saved whoever that drowns out.
-export mutation update(edit db: State, edit tx: Tx, id: Text, change: Edit<Details>) -> Details {
+// `warned_of` has the ids of the exhibits that its builder was told the new score would bother.
+export mutation update(
+  edit db: State,
+  edit tx: Tx,
+  id: Text,
+  change: Edit<Details>,
+  warned_of: ExhibitIds = [],
+) -> Details {
   spec before = old db
   claim succeeds
     == (before.exhibits.row(id) is some(was)
       and was.builder_id == old tx.user_id
-      and asked_for(change, was.details) is not none)
+      and asked_for(change, was.details) is some(asked)
+      and if was.square is some(spot) and asked.noise > was.details.noise {
+        warns_of_all(before, id, asked.noise, spot, warned_of)
+      })
+
   claim if succeeds and before.exhibits.row(id) is some(was) {
     asked_for(change, was.details) == result
       and db.has_only_set(before, id, Exhibit { ..was, details: result })
@@ -77,8 +90,28 @@ export mutation update(edit db: State, edit tx: Tx, id: Text, change: Edit<Detai
 
   claim if before.exhibits.row(id)?.square is none { identical(db.news, before.news) }
 
+  // An exhibit that they weren't warned of ends up within its tolerance, or hears no more than it
+  // did.
+  claim every other: Placed {
+    if is_unwarned(before, id, warned_of, other) {
+      noise_at(db, other) <= max(other.details.tolerance, noise_at(before, other))
+    }
+  } by {
+    if succeeds { saved_noise.changes_by_one_row(before, db, id, other) }
+  }
+
+  claim never uses store.Table.all
+
   saved = access.own_exhibit(db, tx.user_id, id)
   details = change.over(saved.details)
+  if saved.square is some(spot)
+      and details.noise > saved.details.noise
+      and warnings.first_missed(db, id, details.noise, spot, warned_of) is some(missed) {
+    fail calls.invalid(
+      "At {details.noise}, {saved.details.name} would now bother {missed.details.name}, so your edit hasn't been saved."
+    )
+  }
+
   db.exhibits.put(id, Exhibit { ..saved, details })
   if saved.square is not none and details != saved.details {
     Details { name, noise, tolerance } = details

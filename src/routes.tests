@@ -106,8 +106,11 @@ fn Model.try_edit(edit self, clients: [TestClient], at: Int, who: Person) {
   (was, now) = (if is_seldom() { any_details() } else { copy own.details }, any_details())
   var next = copy self
   next.rows[at].own.details = now
-  reply = clients[Int(who)].post_call(Server.exhibits.update(own.id, Edit.of(was, now)))
-  @settle(next, who == owner and was == own.details, reply.status())
+  bothered = next.bothered_by(own.id)
+  warned_of = bothered.filter(_ => Sim.below(2) == 0)
+  is_warned = now.noise <= own.details.noise or warned_of == bothered
+  reply = clients[Int(who)].post_call(Server.exhibits.update(own.id, Edit.of(was, now), warned_of))
+  @settle(next, who == owner and was == own.details and is_warned, reply.status())
 }
 
 fn Model.try_delete(edit self, clients: [TestClient], at: Int, who: Person) {
@@ -163,14 +166,14 @@ fn Model.take_a_step(edit self, clients: [TestClient]) {
   at = Sim.below(@rows.size)
   builder = if is_seldom() { sim.one_of(Person.all) } else { @rows[at].owner }
   designer = if is_seldom() { sim.one_of(Person.all) } else { Person.admin }
-  match Sim.below(20) {
+  match Sim.below(24) {
     0..=9 => @try_move(clients, at, builder)
     10..=13 => @try_paint(clients, designer)
     14 => @try_take_off(clients, at, builder)
-    15 => @try_edit(clients, at, builder)
-    16 => @try_delete(clients, at, builder)
-    17 => @try_send_back(clients, at, designer)
-    18 => @try_resize(clients, designer)
+    15..=19 => @try_edit(clients, at, builder)
+    20 => @try_delete(clients, at, builder)
+    21 => @try_send_back(clients, at, designer)
+    22 => @try_resize(clients, designer)
     else => {
       kill()
       start([])
@@ -196,7 +199,7 @@ test "the server accepts just what a plain model does, and saves the same" (_see
     _ = clients[2].send(
       Server.design.resize(Edit.of(Dimensions { width: 20, depth: 12 }, model.size))
     )
-    for _ in 0..60 {
+    for _ in 0..72 {
       model.take_a_step(clients)
       for person in Person.all { model.expect_shown_to(person, clients[Int(person)]) }
     }

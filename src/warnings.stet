@@ -1,4 +1,5 @@
-// A move, or an edit that turns an exhibit up, may bother only those that its builder was warned of.
+// A move, or an edit that turns an exhibit up, may bother only those that its builder was warned
+// of.
 import ../share/exhibit { Placed, Points }
 import ../share/forecast
 import ../share/noise_rule { reaching }

@@ -2,13 +2,14 @@
 import calls
 import widgets/dialog
 import ../../share/exhibit { Placed }
+import ../../share/soundscape { Soundscape }
 import ../../src/design
 import ../../src/exhibits { OwnExhibit }
 import ../../src/placing
 import ./exhibit_forms { EditExhibitDialog }
 import ./layout { Field }
 
-pub view BuilderActions(own: OwnExhibit) {
+pub view BuilderActions(own: OwnExhibit, others: Soundscape) {
   live decision = calls.deciding_on(own)
   var is_editing = false
 
@@ -32,7 +33,7 @@ pub view BuilderActions(own: OwnExhibit) {
     <button class="small ghost end" on.click={await delete()}>"Delete"</button>
   </div>
   if @is_editing {
-    <EditExhibitDialog own={own} on.close={@is_editing = false}/>
+    <EditExhibitDialog own={own} others={others} on.close={@is_editing = false}/>
   }
 }
 

@@ -1,9 +1,13 @@
 // The dialogs in which a builder describes an exhibit.
 import editing { Draft }
 import widgets/dialog
-import ../../share/exhibit { Details }
+import ../../share/exhibit { Details, Placed, Points }
+import ../../share/forecast
+import ../../share/noise_rule { would_bother }
+import ../../share/soundscape { Soundscape }
 import ../../src/exhibits { OwnExhibit }
 import ./layout { Field }
+import ./move_prompt { names_of }
 
 // `on.add` is given the new exhibit's id.
 pub view NewExhibitDialog(on.add: Text, on.close) {
@@ -28,8 +32,13 @@ pub view NewExhibitDialog(on.add: Text, on.close) {
   </dialog.Dialog>
 }
 
-pub view EditExhibitDialog(own: OwnExhibit, on.close) {
+// `others` is the noise of the rest of the floor.
+pub view EditExhibitDialog(own: OwnExhibit, others: Soundscape, on.close) {
   var draft = Draft.of(own.details)
+
+  // The warning only needs the score, so it shows even while another field is blank.
+  live noise: Points = @draft.noise.value() else own.details.noise
+  live bothered = to_warn_of(own, @noise, others)
 
   <dialog.Dialog aria-label="Edit exhibit" on.close={on.close()}>
     <h2>"Edit exhibit"</h2>
@@ -37,17 +46,38 @@ pub view EditExhibitDialog(own: OwnExhibit, on.close) {
       edits={edit @draft}
       key={own.id}
       on.submit={
-        await Server.exhibits.update(own.id, form)
+        await Server.exhibits.update(own.id, form, warned_of: @bothered.map(it => it.id))
         on.close()
       }
     >
       <DetailFields draft={edit @draft}/>
+      if not @bothered.is_empty() {
+        <p class="alert danger" role="alert">
+          "At {@noise} it would bother {names_of(@bothered)}."
+        </p>
+      }
       <footer>
         <button type="button" on.click={on.close()}>"Cancel"</button>
-        <button class="primary">"Save"</button>
+        <button class={if @bothered.is_empty() { "primary" } else { "danger" }}>
+          if @bothered.is_empty() { "Save" } else { "Save anyway" }
+        </button>
       </footer>
     </form>
   </dialog.Dialog>
+}
+
+// Those that an exhibit would bother at a new score, if it's on the floor and that's a higher one.
+fn to_warn_of(own: OwnExhibit, noise: Points, others: Soundscape) -> List<Placed> {
+  claim if own.square is some(spot) and noise > own.details.noise {
+    result == others.exhibits.filter(
+      other => would_bother(others.ground, others.exhibits, noise, spot, other)
+    )
+  } else {
+    result.is_empty()
+  }
+
+  spot = own.square else return []
+  if noise > own.details.noise { forecast.bothered(others, noise, spot) } else { [] }
 }
 
 view DetailFields(edit draft: Draft<Details>) {

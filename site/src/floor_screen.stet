@@ -101,7 +101,7 @@ view FloorScreen(edit selected: Text = "") at "/" in Shell {
             <p class="alert warning">"A designer sent it back: {reason}"</p>
           }
           <MovePrompt own={own} trying={@trying}/>
-          <BuilderActions own={own}/>
+          <BuilderActions own={own} others={@trying.others}/>
         </ExhibitCard>
       } else if @reading?.exhibit is some(placed) {
         <ExhibitCard

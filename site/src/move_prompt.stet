@@ -73,7 +73,8 @@ view Decision(own: OwnExhibit, placed: Placed, trying: trial) {
   </div>
 }
 
-fn names_of(bothered: [Placed]) -> Text {
+// Names three, and counts the rest.
+pub fn names_of(bothered: [Placed]) -> Text {
   named = min(bothered.size, 3)
   names = bothered[..named].map(it => it.full_name()).join(", ")
   if named == bothered.size { names } else { "{names} and {bothered.size - named} more" }

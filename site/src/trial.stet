@@ -23,7 +23,9 @@ data Attempt { id: Text, from: Square?, to: Square }
 // `own` is the selected exhibit, if that's one of the user's.
 pub helper trial(plan: Plan, own: OwnExhibit?, builder: Str) {
   var tried: Attempt? = none
-  live others = forecast.without(own?.id else "", plan.floor, plan.exhibits)
+
+  // The noise of every exhibit on the floor but that one.
+  pub live others = forecast.without(own?.id else "", plan.floor, plan.exhibits)
 
   // The square that they've picked for it, even if that isn't free.
   pub live target: Square? = if @tried is some(Attempt { id, from, to })

@@ -4,7 +4,7 @@
 
 :root {
   --font-heading: "Iowan Old Style", "Palatino Linotype", Georgia, "Liberation Serif", serif;
-  --wall: light-dark(#37343f, #b4b0be);
+  --wall: light-dark(#1b1920, #e9e6f0);
   --quiet: light-dark(#0b7a5b, #4fd6a8);
   --too-loud: #c11530;
 }
@@ -39,7 +39,7 @@ h1 .badge {
 
 @media (max-width: 60rem) { .workspace { grid-template-columns: minmax(0, 1fr) } }
 
-/* The floor's colors, which its key shares */
+/* The floor's colors, which its key shares. Each has a contrast of 3 to 1 or more with a partition. */
 .shade-0 { background-color: light-dark(#fcfbf8, #1c1b20) }
 .shade-1 { background-color: light-dark(#fdf4d7, #2e281f) }
 .shade-2 { background-color: light-dark(#fce6ad, #463620) }
@@ -47,12 +47,17 @@ h1 .badge {
 .shade-4 { background-color: light-dark(#f6b06c, #7e4a23) }
 .shade-5 { background-color: light-dark(#ef8f5e, #964a28) }
 .shade-6 { background-color: light-dark(#e4705a, #ab4230) }
+.shade-7 { background-color: light-dark(#d94f72, #c73660); color: light-dark(black, white) }
+.shade-8 { background-color: light-dark(#b93a96, #c23aa6); color: white }
+.shade-9 { background-color: light-dark(#8347d1, #9f66ee); color: light-dark(white, black) }
 .square.partition, .swatch.partition { background-color: var(--wall) }
 
 .walkway {
   --stripe: light-dark(#3a4a8030, #c4ccf030);
   background-image: repeating-linear-gradient(135deg, var(--stripe) 0 5%, transparent 5% 12.5%);
 }
+
+.walkway:is(.shade-7, .shade-8, .shade-9) { --stripe: #ffffff38 }
 
 /* A square where the selected exhibit would bother nobody */
 .offer {

@@ -15,6 +15,13 @@ pub fn on_plan(name: Str) -> Text { css("#square-{at(name).index()}") }
 // What the plan says of a square to a screen reader.
 pub fn label_of(tab: BrowserTab, name: Str) -> Text { tab.name_of(on_plan(name)) }
 
+// What the key says of a square's shade.
+fn shade_on(tab: BrowserTab, name: Str) -> Text {
+  classes = tab.attribute(on_plan(name), "class") else ""
+  shade = classes.words().list().first_where(it => it.starts_with("shade-")) else panic("no shade")
+  tab.texts(css(".scale .{shade}")).join("")
+}
+
 // Ann's ear on A1 hears 4 of Bo's drum on F1, and 2 of his bell on A4, which is 1 too many.
 pub fn neighbors() -> (TestClient, TestClient) {
   (ann, bo) = (joined("ann"), joined("bo"))
@@ -64,6 +71,23 @@ test "the floor is shaded by the total noise, and marks whoever is drowned out" 
     expect tab.texts(css(".square .excess")) == ["+1"]
     expect tab.texts(css(".square .mine")) == ["Dr", "Be"]
     expect tab.texts(css("#own-exhibits .badge")) == ["At its limit", "20 to spare"]
+  })
+}
+
+test "the loudest squares have shades that start at 40, 60 and 100" with test_tabs {
+  play(() => {
+    ann = joined("ann")
+    _ = placed(ann, "Jet", "A1", noise: 60, tolerance: 99)
+    tab = ann.open_tab("/")
+    expect tab.texts(css(".scale span")).join(" ") == "0 1+ 4+ 8+ 12+ 18+ 25+ 40+ 60+ 100+"
+    expect ["A1", "B1", "T2", "T3"].map(name => shade_on(tab, name)) == ["60+", "40+", "40+", "25+"]
+
+    _ = placed(ann, "Horn", "B1", noise: 43, tolerance: 99)
+    expect becomes_true(2s, () => label_of(tab, "C1") == "C1: noise 100")
+    expect ["C1", "D1"].map(name => shade_on(tab, name)) == ["100+", "60+"]
+
+    tab.resize(320, 700)
+    expect not tab.overflows_horizontally(css("html, .legend, .scale"))
   })
 }
 

@@ -47,12 +47,21 @@
   z-index: 2;
   width: auto;
   height: auto;
+  box-shadow: 0 0 0 1px var(--card);
   font-size: 1em;
 }
 
 .square .excess { position: absolute; top: -12%; right: -16%; z-index: 3 }
 .square > :global(*) { pointer-events: none }
-.level { font-size: .85em; opacity: .72 }
+
+/* A number has its square's shade behind it, so that no path or stripe runs through it. */
+.level {
+  z-index: 2;
+  padding: .1em;
+  border-radius: .4em;
+  background-color: inherit;
+  font-size: .85em;
+}
 
 .square[aria-current] :global(.token) {
   box-shadow: 0 0 0 2px var(--card), 0 0 0 5px var(--primary);
@@ -68,6 +77,7 @@
   stroke: var(--primary-text);
   stroke-linejoin: round;
   stroke-opacity: .5;
+  filter: drop-shadow(0 0 1px var(--card));
   pointer-events: none;
 }
 
@@ -80,9 +90,9 @@
   font-size: .8rem;
 }
 
-.legend :global(li) { display: flex; align-items: center; gap: .4rem; margin: 0 }
+.legend :global(li) { display: flex; align-items: center; gap: .4rem; min-width: 0; margin: 0 }
 .scale { display: flex; overflow: hidden; border: 1px solid var(--border); border-radius: 4px }
-.scale span { min-width: 1.9rem; font-size: .7rem; text-align: center }
+.scale span { width: 2.1rem; font-size: .7rem; text-align: center }
 
 .excess {
   padding: .15em .35em;

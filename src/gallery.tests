@@ -212,3 +212,20 @@ test "a crowded gallery of the largest size names only the worst few" with test_
     )
   })
 }
+
+// ## The plan's layout
+
+test "the squares meet, with no line between two rows or two columns" with test_tabs {
+  play(() => {
+    tab = joined("ann").open_tab("/")
+    for (width, height) in [(1360, 900), (1360, 768), (1023, 900), (390, 800)] {
+      tab.resize(width, height)
+      boxes = tab.bounding_boxes(css(".square"))
+      for i, box in boxes {
+        if i >= 20 { expect box.y == boxes[i - 20].y + boxes[i - 20].height }
+        if i % 20 > 0 { expect box.x == boxes[i - 1].x + boxes[i - 1].width }
+        expect (box.width - box.height).abs() < 0.1
+      }
+    }
+  })
+}

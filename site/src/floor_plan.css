@@ -21,6 +21,12 @@
   container-type: inline-size;
   display: grid;
   grid-template-columns: repeat(var(--columns), minmax(0, 1fr));
+
+  /* The floor has the shape, and squares fill it. If each had its own, rounding would leave gaps. */
+  grid-auto-rows: minmax(0, 1fr);
+  box-sizing: content-box;
+  aspect-ratio: var(--columns) / var(--rows);
+  min-height: 0;
   border: 3px solid var(--wall);
   border-radius: 3px;
 }
@@ -29,7 +35,7 @@
   position: relative;
   display: grid;
   place-items: center;
-  aspect-ratio: 1;
+  height: 100%;
   min-height: 0;
   padding: 0;
   border-radius: 0;

@@ -59,16 +59,24 @@ h1 .badge {
 
 .walkway:is(.shade-7, .shade-8, .shade-9) { --stripe: #ffffff38 }
 
-/* A square where the selected exhibit would bother nobody */
+/* A square where the selected exhibit would bother nobody. It isn't round, as an exhibit is. */
 .offer {
+  display: grid;
   flex: none;
-  width: .875rem;
-  height: .875rem;
+  place-items: center;
+  min-width: 1.95em;
+  height: 1.7em;
+  padding-inline: .1em;
   border: 2px solid var(--quiet);
-  border-radius: 50%;
+  border-radius: .4em;
+  background: var(--card);
+  box-shadow: 0 0 0 1px var(--card);
+  color: var(--foreground);
+  font-size: .85em;
+  font-weight: 600;
 }
 
-.offer.good { background: var(--quiet); box-shadow: 0 0 0 2px var(--card) }
+.offer.good { background: var(--quiet); color: var(--card) }
 
 /* An exhibit */
 .token {

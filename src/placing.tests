@@ -7,6 +7,7 @@ import ./account { joined, signed_in }
 import ./exhibits
 import ./gallery { label_of, on_plan }
 import ./main { play }
+import ./warnings { dishes_and_drum }
 
 with scenarios
 
@@ -176,8 +177,29 @@ test "a builder sees the free squares where their exhibit would bother nobody" w
     )
     expect tab.count(css(".square .good")) == 219 and tab.count(css(".square .too_loud")) == 11
     expect label_of(tab, "D1") == "D1: noise 4"
-    expect label_of(tab, "F1") == "F1: noise 2, bothers nobody, but too loud for it"
-    expect label_of(tab, "G1") == "G1: noise 1, bothers nobody"
+    expect tab.texts(css(".square .too_loud")).join(" ") == "3 2 3 2 3 2 3 2 3 2 2"
+    expect label_of(tab, "F1") == "F1: noise 2, would hear 2, bothers nobody, but too loud for it"
+    expect label_of(tab, "G1") == "G1: noise 1, would hear 1, bothers nobody"
+  })
+}
+
+test "an offered square shows what the exhibit would hear there, which leaves out its own noise"
+    with test_tabs {
+  play(() => {
+    pair = dishes_and_drum(noise: 8)
+    _ = placed(joined("cy"), "Fan", "L2", noise: 6, tolerance: 99)
+    tab = pair.bo.open_tab("/")
+    expect tab.texts(on_plan("I2")) == ["10"]
+
+    tab.click(on_plan("H2"))
+    expect tab.texts(on_plan("I2")) == ["3"]
+    expect label_of(tab, "I2") == "I2: noise 10, would hear 3, bothers nobody"
+    expect tab.is_visible("The number in each is what Drum would hear there.")
+
+    // An offer shows even a 0, and a square that isn't offered still shows all of its noise.
+    expect tab.texts(on_plan("T12")) == ["0"] and tab.texts(on_plan("G2")) == ["8"]
+    tab.click(on_plan("I2"))
+    expect tab.is_visible("It would hear 3") and tab.texts(on_plan("J2")) == ["4"]
   })
 }
 
@@ -297,7 +319,8 @@ test "dragging tries a move, but only of one's own exhibit, and Escape backs out
     tab.drag(on_plan("H5"), on_plan("K7"))
     expect tab.is_visible("Preview") and tab.is_visible("Move to K7")
     tab.drag(on_plan("A1"), on_plan("B2"))
-    expect label_of(tab, "B2") == "B2: noise 0, bothers nobody" and tab.is_visible("Move to K7")
+    expect label_of(tab, "B2") == "B2: noise 0, would hear 0, bothers nobody"
+      and tab.is_visible("Move to K7")
 
     tab.press_in(on_plan("B2"), "escape")  // On an exhibit, its tooltip would take an Escape too.
     expect not tab.is_visible("Preview") and places(bo) == ["H5"]

@@ -69,6 +69,8 @@
   font-size: .85em;
 }
 
+.square :global(.offer) { z-index: 2 }
+
 .square[aria-current] :global(.token) {
   box-shadow: 0 0 0 2px var(--card), 0 0 0 5px var(--primary);
 }
@@ -94,9 +96,11 @@
   margin: 0;
   padding: 0 0 0 1.25rem;
   font-size: .8rem;
+  overflow-wrap: anywhere;
 }
 
 .legend :global(li) { display: flex; align-items: center; gap: .4rem; min-width: 0; margin: 0 }
+.legend li:first-child { white-space: nowrap }
 .scale { display: flex; overflow: hidden; border: 1px solid var(--border); border-radius: 4px }
 .scale span { width: 2.1rem; font-size: .7rem; text-align: center }
 

@@ -4,7 +4,7 @@ import ../../share/square { Direction, Square, column_letter }
 import ./dragging { Span, dragging }
 import ./shading { shade_of }
 import ./token { Token }
-import ./trial { Fit, Offers }
+import ./trial { Offer, Offers }
 
 // `mine` has the ids of the user's own exhibits. The paths of the noise are drawn to the one that's
 // `selected`.
@@ -59,7 +59,7 @@ pub view FloorPlan(
             scape={scape}
             spot={spot}
             mine={mine}
-            fit={offers.get(spot)}
+            offer={offers.get(spot)}
             tabindex={if spot == @tab_stop { 0 } else { -1 }}
             on.focus={@focused = spot}
             aria-current={if @listener?.exhibit.square == spot { "true" }}
@@ -74,7 +74,7 @@ pub view FloorPlan(
   </div>
 }
 
-view FloorSquare(scape: Soundscape, spot: Square, mine: [Text], fit: Fit?, ...button) {
+view FloorSquare(scape: Soundscape, spot: Square, mine: [Text], offer: Offer?, ...button) {
   live tile = scape.ground.tile(spot) else :open
   live level = scape.level_at(spot)
   live occupant = scape.reading_on(spot)
@@ -82,8 +82,8 @@ view FloorSquare(scape: Soundscape, spot: Square, mine: [Text], fit: Fit?, ...bu
     (some(reading), _) => describe(reading)
     (none, :partition) => "partition"
     (none, :walkway) => "walkway, noise {@level}"
-    (none, :open) => if fit is some(offered) {
-      "noise {@level}, {offered.words}"
+    (none, :open) => if offer is some(Offer { fit, hears }) {
+      "noise {@level}, would hear {hears}, {fit.words}"
     } else {
       "noise {@level}"
     }
@@ -99,8 +99,8 @@ view FloorSquare(scape: Soundscape, spot: Square, mine: [Text], fit: Fit?, ...bu
     if @occupant is some(reading) {
       <Token name={reading.exhibit.details.name} is_mine={mine.has(reading.exhibit.id)}/>
       if reading.is_drowned() { <span class="excess">"+{reading.excess()}"</span> }
-    } else if fit is some(offered) {
-      <span class="offer {offered.name}"></span>
+    } else if offer is some(Offer { fit, hears }) {
+      <span class="offer {fit.name}">"{hears}"</span>
     } else if @level > 0 {
       <span class="level">"{@level}"</span>
     }

@@ -82,9 +82,10 @@ view FloorScreen(edit selected: Text = "") at "/" in Shell {
       />
       <Legend>
         <li><span class="swatch token mine"></span>"Yours"</li>
-        if @own is not none {
+        if @own is some(own) {
           <li><span class="offer good"></span>"Bothers nobody"</li>
           <li><span class="offer too_loud"></span>"Bothers nobody, but too loud for it"</li>
+          <li>"The number in each is what {own.details.name} would hear there."</li>
         }
       </Legend>
     </div>

@@ -18,7 +18,7 @@ pub view MovePrompt(own: OwnExhibit, trying: trial) {
 }
 
 view Prospects(offers: Offers, is_placed: Bool) {
-  live good = offers.count((_, fit) => fit == :good)
+  live good = offers.count((_, offer) => offer.fit == :good)
 
   if offers.size == 0 {
     <p><strong>"There's no free square where it would bother nobody."</strong></p>

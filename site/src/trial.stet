@@ -15,7 +15,10 @@ pub table Fit | words: Str {
   too_loud    | "bothers nobody, but too loud for it"
 }
 
-pub type Offers = Map<Square, Fit>
+// `hears` is the noise of the others there, which leaves out the exhibit's own.
+pub data Offer { fit: Fit, hears: Int }
+
+pub type Offers = Map<Square, Offer>
 
 // An attempt lapses once its exhibit is no longer where it started `from`.
 data Attempt { id: Text, from: Square?, to: Square }
@@ -89,19 +92,15 @@ fn offers_for(own: OwnExhibit, others: Soundscape) -> Offers {
         })
   }
 
-  claim every spot, fit in result {
-    (fit == :good)
-      == (others.exhibits.sum(
-        other => reaching(others.ground, other.square, other.details.noise, spot)
-      ) <= own.details.tolerance)
+  claim every spot, offer in result {
+    offer.hears == others.exhibits.sum(
+      other => reaching(others.ground, other.square, other.details.noise, spot)
+    ) and (offer.fit == :good) == (offer.hears <= own.details.tolerance)
   }
 
   quiet = forecast.quiet_squares(others, own.details.noise).filter(spot => own.square != spot)
-  Map.of(
-    quiet,
-    spot => (
-      spot,
-      if others.level_at(spot) <= own.details.tolerance { Fit.good } else { Fit.too_loud },
-    ),
-  )
+  Map.of(quiet, spot => {
+    hears = others.level_at(spot)
+    (spot, Offer { fit: if hears <= own.details.tolerance { :good } else { :too_loud }, hears })
+  })
 }

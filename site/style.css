@@ -107,6 +107,9 @@ h1 .badge {
   border: 1px solid var(--border);
 }
 
+/* The outline of an exhibit that a preview has moved away. It takes the color of its square's text. */
+.leaving { border: 2px dashed; border-radius: 50% }
+
 /* The panels beside the floor */
 .panel {
   display: grid;

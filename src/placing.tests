@@ -220,6 +220,7 @@ test "trying a square shows what would happen, and saves nothing until it's conf
     tab.click(on_plan("D1"))
     expect tab.is_visible("On D1 it would bother ann's Ear.") and tab.is_visible("It would hear 4")
     expect label_of(tab, "A1") == "A1: Ear hears 3 and tolerates 2"
+    expect tab.count(css(".leaving")) == 0  // It's in a workshop, so it leaves no square.
     tab.click("Cancel")
     expect label_of(tab, "A1") == "A1: Ear hears 0 and tolerates 2" and places(bo) == ["workshop"]
 
@@ -231,6 +232,23 @@ test "trying a square shows what would happen, and saves nothing until it's conf
     expect tab.count(css(".square .mine")) == 1  // The preview leaves no copy on G1.
     tab.click("Move to B1 anyway")
     expect places(bo) == ["B1"] and tab.is_visible("2 of 2 exhibits drowned out")
+  })
+}
+
+test "a preview marks the square that the exhibit is leaving, until it ends" with test_tabs {
+  play(() => {
+    pair = dishes_and_drum(noise: 8)
+    tab = pair.bo.open_tab("/?selected={pair.drum_id}")
+    expect tab.count(css(".leaving")) == 0
+    for ending in ["Cancel", "Move to I2"] {
+      tab.click(on_plan("I2"))
+      expect label_of(tab, "H2") == "H2: noise 7, the square that it's leaving"
+      expect tab.count(css(".square .leaving")) == 1
+        and tab.is_visible(css("#square-{at("H2").index()} .leaving"))
+      expect tab.is_visible("The square that it's leaving")
+      tab.click(ending)
+      expect tab.count(css(".leaving")) == 0
+    }
   })
 }
 

@@ -70,6 +70,7 @@
 }
 
 .square :global(.offer) { z-index: 2 }
+.square :global(.leaving) { position: absolute; inset: 7%; z-index: 2 }
 
 .square[aria-current] :global(.token) {
   box-shadow: 0 0 0 2px var(--card), 0 0 0 5px var(--primary);

@@ -7,12 +7,13 @@ import ./token { Token }
 import ./trial { Offer, Offers }
 
 // `mine` has the ids of the user's own exhibits. The paths of the noise are drawn to the one that's
-// `selected`.
+// `selected`. In a preview, `leaving` is the square that it's really on.
 pub view FloorPlan(
   scape: Soundscape,
   mine: [Text] = [],
   selected: Str = "",
   offers: Offers = Map(),
+  leaving: Square? = none,
   on.pick: Square,
   on.grab: Square,
   on.drag: Span,
@@ -60,6 +61,7 @@ pub view FloorPlan(
             spot={spot}
             mine={mine}
             offer={offers.get(spot)}
+            is_left={leaving == spot}
             tabindex={if spot == @tab_stop { 0 } else { -1 }}
             on.focus={@focused = spot}
             aria-current={if @listener?.exhibit.square == spot { "true" }}
@@ -74,7 +76,14 @@ pub view FloorPlan(
   </div>
 }
 
-view FloorSquare(scape: Soundscape, spot: Square, mine: [Text], offer: Offer?, ...button) {
+view FloorSquare(
+  scape: Soundscape,
+  spot: Square,
+  mine: [Text],
+  offer: Offer?,
+  is_left: Bool,
+  ...button,
+) {
   live tile = scape.ground.tile(spot) else :open
   live level = scape.level_at(spot)
   live occupant = scape.reading_on(spot)
@@ -82,6 +91,7 @@ view FloorSquare(scape: Soundscape, spot: Square, mine: [Text], offer: Offer?, .
     (some(reading), _) => describe(reading)
     (none, :partition) => "partition"
     (none, :walkway) => "walkway, noise {@level}"
+    (none, :open) if is_left => "noise {@level}, the square that it's leaving"
     (none, :open) => if offer is some(Offer { fit, hears }) {
       "noise {@level}, would hear {hears}, {fit.words}"
     } else {
@@ -104,6 +114,7 @@ view FloorSquare(scape: Soundscape, spot: Square, mine: [Text], offer: Offer?, .
     } else if @level > 0 {
       <span class="level">"{@level}"</span>
     }
+    if is_left { <span class="leaving"></span> }
   </button>
 }
 

@@ -75,6 +75,7 @@ view FloorScreen(edit selected: Text = "") at "/" in Shell {
         mine={@own_ids}
         selected={@selected}
         offers={@trying.offers}
+        leaving={@trying.leaving}
         on.pick={pick(value)}
         on.grab={grab(value)}
         on.drag={if @held is some(id) { @trying.try_on(id, value.to) }}
@@ -86,6 +87,9 @@ view FloorScreen(edit selected: Text = "") at "/" in Shell {
           <li><span class="offer good"></span>"Bothers nobody"</li>
           <li><span class="offer too_loud"></span>"Bothers nobody, but too loud for it"</li>
           <li>"The number in each is what {own.details.name} would hear there."</li>
+        }
+        if @trying.leaving is not none {
+          <li><span class="swatch leaving"></span>"The square that it's leaving"</li>
         }
       </Legend>
     </div>

@@ -49,6 +49,9 @@ pub helper trial(plan: Plan, own: OwnExhibit?, builder: Str) {
     none
   }
 
+  // The square that it would leave, unless it's coming from a workshop.
+  pub live leaving: Square? = if @moved is none { none } else { own?.square }
+
   // What to draw on the floor.
   pub live shown: List<Placed> = if @moved is some(placed) {
     @others.exhibits + [placed]

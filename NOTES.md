@@ -53,8 +53,8 @@ Each has the answer that the app gives today.
 ### Reading the floor
 - The scale of shades is fixed. They start at 0, 1, 4, 8, 12, 18, 25, 40, 60 and 100.
 - An offered square shows what the selected exhibit would hear there, even if that's 0. Its shade is still that of all the noise on it.
-- An exhibit's mark is the first letters of its name's first two words, or the first two of its only word. If several on the floor would look alike, each has a number under its letters. Letters that differ only in case, or by something invisible, look alike.
-- An exhibit in a workshop has only its letters. While it's previewed among others that look like it, it has the next number, and their marks stay as they are.
+- An exhibit's mark is the first letters of its name's first two words, or the first two of its only word. If several on the floor would look alike, each has a number under its letters. Letters look alike if they differ only in case or by something invisible, and a small l counts as an I.
+- An exhibit in a workshop that looks like some on the floor has the next number. Their marks stay as they are until it's placed, even in a preview.
 - A preview marks the square that the exhibit is leaving.
 - The badge that says how far an exhibit is over its tolerance never covers a mark.
 - Everyone sees the last eight changes to the floor. A run of one designer's strokes counts as one.

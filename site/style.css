@@ -82,6 +82,7 @@ h1 .badge {
 .token {
   display: grid;
   flex: none;
+  place-content: center;
   place-items: center;
   width: 2rem;
   height: 2rem;
@@ -91,7 +92,11 @@ h1 .badge {
   color: var(--foreground);
   font-size: .72rem;
   font-weight: 700;
+  line-height: .9;
+  white-space: nowrap;
 }
+
+.token small { color: inherit; font-size: .8em }
 
 .token.mine {
   border-color: var(--primary);

@@ -6,6 +6,7 @@ import ./account { joined, signed_in }
 import ./design { Dimensions, stroke_over }
 import ./main { play }
 import ./placing { Move, built, placed }
+import ./warnings { dishes_and_drum }
 
 with scenarios
 
@@ -166,9 +167,9 @@ test "the report lists every exhibit, worst off first, and whom each drowns out"
     _ = neighbors()
     tab.reload()
     expect tab.texts(css("tbody tr")) == [
-      "Ear ann A1 2 5 6 1 over",
-      "Bell bo A4 5 1 1 At its limit Ear (2)",
-      "Drum bo F1 9 20 0 20 to spare Ear (4)",
+      "Ea Ear ann A1 2 5 6 1 over",
+      "Be Bell bo A4 5 1 1 At its limit Ear (2)",
+      "Dr Drum bo F1 9 20 0 20 to spare Ear (4)",
     ]
     tab.click("Bell")
     expect tab.is_visible("It hears 1")
@@ -210,6 +211,72 @@ test "a crowded gallery of the largest size names only the worst few" with test_
     expect tab.is_visible(
       "On B1 it would bother ann's Jet A2, ann's Jet A3, ann's Jet A4 and 56 more."
     )
+  })
+}
+
+// ## Marks
+
+// The marks on these squares, as in "Di, TC 1".
+fn marks_on(tab: BrowserTab, names: Str) -> Text {
+  names.split(' ')
+    .list()
+    .flat_map(name => tab.texts(css("#square-{at(name).index()} .token")))
+    .join(", ")
+}
+
+test "exhibits that would look alike are numbered, the same for everyone and wherever they move"
+    with test_tabs {
+  set_time_limit(2m)
+  play(() => {
+    pair = dishes_and_drum()
+    _ = built(pair.bo, "Dinosaur")  // It's in a workshop, so Dishes needs no number.
+    coil = placed(pair.ann, "Tesla Coil", "A12")
+    _ = (placed(pair.bo, "Tesla Coil", "B12"), placed(pair.ann, "Thermal Camera", "C12"))
+    _ = (placed(pair.bo, "M10", "D12"), placed(pair.bo, "M11", "E12"))
+    expected = "Di, Dr, TC 1, TC 2, TC 3, M1 1, M1 2"
+    (anns, bos) = (pair.ann.open_tab("/?selected={coil}"), pair.bo.open_tab("/"))
+    for tab in [anns, bos] {
+      expect marks_on(tab, "C2 H2 A12 B12 C12 D12 E12") == expected
+    }
+
+    expect anns.texts(css("#selected .token")) == ["TC 1"]
+    expect bos.texts(css("#own-exhibits .token")) == ["Dr", "Di 2", "TC 2", "M1 1", "M1 2"]
+
+    anns.click(on_plan("T1"))
+    expect marks_on(anns, "C2 H2 T1 B12 C12 D12 E12") == expected
+    anns.click("Move to T1")
+    designers = signed_in("admin").open_tab("/design")
+    for tab in [anns, bos, designers] {
+      expect becomes_true(2s, () => marks_on(tab, "C2 H2 T1 B12 C12 D12 E12") == expected)
+    }
+
+    for tab in [anns, bos] {
+      tab.click("Report")
+      expect tab.texts(css("tbody .named")).sorted() == [
+        "Di Dishes",
+        "Dr Drum",
+        "M1 1 M10",
+        "M1 2 M11",
+        "TC 1 Tesla Coil",
+        "TC 2 Tesla Coil",
+        "TC 3 Thermal Camera",
+      ]
+    }
+  })
+}
+
+test "a preview from a workshop has a mark of its own, and changes no other" with test_tabs {
+  play(() => {
+    ann = joined("ann")
+    oldest = built(ann, "Tesla Coil", noise: 5)
+    _ = placed(ann, "Thermal Camera", "A1", noise: 5, tolerance: 99)
+    tab = ann.open_tab("/?selected={oldest}")
+    tab.click(on_plan("B1"))
+    expect marks_on(tab, "A1 B1") == "TC, TC 2"
+
+    tab.click("Place on B1")
+    expect marks_on(tab, "A1 B1") == "TC 2, TC 1"
+    expect tab.texts(css("#incoming .token, #outgoing .token")) == ["TC 2", "TC 2"]
   })
 }
 

@@ -11,6 +11,7 @@ import ../../src/gallery
 import ./dragging { Span }
 import ./floor_plan { FloorPlan, Legend }
 import ./layout { Field, Shell }
+import ./marks { Marks }
 import ./overview { Conflicts, Verdict }
 import ./strokes
 
@@ -36,6 +37,7 @@ view DesignScreen() at "/design" in Shell {
     @plan.floor.painted(Server.design.paint.pending.flat_map(call => call.args.stroke))
   live sketch = @dragged.map(span => stroke_for(span)) else []
   live scape = Soundscape(@ground.painted(@sketch), @plan.exhibits)
+  live marks = Marks(@plan.exhibits)
 
   fn stroke_for(span: Span) -> List<Dab> {
     strokes.filling(span, @brush, @ground, @plan.exhibits.map(placed => placed.square))
@@ -91,6 +93,7 @@ view DesignScreen() at "/design" in Shell {
       <div class="stack">
         <FloorPlan
           scape={@scape}
+          marks={@marks}
           on.pick={pick(value)}
           on.drag={@dragged = value}
           on.drop={

@@ -1,11 +1,13 @@
 // The top of the panel for the exhibit that's selected.
 import icons { Icon }
 import ../../share/exhibit { Details }
+import ./marks { Mark }
 import ./token { Token }
 
 // `whereabouts` says whose it is and where it stands, and `children` are what can be done with it.
 pub view ExhibitCard(
   details: Details,
+  mark: Mark,
   whereabouts: Str,
   is_mine: Bool,
   children: view(),
@@ -13,7 +15,7 @@ pub view ExhibitCard(
 ) {
   <section class="card panel" id="selected">
     <div class="heading">
-      <Token name={details.name} is_mine={is_mine}/>
+      <Token mark={mark} is_mine={is_mine}/>
       <div class="words"><h2>{details.name}</h2><small>{whereabouts}</small></div>
       <button class="ghost icon" aria-label="Close {details.name}" on.click={on.close()}>
         <Icon name={icons.x}/>

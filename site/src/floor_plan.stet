@@ -2,6 +2,7 @@
 import ../../share/soundscape { Reading, Soundscape }
 import ../../share/square { Direction, Square, column_letter }
 import ./dragging { Span, dragging }
+import ./marks { Marks }
 import ./shading { shade_of }
 import ./token { Token }
 import ./trial { Offer, Offers }
@@ -10,6 +11,7 @@ import ./trial { Offer, Offers }
 // `selected`. In a preview, `leaving` is the square that it's really on.
 pub view FloorPlan(
   scape: Soundscape,
+  marks: Marks,
   mine: [Text] = [],
   selected: Str = "",
   offers: Offers = Map(),
@@ -58,6 +60,7 @@ pub view FloorPlan(
         for spot in @ground.squares() key spot.index() {
           <FloorSquare
             scape={scape}
+            marks={marks}
             spot={spot}
             mine={mine}
             offer={offers.get(spot)}
@@ -78,6 +81,7 @@ pub view FloorPlan(
 
 view FloorSquare(
   scape: Soundscape,
+  marks: Marks,
   spot: Square,
   mine: [Text],
   offer: Offer?,
@@ -107,7 +111,8 @@ view FloorSquare(
     ...
   >
     if @occupant is some(reading) {
-      <Token name={reading.exhibit.details.name} is_mine={mine.has(reading.exhibit.id)}/>
+      placed = reading.exhibit
+      <Token mark={marks.of(placed.id, placed.details.name)} is_mine={mine.has(placed.id)}/>
       if reading.is_drowned() { <span class="excess">"+{reading.excess()}"</span> }
     } else if offer is some(Offer { fit, hears }) {
       <span class="offer {fit.name}">"{hears}"</span>

@@ -11,6 +11,7 @@ import ./exhibit_card { ExhibitCard }
 import ./exhibit_forms { NewExhibitDialog }
 import ./floor_plan { FloorPlan, Legend }
 import ./layout { Shell }
+import ./marks { Marks }
 import ./move_prompt { MovePrompt }
 import ./overview { Conflicts, LatestChanges, OwnExhibits, Verdict }
 import ./sources { Sources }
@@ -27,6 +28,7 @@ view FloorScreen(edit selected: Text = "") at "/" in Shell {
   live own = @mine.first_where(it => it.id == @selected)
   live trying = trial(@plan, @own, @my_name)
   live scape = Soundscape(@plan.floor, @trying.shown)
+  live marks = Marks(@plan.exhibits)
   live reading = @scape.reading_of(@selected)
   var is_adding = false
   var held: Text? = none  // The id of the exhibit that's being dragged.
@@ -72,6 +74,7 @@ view FloorScreen(edit selected: Text = "") at "/" in Shell {
     <div class="stack">
       <FloorPlan
         scape={@scape}
+        marks={@marks}
         mine={@own_ids}
         selected={@selected}
         offers={@trying.offers}
@@ -98,6 +101,7 @@ view FloorScreen(edit selected: Text = "") at "/" in Shell {
         <ExhibitCard
           key={own.id}
           details={own.details}
+          mark={@marks.of(own.id, own.details.name)}
           whereabouts="Yours · {own.square?.name() else "in your workshop"}"
           is_mine={true}
           on.close={select("")}
@@ -112,6 +116,7 @@ view FloorScreen(edit selected: Text = "") at "/" in Shell {
         <ExhibitCard
           key={placed.id}
           details={placed.details}
+          mark={@marks.of(placed.id, placed.details.name)}
           whereabouts="{placed.builder} · {placed.square.name()}"
           is_mine={false}
           on.close={select("")}
@@ -119,13 +124,14 @@ view FloorScreen(edit selected: Text = "") at "/" in Shell {
           if @is_designer { <DesignerActions placed={placed}/> }
         </ExhibitCard>
       } else {
-        <OwnExhibits scape={@scape} mine={@mine} on.select={select(value)}/>
+        <OwnExhibits scape={@scape} marks={@marks} mine={@mine} on.select={select(value)}/>
         <Conflicts scape={@scape}/>
         <LatestChanges items={@latest}/>
       }
       if @reading is some(reading) {
         <Sources
           scape={@scape}
+          marks={@marks}
           reading={reading}
           mine={@own_ids}
           is_trial={@trying.moved is not none}

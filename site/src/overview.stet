@@ -3,6 +3,7 @@ import widgets/relative_time { RelativeTime }
 import ../../share/soundscape { Share, Soundscape }
 import ../../src/exhibits { OwnExhibit }
 import ../../src/news
+import ./marks { Marks }
 import ./token { StatusBadge, Token }
 
 pub view Verdict(scape: Soundscape) {
@@ -18,7 +19,7 @@ pub view Verdict(scape: Soundscape) {
   }
 }
 
-pub view OwnExhibits(scape: Soundscape, mine: [OwnExhibit], on.select: Text) {
+pub view OwnExhibits(scape: Soundscape, marks: Marks, mine: [OwnExhibit], on.select: Text) {
   <section class="card panel" id="own-exhibits">
     <h2>"Your exhibits"</h2>
     if mine.is_empty() {
@@ -30,7 +31,7 @@ pub view OwnExhibits(scape: Soundscape, mine: [OwnExhibit], on.select: Text) {
       for own in mine {
         <li>
           <button class="plain entry" on.click={on.select(own.id)}>
-            <Token name={own.details.name} is_mine={true}/>
+            <Token mark={marks.of(own.id, own.details.name)} is_mine={true}/>
             <span class="words">
               <strong>{own.details.name}</strong>
               <small>{own.square?.name() else "In your workshop"}</small>

@@ -4,8 +4,9 @@ import extra/data_table { DataTable }
 import ../../share/soundscape { Reading, Soundscape }
 import ../../src/gallery
 import ./layout { Shell }
+import ./marks { Marks }
 import ./overview { Verdict }
-import ./token { StatusBadge }
+import ./token { StatusBadge, Token }
 
 data Line {
   id: Text,
@@ -40,6 +41,7 @@ fn Line.new(scape: Soundscape, reading: Reading) -> Line {
 view ReportScreen() at "/report" in Shell {
   live plan = await Server.gallery.plan()
   live scape = Soundscape(@plan.floor, @plan.exhibits)
+  live marks = Marks(@plan.exhibits)
   live lines = @scape.readings.map(reading => Line(@scape, reading))
   live columns = [
     data_table.column("name", "Exhibit", cell_class: "wrap"),
@@ -62,7 +64,10 @@ view ReportScreen() at "/report" in Shell {
   >
     view cell(line, field) {
       match field {
-        "name" => <a class="row-link" href="/?selected={line.id}">{line.name}</a>
+        "name" => <div class="named">
+          <Token mark={@marks.of(line.id, line.name)}/>
+          <a class="row-link" href="/?selected={line.id}">{line.name}</a>
+        </div>
         "excess" => <StatusBadge excess={line.excess}/>
         else => "{@table.cell_text(line, field)}"
       }

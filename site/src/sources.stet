@@ -1,11 +1,13 @@
 // What one exhibit hears, and who hears it.
 import ../../share/exhibit { Placed }
 import ../../share/soundscape { Reading, Share, Soundscape }
+import ./marks { Marks }
 import ./token { StatusBadge, Token }
 
 // `on.select` is given the id of an exhibit that's picked from either list.
 pub view Sources(
   scape: Soundscape,
+  marks: Marks,
   reading: Reading,
   mine: [Text],
   is_trial: Bool,
@@ -27,7 +29,13 @@ pub view Sources(
     }
     <ul class="entries">
       for share in @incoming key share.from.id {
-        <ShareRow share={share} other={share.from} mine={mine} on.click={on.select(share.from.id)}/>
+        <ShareRow
+          share={share}
+          other={share.from}
+          marks={marks}
+          mine={mine}
+          on.click={on.select(share.from.id)}
+        />
       }
     </ul>
   </section>
@@ -39,7 +47,13 @@ pub view Sources(
     <ul class="entries">
       for share in @outgoing key share.to.exhibit.id {
         listener = share.to.exhibit
-        <ShareRow share={share} other={listener} mine={mine} on.click={on.select(listener.id)}>
+        <ShareRow
+          share={share}
+          other={listener}
+          marks={marks}
+          mine={mine}
+          on.click={on.select(listener.id)}
+        >
           if share.to.is_drowned() { <StatusBadge excess={share.to.excess()}/> }
         </ShareRow>
       }
@@ -61,10 +75,17 @@ view Gauge(reading: Reading, shares: [Share]) {
 }
 
 // `other` is the exhibit at the far end of the share.
-view ShareRow(share: Share, other: Placed, mine: [Text], children: view(), ...button) {
+view ShareRow(
+  share: Share,
+  other: Placed,
+  marks: Marks,
+  mine: [Text],
+  children: view(),
+  ...button,
+) {
   <li>
     <button class="plain entry" ...>
-      <Token name={other.details.name} is_mine={mine.has(other.id)}/>
+      <Token mark={marks.of(other.id, other.details.name)} is_mine={mine.has(other.id)}/>
       <span class="words">
         <span><strong>{other.details.name}</strong><small>" · {other.builder}"</small></span>
         <small class="working">

@@ -1,0 +1,1 @@
+.named { display: flex; align-items: center; gap: .65rem }

@@ -96,7 +96,7 @@ h1 .badge {
   white-space: nowrap;
 }
 
-.token small { color: inherit; font-size: .8em }
+.token small { color: inherit; font: inherit; font-size: .85em }
 
 .token.mine {
   border-color: var(--primary);

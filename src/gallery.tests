@@ -296,3 +296,30 @@ test "the squares meet, with no line between two rows or two columns" with test_
     }
   })
 }
+
+test "no badge covers its own exhibit's mark or a neighbor's, however small the squares"
+    with test_tabs {
+  set_time_limit(2m)
+  (columns, rows) = each((26, 20), (20, 12), (4, 4))
+  play(() => {
+    (ann, admin) = (joined("ann"), signed_in("admin"))
+    size = admin.send(Server.design.dimensions())
+    _ = admin.send(Server.design.resize(Edit.of(size, Dimensions { width: columns, depth: rows })))
+    var ids = List<Text>()
+    for place in "A1 B1 C1 D1 A2 B2 C2 D2 A3 B3 C3 D3".words() {
+      id = built(ann, if place == "B2" { "Ear" } else { "Wind Wall" }, noise: 99)
+      ann.send(Server.placing.move(id, Move { from: none, to: at(place), warned_of: ids }))
+      ids.push(id)
+    }
+
+    tab = ann.open_tab("/")
+    expect tab.texts(on_plan("D3")) == ["WW 11 +1059"]
+    for (width, height) in [(390, 800), (1360, 768), (1360, 1000), (1920, 1200)] {
+      tab.resize(width, height)
+      marks = tab.bounding_boxes(css(".square .token > *"))
+      for badge in tab.bounding_boxes(css(".square .excess")) {
+        expect marks.all(mark => not mark.overlaps(badge))
+      }
+    }
+  })
+}

@@ -57,7 +57,21 @@
   font-size: 1em;
 }
 
-.square .excess { position: absolute; top: -12%; right: -16%; z-index: 3 }
+/* A mark of two lines has to fit in the smallest square's circle. */
+.square :global(.token.numbered) { inset: 4%; padding-top: .3em; border-width: .13em; font-size: .88em }
+
+/* However long it is, a badge keeps to the strip between its row's marks and those above. */
+.square .excess {
+  position: absolute;
+  right: -6%;
+  bottom: max(78%, 50% + .92em);
+  z-index: 3;
+  padding: clamp(0px, (100cqw / var(--columns) - 1.8rem) / 6, .2em) .25em;
+  border-width: 1px;
+  font-size: .75em;
+  line-height: .9;
+}
+
 .square > :global(*) { pointer-events: none }
 
 /* A number has its square's shade behind it, so that no path or stripe runs through it. */

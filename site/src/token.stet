@@ -2,7 +2,12 @@
 import ./marks { Mark }
 
 pub view Token(mark: Mark, is_mine: Bool = false) {
-  <span class="token" class.mine={is_mine} aria-hidden="true">
+  <span
+    class="token"
+    class.mine={is_mine}
+    class.numbered={mark.number is not none}
+    aria-hidden="true"
+  >
     <span>{mark.letters}</span>
     if mark.number is some(number) { <small>"{number}"</small> }
   </span>

@@ -50,12 +50,13 @@ pub view EditExhibitDialog(own: OwnExhibit, others: Soundscape, on.close) {
         on.close()
       }
     >
-      <DetailFields draft={edit @draft}/>
-      if not @bothered.is_empty() {
-        <p class="alert danger" role="alert">
-          "At {@noise} it would bother {names_of(@bothered)}."
-        </p>
-      }
+      <DetailFields draft={edit @draft}>
+        if not @bothered.is_empty() {
+          <p class="alert danger" role="alert">
+            "At {@noise} it would bother {names_of(@bothered)}."
+          </p>
+        }
+      </DetailFields>
       <footer>
         <button type="button" on.click={on.close()}>"Cancel"</button>
         <button class={if @bothered.is_empty() { "primary" } else { "danger" }}>
@@ -80,7 +81,8 @@ fn to_warn_of(own: OwnExhibit, noise: Points, others: Soundscape) -> List<Placed
   if noise > own.details.noise { forecast.bothered(others, noise, spot) } else { [] }
 }
 
-view DetailFields(edit draft: Draft<Details>) {
+// `children` go just under the score, where a phone's keyboard won't hide them.
+view DetailFields(edit draft: Draft<Details>, children: view()) {
   <Field label="Name" value={edit @draft.name} required autofocus autocomplete="off"/>
   <Field
     id="noise"
@@ -90,6 +92,7 @@ view DetailFields(edit draft: Draft<Details>) {
     value={edit @draft.noise}
     required
   />
+  children()
   <Field
     id="tolerance"
     label="Tolerance"

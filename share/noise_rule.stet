@@ -70,3 +70,21 @@ pub proof fn noise_takes_a_shortest_path(ground: Floor, from: Square, noise: Poi
   claim if lost < noise { is_within(ground, from, to, lost) }
   claim every steps in 0..lost { not is_within(ground, from, to, steps) }
 }
+
+// Nowhere hears more of an exhibit that has been turned down.
+pub proof fn less_noise_leaves_no_more(
+  ground: Floor,
+  from: Square,
+  less: Int,
+  more: Int,
+  to: Square,
+  steps: Int,
+) {
+  require less <= more
+  claim left_after(ground, from, less, to, steps) <= left_after(ground, from, more, to, steps)
+  decreases less - steps
+
+  if steps < less {
+    less_noise_leaves_no_more(ground, from, less, more, to, steps + 1)
+  }
+}

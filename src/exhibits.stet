@@ -97,7 +97,10 @@ export mutation update(
       noise_at(db, other) <= max(other.details.tolerance, noise_at(before, other))
     }
   } by {
-    if succeeds { saved_noise.changes_by_one_row(before, db, id, other) }
+    if succeeds {
+      saved_noise.changes_by_one_row(before, db, id, other)
+      saved_noise.turning_down_adds_nothing(before, db, id, other)
+    }
   }
 
   claim never uses store.Table.all

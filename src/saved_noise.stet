@@ -59,6 +59,34 @@ pub proof fn changes_by_one_row(before: State, after: State, id: Text, listener:
   }
 }
 
+// An exhibit that stays where it is, and gets no louder, adds nothing to what another hears.
+pub proof fn turning_down_adds_nothing(before: State, after: State, id: Text, listener: Placed) {
+  require id.size <= Size.max_items()
+  require after.exhibits.differs_only_at(before.exhibits, id), identical(after.floor, before.floor)
+  claim if before.exhibits.row(id) is some(was)
+      and after.exhibits.row(id) is some(now)
+      and now.square == was.square
+      and now.details.noise <= was.details.noise {
+    noise_at(after, listener) <= noise_at(before, listener)
+  }
+
+  changes_by_one_row(before, after, id, listener)
+  changes_by_one_row(before, before, id, listener)
+  if before.exhibits.row(id) is some(was)
+      and after.exhibits.row(id) is some(now)
+      and was.square is some(spot)
+      and now.details.noise <= was.details.noise {
+    noise_rule.less_noise_leaves_no_more(
+      before.floor,
+      spot,
+      now.details.noise,
+      was.details.noise,
+      listener.square,
+      0,
+    )
+  }
+}
+
 proof fn counts_a_row_once(
   ground: Floor,
   rows: [(Text, Exhibit)],

@@ -142,6 +142,7 @@ fn shares(sources: [Source], listeners: [Reading]) -> List<Share> {
 
   var found = List<Share>()
   for sources_done, source in sources {
+    // Each source so far has given its share to every listener.
     invariant every share: Share {
       found.count_of(share)
         == sources[..sources_done].count(it => it.gives(share)) * listeners.count_of(share.to)

@@ -120,7 +120,10 @@ proof fn sums_agree(ground: Floor, rows: [(Text, Exhibit)], listed: [Placed], li
 
   if rows.last() is some(last) {
     if listed.find_where(placed => placed.id == last.0) is some(at) {
+      // Taking that exhibit out of the list removes just its part of the sum.
       sum_without(listed, at, other => contribution(ground, other, listener))
+
+      // The ids that are left still differ.
       distinct_without(listed, at, placed => placed.id)
       sums_agree(ground, rows[..rows.size - 1], listed.without(at), listener)
     } else {

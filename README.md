@@ -2,11 +2,11 @@
 
 A science gallery's floor plan, which adds up the noise at each exhibit and shows whose machine is drowning out whose.
 
-- **Builders** add exhibits, see the squares where each would bother nobody, and try a move before they make it. Picking any exhibit draws the path from each source of its noise.
+- **Builders** add exhibits, see the squares where each would bother nobody and what it would hear there, and try a move before they make it. They're warned before a move or a higher score bothers anyone. Picking any exhibit draws the path from each source of its noise.
 - **Designers** also paint walkways and partitions, and watch the noise change as they drag.
 - **Admins** are designers who give out roles. Any admin can demote or disable another.
 
-SPEC.md is the brief, and NOTES.md has the rules and the questions that the brief left open.
+SPEC.md is the brief, and NOTES.md has the rules and any open question.
 
 ## Starting it
     ADMIN_EMAIL=you@example.com ADMIN_PASSWORD=a-long-password stet run --watch
@@ -14,14 +14,17 @@ SPEC.md is the brief, and NOTES.md has the rules and the questions that the brie
 Open http://127.0.0.1:8081. Sign in as that admin to design the floor or to appoint a designer, or create an account to be a builder. Mail, such as the code to join, is printed in the terminal. It also starts with no settings, but then has no admin. This and `stet test` need Node 22.15 or later.
 
 ## What's proved
-`stet prove` shows all of these. share/floor_rule.stet, share/noise_rule.stet and src/saved_noise.stet state the rules, apart from the code that follows them.
+`stet prove` shows all of these. share/floor_rule.stet, share/noise_rule.stet, src/saved_noise.stet and the spec functions in src/warnings.stet state the rules, apart from the code that follows them.
 
 **Noise,** for every floor and every set of exhibits:
 - The noise on a square is the sum of each exhibit's score, less a point for each step of its shortest path around the partitions, with nothing from one that fades on the way.
 - The noise at an exhibit is that sum over all the others, and never counts its own. It's drowned out exactly when that's over its tolerance.
 - An exhibit's sources are just the others that it hears, each once and with the right amount, loudest first. They add up to what it hears. The list of those that hear it is as exact.
-- The squares offered for an exhibit are exactly the free ones, other than its own, where it would bother nobody. Taking one drowns out no other exhibit, and adds nothing for one that already was. An offer is marked too loud exactly when the exhibit would be drowned out there itself.
-- A forecast leaves out the exhibit that's being moved, and no other.
+- The squares offered for an exhibit are exactly the free ones, other than its own, where it would bother nobody. Taking one drowns out no other exhibit, and adds nothing for one that already was. An offer's number is the sum of what reaches its square from the others, and it's marked too loud exactly when that's over the exhibit's tolerance.
+- A forecast leaves out the exhibit that's being moved or edited, and no other.
+- The warning for an edit lists exactly those that the new score would bother, if that's a higher one and the exhibit is on the floor. Otherwise it's empty.
+
+**Marks:** from one plan, no exhibit gets the letters and number of another that's on the floor, and changing an exhibit's square changes no mark. Which letters count as alike, that only those get a number, and that the plan keeps its order through a move, are only tested.
 
 **What the server sends:**
 - The plan has the saved floor and every placed exhibit, once each and as it's saved, and none from a workshop. So a sum over the plan is the sum over what's saved.
@@ -36,13 +39,14 @@ Open http://127.0.0.1:8081. Sign in as that admin to design the floor or to appo
 **Today's eight changes,** which add, edit, delete, move, take off or send back an exhibit, or paint or resize the floor:
 - Each is accepted exactly when NOTES.md allows it, which includes that its screen was up to date.
 - One that's accepted makes the change that was asked for, and touches nothing else in the gallery but the news. One that's refused changes nothing. Work in a workshop makes no news, and nor does a stroke that changes nothing.
-- After a move, each other exhibit that its builder wasn't warned of is within its tolerance, or hears no more than it did.
+- After a move or an edit, each other exhibit that its builder wasn't warned of is within its tolerance, or hears no more than it did.
+- An edit that lowers or keeps the score, or is made in a workshop, is never refused because of whom it bothers.
 
 **A designer's drag** paints just the squares of its rectangle that it's told are free. The server returns just the squares that a stroke changed, and undoing those straight away gives the floor as it was, whatever the designer had seen. Keeping the list of strokes to undo is only tested.
 
 ### Where the proofs stop
 - They trust Stet's store, its sign-in, its test that a form's edit is up to date, and its refusal of a builder who calls a designer's export. They say nothing of a call that panics.
-- On the server, they end at each export. "Warned of" there means that the request lists that exhibit's id. A new export that moved exhibits would need its own claim about warnings.
+- On the server, they end at each export. "Warned of" there means that the request lists that exhibit's id. A new export that moved exhibits or turned them up would need its own claim about warnings.
 - On the page, they end at the functions that work out the answers. What the screens pass to those, and how they show the results, is only tested.
 
 ## What's checked at run time
@@ -52,9 +56,10 @@ Open http://127.0.0.1:8081. Sign in as that admin to design the floor or to appo
 
 ## What's only tested
 - All that the page shows, including each source's drawn path, and that it warns of the exhibits that it tells the server it warned of.
+- That the squares meet and no badge covers a mark, in Chromium at a few sizes. The colors were only checked by hand.
 - That the running server accepts and keeps what a plain model does, through drawn requests and restarts (src/routes.tests), and that no request panics.
 - That a visitor sees nothing, and that no reply or refusal gives away a workshop, the reason for a sending back or an email address. Exhibits aren't `Private` rows, since everyone sees them once they're placed.
-- That full workshops don't make a change to the floor costly. The compiler also checks that the plan, a move, a stroke, a resize and the rules never call `Table.all`, but not what an index walk reads.
+- That full workshops don't make a change to the floor costly. The compiler also checks that the plan, a move, an edit, a stroke, a resize and the rules never call `Table.all`, but not what an index walk reads.
 - The news, the order of the exhibits, the words of each refusal, and accounts.
 - People acting at once, lost replies and crashes. Each race is tried in only about a dozen orders.
 

@@ -3,7 +3,7 @@ import json { Json }
 import ./floor_rule { can_stand_on, is_inside, is_painted, lists_the_changes, marking }
 import ./square { Square, max_columns, max_rows, max_squares }
 
-pub type Tile = open | walkway | partition
+pub type Tile = open | walkway | partition | entrance
 
 pub type Width = Int where 4 <= it <= max_columns, "Enter a whole number from 4 to 26."
 pub type Depth = Int where 4 <= it <= max_rows, "Enter a whole number from 4 to 20."

@@ -1,6 +1,6 @@
 import ./square { at }
 
-// The floor in a picture, where # is a partition and = is a walkway.
+// The floor in a picture, where # is a partition, = is a walkway and > is an entrance.
 pub fn drawn(picture: Str) -> Floor {
   lines = picture.lines()
   var ground = Floor { width: lines[0].size, depth: lines.size }
@@ -8,6 +8,7 @@ pub fn drawn(picture: Str) -> Floor {
     ground.tiles[spot.index()] = match lines[spot.row][spot.column] {
       '#' => :partition
       '=' => :walkway
+      '>' => :entrance
       else => :open
     }
   }
@@ -16,9 +17,9 @@ pub fn drawn(picture: Str) -> Floor {
 }
 
 test "only a plain square inside the gallery is open" {
-  ground = drawn(".#=..\n.....\n.....\n.....")
+  ground = drawn(".#=>.\n.....\n.....\n.....")
   expect ground.is_open(at(each("A1", "E4")))
-  expect not ground.is_open(at(each("B1", "C1", "F1", "A5")))
+  expect not ground.is_open(at(each("B1", "C1", "D1", "F1", "A5")))
   expect ground.squares().size == 20
 }
 

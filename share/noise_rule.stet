@@ -12,7 +12,9 @@ pub spec fn are_side_by_side(a: Square, b: Square) -> Bool {
 
 // Whether noise can go from one square to another in a single step.
 pub spec fn is_step(ground: Floor, from: Square, to: Square) -> Bool {
-  are_side_by_side(from, to) and is_inside(ground, to) and marking(ground, to) is :open | :walkway
+  are_side_by_side(from, to)
+    and is_inside(ground, to)
+    and marking(ground, to) is :open | :walkway | :entrance
 }
 
 // Whether there's a path of at most this many steps.

@@ -13,6 +13,10 @@ test "noise loses a point for each square, on a walkway too, and stops at zero" 
   expect picture(ground, "B2", 0) == ["00000", "00000", "00000", "00000"]
 }
 
+test "noise crosses an entrance as it does a walkway" {
+  expect picture(drawn(".>..\n####\n....\n...."), "A1", 4) == ["4321", "0000", "0000", "0000"]
+}
+
 test "noise goes around a partition, and never outside the gallery" {
   ground = drawn(".....\n.#...\n.#...\n.#...")
   expect picture(ground, "A4", 9) == ["65432", "70321", "80210", "90100"]

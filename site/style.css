@@ -7,6 +7,7 @@
   --wall: light-dark(#1b1920, #e9e6f0);
   --quiet: light-dark(#0b7a5b, #4fd6a8);
   --too-loud: #c11530;
+  --visitor: #4de3f5;
 }
 
 /* The frame */

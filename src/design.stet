@@ -37,7 +37,7 @@ export mutation paint(_: Staff, edit db: State, edit tx: Tx, stroke: Stroke) -> 
   ground = db.floor.painted(stroke)
   changes = db.floor.changes_to(ground)
   replace_floor(edit db, ground)
-  if not changes.is_empty() { news.announce_stroke(edit db, edit tx) }
+  if not changes.is_empty() { news.announce_stroke(edit db, edit tx, changes) }
   changes
 }
 

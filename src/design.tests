@@ -43,6 +43,24 @@ test "walkways and partitions last through a restart, and keep exhibits off" {
   })
 }
 
+test "an entrance lasts through a restart and a shrinking, and keeps exhibits off" {
+  play(() => {
+    (admin, bo) = (signed_in("admin"), joined("bo"))
+    painting = Server.design.paint(stroke_over("H5", :entrance))
+    expect bo.send(painting) fails e and e.kind is :forbidden
+    _ = admin.send(painting)
+    _ = admin.send(Server.design.resize(Edit.of(sized(20, 12), sized(8, 4))))
+    kill()
+    start([])
+    expect tiles(bo, "H5") == ["outside"]
+    _ = admin.send(Server.design.resize(Edit.of(sized(8, 4), sized(8, 5))))
+    expect bo.send(Server.placing.move(built(bo, "Drum"), Move {
+      from: none,
+      to: at("H5"),
+    })) fails e and e.message == "H5 is an entrance, so nothing can stand there."
+  })
+}
+
 test "a builder can't change the floor" {
   play(() => {
     ann = joined("ann")
@@ -57,7 +75,7 @@ test "a stroke that covers an exhibit or leaves the gallery saves nothing" {
   play(() => {
     admin = signed_in("admin")
     _ = placed(joined("ann"), "Drum", "B1")
-    for tile in [Tile.walkway, Tile.partition] {
+    for tile in [Tile.walkway, Tile.partition, Tile.entrance] {
       expect admin.send(Server.design.paint(stroke_over("A1 B1", tile))) fails e
         and e.message == "Drum is in the way, so the floor hasn't been changed."
       expect admin.send(Server.design.paint(stroke_over("A1 U1", tile))) fails e
@@ -243,6 +261,27 @@ test "a walkway is painted around an exhibit, and a square of it erased" with te
     expect tiles(admin, "A1 B1 B2") == ["open", "walkway", "open"]
     tab.press("ctrl+z")
     expect tiles(admin, "A1") == ["walkway"]
+  })
+}
+
+test "entrances are dragged, erased and undone, and have a look, a label and a key" with test_tabs {
+  play(() => {
+    admin = signed_in("admin")
+    _ = placed(joined("ann"), "Drum", "B1", noise: 3)
+    tab = admin.open_tab("/design")
+    if each(true, false) { tab.click(css("button", text: "Entrance")) } else { tab.press("n") }
+    tab.drag(on_plan("A1"), on_plan("D1"))
+    expect tiles(admin, "A1 B1 C1 D1") == ["entrance", "open", "entrance", "entrance"]
+    expect label_of(tab, "D1") == "D1: entrance, noise 1" and tab.texts(on_plan("D1")) == ["1"]
+    expect tab.count(css(".square .door")) == 3 and tab.has_text(css(".legend"), "Entrance")
+
+    tab.click("Erase")
+    tab.click(on_plan("A1"))
+    expect tiles(admin, "A1") == ["open"]
+    tab.click("Undo")
+    expect tiles(admin, "A1") == ["entrance"]
+    tab.click("Undo")
+    expect tab.count(css(".square .door")) == 0
   })
 }
 

@@ -1,6 +1,7 @@
 // The latest changes to the floor, so that a builder can tell why it has become louder. Everyone
 // reads these, so nothing that happens in a workshop is announced.
 import server/backend { Tx, User }
+import ../share/floor { Dab }
 import ./account
 import ./state { Announcement, State }
 
@@ -23,12 +24,18 @@ pub fn announce(edit db: State, edit tx: Tx, deed: Str) {
   if db.news.size > most_kept { _ = db.news.remove(0) }
 }
 
+const plain_stroke = "changed the walkways or partitions"
+const entrance_stroke = "changed the entrances, walkways or partitions"
+
 // A run of a designer's strokes counts as one, or it would push out everything else.
-pub fn announce_stroke(edit db: State, edit tx: Tx) {
-  deed = "changed the walkways or partitions"
-  if db.news.last() is some(last) and last.user_id == tx.user_id and last.deed == deed {
+pub fn announce_stroke(edit db: State, edit tx: Tx, changes: [Dab]) {
+  var is_of_entrances = changes.any(dab => dab.was == :entrance or dab.now == :entrance)
+  if db.news.last() is some(last)
+      and last.user_id == tx.user_id
+      and (last.deed == plain_stroke or last.deed == entrance_stroke) {
+    is_of_entrances = is_of_entrances or last.deed == entrance_stroke
     _ = db.news.pop()
   }
 
-  announce(edit db, edit tx, deed)
+  announce(edit db, edit tx, if is_of_entrances { entrance_stroke } else { plain_stroke })
 }

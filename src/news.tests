@@ -2,6 +2,7 @@ import calls { Edit, Seen }
 import test_tabs { css }
 import server/scenarios { TestClient, wait }
 import ../share/exhibit { Details }
+import ../share/floor { Tile }
 import ../share/square { at }
 import ./account { joined, signed_in }
 import ./design { Dimensions, stroke_over }
@@ -76,6 +77,23 @@ test "strokes count as one only while they're by one designer, with nothing in b
       "dana changed the walkways or partitions",
       "dana placed Drum on B1",
       "dana changed the walkways or partitions",
+    ]
+  })
+}
+
+test "a run of strokes mentions entrances if any of them painted or erased one" {
+  play(() => {
+    (admin, (dana, _)) = (signed_in("admin"), invited("dana", :designer))
+    for (name, tile) in [("A1", Tile.walkway), ("A2", :entrance), ("A3", :partition)] {
+      _ = admin.send(Server.design.paint(stroke_over(name, tile)))
+    }
+
+    _ = dana.send(Server.design.paint(stroke_over("A2", :open, was: :entrance)))
+    _ = admin.send(Server.design.paint(stroke_over("A4", :walkway)))
+    expect headlines(admin).reversed() == [
+      "Admin changed the entrances, walkways or partitions",
+      "dana changed the entrances, walkways or partitions",
+      "Admin changed the walkways or partitions",
     ]
   })
 }

@@ -94,6 +94,8 @@ fn check_free(db: State, spot: Square) {
   match db.floor.tile(spot) {
     none => fail calls.invalid("{spot.name()} is outside the gallery.")
     some(:open) => {}
+    some(:entrance) =>
+      fail calls.invalid("{spot.name()} is an entrance, so nothing can stand there.")
     some(tile) => fail calls.invalid("{spot.name()} is a {tile.name}, so nothing can stand there.")
   }
 

@@ -97,7 +97,7 @@ test "only a designer changes the floor" {
 }
 
 test "the floor is never taken from under an exhibit" {
-  tile = each(Tile.walkway, Tile.partition)
+  tile = each(Tile.walkway, Tile.partition, Tile.entrance)
   expect not is_allowed("bo", :admin, db => { db.floor.tiles[at("F6").index()] = tile })
   expect not is_allowed("bo", :admin, db => { db.floor.width = 5 })
   expect not is_allowed("bo", :admin, db => { db.floor.depth = 5 })

@@ -1,4 +1,4 @@
-// Where a designer paints walkways and partitions, and sees at once what they do to the noise.
+// Where a designer paints the floor, and sees at once what that does to the noise.
 import editing { Draft }
 import icons { Icon }
 import widgets/shortcuts { Command }
@@ -9,7 +9,7 @@ import ../../share/square { Square }
 import ../../src/design { Dimensions }
 import ../../src/gallery
 import ./dragging { Span }
-import ./floor_plan { FloorPlan, Legend }
+import ./floor_plan { FloorPlan, Legend, Swatch }
 import ./layout { Field, Shell }
 import ./marks { Marks }
 import ./overview { Conflicts, Verdict }
@@ -20,6 +20,7 @@ type Action = choose(Tile) | undo
 const commands: List<Command<Action>> = [
   Command { id: :choose(:partition), label: "Partition", keys: "p" },
   Command { id: :choose(:walkway), label: "Walkway", keys: "w" },
+  Command { id: :choose(:entrance), label: "Entrance", keys: "n" },
   Command { id: :choose(:open), label: "Erase", keys: "e" },
   Command { id: :undo, label: "Undo", keys: "mod+z" },
 ]
@@ -105,9 +106,9 @@ view DesignScreen() at "/design" in Shell {
       </div>
       <aside class="stack">
         <section class="card panel">
-          <h2>"Walkways and partitions"</h2>
+          <h2>"Painting the floor"</h2>
           <p class="muted">
-            "Pick a square to paint it, or drag a mouse over several. Noise crosses a walkway, but has to go around a partition. No exhibit can stand on either."
+            "Pick a square to paint it, or drag a mouse over several. Noise crosses a walkway or an entrance, but has to go around a partition. No exhibit can stand on any of them."
           </p>
         </section>
         <Conflicts scape={@scape}/>
@@ -126,7 +127,7 @@ view Brushes(edit brush: Tile) {
         data-tip="Press {command.keys.upper_ascii()}"
         on.click={@brush = tile}
       >
-        <span class="swatch shade-0 {tile.name}"></span>
+        <Swatch tile={tile}/>
         {command.label}
       </button>
     }

@@ -83,6 +83,20 @@
   font-size: .85em;
 }
 
+/* No shade is near an entrance's color, and one of its two rims stands out on each. */
+.door {
+  display: grid;
+  place-content: center;
+  place-items: center;
+  border: 1.5px solid black;
+  background: var(--visitor);
+  color: black;
+}
+
+.door :global(svg) { width: .85rem; height: .85rem }
+.square .door { position: absolute; inset: 9%; z-index: 2; box-shadow: 0 0 0 1px white; font-size: .8em }
+.square .door :global(svg) { width: 1.45em; height: 1.45em }
+
 .square :global(.offer) { z-index: 2 }
 .square :global(.leaving) { position: absolute; inset: 7%; z-index: 2 }
 

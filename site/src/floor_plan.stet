@@ -1,4 +1,6 @@
 // The shaded floor. Each square is a button, and the arrow keys move among them.
+import icons { Icon }
+import ../../share/floor { Tile }
 import ../../share/soundscape { Reading, Soundscape }
 import ../../share/square { Direction, Square, column_letter }
 import ./dragging { Span, dragging }
@@ -95,6 +97,7 @@ view FloorSquare(
     (some(reading), _) => describe(reading)
     (none, :partition) => "partition"
     (none, :walkway) => "walkway, noise {@level}"
+    (none, :entrance) => "entrance, noise {@level}"
     (none, :open) if is_left => "noise {@level}, the square that it's leaving"
     (none, :open) => if offer is some(Offer { fit, hears }) {
       "noise {@level}, would hear {hears}, {fit.words}"
@@ -114,6 +117,10 @@ view FloorSquare(
       placed = reading.exhibit
       <Token mark={marks.of(placed.id, placed.details.name)} is_mine={mine.has(placed.id)}/>
       if reading.is_drowned() { <span class="excess">"+{reading.excess()}"</span> }
+    } else if @tile == :entrance {
+      <span class="door">
+        <Icon name={icons.door_open}/> if @level > 0 { "{@level}" }
+      </span>
     } else if offer is some(Offer { fit, hears }) {
       <span class="offer {fit.name}">"{hears}"</span>
     } else if @level > 0 {
@@ -157,9 +164,18 @@ pub view Legend(children: view()) {
         }
       </span>
     </li>
-    <li><span class="swatch walkway shade-0"></span>"Walkway"</li>
-    <li><span class="swatch partition"></span>"Partition"</li>
+    <li><Swatch tile={:entrance}/>"Entrance"</li>
+    <li><Swatch tile={:walkway}/>"Walkway"</li>
+    <li><Swatch tile={:partition}/>"Partition"</li>
     <li><span class="excess">"+2"</span>"Over its tolerance"</li>
     children()
   </ul>
+}
+
+pub view Swatch(tile: Tile) {
+  if tile == :entrance {
+    <span class="swatch door"><Icon name={icons.door_open}/></span>
+  } else {
+    <span class="swatch shade-0 {tile.name}"></span>
+  }
 }

@@ -76,7 +76,7 @@ fn Spread.widen(edit self, ground: Floor, ring: [Square], level: Points) -> List
 }
 
 // The squares that noise can reach in one step.
-fn neighbors(ground: Floor, from: Square) -> List<Square> {
+pub fn neighbors(ground: Floor, from: Square) -> List<Square> {
   claim every spot: Square { result.has(spot) == is_step(ground, from, spot) }
 
   var found = List<Square>()

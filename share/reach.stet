@@ -1,0 +1,112 @@
+// Where visitors can get to from the entrances, and how far that is.
+import ./exhibit { Placed }
+import ./floor { Floor, Tile }
+import ./reach_rule { can_get_to, can_reach, can_walk_on }
+import ./spread { neighbors }
+import ./square { Direction, Square, max_squares }
+
+// The fewest steps to each square, or none if there's no way there.
+type Counts = List<Int?> where it.size == max_squares
+
+// `taken` is the squares that have exhibits on them.
+pub type Reach {
+  pub readonly ground: Floor,
+  pub readonly taken: List<Square>,
+  pub readonly has_entrance: Bool,
+  counts: Counts,
+}
+  claim @has_entrance == reach_rule.has_entrance(@ground)
+  claim every spot: Square {
+    every steps: Int {
+      can_get_to(@ground, @taken, spot, steps) == is_at_most(@counts[spot.index()], steps)
+    }
+  }
+
+spec fn is_at_most(fewest: Int?, steps: Int) -> Bool { fewest is some(count) and count <= steps }
+
+// Works outward from every entrance a ring at a time, so each square is first met by a shortest
+// route.
+pub fn Reach.new(ground: Floor, taken: [Square]) -> Reach {
+  claim result.ground == ground and result.taken == taken
+
+  entrances = ground.squares().filter(spot => ground.tile(spot) == Tile.entrance)
+  maze = walled_off(ground, taken)
+  var counts: Counts = List.filled(max_squares, none), steps = 0
+  var next = entrances.filter(spot => maze.tile(spot) == Tile.entrance)
+  while not next.is_empty() {
+    ring = meet(edit counts, next, steps)
+    next = ring.flat_map(spot => neighbors(maze, spot))
+    steps += 1
+  }
+
+  Reach { ground, taken, has_entrance: not entrances.is_empty(), counts }
+}
+
+// To a visitor, an exhibit is as good as a partition.
+fn walled_off(ground: Floor, taken: [Square]) -> Floor {
+  var maze = copy ground
+  for spot in taken { maze.tiles[spot.index()] = :partition }
+  maze
+}
+
+// Gives this count to those of the squares that have none yet, and returns those.
+fn meet(edit counts: Counts, squares: [Square], steps: Int) -> List<Square> {
+  var ring = List<Square>()
+  for spot in squares {
+    if counts[spot.index()] is not none { continue }
+    counts[spot.index()] = steps
+    ring.push(spot)
+  }
+
+  ring
+}
+
+pub fn Reach.among(ground: Floor, exhibits: [Placed]) -> Reach {
+  Reach(ground, exhibits.map(placed => placed.square))
+}
+
+// Whether it's an empty square that visitors can't get to.
+pub fn Reach.is_cut_off(self, spot: Square) -> Bool {
+  claim result
+    == (reach_rule.has_entrance(@ground)
+      and can_walk_on(@ground, @taken, spot)
+      and every steps: Int { not can_get_to(@ground, @taken, spot, steps) })
+
+  @has_entrance
+    and @counts[spot.index()] is none
+    and @ground.tile(spot) is some(:open) | some(:walkway) | some(:entrance)
+    and not @taken.has(spot)
+}
+
+// The walk to the exhibit on a square, or none if visitors can't reach it.
+pub fn Reach.walk_to(self, spot: Square) -> Int? {
+  claim every steps: Int {
+    can_reach(@ground, @taken, spot, steps) == is_at_most(result, steps)
+  }
+
+  Direction.all.filter_map(way => @counts[(try spot.step(way)).index()]).min()
+}
+
+pub fn Reach.is_out_of_reach(self, spot: Square) -> Bool {
+  claim result == reach_rule.is_out_of_reach(@ground, @taken, spot)
+
+  @has_entrance and @walk_to(spot) is none
+}
+
+// Those of the exhibits that visitors can't reach, oldest first.
+pub fn Reach.stranded(self, exhibits: [Placed]) -> List<Placed> {
+  claim every placed: Placed {
+    result.has(placed)
+      == (exhibits.has(placed) and reach_rule.is_out_of_reach(@ground, @taken, placed.square))
+  }
+
+  claim every i in 1..result.size { result[i - 1].id <= result[i].id }
+
+  exhibits.filter(placed => @is_out_of_reach(placed.square)).sorted_by(placed => placed.id)
+}
+
+pub fn Reach.leaves_none_out(self) -> Bool {
+  claim result == reach_rule.leaves_none_out(@ground, @taken)
+
+  @taken.all(spot => not @is_out_of_reach(spot))
+}

@@ -93,20 +93,23 @@ pub fn Reach.is_out_of_reach(self, spot: Square) -> Bool {
   @has_entrance and @walk_to(spot) is none
 }
 
-// Those of the exhibits that visitors can't reach, oldest first.
-pub fn Reach.stranded(self, exhibits: [Placed]) -> List<Placed> {
-  claim every placed: Placed {
-    result.has(placed)
-      == (exhibits.has(placed) and reach_rule.is_out_of_reach(@ground, @taken, placed.square))
-  }
-
-  claim every i in 1..result.size { result[i - 1].id <= result[i].id }
-
-  exhibits.filter(placed => @is_out_of_reach(placed.square)).sorted_by(placed => placed.id)
-}
-
 pub fn Reach.leaves_none_out(self) -> Bool {
   claim result == reach_rule.leaves_none_out(@ground, @taken)
 
   @taken.all(spot => not @is_out_of_reach(spot))
+}
+
+// The exhibits that visitors couldn't reach if all of these stood on this floor, oldest first.
+pub fn stranded(ground: Floor, exhibits: [Placed]) -> List<Placed> {
+  spec taken = exhibits.map(placed => placed.square)
+  claim every placed: Placed {
+    result.has(placed)
+      == (exhibits.has(placed) and reach_rule.is_out_of_reach(ground, taken, placed.square))
+  }
+
+  claim result.is_empty() == reach_rule.leaves_none_out(ground, taken)
+  claim every i in 1..result.size { result[i - 1].id <= result[i].id }
+
+  reach = Reach.among(ground, exhibits)
+  exhibits.filter(placed => reach.is_out_of_reach(placed.square)).sorted_by(placed => placed.id)
 }

@@ -36,8 +36,7 @@ test "with no entrance inside the gallery, nothing is out of reach and there are
 
 test "those that are out of reach are listed oldest first" {
   exhibits = [standing("c", "D1", 0, 0), standing("b", "A2", 0, 0), standing("a", "D2", 0, 0)]
-  reach = Reach.among(drawn(">#..\n.#..\n.#..\n.#.."), exhibits)
-  expect reach.stranded(exhibits).map(it => it.id) == ["a", "c"]
+  expect stranded(drawn(">#..\n.#..\n.#..\n.#.."), exhibits).map(it => it.id) == ["a", "c"]
 }
 
 test "a walk can wind through the whole of the largest gallery, far beyond any noise" {

@@ -5,6 +5,7 @@ import server/store
 import ../share/exhibit { Placed, Reason }
 import ../share/floor { Dab, Depth, Floor, Stroke, Width }
 import ../share/floor_rule { is_inside, is_painted, lists_the_changes, marking, marking_after }
+import ../share/reach
 import ./access
 import ./edits { asked_for }
 import ./news
@@ -15,7 +16,7 @@ import ./state { Exhibit, State }
 export mutation paint(_: Staff, edit db: State, edit tx: Tx, stroke: Stroke) -> List<Dab> {
   spec before = old db
   claim succeeds
-    == (stroke.all(dab => is_current(before.floor, dab)) and covers_nobody(before, stroke))
+    == (stroke.all(dab => is_current(before.floor, dab)) and covers_nobody(before, stroke) and before.leaves_none_out_on(before.floor.painted(stroke)))
   claim if succeeds {
     is_painted(before.floor, stroke, db.floor) and db.has_only_a_new_floor(before)
   } else {
@@ -74,7 +75,7 @@ export mutation resize(
   claim succeeds
     == (asked_for(change, current) is some(asked)
       and (asked == current
-        or before.all_fit_on(Floor { ..before.floor, width: asked.width, depth: asked.depth })))
+        or suits(before, Floor { ..before.floor, width: asked.width, depth: asked.depth })))
   claim if succeeds {
     asked_for(change, current) == result
       and db.floor == Floor { ..before.floor, width: result.width, depth: result.depth }
@@ -92,12 +93,22 @@ export mutation resize(
   size
 }
 
+spec fn suits(db: State, ground: Floor) -> Bool {
+  db.all_fit_on(ground) and db.leaves_none_out_on(ground)
+}
+
 fn replace_floor(edit db: State, ground: Floor) {
-  claim succeeds == (old db).all_fit_on(ground)
+  claim succeeds == suits(old db, ground)
   claim identical(db, if succeeds { State { ..old db, floor: ground } } else { old db })
 
   if db.blocker_of(ground) is some(blocker) {
     fail calls.invalid("{blocker.details.name} is in the way, so the floor hasn't been changed.")
+  }
+
+  if reach.stranded(ground, access.on_floor(db)).first() is some(oldest) {
+    fail calls.invalid(
+      "That would leave {oldest.details.name} out of reach, so the floor hasn't been changed."
+    )
   }
 
   db.floor = ground

@@ -22,12 +22,12 @@ pub fn stroke_over(names: Str, now: Tile, was: Tile = :open) -> Stroke {
   names.split(' ').list().map(name => Dab { square: at(name), was, now })
 }
 
-fn tiles(viewer: TestClient, names: Str) -> List<Text> {
+pub fn tiles(viewer: TestClient, names: Str) -> List<Text> {
   ground = viewer.send(Server.gallery.plan()).floor
   names.split(' ').list().map(name => Text(ground.tile(at(name))?.name else "outside"))
 }
 
-fn sized(width: Width, depth: Depth) -> Dimensions { Dimensions { width, depth } }
+pub fn sized(width: Width, depth: Depth) -> Dimensions { Dimensions { width, depth } }
 
 test "walkways and partitions last through a restart, and keep exhibits off" {
   play(() => {

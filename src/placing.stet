@@ -4,6 +4,8 @@ import server/backend { Tx }
 import server/store
 import ../share/exhibit { Placed }
 import ../share/floor_rule { can_stand_on }
+import ../share/reach
+import ../share/reach_rule { leaves_none_out }
 import ../share/square { Square }
 import ./access
 import ./news
@@ -25,6 +27,7 @@ export mutation move(edit db: State, edit tx: Tx, id: Text, wanted: Move) {
       and was.square == wanted.from
       and (was.square == wanted.to
         or (is_free(before, wanted.to)
+          and keeps_reach(before, id, wanted.to)
           and warns_of_all(before, id, was.details.noise, wanted.to, wanted.warned_of))))
   claim if succeeds and before.exhibits.row(id) is some(was) and was.square != wanted.to {
     db.has_only_set(before, id, Exhibit { ..was, square: wanted.to, sent_back: none })
@@ -48,6 +51,7 @@ export mutation move(edit db: State, edit tx: Tx, id: Text, wanted: Move) {
   check_still_at(saved, wanted.from)
   if saved.square == wanted.to { return }
   check_free(db, wanted.to)
+  check_reach(db, id, saved, wanted.to)
   check_warned(db, id, saved, wanted)
   db.exhibits.put(id, Exhibit { ..saved, square: wanted.to, sent_back: none })
   (name, to) = (saved.details.name, wanted.to.name())
@@ -101,6 +105,24 @@ fn check_free(db: State, spot: Square) {
 
   if db.count_on(spot) > 0 {
     fail calls.invalid("Another exhibit has taken {spot.name()}.")
+  }
+}
+
+// The square that the exhibit leaves counts as empty.
+spec fn keeps_reach(db: State, id: Str, to: Square) -> Bool {
+  others = db.exhibits.entries().filter(row => row.0 != id).filter_map(row => row.1.square)
+  leaves_none_out(db.floor, others + [to])
+}
+
+fn check_reach(db: State, id: Str, saved: Exhibit, to: Square) {
+  claim succeeds == keeps_reach(db, id, to)
+
+  moved = access.shown(db, id, Exhibit { ..saved, square: to }) else panic("it has a square")
+  standing = access.on_floor(db).filter(placed => placed.id != id) + [moved]
+  if reach.stranded(db.floor, standing).first() is some(oldest) {
+    fail calls.invalid(
+      "A move to {to.name()} would leave {oldest.details.name} out of reach, so it hasn't been made."
+    )
   }
 }
 

@@ -29,7 +29,7 @@ pub fn placed(
   id
 }
 
-fn onto(name: Str) -> Move { Move { from: none, to: at(name) } }
+pub fn onto(name: Str) -> Move { Move { from: none, to: at(name) } }
 
 // Where each of a builder's exhibits is.
 pub fn places(builder: TestClient) -> List<Text> {

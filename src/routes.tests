@@ -6,6 +6,7 @@ import server/scenarios { TestClient, kill, start }
 import ../share/exhibit { Details, Placed }
 import ../share/floor { Dab, Tile }
 import ../share/noise_rule { plain_amount }
+import ../share/reach_rule { plain_steps, plain_walk }
 import ../share/square { Square }
 import ./account { joined, signed_in }
 import ./design { Dimensions }
@@ -47,9 +48,20 @@ fn Model.is_sound(self) -> Bool {
   Set.of(squares).size == squares.size and squares.all(spot => @tile(spot) == Tile.open)
 }
 
+fn Model.is_all_in_reach(self) -> Bool {
+  taken = @standing().map(placed => placed.square)
+  entrances = all_squares().filter(spot => @tile(spot) == Tile.entrance)
+  fewest = plain_steps(entrances, @passable().filter(spot => not taken.has(spot)))
+  entrances.is_empty() or taken.all(spot => plain_walk(fewest, spot) is not none)
+}
+
+fn Model.passable(self) -> List<Square> {
+  all_squares().filter(spot => @tile(spot) is some(:open) | some(:walkway) | some(:entrance))
+}
+
 // The ids of those who hear this exhibit, and are over their tolerance.
 fn Model.bothered_by(self, id: Str) -> List<Text> {
-  passable = all_squares().filter(spot => @tile(spot) is some(:open) | some(:walkway))
+  passable = @passable()
   standing = @standing()
   source = standing.first_where(placed => placed.id == id) else return []
   standing
@@ -63,7 +75,8 @@ fn Model.bothered_by(self, id: Str) -> List<Text> {
 
 // Each `try_` function sends a drawn request, and expects it to be accepted just if that's allowed.
 fn Model.settle(edit self, take next: Model, is_allowed: Bool, status: Int) {
-  expect status < 500 and (status < 300) == (is_allowed and next.is_sound())
+  expect status < 500
+    and (status < 300) == (is_allowed and next.is_sound() and next.is_all_in_reach())
   if status < 300 { self = next }
 }
 
@@ -139,8 +152,10 @@ fn Model.try_send_back(edit self, clients: [TestClient], at: Int, who: Person) {
 fn Model.try_paint(edit self, clients: [TestClient], who: Person) {
   var next = copy self, stroke = List<Dab>()
   for _ in 0..=Sim.below(3) {
-    (spot, now) =
-      (sim.one_of(all_squares()), sim.one_of([Tile.partition, :partition, :walkway, :open]))
+    (spot, now) = (
+      sim.one_of(all_squares()),
+      sim.one_of([Tile.partition, :partition, :partition, :walkway, :entrance, :open]),
+    )
     was = if is_seldom() { sim.one_of(Tile.all) } else { @tile(spot) else :open }
     stroke.push(Dab { square: spot, was, now })
     next.tiles[spot] = now

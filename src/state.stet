@@ -6,6 +6,8 @@ import server/store
 import ../share/exhibit { Details, Reason }
 import ../share/floor { Floor }
 import ../share/floor_rule { can_stand_on }
+import ../share/reach { Reach }
+import ../share/reach_rule { leaves_none_out }
 import ../share/square { Square }
 import ./roles { Role }
 
@@ -66,6 +68,13 @@ pub fn State.blocker_of(self, ground: Floor) -> Exhibit? {
   @exhibits.all_by(it => it.square).values().first_where(saved => not saved.fits_on(ground))
 }
 
+fn State.can_all_be_reached(self) -> Bool {
+  claim result == @leaves_none_out_on(@floor)
+
+  taken = @exhibits.all_by(it => it.square).values().filter_map(saved => saved.square)
+  Reach(@floor, taken).leaves_none_out()
+}
+
 // These speak of the saved rows, so an exhibit that an index left out wouldn't escape them.
 pub spec fn State.is_taken(self, spot: Square) -> Bool {
   any id: Text { @exhibits.row(id)?.square == spot }
@@ -75,6 +84,16 @@ pub spec fn State.all_fit_on(self, ground: Floor) -> Bool {
   every id: Text {
     if @exhibits.row(id)?.square is some(spot) { can_stand_on(ground, spot) }
   }
+}
+
+pub spec fn State.taken_squares(self) -> [Square] {
+  claim every spot: Square { result.has(spot) == @is_taken(spot) }
+
+  @exhibits.entries().filter_map(row => row.1.square)
+}
+
+pub spec fn State.leaves_none_out_on(self, ground: Floor) -> Bool {
+  leaves_none_out(ground, @taken_squares())
 }
 
 // Whether this is `before` with one exhibit's row set or removed, and no other change but the news.
@@ -101,7 +120,9 @@ spec fn State.is_valid(self) -> Bool {
   }
 }
 
-pub proof fn new_gallery_is_valid() { claim State {}.is_valid() }
+pub proof fn new_gallery_is_valid() {
+  claim State {}.is_valid() and State {}.leaves_none_out_on(Floor {})
+}
 
 // This reads every row and no index, which is too slow to do for each change.
 fn State.has_valid_rows(self) -> Bool {
@@ -207,9 +228,23 @@ pub State is saved_state.Stored {
     kept_fit = checks.keeps_rule("the floor is never taken from under an exhibit", all_still_fit)
     proved require kept_fit
 
+    // Only a new floor, or an exhibit on a new square, can get in a visitor's way.
+    blocks_nothing = after.floor == before.floor
+      and after.exhibits.all_new_values(
+        before.exhibits,
+        saved => saved.square,
+        place => place is none,
+      )
+    is_in_reach = blocks_nothing or after.can_all_be_reached()
+    kept_reach = checks.keeps_rule("no exhibit is left out of reach", is_in_reach)
+    proved require kept_reach
+
     // At a start, `before` is empty. So the rows are valid then, and every change keeps them so.
     starts_valid = before.exhibits.size() > 0 or after.has_valid_rows()
     checks.guard_rule("each placed exhibit has an open square to itself", starts_valid)
     proved require if before.is_valid() and checks.have_passed() { after.is_valid() }
+    proved require if before.leaves_none_out_on(before.floor) and checks.have_passed() {
+      after.leaves_none_out_on(after.floor)
+    }
   }
 }

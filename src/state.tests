@@ -103,6 +103,32 @@ test "the floor is never taken from under an exhibit" {
   expect not is_allowed("bo", :admin, db => { db.floor.depth = 5 })
 }
 
+// Paints an entrance on T12, and partitions on every side of the drum but G6.
+fn fence_in(edit db: State) {
+  db.floor.tiles[at("T12").index()] = :entrance
+  for name in ["E6", "F5", "F7"] { db.floor.tiles[at(name).index()] = :partition }
+}
+
+test "no change to the floor leaves an exhibit out of reach" {
+  gate = each(Tile.walkway, Tile.partition)
+  expect is_allowed("bo", :admin, db => {
+    fence_in(edit db)
+    db.floor.tiles[at("G6").index()] = gate
+  }) == (gate == :walkway)
+}
+
+test "no exhibit is put where it leaves another out of reach, or is out of reach itself" {
+  (place, is_fine) = each(("H6", true), ("G6", false), ("A12", false))
+  var before = State {}
+  fence_in(edit before)
+  for name in ["A11", "B12"] { before.floor.tiles[at(name).index()] = :partition }
+  before.exhibits.insert("drum", drum)
+  var after = copy before, tx = saved_state.fake_tx("ann", Moment.epoch(), Role.builder.rank())
+  after.exhibits.insert("another", drum_on(place))
+  saved_state.run_rules(before, after, edit tx)
+  expect (tx.broken_rule is none) == is_fine
+}
+
 test "a release starts on rows only if each placed exhibit has an open square to itself" {
   (place, is_fine) = each(("F7", true), ("T12", true), ("F6", false), ("A1", false), ("U1", false))
   var db = State {}

@@ -1,0 +1,187 @@
+// Keeping every exhibit within a visitor's reach.
+import calls { Edit, Seen }
+import tasks
+import server/scenarios { TestClient }
+import ../share/exhibit { Details }
+import ../share/floor { Tile }
+import ../share/square { at }
+import ./account { joined, signed_in }
+import ./design { sized, stroke_over, tiles }
+import ./exhibits
+import ./gallery
+import ./main { play }
+import ./news
+import ./placing { Move, built, onto, placed, places }
+
+with scenarios
+
+data Hall {
+  admin: TestClient,
+  ann: TestClient,
+  bo: TestClient,
+  cy: TestClient,
+  dishes: Text,
+  drum: Text,
+  fan: Text,
+}
+
+// An 8 by 5 floor with an entrance on A1, and a wall down column D whose only gap is D3. Ann's
+// Dishes is on G2. Bo's Drum and Cy's Fan are in their workshops.
+fn divided_hall() -> Hall {
+  (admin, ann, bo, cy) = (signed_in("admin"), joined("ann"), joined("bo"), joined("cy"))
+  _ = admin.send(Server.design.resize(Edit.of(sized(20, 12), sized(8, 5))))
+  _ = admin.send(
+    Server.design.paint(stroke_over("A1", :entrance) + stroke_over("D1 D2 D4 D5", :partition))
+  )
+
+  dishes = placed(ann, "Dishes", "G2", noise: 1, tolerance: 3)
+  (drum, fan) = (built(bo, "Drum", tolerance: 30), built(cy, "Fan", tolerance: 30))
+  Hall { admin, ann, bo, cy, dishes, drum, fan }
+}
+
+fn Hall.paint(self, names: Str, now: Tile, was: Tile = :open) {
+  _ = @admin.send(Server.design.paint(stroke_over(names, now, was)))
+}
+
+fn Hall.resize(self, width: Int, depth: Int) {
+  size = @admin.send(Server.design.dimensions())
+  _ = @admin.send(Server.design.resize(Edit.of(size, sized(width, depth))))
+}
+
+fn floor_refusal(name: Str) -> Text {
+  "That would leave {name} out of reach, so the floor hasn't been changed."
+}
+
+fn move_refusal(place: Str, name: Str) -> Text {
+  "A move to {place} would leave {name} out of reach, so it hasn't been made."
+}
+
+test "a move that blocks the way to an exhibit is refused, whoever it says it was warned of" {
+  play(() => {
+    Hall { bo, dishes, drum, .. } = divided_hall()
+    for place in ["C3", "D3", "E3"] {
+      expect bo.send(Server.placing.move(drum, Move { ..onto(place), warned_of: [dishes] })) fails e
+        and e.message == move_refusal(place, "Dishes")
+    }
+
+    expect places(bo) == ["workshop"]
+  })
+}
+
+test "a stroke that blocks the way is refused whole, unless there's another entrance or none" {
+  play(() => {
+    hall = divided_hall()
+    headlines = hall.bo.send(Server.news.latest())
+    for names in ["E1 E2 E3 E4 E5", "D3"] {
+      expect hall.paint(names, :partition) fails e and e.message == floor_refusal("Dishes")
+    }
+
+    expect tiles(hall.bo, "D3 E1 E2 E3 E4 E5").all(tile => tile == "open")
+    expect hall.bo.send(Server.news.latest()) == headlines
+
+    hall.paint("H5", :entrance)
+    hall.paint("D3", :partition)
+    expect hall.paint("H5", each(Tile.open, Tile.walkway), was: :entrance) fails e
+      and e.message == floor_refusal("Dishes")
+    for name in ["A1", "H5"] { hall.paint(name, :open, was: :entrance) }
+  })
+}
+
+test "an exhibit can't go where it's out of reach itself, and the square that it leaves is empty" {
+  play(() => {
+    Hall { ann, bo, dishes, drum, .. } = divided_hall()
+    ann.send(Server.placing.take_off(dishes, at("G2")))
+    bo.send(Server.placing.move(drum, onto("D3")))
+    for (place, name) in [("G2", "Dishes"), ("C3", "Drum")] {
+      expect ann.send(Server.placing.move(dishes, onto(place))) fails e
+        and e.message == move_refusal(place, name)
+    }
+
+    bo.send(Server.placing.move(drum, Move { from: at("D3"), to: at("G2") }))
+  })
+}
+
+test "a refusal names the oldest of several, even if that's the one that's moving" {
+  play(() => {
+    hall = divided_hall()
+    Hall { ann, bo, cy, dishes, drum, fan, .. } = hall
+    cy.send(Server.placing.move(fan, onto("E1")))
+    bo.send(Server.placing.move(drum, onto("H1")))
+    expect hall.paint("D3", :partition) fails e and e.message == floor_refusal("Dishes")
+
+    // On H2, Dishes would be shut in by G2 and H3, and would take the last way to Drum.
+    ann.send(Server.placing.take_off(dishes, at("G2")))
+    expect hall.paint("D3", :partition) fails e and e.message == floor_refusal("Drum")
+    hall.paint("G2 H3", :partition)
+    expect ann.send(Server.placing.move(dishes, onto("H2"))) fails e
+      and e.message == move_refusal("H2", "Dishes")
+  })
+}
+
+test "a resize can't hide the way to an exhibit, or bring back an entrance that doesn't lead to it" {
+  play(() => {
+    hall = divided_hall()
+    hall.paint("D5", :open, was: :partition)
+    hall.paint("D3", :partition)
+    expect hall.resize(8, 4) fails e and e.message == floor_refusal("Dishes")
+    hall.paint("H5", :entrance)
+    expect hall.resize(8, 4) fails e and e.message == floor_refusal("Dishes")
+
+    hall.paint("A1", :open, was: :entrance)
+    hall.resize(8, 4)
+    hall.paint("G1 G3 F2 H2", :partition)
+    expect hall.resize(8, 5) fails e and e.message == floor_refusal("Dishes")
+    expect tiles(hall.bo, "H5") == ["outside"]
+  })
+}
+
+test "an exhibit in the only gap can still be edited, taken off, sent back or deleted" {
+  play(() => {
+    Hall { admin, ann, bo, dishes, drum, .. } = divided_hall()
+    ann.send(Server.placing.take_off(dishes, at("G2")))
+    bo.send(Server.placing.move(drum, onto("D3")))
+    was = copy bo.send(Server.exhibits.mine())[0].details
+    _ = bo.send(Server.exhibits.update(drum, Edit.of(was, Details { ..was, noise: 99 })))
+    shown = copy admin.send(Server.gallery.plan()).exhibits[0]
+    match each("take off", "send back", "delete") {
+      "take off" => bo.send(Server.placing.take_off(drum, at("D3")))
+      "send back" => admin.send(Server.design.send_back(Seen.of(shown), "It's in the way."))
+      else => bo.send(Server.exhibits.delete(Seen.of(bo.send(Server.exhibits.mine())[0])))
+    }
+
+    expect admin.send(Server.gallery.plan()).exhibits.is_empty()
+  })
+}
+
+test "of two exhibits that are placed in the last two gaps at once, exactly one is saved" {
+  play(() => {
+    hall = divided_hall()
+    hall.paint("D1", :open, was: :partition)
+    builders = [copy hall.bo, copy hall.cy]
+    moves = [Server.placing.move(hall.drum, onto("D3")), Server.placing.move(hall.fan, onto("D1"))]
+    simulate(only: [], () => {
+      replies = tasks.map_index(2, i => builders[i].post_call(moves[i]))
+      expect replies.count(reply => reply.contains("would leave Dishes out of reach")) == 1
+    })
+
+    expect builders.count(builder => places(builder) == ["workshop"]) == 1
+  })
+}
+
+test "of an exhibit and a partition that go in the last two gaps at once, exactly one is saved" {
+  play(() => {
+    hall = divided_hall()
+    hall.paint("D1", :open, was: :partition)
+    simulate(only: [], () => {
+      replies = tasks.map_index(2, i => if i == 0 {
+        hall.admin.post_call(Server.design.paint(stroke_over("D1", :partition)))
+      } else {
+        hall.bo.post_call(Server.placing.move(hall.drum, onto("D3")))
+      })
+
+      expect replies.count(reply => reply.contains("would leave Dishes out of reach")) == 1
+    })
+
+    expect (tiles(hall.bo, "D1") == ["partition"]) != (places(hall.bo) == ["D3"])
+  })
+}

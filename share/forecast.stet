@@ -4,6 +4,8 @@ import ./exhibit { Placed, Points }
 import ./floor { Floor }
 import ./floor_rule { can_stand_on }
 import ./noise_rule { heard, would_bother }
+import ./reach { Reach }
+import ./reach_rule { leaves_none_out }
 import ./soundscape { Soundscape }
 import ./spread { Spread }
 import ./square { Square }
@@ -53,6 +55,21 @@ pub fn quiet_squares(others: Soundscape, noise: Points) -> List<Square> {
 
   others.ground.squares()
     .filter(spot => is_free(others, spot) and bothered(others, noise, spot).is_empty())
+}
+
+// Those of the squares where a newcomer would leave no exhibit out of reach, not even itself.
+pub fn keeping_reach(others: Soundscape, squares: [Square]) -> List<Square> {
+  claim every spot: Square {
+    result.has(spot) == (squares.has(spot) and keeps_reach(others, spot))
+  }
+
+  taken = others.exhibits.map(placed => placed.square)
+  if not Reach(others.ground, taken).has_entrance { return squares }
+  squares.filter(spot => Reach(others.ground, copy taken + [spot]).leaves_none_out())
+}
+
+pub spec fn keeps_reach(others: Soundscape, spot: Square) -> Bool {
+  leaves_none_out(others.ground, others.exhibits.map(placed => placed.square) + [spot])
 }
 
 // Whoever takes a quiet square drowns out nobody, and adds nothing for those who already were.

@@ -1,4 +1,6 @@
 import ./floor { drawn }
+import ./reach { any_picture, marked }
+import ./reach_rule { plain_steps, plain_walk }
 import ./soundscape { standing }
 import ./square { at }
 
@@ -32,4 +34,14 @@ test "a forecast leaves out the mover, and not another exhibit that's just like 
   twins = [standing("Drum", "A1", 4, 0), Placed { ..standing("Drum", "C1", 4, 0), id: "twin" }]
   expect without("Drum", Floor {}, twins).exhibits.map(it => it.id) == ["twin"]
   expect without("", Floor {}, twins).exhibits == twins
+}
+
+test "the squares that keep every exhibit in reach agree with a plain model" (seed: u32) {
+  layout = any_picture(seed)
+  (entrances, taken, free) = (marked(layout, ">"), marked(layout, "E"), marked(layout, "."))
+  others = Soundscape(drawn(layout), taken.map(spot => standing(spot.name(), spot.name(), 0, 0)))
+  expect keeping_reach(others, free) == free.filter(spot => {
+    fewest = plain_steps(entrances, marked(layout, ">=.").filter(other => other != spot))
+    entrances.is_empty() or (taken + [spot]).all(it => plain_walk(fewest, it) is not none)
+  })
 }

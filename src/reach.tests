@@ -1,14 +1,15 @@
 // Keeping every exhibit within a visitor's reach.
 import calls { Edit, Seen }
 import tasks
-import server/scenarios { TestClient }
+import test_tabs { BrowserTab, css }
+import server/scenarios { TestClient, wait }
 import ../share/exhibit { Details }
-import ../share/floor { Tile }
+import ../share/floor { Floor, Tile }
 import ../share/square { at }
 import ./account { joined, signed_in }
 import ./design { sized, stroke_over, tiles }
 import ./exhibits
-import ./gallery
+import ./gallery { label_of, on_plan }
 import ./main { play }
 import ./news
 import ./placing { Move, built, onto, placed, places }
@@ -183,5 +184,102 @@ test "of an exhibit and a partition that go in the last two gaps at once, exactl
     })
 
     expect (tiles(hall.bo, "D1") == ["partition"]) != (places(hall.bo) == ["D3"])
+  })
+}
+
+// ## Offers and previews
+
+// The names of the squares that have something of this class on them, a row at a time.
+fn squares_with(tab: BrowserTab, class: Str) -> Text {
+  Floor { width: 8, depth: 5 }.squares()
+    .filter(spot => tab.count(css("#square-{spot.index()} .{class}")) > 0)
+    .map(spot => spot.name())
+    .join(" ")
+}
+
+fn expect_only_cancel(tab: BrowserTab, place: Str, names: Str) {
+  tab.click(on_plan(place))
+  expect tab.texts(css(".move p")) == ["If it stood on {place}, {names} would be out of reach."]
+  expect tab.texts(css(".move button")) == ["Cancel"]
+}
+
+test "a square that would block the way isn't offered, and trying it offers only Cancel"
+    with test_tabs {
+  play(() => {
+    hall = divided_hall()
+    tab = hall.bo.open_tab("/?selected={hall.drum}")
+    expect tab.is_visible(
+      "It would bother nobody and keep every exhibit in reach on 31 free squares."
+    )
+    expect tab.count(css(".square .offer")) == 31
+    expect squares_with(tab, "offer").contains("A3 B3 F3 G3 H3")
+    expect_only_cancel(tab, "D3", "ann's Dishes")
+    tab.click("Cancel")
+    expect not tab.is_visible("Preview")
+    tab.click(on_plan("A1"))
+    expect tab.is_visible("A1 isn't free. Pick another square.")
+  })
+}
+
+test "an exhibit isn't offered a square where it would be out of reach, but may leave the gap"
+    with test_tabs {
+  play(() => {
+    Hall { ann, bo, dishes, drum, .. } = divided_hall()
+    ann.send(Server.placing.take_off(dishes, at("G2")))
+    bo.send(Server.placing.move(drum, onto("D3")))
+    anns = ann.open_tab("/?selected={dishes}")
+    expect squares_with(anns, "offer") == "B1 C1 A2 B2 C2 A3 B3 A4 B4 C4 A5 B5 C5"
+    expect_only_cancel(anns, "G2", "ann's Dishes")
+    expect_only_cancel(anns, "C3", "bo's Drum")
+
+    bos = bo.open_tab("/?selected={drum}")
+    expect squares_with(bos, "offer").contains("G2")
+    bos.click(on_plan("G2"))
+    bos.click("Move to G2")
+    expect places(bo) == ["G2"]
+  })
+}
+
+test "a preview names the oldest three, and has no anyway even if it would bother them too"
+    with test_tabs {
+  play(() => {
+    Hall { bo, cy, .. } = divided_hall()
+    jet = built(bo, "Jet", noise: 99)
+    for place in ["H5", "H1", "E5", "E1"] { _ = placed(cy, "Ear {place}", place) }
+    tab = bo.open_tab("/?selected={jet}")
+    expect tab.is_visible(
+      "There's no free square where it would bother nobody and keep every exhibit in reach."
+    )
+    expect_only_cancel(tab, "D3", "ann's Dishes, cy's Ear H5, cy's Ear H1 and 2 more")
+    expect bo.send(Server.placing.move(jet, onto("D3"))) fails e
+      and e.message == move_refusal("D3", "Dishes")
+    tab.click(on_plan("A5"))
+    tab.click("Place on A5 anyway")
+    expect places(bo) == ["workshop", "A5"]
+  })
+}
+
+test "the slower of two offered moves is refused, and so is an Undo that would close the last gap"
+    with test_tabs {
+  set_time_limit(2m)
+  play(() => {
+    Hall { admin, bo, cy, drum, fan, .. } = divided_hall()
+    office = admin.open_tab("/design")
+    office.click("Erase")
+    office.click(on_plan("D1"))
+    (bos, cys) = (bo.open_tab("/?selected={drum}"), cy.open_tab("/?selected={fan}"))
+    expect squares_with(bos, "offer").contains("D3") and squares_with(cys, "offer").contains("D1")
+
+    bos.click(on_plan("D3"))
+    cys.click(on_plan("D1"))
+    cys.set_network(:late_request(2s))
+    cys.click("Place on D1")
+    bos.click("Place on D3")
+    wait(4s)
+    expect places(bo) == ["D3"] and places(cy) == ["workshop"]
+    expect cys.has_text(css("body"), move_refusal("D1", "Dishes"))
+
+    office.click("Undo")
+    expect office.has_text(css("body"), floor_refusal("Dishes")) and tiles(bo, "D1") == ["open"]
   })
 }

@@ -12,23 +12,24 @@ pub view MovePrompt(own: OwnExhibit, trying: trial) {
     } else if trying.target is some(spot) {
       <p class="danger">"{spot.name()} isn't free. Pick another square."</p>
     } else {
-      <Prospects offers={trying.offers} is_placed={own.square is not none}/>
+      <Prospects offers={trying.offers} is_placed={own.square is not none} has_entrance={trying.reach.has_entrance}/>
     }
   </div>
 }
 
-view Prospects(offers: Offers, is_placed: Bool) {
+view Prospects(offers: Offers, is_placed: Bool, has_entrance: Bool) {
   live good = offers.count((_, offer) => offer.fit == :good)
+  live aim = if has_entrance { "bother nobody and keep every exhibit in reach" } else { "bother nobody" }
 
   if offers.size == 0 {
-    <p><strong>"There's no free square where it would bother nobody."</strong></p>
+    <p><strong>"There's no free square where it would {@aim}."</strong></p>
     <p class="muted">
       "Turn it down, ask the designer for a partition, or pick a square to see who would mind."
     </p>
   } else {
     <p>
       <strong>
-        "It would bother nobody on {offers.size.with_noun("free square", "free squares")}."
+        "It would {@aim} on {offers.size.with_noun("free square", "free squares")}."
       </strong>
       if @good < offers.size { " It would be drowned out itself on {offers.size - @good}." }
     </p>
@@ -56,7 +57,11 @@ view Decision(own: OwnExhibit, placed: Placed, trying: trial) {
     toasts.show(news, kind: :success)
   }
 
-  if trying.bothered.is_empty() {
+  if not trying.out_of_reach.is_empty() {
+    <p class="danger">
+      <strong>"If it stood on {@where_to}, {names_of(trying.out_of_reach)} would be out of reach."</strong>
+    </p>
+  } else if trying.bothered.is_empty() {
     <p class="success"><strong>"On {@where_to} it would bother nobody."</strong></p>
   } else {
     <p class="danger">
@@ -64,18 +69,20 @@ view Decision(own: OwnExhibit, placed: Placed, trying: trial) {
     </p>
   }
   <div class="row">
-    if trying.bothered.is_empty() {
-      <button class="primary" on.click={await save()}>"{@verb} {@where_to}"</button>
-    } else {
-      <button class="danger" on.click={await save()}>"{@verb} {@where_to} anyway"</button>
+    if trying.out_of_reach.is_empty() {
+      if trying.bothered.is_empty() {
+        <button class="primary" on.click={await save()}>"{@verb} {@where_to}"</button>
+      } else {
+        <button class="danger" on.click={await save()}>"{@verb} {@where_to} anyway"</button>
+      }
     }
     <button disabled={trying.is_saving(own.id)} on.click={trying.cancel()}>"Cancel"</button>
   </div>
 }
 
 // Names three, and counts the rest.
-pub fn names_of(bothered: [Placed]) -> Text {
-  named = min(bothered.size, 3)
-  names = bothered[..named].map(it => it.full_name()).join(", ")
-  if named == bothered.size { names } else { "{names} and {bothered.size - named} more" }
+pub fn names_of(exhibits: [Placed]) -> Text {
+  named = min(exhibits.size, 3)
+  names = exhibits[..named].map(it => it.full_name()).join(", ")
+  if named == exhibits.size { names } else { "{names} and {exhibits.size - named} more" }
 }

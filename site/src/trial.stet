@@ -3,6 +3,7 @@ import ../../share/exhibit { Placed }
 import ../../share/floor_rule { can_stand_on }
 import ../../share/forecast
 import ../../share/noise_rule { reaching, would_bother }
+import ../../share/reach { Reach, stranded }
 import ../../share/soundscape { Soundscape }
 import ../../share/square { Square }
 import ../../src/exhibits { OwnExhibit }
@@ -59,6 +60,10 @@ pub helper trial(plan: Plan, own: OwnExhibit?, builder: Str) {
     plan.exhibits
   }
 
+  // Where visitors could go among those, and which of them they couldn't reach.
+  pub live reach = Reach.among(plan.floor, @shown)
+  pub live out_of_reach = stranded(plan.floor, @shown)
+
   pub live bothered: List<Placed> =
     @moved.map(placed => forecast.bothered(@others, placed.details.noise, placed.square)) else []
 
@@ -83,12 +88,13 @@ pub helper trial(plan: Plan, own: OwnExhibit?, builder: Str) {
   }
 }
 
-// The quiet squares, apart from the one that the exhibit is on.
+// The quiet squares that leave every exhibit in reach, apart from the one that this is on.
 fn offers_for(own: OwnExhibit, others: Soundscape) -> Offers {
   claim every spot: Square {
     result.has(spot)
       == (own.square != spot
         and can_stand_on(others.ground, spot)
+        and forecast.keeps_reach(others, spot)
         and every other in others.exhibits {
           other.square != spot
             and not would_bother(others.ground, others.exhibits, own.details.noise, spot, other)
@@ -102,7 +108,7 @@ fn offers_for(own: OwnExhibit, others: Soundscape) -> Offers {
   }
 
   quiet = forecast.quiet_squares(others, own.details.noise).filter(spot => own.square != spot)
-  Map.of(quiet, spot => {
+  Map.of(forecast.keeping_reach(others, quiet), spot => {
     hears = others.level_at(spot)
     (spot, Offer { fit: if hears <= own.details.tolerance { :good } else { :too_loud }, hears })
   })

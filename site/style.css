@@ -31,6 +31,8 @@ h1 .badge {
   vertical-align: middle;
 }
 
+.verdict { display: flex; flex-wrap: wrap; gap: 0 1rem }
+
 .workspace {
   display: grid;
   grid-template-columns: minmax(0, 1fr) 21.5rem;

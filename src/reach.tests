@@ -2,7 +2,7 @@
 import calls { Edit, Seen }
 import tasks
 import test_tabs { BrowserTab, css }
-import server/scenarios { TestClient, wait }
+import server/scenarios { TestClient, kill, start, wait }
 import ../share/exhibit { Details }
 import ../share/floor { Floor, Tile }
 import ../share/square { at }
@@ -281,5 +281,116 @@ test "the slower of two offered moves is refused, and so is an Undo that would c
 
     office.click("Undo")
     expect office.has_text(css("body"), floor_refusal("Dishes")) and tiles(bo, "D1") == ["open"]
+  })
+}
+
+// ## What's marked
+
+test "the empty squares that visitors can't get to are marked, and that follows a preview"
+    with test_tabs {
+  play(() => {
+    hall = divided_hall()
+    hall.paint("H5", :walkway)
+    tab = hall.bo.open_tab("/?selected={hall.drum}")
+    expect squares_with(tab, "cut-off") == "" and tab.is_visible("Out of visitors' reach")
+    tab.click(on_plan("D3"))
+    expect tab.count(css(".square .cut-off")) == 19 and squares_with(tab, "stranded") == "G2"
+
+    hall.ann.send(Server.placing.take_off(hall.dishes, at("G2")))
+    wait(2s)
+    tab.click("Place on D3")
+    expect squares_with(tab, "cut-off")
+      == "E1 F1 G1 H1 E2 F2 G2 H2 E3 F3 G3 H3 E4 F4 G4 H4 E5 F5 G5 H5"
+    expect label_of(tab, "H5") == "H5: walkway, noise 0, out of reach"
+    expect label_of(tab, "G2") == "G2: noise 0, would hear 0, bothers nobody, out of reach"
+    expect label_of(tab, "C3") == "C3: noise 0, would hear 0, bothers nobody"
+
+    tab.click(on_plan("G2"))
+    expect squares_with(tab, "cut-off") == "" and squares_with(tab, "stranded") == ""
+  })
+}
+
+test "a drag marks the exhibits that it would put out of reach, and dropping it paints nothing"
+    with test_tabs {
+  play(() => {
+    hall = divided_hall()
+    _ = placed(hall.cy, "Harp", "B4")
+    tab = hall.admin.open_tab("/design")
+    tab.hover(on_plan("E1"))
+    tab.pointer_down()
+    tab.point_at(on_plan("E2"), 10.0, 10.0)
+    expect squares_with(tab, "stranded") == "" and squares_with(tab, "cut-off") == ""
+    tab.point_at(on_plan("E5"), 10.0, 10.0)
+    expect squares_with(tab, "stranded") == "G2" and tab.count(css(".square .cut-off")) == 14
+    expect label_of(tab, "G2") == "G2: Dishes hears 0 and tolerates 3, out of reach"
+    expect tab.is_visible("An exhibit that would be out of reach")
+
+    tab.pointer_up()
+    expect tab.has_text(css("body"), floor_refusal("Dishes")) and tab.is_disabled("Undo")
+    expect tab.count(css(".square.partition")) == 4 and tab.count(css(".stranded")) == 0
+  })
+}
+
+// ## With no entrance
+
+test "each screen says that there's no entrance, once the last has been erased" with test_tabs {
+  set_time_limit(2m)
+  play(() => {
+    hall = divided_hall()
+    tabs = ["/", "/design", "/report"].map(address => hall.admin.open_tab(address))
+    quiet = "Quiet enough: 1 exhibit, none drowned out"
+    for tab in tabs { expect tab.texts(css(".verdict span")) == [quiet] }
+    hall.paint("A1", :open, was: :entrance)
+    wait(2s)
+    for tab in tabs {
+      expect tab.texts(css(".verdict span")) == [quiet, "There's no entrance"]
+    }
+  })
+}
+
+// It's as a gallery was before there were entrances, with Dishes walled in.
+fn hall_with_no_entrance() -> Hall {
+  hall = divided_hall()
+  hall.paint("A1", :open, was: :entrance)
+  hall.paint("G1 G3 F2 H2", :partition)
+  kill()
+  start([])
+  hall
+}
+
+test "with no entrance nothing is withheld or marked, and the first has to lead to every exhibit"
+    with test_tabs {
+  play(() => {
+    hall = hall_with_no_entrance()
+    tab = hall.bo.open_tab("/?selected={hall.drum}")
+    expect tab.is_visible("It would bother nobody on 31 free squares.")
+    tab.click(on_plan("D3"))
+    expect tab.count(css(".cut-off, .stranded")) == 0 and tab.is_visible("Place on D3")
+
+    expect hall.paint("A1", :entrance) fails e and e.message == floor_refusal("Dishes")
+    hall.paint("G3", :open, was: :partition)
+    hall.paint("A1", :entrance)
+  })
+}
+
+test "the plan stays under a designer's pointer as the notice of no entrance comes and goes"
+    with test_tabs {
+  set_time_limit(2m)
+  play(() => {
+    hall = divided_hall()
+    tab = hall.admin.open_tab("/design")
+    widths = [320, 390, 500, 700, 800, 900, 1000, 1100, 1360]
+    var tops = List<F64>()
+    for (was, now) in [(Tile.entrance, Tile.open), (:open, :entrance)] {
+      hall.paint("A1", now, was)
+      wait(2s)
+      for width in widths {
+        tab.resize(width, 900)
+        tops.push(tab.bounding_box(css(".squares")).y)
+        expect not tab.overflows_horizontally(css("html"))
+      }
+    }
+
+    expect tops[..widths.size] == tops[widths.size..]
   })
 }

@@ -4,6 +4,7 @@ import icons { Icon }
 import widgets/shortcuts { Command }
 import widgets/toasts
 import ../../share/floor { Dab, Floor, Tile }
+import ../../share/reach { Reach }
 import ../../share/soundscape { Soundscape }
 import ../../share/square { Square }
 import ../../src/design { Dimensions }
@@ -38,6 +39,7 @@ view DesignScreen() at "/design" in Shell {
     @plan.floor.painted(Server.design.paint.pending.flat_map(call => call.args.stroke))
   live sketch = @dragged.map(span => stroke_for(span)) else []
   live scape = Soundscape(@ground.painted(@sketch), @plan.exhibits)
+  live reach = Reach.among(@scape.ground, @plan.exhibits)
   live marks = Marks(@plan.exhibits)
 
   fn stroke_for(span: Span) -> List<Dab> {
@@ -84,7 +86,7 @@ view DesignScreen() at "/design" in Shell {
   >
     <title>"Design the gallery"</title>
     <header class="toolbar">
-      <hgroup><h1>"Design the gallery"</h1><Verdict scape={@scape}/></hgroup>
+      <hgroup><h1>"Design the gallery"</h1><Verdict scape={@scape} reach={@reach}/></hgroup>
       <Brushes brush={edit @brush}/>
       <button disabled={not @can_undo} aria-label="Undo" on.click={undo()}>
         <Icon name={icons.undo_2}/><span class="wide-only">"Undo"</span>
@@ -94,6 +96,7 @@ view DesignScreen() at "/design" in Shell {
       <div class="stack">
         <FloorPlan
           scape={@scape}
+          reach={@reach}
           marks={@marks}
           on.pick={pick(value)}
           on.drag={@dragged = value}
@@ -102,13 +105,16 @@ view DesignScreen() at "/design" in Shell {
             if value is some(span) { paint(span) }
           }
         />
-        <Legend/>
+        <Legend reach={@reach}/>
       </div>
       <aside class="stack">
         <section class="card panel">
           <h2>"Painting the floor"</h2>
           <p class="muted">
             "Pick a square to paint it, or drag a mouse over several. Noise crosses a walkway or an entrance, but has to go around a partition. No exhibit can stand on any of them."
+          </p>
+          <p class="muted">
+            "Visitors start on any entrance. While there's one, they must be able to reach every exhibit."
           </p>
         </section>
         <Conflicts scape={@scape}/>

@@ -1,6 +1,7 @@
 // The shaded floor. Each square is a button, and the arrow keys move among them.
 import icons { Icon }
 import ../../share/floor { Tile }
+import ../../share/reach { Reach }
 import ../../share/soundscape { Reading, Soundscape }
 import ../../share/square { Direction, Square, column_letter }
 import ./dragging { Span, dragging }
@@ -13,6 +14,7 @@ import ./trial { Offer, Offers }
 // `selected`. In a preview, `leaving` is the square that it's really on.
 pub view FloorPlan(
   scape: Soundscape,
+  reach: Reach,
   marks: Marks,
   mine: [Text] = [],
   selected: Str = "",
@@ -67,6 +69,8 @@ pub view FloorPlan(
             mine={mine}
             offer={offers.get(spot)}
             is_left={leaving == spot}
+            is_cut_off={reach.is_cut_off(spot)}
+            is_stranded={reach.taken.has(spot) and reach.is_out_of_reach(spot)}
             tabindex={if spot == @tab_stop { 0 } else { -1 }}
             on.focus={@focused = spot}
             aria-current={if @listener?.exhibit.square == spot { "true" }}
@@ -81,6 +85,7 @@ pub view FloorPlan(
   </div>
 }
 
+// Visitors can't get to an empty square that `is_cut_off`, or to an exhibit that `is_stranded`.
 view FloorSquare(
   scape: Soundscape,
   marks: Marks,
@@ -88,6 +93,8 @@ view FloorSquare(
   mine: [Text],
   offer: Offer?,
   is_left: Bool,
+  is_cut_off: Bool,
+  is_stranded: Bool,
   ...button,
 ) {
   live tile = scape.ground.tile(spot) else :open
@@ -106,13 +113,17 @@ view FloorSquare(
     }
   }
 
+  live label = if is_cut_off or is_stranded { "{@contents}, out of reach" } else { @contents }
+
   <button
     id="square-{spot.index()}"
     class="plain square {@tile.name} shade-{shade_of(@level)}"
-    aria-label="{spot.name()}: {@contents}"
-    data-tip={if @occupant is not none { @contents }}
+    aria-label="{spot.name()}: {@label}"
+    data-tip={if @occupant is not none { @label }}
     ...
   >
+    if is_cut_off { <span class="cut-off"></span> }
+    if is_stranded { <span class="stranded"></span> }
     if @occupant is some(reading) {
       placed = reading.exhibit
       <Token mark={marks.of(placed.id, placed.details.name)} is_mine={mine.has(placed.id)}/>
@@ -152,7 +163,7 @@ view Paths(scape: Soundscape, listener: Reading) {
 }
 
 // `children` are any further entries.
-pub view Legend(children: view()) {
+pub view Legend(reach: Reach, children: view()) {
   <ul class="legend" aria-label="Key">
     <li>
       "Noise"
@@ -168,6 +179,12 @@ pub view Legend(children: view()) {
     <li><Swatch tile={:walkway}/>"Walkway"</li>
     <li><Swatch tile={:partition}/>"Partition"</li>
     <li><span class="excess">"+2"</span>"Over its tolerance"</li>
+    if reach.has_entrance {
+      <li><span class="swatch shade-0 cut-off"></span>"Out of visitors' reach"</li>
+    }
+    if not reach.leaves_none_out() {
+      <li><span class="swatch stranded"></span>"An exhibit that would be out of reach"</li>
+    }
     children()
   </ul>
 }

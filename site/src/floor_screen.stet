@@ -61,7 +61,7 @@ view FloorScreen(edit selected: Text = "") at "/" in Shell {
         "Gallery floor"
         if @trying.moved is not none { <span class="badge primary">"Preview"</span> }
       </h1>
-      <Verdict scape={@scape}/>
+      <Verdict scape={@scape} reach={@trying.reach}/>
     </hgroup>
     <button class="primary" on.click={@is_adding = true}>
       <Icon name={icons.plus}/>"New exhibit"
@@ -74,6 +74,7 @@ view FloorScreen(edit selected: Text = "") at "/" in Shell {
     <div class="stack">
       <FloorPlan
         scape={@scape}
+        reach={@trying.reach}
         marks={@marks}
         mine={@own_ids}
         selected={@selected}
@@ -84,7 +85,7 @@ view FloorScreen(edit selected: Text = "") at "/" in Shell {
         on.drag={if @held is some(id) { @trying.try_on(id, value.to) }}
         on.drop={@held = none}
       />
-      <Legend>
+      <Legend reach={@trying.reach}>
         <li><span class="swatch token mine"></span>"Yours"</li>
         if @own is some(own) {
           <li><span class="offer good"></span>"Bothers nobody"</li>

@@ -1,22 +1,26 @@
 // How the gallery is doing as a whole.
 import widgets/relative_time { RelativeTime }
+import ../../share/reach { Reach }
 import ../../share/soundscape { Share, Soundscape }
 import ../../src/exhibits { OwnExhibit }
 import ../../src/news
 import ./marks { Marks }
 import ./token { StatusBadge, Token }
 
-pub view Verdict(scape: Soundscape) {
+pub view Verdict(scape: Soundscape, reach: Reach) {
   live count = scape.exhibits.size.with_noun("exhibit", "exhibits")
   live drowned = scape.readings.count(reading => reading.is_drowned())
 
-  if scape.exhibits.is_empty() {
-    <p class="verdict">"Nothing is on the floor yet."</p>
-  } else if @drowned == 0 {
-    <p class="verdict status success">"Quiet enough: {@count}, none drowned out"</p>
-  } else {
-    <p class="verdict status danger">"{@drowned} of {@count} drowned out"</p>
-  }
+  <p class="verdict">
+    if scape.exhibits.is_empty() {
+      <span>"Nothing is on the floor yet."</span>
+    } else if @drowned == 0 {
+      <span class="status success">"Quiet enough: {@count}, none drowned out"</span>
+    } else {
+      <span class="status danger">"{@drowned} of {@count} drowned out"</span>
+    }
+    if not reach.has_entrance { " " <span class="status warning">"There's no entrance"</span> }
+  </p>
 }
 
 pub view OwnExhibits(scape: Soundscape, marks: Marks, mine: [OwnExhibit], on.select: Text) {

@@ -1,6 +1,7 @@
 // Every exhibit on the floor, in a table to sort, search and filter.
 import fields
 import extra/data_table { DataTable }
+import ../../share/reach { Reach }
 import ../../share/soundscape { Reading, Soundscape }
 import ../../src/gallery
 import ./layout { Shell }
@@ -41,6 +42,7 @@ fn Line.new(scape: Soundscape, reading: Reading) -> Line {
 view ReportScreen() at "/report" in Shell {
   live plan = await Server.gallery.plan()
   live scape = Soundscape(@plan.floor, @plan.exhibits)
+  live reach = Reach.among(@plan.floor, @plan.exhibits)
   live marks = Marks(@plan.exhibits)
   live lines = @scape.readings.map(reading => Line(@scape, reading))
   live columns = [
@@ -56,7 +58,7 @@ view ReportScreen() at "/report" in Shell {
   live table = data_table.table(@lines, line => line.id, @columns, default_sort: "-excess")
 
   <title>"Noise report"</title>
-  <header><hgroup><h1>"Noise report"</h1><Verdict scape={@scape}/></hgroup></header>
+  <header><hgroup><h1>"Noise report"</h1><Verdict scape={@scape} reach={@reach}/></hgroup></header>
   <DataTable
     table={@table}
     label="Exhibits"

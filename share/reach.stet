@@ -87,6 +87,24 @@ pub fn Reach.walk_to(self, spot: Square) -> Int? {
   Direction.all.filter_map(way => @counts[(try spot.step(way)).index()]).min()
 }
 
+// A shortest route from an entrance to a square beside that exhibit, with both ends. It's empty if
+// there's none.
+pub fn Reach.route_to(self, spot: Square) -> List<Square> {
+  walk = @walk_to(spot) else return []
+  var route = List<Square>(), here = spot, heading = Direction.up
+  for steps in reverse 0..walk + 1 {
+    // Going straight on comes first, so that the route doesn't zigzag.
+    ways = [heading, :up, :left, :right, :down]
+    heading = ways.first_where(
+      way => here.step(way) is some(next) and @counts[next.index()] == steps
+    ) else panic("each square was met from one that's a step nearer")
+    here = here.step(heading) else panic("there's a square that way")
+    route.insert(0, here)
+  }
+
+  route
+}
+
 pub fn Reach.is_out_of_reach(self, spot: Square) -> Bool {
   claim result == reach_rule.is_out_of_reach(@ground, @taken, spot)
 

@@ -70,6 +70,18 @@ test "walks, and what's out of reach, agree with a plain model" (seed: u32) {
     == empty.filter(spot => entrances.size > 0 and not fewest.has(spot))
 }
 
+test "a route is as long as the walk, and goes over empty squares from an entrance" (seed: u32) {
+  picture = any_picture(seed)
+  reach = reach_in(picture)
+  for spot in marked(picture, "E") {
+    route = reach.route_to(spot)
+    expect route.size == (reach.walk_to(spot) else -1) + 1
+    if route.is_empty() { continue }
+    expect marked(picture, ">").has(route[0]) and route.all(it => marked(picture, ">=.").has(it))
+    for i, here in route { expect here.distance_to(route.get(i + 1) else spot) == 1 }
+  }
+}
+
 test "a good part of the drawn floors leave an exhibit out, and a good part don't" {
   reaches = List.filled_by(60, seed => reach_in(any_picture(u32(seed))))
   expect reaches.count(reach => not reach.leaves_none_out()) >= 10

@@ -16,7 +16,9 @@ import ./state { Exhibit, State }
 export mutation paint(_: Staff, edit db: State, edit tx: Tx, stroke: Stroke) -> List<Dab> {
   spec before = old db
   claim succeeds
-    == (stroke.all(dab => is_current(before.floor, dab)) and covers_nobody(before, stroke) and before.leaves_none_out_on(before.floor.painted(stroke)))
+    == (stroke.all(dab => is_current(before.floor, dab))
+      and covers_nobody(before, stroke)
+      and before.leaves_none_out_on(before.floor.painted(stroke)))
   claim if succeeds {
     is_painted(before.floor, stroke, db.floor) and db.has_only_a_new_floor(before)
   } else {

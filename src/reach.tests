@@ -233,8 +233,10 @@ test "an exhibit isn't offered a square where it would be out of reach, but may 
     expect_only_cancel(anns, "C3", "bo's Drum")
 
     bos = bo.open_tab("/?selected={drum}")
+    expect bos.is_visible("Walk of 4 steps")
     expect squares_with(bos, "offer").contains("G2")
     bos.click(on_plan("G2"))
+    expect bos.is_visible("Walk of 8 steps")
     bos.click("Move to G2")
     expect places(bo) == ["G2"]
   })
@@ -278,6 +280,8 @@ test "the slower of two offered moves is refused, and so is an Undo that would c
     wait(4s)
     expect places(bo) == ["D3"] and places(cy) == ["workshop"]
     expect cys.has_text(css("body"), move_refusal("D1", "Dishes"))
+
+    expect walk_to(bos, "G2") == 6
 
     office.click("Undo")
     expect office.has_text(css("body"), floor_refusal("Dishes")) and tiles(bo, "D1") == ["open"]
@@ -366,10 +370,12 @@ test "with no entrance nothing is withheld or marked, and the first has to lead 
     expect tab.is_visible("It would bother nobody on 31 free squares.")
     tab.click(on_plan("D3"))
     expect tab.count(css(".cut-off, .stranded")) == 0 and tab.is_visible("Place on D3")
+    expect tab.count(css("#walk, .route")) == 0
 
     expect hall.paint("A1", :entrance) fails e and e.message == floor_refusal("Dishes")
     hall.paint("G3", :open, was: :partition)
     hall.paint("A1", :entrance)
+    expect walk_to(hall.bo.open_tab("/"), "G2") == 8
   })
 }
 
@@ -392,5 +398,93 @@ test "the plan stays under a designer's pointer as the notice of no entrance com
     }
 
     expect tops[..widths.size] == tops[widths.size..]
+  })
+}
+
+// ## Finding the way
+
+// Picks the exhibit on a square, once the tab has caught up, and reads its walk.
+fn walk_to(tab: BrowserTab, name: Str) -> Int? {
+  wait(2s)
+  tab.click(on_plan(name))
+  (try tab.texts(css("#walk")).first()).split(' ').list()[2].to_int()
+}
+
+// The squares of the route that's drawn, which ends under the exhibit.
+fn route_on(tab: BrowserTab) -> Text { tab.attribute(css(".paths .dots"), "d") else "" }
+
+// Each exhibit's name and walk, in the report's order.
+fn walks_in(report: BrowserTab) -> List<Text> {
+  (names, walks) = (report.texts(css(".row-link")), report.texts(css("tbody td:nth-child(4)")))
+  List.filled_by(names.size, i => "{names[i]} {walks[i]}")
+}
+
+test "a walk goes around exhibits from the nearest entrance, on the floor and in the report"
+    with test_tabs {
+  set_time_limit(2m)
+  play(() => {
+    hall = divided_hall()
+    (tab, report) = (hall.admin.open_tab("/"), hall.admin.open_tab("/report"))
+    expect walk_to(tab, "G2") == 8 and walks_in(report) == ["Dishes 8"]
+    hall.bo.send(Server.placing.move(hall.drum, onto("F3")))
+    expect walk_to(tab, "G2") == 8 and walk_to(tab, "F3") == 6
+    hall.cy.send(Server.placing.move(hall.fan, onto("F2")))
+    expect walk_to(tab, "G2") == 10
+
+    report.click("Walk")
+    expect walks_in(report) == ["Drum 6", "Fan 7", "Dishes 10"]
+    report.click("Walk")
+    expect walks_in(report) == ["Dishes 10", "Fan 7", "Drum 6"]
+
+    hall.paint("H5", :entrance)
+    expect walk_to(tab, "G2") == 3
+    hall.paint("H2", :entrance)
+    expect walk_to(tab, "G2") == 0 and route_on(tab) == "M7,1 6,1"
+    expect walks_in(report) == ["Fan 3", "Drum 2", "Dishes 0"]
+  })
+}
+
+test "the report has a Walk column only while there's an entrance" with test_tabs {
+  play(() => {
+    hall = divided_hall()
+    report = hall.bo.open_tab("/report")
+    report.click("Walk")
+    hall.paint("A1", :open, was: :entrance)
+    wait(2s)
+    expect not report.is_visible("Walk")
+    expect report.texts(css("tbody tr")) == ["Di Dishes ann G2 1 3 0 3 to spare"]
+    hall.paint("A1", :entrance)
+    wait(2s)
+    expect report.texts(css("tbody tr")) == ["Di Dishes ann G2 8 1 3 0 3 to spare"]
+  })
+}
+
+test "a route is drawn apart from the paths of noise, and follows a preview" with test_tabs {
+  play(() => {
+    hall = divided_hall()
+    hall.paint("D5", :open, was: :partition)
+    hall.paint("D3", :partition)
+    _ = placed(hall.cy, "Bell", "H1", noise: 3, tolerance: 9)
+    tab = hall.ann.open_tab("/")
+    expect walk_to(tab, "G2") == 12 and tab.count(css(".paths polyline")) == 1
+    expect route_on(tab) == "M0,0 0,1 0,2 0,3 0,4 1,4 2,4 3,4 4,4 4,3 4,2 4,1 5,1 6,1"
+    expect tab.is_visible("A visitor's route") and tab.is_visible("A path of noise")
+
+    tab.click(on_plan("C1"))
+    expect tab.is_visible("Walk of 1 step") and route_on(tab) == "M0,0 1,0 2,0"
+  })
+}
+
+test "visitors have to get beside an exhibit, and not just to its corner" with test_tabs {
+  play(() => {
+    hall = divided_hall()
+    hall.ann.send(Server.placing.move(hall.dishes, Move { from: at("G2"), to: at("H1") }))
+    hall.paint("G1", :partition)
+    tab = hall.admin.open_tab("/")
+    expect walk_to(tab, "H1") == 10
+    expect hall.bo.send(Server.placing.move(hall.drum, onto("H2"))) fails e
+      and e.message == move_refusal("H2", "Dishes")
+    hall.bo.send(Server.placing.move(hall.drum, onto("G2")))
+    expect walk_to(tab, "H1") == 10
   })
 }

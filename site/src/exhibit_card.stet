@@ -5,9 +5,11 @@ import ./marks { Mark }
 import ./token { Token }
 
 // `whereabouts` says whose it is and where it stands, and `children` are what can be done with it.
+// In a preview, `walk` is to the square that's being tried.
 pub view ExhibitCard(
   details: Details,
   mark: Mark,
+  walk: Int?,
   whereabouts: Str,
   is_mine: Bool,
   children: view(),
@@ -24,6 +26,9 @@ pub view ExhibitCard(
     <p class="scores">
       <span><Icon name={icons.volume_2}/>"Makes {details.noise}"</span>
       <span><Icon name={icons.ear}/>"Tolerates {details.tolerance}"</span>
+      if walk is some(steps) {
+        <span id="walk"><Icon name={icons.footprints}/>"Walk of {steps.with_noun("step", "steps")}"</span>
+      }
     </p>
     children()
   </section>

@@ -50,7 +50,7 @@
 .square :global(.token) {
   position: absolute;
   inset: 7%;
-  z-index: 2;
+  z-index: 3;
   width: auto;
   height: auto;
   box-shadow: 0 0 0 1px var(--card);
@@ -65,7 +65,7 @@
   position: absolute;
   right: -6%;
   bottom: max(78%, 50% + .92em);
-  z-index: 3;
+  z-index: 4;
   padding: clamp(0px, (100cqw / var(--columns) - 1.8rem) / 6, .2em) .25em;
   border-width: 1px;
   font-size: .75em;
@@ -121,13 +121,19 @@
   z-index: 1;
   width: 100%;
   height: 100%;
-  fill: none;
-  stroke: var(--primary-text);
-  stroke-linejoin: round;
-  stroke-opacity: .5;
-  filter: drop-shadow(0 0 1px var(--card));
   pointer-events: none;
 }
+
+/* A route goes over the offers and entrances, which would hide it on small squares. */
+.paths.raised { z-index: 2 }
+
+/* Each line has a rim, so that there's a dark color and a light one to stand out on any shade. */
+.paths, .sample { fill: none; stroke: light-dark(#1e2178, #dfe3ff); stroke-linejoin: round }
+.rim { stroke: var(--card) }
+.route { stroke-linecap: round; stroke-dasharray: 0 .25 }
+.route .rim { stroke: black; stroke-width: .23 }
+.route .dots { stroke: var(--visitor); stroke-width: .15 }
+.sample { flex: none; width: 2.3rem; height: .8rem }
 
 .legend {
   display: flex;

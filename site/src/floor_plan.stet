@@ -10,8 +10,8 @@ import ./shading { shade_of }
 import ./token { Token }
 import ./trial { Offer, Offers }
 
-// `mine` has the ids of the user's own exhibits. The paths of the noise are drawn to the one that's
-// `selected`. In a preview, `leaving` is the square that it's really on.
+// `mine` has the ids of the user's own exhibits. The paths of the noise and a visitor's route are
+// drawn to the one that's `selected`. In a preview, `leaving` is the square that it's really on.
 pub view FloorPlan(
   scape: Soundscape,
   reach: Reach,
@@ -79,7 +79,7 @@ pub view FloorPlan(
             on.pointerenter={@pointer.enter(spot)}
           />
         }
-        if @listener is some(reading) { <Paths scape={scape} listener={reading}/> }
+        if @listener is some(reading) { <Paths scape={scape} reach={reach} listener={reading}/> }
       </div>
     </div>
   </div>
@@ -146,20 +146,39 @@ fn describe(reading: Reading) -> Text {
   "{details.name} hears {reading.hears} and tolerates {details.tolerance}"
 }
 
-// A line from each exhibit that the listener hears. The more it hears, the thicker the line.
-view Paths(scape: Soundscape, listener: Reading) {
-  <svg
-    class="paths"
-    viewBox="-0.5 -0.5 {scape.ground.width} {scape.ground.depth}"
-    aria-hidden="true"
-  >
-    for share in scape.shares_to(listener) key share.from.id {
-      <polyline
-        points={scape.path_of(share).map(spot => "{spot.column},{spot.row}").join(" ")}
-        stroke-width={0.05 + 0.012 * F64(min(share.amount, 12))}
-      />
-    }
+// A line from each exhibit that the listener hears. The more it hears, the thicker the line. A
+// visitor's route is dotted, and keeps off the middle of the squares, where those lines run.
+view Paths(scape: Soundscape, reach: Reach, listener: Reading) {
+  live frame = "-0.5 -0.5 {scape.ground.width} {scape.ground.depth}"
+  live route = reach.route_to(listener.exhibit.square)
+  live lines = scape.shares_to(listener).map(share => Line {
+    id: share.from.id,
+    points: points_of(scape.path_of(share)),
+    width: 0.05 + 0.012 * F64(min(share.amount, 12)),
+  })
+
+  <svg class="paths" viewBox={@frame} aria-hidden="true">
+    for line in @lines { <path class="rim" d="M{line.points}" stroke-width={line.width + 0.08}/> }
+    for line in @lines { <polyline points={line.points} stroke-width={line.width}/> }
   </svg>
+  if not @route.is_empty() {
+    <svg class="paths raised" viewBox={@frame} aria-hidden="true">
+      <Route steps="M{points_of(@route + [listener.exhibit.square])}"/>
+    </svg>
+  }
+}
+
+data Line { key id: Text, points: Text, width: F64 }
+
+fn points_of(squares: [Square]) -> Text {
+  squares.map(spot => "{spot.column},{spot.row}").join(" ")
+}
+
+view Route(steps: Str) {
+  <g class="route" transform="translate(-0.36 -0.36)">
+    <path class="rim" d={steps}/>
+    <path class="dots" d={steps}/>
+  </g>
 }
 
 // `children` are any further entries.
@@ -187,6 +206,22 @@ pub view Legend(reach: Reach, children: view()) {
     }
     children()
   </ul>
+}
+
+// The key's entries for the lines that are drawn to the selected exhibit.
+pub view LinesLegend(has_route: Bool) {
+  <li>
+    <svg class="sample" viewBox="-0.2 -0.2 1.15 0.4" aria-hidden="true">
+      <polyline points="0,0 0.75,0" stroke-width="0.12"/>
+    </svg>
+    "A path of noise"
+  </li>
+  if has_route {
+    <li>
+      <svg class="sample" viewBox="-0.56 -0.56 1.15 0.4" aria-hidden="true"><Route steps="M0,0 0.76,0"/></svg>
+      "A visitor's route"
+    </li>
+  }
 }
 
 pub view Swatch(tile: Tile) {

@@ -9,7 +9,7 @@ import ../../src/news
 import ./exhibit_actions { BuilderActions, DesignerActions }
 import ./exhibit_card { ExhibitCard }
 import ./exhibit_forms { NewExhibitDialog }
-import ./floor_plan { FloorPlan, Legend }
+import ./floor_plan { FloorPlan, Legend, LinesLegend }
 import ./layout { Shell }
 import ./marks { Marks }
 import ./move_prompt { MovePrompt }
@@ -30,6 +30,7 @@ view FloorScreen(edit selected: Text = "") at "/" in Shell {
   live scape = Soundscape(@plan.floor, @trying.shown)
   live marks = Marks(@plan.exhibits)
   live reading = @scape.reading_of(@selected)
+  live walk: Int? = if @reading is some(reading) { @trying.reach.walk_to(reading.exhibit.square) } else { none }
   var is_adding = false
   var held: Text? = none  // The id of the exhibit that's being dragged.
 
@@ -95,6 +96,7 @@ view FloorScreen(edit selected: Text = "") at "/" in Shell {
         if @trying.leaving is not none {
           <li><span class="swatch leaving"></span>"The square that it's leaving"</li>
         }
+        if @reading is not none { <LinesLegend has_route={@walk is not none}/> }
       </Legend>
     </div>
     <aside class="stack" tabindex="-1">
@@ -103,6 +105,7 @@ view FloorScreen(edit selected: Text = "") at "/" in Shell {
           key={own.id}
           details={own.details}
           mark={@marks.of(own.id, own.details.name)}
+          walk={@walk}
           whereabouts="Yours · {own.square?.name() else "in your workshop"}"
           is_mine={true}
           on.close={select("")}
@@ -118,6 +121,7 @@ view FloorScreen(edit selected: Text = "") at "/" in Shell {
           key={placed.id}
           details={placed.details}
           mark={@marks.of(placed.id, placed.details.name)}
+          walk={@walk}
           whereabouts="{placed.builder} · {placed.square.name()}"
           is_mine={false}
           on.close={select("")}

@@ -14,6 +14,7 @@ data Line {
   name: Text,
   builder: Text,
   square: Text,
+  walk: Int?,
   noise: Int,
   tolerance: Int,
   hears: Int,
@@ -23,7 +24,7 @@ data Line {
 
 Line is fields.Fields
 
-fn Line.new(scape: Soundscape, reading: Reading) -> Line {
+fn Line.new(scape: Soundscape, reach: Reach, reading: Reading) -> Line {
   placed = reading.exhibit
   harmful = scape.shares_from(placed.id).filter(share => share.to.is_drowned())
   Line {
@@ -31,6 +32,7 @@ fn Line.new(scape: Soundscape, reading: Reading) -> Line {
     name: placed.details.name,
     builder: placed.builder,
     square: placed.square.name(),
+    walk: reach.walk_to(placed.square),
     noise: placed.details.noise,
     tolerance: placed.details.tolerance,
     hears: reading.hears,
@@ -44,17 +46,18 @@ view ReportScreen() at "/report" in Shell {
   live scape = Soundscape(@plan.floor, @plan.exhibits)
   live reach = Reach.among(@plan.floor, @plan.exhibits)
   live marks = Marks(@plan.exhibits)
-  live lines = @scape.readings.map(reading => Line(@scape, reading))
+  live lines = @scape.readings.map(reading => Line(@scape, @reach, reading))
   live columns = [
     data_table.column("name", "Exhibit", cell_class: "wrap"),
     data_table.column("builder", "Builder", filter: true),
     data_table.column("square", "Square"),
+    data_table.column("walk", "Walk"),
     data_table.column("noise", "Makes"),
     data_table.column("tolerance", "Tolerates"),
     data_table.column("hears", "Hears"),
     data_table.column("excess", "Status", cell_class: "card-top", searchable: false),
     data_table.column("drowns", "Helps to drown out", cell_class: "wrap"),
-  ]
+  ].filter(column => column.field != "walk" or @reach.has_entrance)
   live table = data_table.table(@lines, line => line.id, @columns, default_sort: "-excess")
 
   <title>"Noise report"</title>

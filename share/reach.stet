@@ -1,7 +1,9 @@
 // Where visitors can get to from the entrances, and how far that is.
 import ./exhibit { Placed }
 import ./floor { Floor, Tile }
-import ./reach_rule { can_get_to, can_reach, can_walk_on }
+import ./floor_rule { marking }
+import ./noise_rule { are_side_by_side }
+import ./reach_rule { can_get_to, can_reach, can_walk_on, is_entrance, is_route }
 import ./spread { neighbors }
 import ./square { Direction, Square, max_squares }
 
@@ -34,9 +36,58 @@ pub fn Reach.new(ground: Floor, taken: [Square]) -> Reach {
   var counts: Counts = List.filled(max_squares, none), steps = 0
   var next = entrances.filter(spot => maze.tile(spot) == Tile.entrance)
   while not next.is_empty() {
+    // The squares that are fewer than `steps` away have their final counts, and the rest have none.
+    invariant steps >= 0
+    invariant every spot: Square {
+      if counts[spot.index()] is some(count) { 0 <= count < steps }
+    }
+
+    invariant every spot: Square {
+      every limit: Int {
+        if limit < steps {
+          can_get_to(ground, taken, spot, limit) == is_at_most(counts[spot.index()], limit)
+        }
+      }
+    }
+
+    // With those in `next`, they're all that another step can get to.
+    invariant every spot: Square {
+      can_get_to(ground, taken, spot, steps) == (counts[spot.index()] is not none or next.has(spot))
+    }
+
     ring = meet(edit counts, next, steps)
+    prove every spot: Square {
+      can_get_to(ground, taken, spot, steps) == (counts[spot.index()] is not none)
+    }
+
+    prove every spot: Square {
+      ring.has(spot)
+        == (can_get_to(ground, taken, spot, steps)
+          and not can_get_to(ground, taken, spot, steps - 1))
+    }
+
     next = ring.flat_map(spot => neighbors(maze, spot))
+    prove every spot: Square {
+      next.has(spot)
+        == (can_walk_on(ground, taken, spot) and any last in ring { are_side_by_side(last, spot) })
+    }
+
+    proof reach_rule.more_steps_will_do(ground, taken, steps + 1)
     steps += 1
+  }
+
+  prove every spot: Square {
+    can_get_to(ground, taken, spot, steps) == can_get_to(ground, taken, spot, steps - 1)
+  }
+
+  prove every limit: Int {
+    if limit >= steps {
+      every spot: Square {
+        can_get_to(ground, taken, spot, limit) == (counts[spot.index()] is not none)
+      }
+    }
+  } by {
+    reach_rule.nothing_lies_beyond(ground, taken, steps, limit)
   }
 
   Reach { ground, taken, has_entrance: not entrances.is_empty(), counts }
@@ -44,6 +95,11 @@ pub fn Reach.new(ground: Floor, taken: [Square]) -> Reach {
 
 // To a visitor, an exhibit is as good as a partition.
 fn walled_off(ground: Floor, taken: [Square]) -> Floor {
+  claim result.width == ground.width and result.depth == ground.depth
+  claim every spot: Square {
+    marking(result, spot) == if taken.has(spot) { Tile.partition } else { marking(ground, spot) }
+  }
+
   var maze = copy ground
   for spot in taken { maze.tiles[spot.index()] = :partition }
   maze
@@ -51,8 +107,25 @@ fn walled_off(ground: Floor, taken: [Square]) -> Floor {
 
 // Gives this count to those of the squares that have none yet, and returns those.
 fn meet(edit counts: Counts, squares: [Square], steps: Int) -> List<Square> {
+  claim every spot: Square {
+    result.has(spot) == (squares.has(spot) and (old counts)[spot.index()] is none)
+  }
+
+  claim every spot: Square {
+    counts[spot.index()] == if result.has(spot) { some(steps) } else { (old counts)[spot.index()] }
+  }
+
   var ring = List<Square>()
-  for spot in squares {
+  for done, spot in squares {
+    invariant every other: Square {
+      ring.has(other) == (squares[..done].has(other) and (old counts)[other.index()] is none)
+    }
+
+    invariant every other: Square {
+      counts[other.index()]
+        == if ring.has(other) { some(steps) } else { (old counts)[other.index()] }
+    }
+
     if counts[spot.index()] is not none { continue }
     counts[spot.index()] = steps
     ring.push(spot)
@@ -72,6 +145,8 @@ pub fn Reach.is_cut_off(self, spot: Square) -> Bool {
       and can_walk_on(@ground, @taken, spot)
       and every steps: Int { not can_get_to(@ground, @taken, spot, steps) })
 
+  prove if @counts[spot.index()] is some(count) { can_get_to(@ground, @taken, spot, count) }
+
   @has_entrance
     and @counts[spot.index()] is none
     and @ground.tile(spot) is some(:open) | some(:walkway) | some(:entrance)
@@ -90,15 +165,35 @@ pub fn Reach.walk_to(self, spot: Square) -> Int? {
 // A shortest route from an entrance to a square beside that exhibit, with both ends. It's empty if
 // there's none.
 pub fn Reach.route_to(self, spot: Square) -> List<Square> {
+  claim if @walk_to(spot) is some(steps) {
+    result.size == steps + 1 and is_route(@ground, @taken, result, spot)
+  } else {
+    result.is_empty()
+  }
+
   walk = @walk_to(spot) else return []
+  prove can_reach(@ground, @taken, spot, walk)
   var route = List<Square>(), here = spot, heading = Direction.up
   for steps in reverse 0..walk + 1 {
+    invariant route.size == walk + 1 - steps
+    invariant if route.is_empty() {
+      here == spot
+    } else {
+      here == route[0]
+        and can_get_to(@ground, @taken, here, steps)
+        and are_side_by_side(route[route.size - 1], spot)
+    }
+
+    invariant every square in route { can_walk_on(@ground, @taken, square) }
+    invariant every i in 1..route.size { are_side_by_side(route[i - 1], route[i]) }
+
     // Going straight on comes first, so that the route doesn't zigzag.
     ways = [heading, :up, :left, :right, :down]
     heading = ways.first_where(
       way => here.step(way) is some(next) and @counts[next.index()] == steps
     ) else panic("each square was met from one that's a step nearer")
     here = here.step(heading) else panic("there's a square that way")
+    prove can_get_to(@ground, @taken, here, steps)
     route.insert(0, here)
   }
 
@@ -107,6 +202,8 @@ pub fn Reach.route_to(self, spot: Square) -> List<Square> {
 
 pub fn Reach.is_out_of_reach(self, spot: Square) -> Bool {
   claim result == reach_rule.is_out_of_reach(@ground, @taken, spot)
+
+  prove if @walk_to(spot) is some(walk) { can_reach(@ground, @taken, spot, walk) }
 
   @has_entrance and @walk_to(spot) is none
 }

@@ -45,6 +45,11 @@ export mutation move(edit db: State, edit tx: Tx, id: Text, wanted: Move) {
     if succeeds { saved_noise.changes_by_one_row(before, db, id, other) }
   }
 
+  claim if succeeds and wanted.from != wanted.to { db.leaves_none_out_on(db.floor) } by {
+    prove every spot in db.taken_squares() { taken_after(before, id, wanted.to).has(spot) }
+    reach_rule.fewer_leave_none_out(db.floor, db.taken_squares(), taken_after(before, id, wanted.to))
+  }
+
   claim never uses store.Table.all
 
   saved = access.own_exhibit(db, tx.user_id, id)
@@ -110,8 +115,16 @@ fn check_free(db: State, spot: Square) {
 
 // The square that the exhibit leaves counts as empty.
 spec fn keeps_reach(db: State, id: Str, to: Square) -> Bool {
-  others = db.exhibits.entries().filter(row => row.0 != id).filter_map(row => row.1.square)
-  leaves_none_out(db.floor, others + [to])
+  leaves_none_out(db.floor, taken_after(db, id, to))
+}
+
+spec fn taken_after(db: State, id: Str, to: Square) -> [Square] {
+  claim every spot: Square {
+    result.has(spot)
+      == (spot == to or any other: Text { other != id and db.exhibits.row(other)?.square == spot })
+  }
+
+  db.exhibits.entries().filter(row => row.0 != id).filter_map(row => row.1.square) + [to]
 }
 
 fn check_reach(db: State, id: Str, saved: Exhibit, to: Square) {
@@ -119,6 +132,10 @@ fn check_reach(db: State, id: Str, saved: Exhibit, to: Square) {
 
   moved = access.shown(db, id, Exhibit { ..saved, square: to }) else panic("it has a square")
   standing = access.on_floor(db).filter(placed => placed.id != id) + [moved]
+  spec taken = standing.map(placed => placed.square)
+  prove every spot: Square { taken.has(spot) == taken_after(db, id, to).has(spot) }
+  proof reach_rule.fewer_leave_none_out(db.floor, taken, taken_after(db, id, to))
+  proof reach_rule.fewer_leave_none_out(db.floor, taken_after(db, id, to), taken)
   if reach.stranded(db.floor, standing).first() is some(oldest) {
     fail calls.invalid(
       "A move to {to.name()} would leave {oldest.details.name} out of reach, so it hasn't been made."

@@ -72,6 +72,9 @@ fn State.can_all_be_reached(self) -> Bool {
   claim result == @leaves_none_out_on(@floor)
 
   taken = @exhibits.all_by(it => it.square).values().filter_map(saved => saved.square)
+  prove every spot: Square { taken.has(spot) == @is_taken(spot) }
+  proof reach_rule.fewer_leave_none_out(@floor, taken, @taken_squares())
+  proof reach_rule.fewer_leave_none_out(@floor, @taken_squares(), taken)
   Reach(@floor, taken).leaves_none_out()
 }
 
@@ -111,7 +114,7 @@ pub spec fn State.has_only_a_new_floor(self, before: State) -> Bool {
 }
 
 spec fn State.is_valid(self) -> Bool {
-  @all_fit_on(@floor) and every one: Text {
+  @all_fit_on(@floor) and @leaves_none_out_on(@floor) and every one: Text {
     every other: Text {
       if @exhibits.row(one)?.square is some(spot) and one != other {
         @exhibits.row(other)?.square != spot
@@ -120,11 +123,9 @@ spec fn State.is_valid(self) -> Bool {
   }
 }
 
-pub proof fn new_gallery_is_valid() {
-  claim State {}.is_valid() and State {}.leaves_none_out_on(Floor {})
-}
+pub proof fn new_gallery_is_valid() { claim State {}.is_valid() }
 
-// This reads every row and no index, which is too slow to do for each change.
+// This reads every row, which is too slow to do for each change.
 fn State.has_valid_rows(self) -> Bool {
   claim if result { @is_valid() }
 
@@ -142,7 +143,7 @@ fn State.has_valid_rows(self) -> Bool {
     occupants[spot] = id
   }
 
-  true
+  @can_all_be_reached()
 }
 
 pub const database = saved_state.Database<State>.new()
@@ -241,10 +242,10 @@ pub State is saved_state.Stored {
 
     // At a start, `before` is empty. So the rows are valid then, and every change keeps them so.
     starts_valid = before.exhibits.size() > 0 or after.has_valid_rows()
-    checks.guard_rule("each placed exhibit has an open square to itself", starts_valid)
+    checks.guard_rule(
+      "each placed exhibit has an open square to itself, within reach",
+      starts_valid,
+    )
     proved require if before.is_valid() and checks.have_passed() { after.is_valid() }
-    proved require if before.leaves_none_out_on(before.floor) and checks.have_passed() {
-      after.leaves_none_out_on(after.floor)
-    }
   }
 }

@@ -138,3 +138,13 @@ test "a release starts on rows only if each placed exhibit has an open square to
   for id in ["spare", "unfinished"] { db.exhibits.insert(id, spare) }
   expect db.has_valid_rows() == is_fine
 }
+
+test "a release starts on rows only if no exhibit is out of reach, or there's no entrance" {
+  corner = each(Tile.entrance, Tile.open)
+  var db = State {}
+  db.exhibits.insert("drum", drum)
+  fence_in(edit db)
+  db.floor.tiles[at("G6").index()] = :partition
+  db.floor.tiles[at("T12").index()] = corner
+  expect db.has_valid_rows() == (corner == :open)
+}

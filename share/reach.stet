@@ -36,12 +36,9 @@ pub fn Reach.new(ground: Floor, taken: [Square]) -> Reach {
   var counts: Counts = List.filled(max_squares, none), steps = 0
   var next = entrances.filter(spot => maze.tile(spot) == Tile.entrance)
   while not next.is_empty() {
-    // The squares that are fewer than `steps` away have their final counts, and the rest have none.
     invariant steps >= 0
-    invariant every spot: Square {
-      if counts[spot.index()] is some(count) { 0 <= count < steps }
-    }
 
+    // The squares that are fewer than `steps` away have their final counts.
     invariant every spot: Square {
       every limit: Int {
         if limit < steps {
@@ -76,10 +73,7 @@ pub fn Reach.new(ground: Floor, taken: [Square]) -> Reach {
     steps += 1
   }
 
-  prove every spot: Square {
-    can_get_to(ground, taken, spot, steps) == can_get_to(ground, taken, spot, steps - 1)
-  }
-
+  // The last step got nowhere new, so visitors can never get to a square that has no count.
   prove every limit: Int {
     if limit >= steps {
       every spot: Square {
@@ -116,16 +110,7 @@ fn meet(edit counts: Counts, squares: [Square], steps: Int) -> List<Square> {
   }
 
   var ring = List<Square>()
-  for done, spot in squares {
-    invariant every other: Square {
-      ring.has(other) == (squares[..done].has(other) and (old counts)[other.index()] is none)
-    }
-
-    invariant every other: Square {
-      counts[other.index()]
-        == if ring.has(other) { some(steps) } else { (old counts)[other.index()] }
-    }
-
+  for spot in squares {
     if counts[spot.index()] is not none { continue }
     counts[spot.index()] = steps
     ring.push(spot)
@@ -175,7 +160,6 @@ pub fn Reach.route_to(self, spot: Square) -> List<Square> {
   prove can_reach(@ground, @taken, spot, walk)
   var route = List<Square>(), here = spot, heading = Direction.up
   for steps in reverse 0..walk + 1 {
-    invariant route.size == walk + 1 - steps
     invariant if route.is_empty() {
       here == spot
     } else {
@@ -193,7 +177,6 @@ pub fn Reach.route_to(self, spot: Square) -> List<Square> {
       way => here.step(way) is some(next) and @counts[next.index()] == steps
     ) else panic("each square was met from one that's a step nearer")
     here = here.step(heading) else panic("there's a square that way")
-    prove can_get_to(@ground, @taken, here, steps)
     route.insert(0, here)
   }
 

@@ -31,7 +31,9 @@ pub spec fn can_get_to(ground: Floor, taken: [Square], spot: Square, steps: Int)
 
 // Whether they can get beside the exhibit on a square in at most this many steps.
 pub spec fn can_reach(ground: Floor, taken: [Square], spot: Square, steps: Int) -> Bool {
-  any beside: Square { are_side_by_side(beside, spot) and can_get_to(ground, taken, beside, steps) }
+  any beside: Square {
+    are_side_by_side(beside, spot) and can_get_to(ground, taken, beside, steps)
+  }
 }
 
 pub spec fn is_out_of_reach(ground: Floor, taken: [Square], spot: Square) -> Bool {
@@ -67,10 +69,6 @@ pub proof fn fewer_leave_none_out(ground: Floor, fewer: [Square], more: [Square]
       }
     } by {
       fewer_block_no_way(ground, fewer, more, steps)
-    }
-
-    prove every spot: Square {
-      if is_out_of_reach(ground, fewer, spot) { is_out_of_reach(ground, more, spot) }
     }
   }
 }

@@ -6,8 +6,6 @@ import ../share/exhibit { Placed, Reason }
 import ../share/floor { Dab, Depth, Floor, Stroke, Width }
 import ../share/floor_rule { is_inside, is_painted, lists_the_changes, marking, marking_after }
 import ../share/reach
-import ../share/reach_rule
-import ../share/square { Square }
 import ./access
 import ./edits { asked_for }
 import ./news
@@ -109,12 +107,7 @@ fn replace_floor(edit db: State, ground: Floor) {
     fail calls.invalid("{blocker.details.name} is in the way, so the floor hasn't been changed.")
   }
 
-  listed = access.on_floor(db)
-  spec taken = listed.map(placed => placed.square)
-  prove every spot: Square { taken.has(spot) == db.is_taken(spot) }
-  proof reach_rule.fewer_leave_none_out(ground, taken, db.taken_squares())
-  proof reach_rule.fewer_leave_none_out(ground, db.taken_squares(), taken)
-  if reach.stranded(ground, listed).first() is some(oldest) {
+  if reach.stranded(ground, access.on_floor(db)).first() is some(oldest) {
     fail calls.invalid(
       "That would leave {oldest.details.name} out of reach, so the floor hasn't been changed."
     )

@@ -45,9 +45,9 @@ export mutation move(edit db: State, edit tx: Tx, id: Text, wanted: Move) {
     if succeeds { saved_noise.changes_by_one_row(before, db, id, other) }
   }
 
+  // Visitors can then reach every exhibit, if there's an entrance.
   claim if succeeds and wanted.from != wanted.to { db.leaves_none_out_on(db.floor) } by {
     prove every spot in db.taken_squares() { taken_after(before, id, wanted.to).has(spot) }
-    reach_rule.fewer_leave_none_out(db.floor, db.taken_squares(), taken_after(before, id, wanted.to))
   }
 
   claim never uses store.Table.all
@@ -132,6 +132,8 @@ fn check_reach(db: State, id: Str, saved: Exhibit, to: Square) {
 
   moved = access.shown(db, id, Exhibit { ..saved, square: to }) else panic("it has a square")
   standing = access.on_floor(db).filter(placed => placed.id != id) + [moved]
+
+  // The two lists have the same squares, though not in the same order.
   spec taken = standing.map(placed => placed.square)
   prove every spot: Square { taken.has(spot) == taken_after(db, id, to).has(spot) }
   proof reach_rule.fewer_leave_none_out(db.floor, taken, taken_after(db, id, to))

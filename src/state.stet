@@ -72,6 +72,8 @@ fn State.can_all_be_reached(self) -> Bool {
   claim result == @leaves_none_out_on(@floor)
 
   taken = @exhibits.all_by(it => it.square).values().filter_map(saved => saved.square)
+
+  // The index gives the same squares as the rows do, though not in the same order.
   prove every spot: Square { taken.has(spot) == @is_taken(spot) }
   proof reach_rule.fewer_leave_none_out(@floor, taken, @taken_squares())
   proof reach_rule.fewer_leave_none_out(@floor, @taken_squares(), taken)

@@ -27,7 +27,9 @@ pub view ExhibitCard(
       <span><Icon name={icons.volume_2}/>"Makes {details.noise}"</span>
       <span><Icon name={icons.ear}/>"Tolerates {details.tolerance}"</span>
       if walk is some(steps) {
-        <span id="walk"><Icon name={icons.footprints}/>"Walk of {steps.with_noun("step", "steps")}"</span>
+        <span id="walk">
+          <Icon name={icons.footprints}/>"Walk of {steps.with_noun("step", "steps")}"
+        </span>
       }
     </p>
     children()

@@ -79,7 +79,9 @@ pub view FloorPlan(
             on.pointerenter={@pointer.enter(spot)}
           />
         }
-        if @listener is some(reading) { <Paths scape={scape} reach={reach} listener={reading}/> }
+        if @listener is some(reading) {
+          <Paths scape={scape} reach={reach} listener={reading}/>
+        }
       </div>
     </div>
   </div>
@@ -158,8 +160,12 @@ view Paths(scape: Soundscape, reach: Reach, listener: Reading) {
   })
 
   <svg class="paths" viewBox={@frame} aria-hidden="true">
-    for line in @lines { <path class="rim" d="M{line.points}" stroke-width={line.width + 0.08}/> }
-    for line in @lines { <polyline points={line.points} stroke-width={line.width}/> }
+    for line in @lines {
+      <path class="rim" d="M{line.points}" stroke-width={line.width + 0.08}/>
+    }
+    for line in @lines {
+      <polyline points={line.points} stroke-width={line.width}/>
+    }
   </svg>
   if not @route.is_empty() {
     <svg class="paths raised" viewBox={@frame} aria-hidden="true">
@@ -218,7 +224,9 @@ pub view LinesLegend(has_route: Bool) {
   </li>
   if has_route {
     <li>
-      <svg class="sample" viewBox="-0.56 -0.56 1.15 0.4" aria-hidden="true"><Route steps="M0,0 0.76,0"/></svg>
+      <svg class="sample" viewBox="-0.56 -0.56 1.15 0.4" aria-hidden="true">
+        <Route steps="M0,0 0.76,0"/>
+      </svg>
       "A visitor's route"
     </li>
   }

@@ -30,7 +30,12 @@ view FloorScreen(edit selected: Text = "") at "/" in Shell {
   live scape = Soundscape(@plan.floor, @trying.shown)
   live marks = Marks(@plan.exhibits)
   live reading = @scape.reading_of(@selected)
-  live walk: Int? = if @reading is some(reading) { @trying.reach.walk_to(reading.exhibit.square) } else { none }
+  live walk: Int? = if @reading is some(reading) {
+    @trying.reach.walk_to(reading.exhibit.square)
+  } else {
+    none
+  }
+
   var is_adding = false
   var held: Text? = none  // The id of the exhibit that's being dragged.
 

@@ -12,14 +12,22 @@ pub view MovePrompt(own: OwnExhibit, trying: trial) {
     } else if trying.target is some(spot) {
       <p class="danger">"{spot.name()} isn't free. Pick another square."</p>
     } else {
-      <Prospects offers={trying.offers} is_placed={own.square is not none} has_entrance={trying.reach.has_entrance}/>
+      <Prospects
+        offers={trying.offers}
+        is_placed={own.square is not none}
+        has_entrance={trying.reach.has_entrance}
+      />
     }
   </div>
 }
 
 view Prospects(offers: Offers, is_placed: Bool, has_entrance: Bool) {
   live good = offers.count((_, offer) => offer.fit == :good)
-  live aim = if has_entrance { "bother nobody and keep every exhibit in reach" } else { "bother nobody" }
+  live aim = if has_entrance {
+    "bother nobody and keep every exhibit in reach"
+  } else {
+    "bother nobody"
+  }
 
   if offers.size == 0 {
     <p><strong>"There's no free square where it would {@aim}."</strong></p>
@@ -28,9 +36,7 @@ view Prospects(offers: Offers, is_placed: Bool, has_entrance: Bool) {
     </p>
   } else {
     <p>
-      <strong>
-        "It would {@aim} on {offers.size.with_noun("free square", "free squares")}."
-      </strong>
+      <strong>"It would {@aim} on {offers.size.with_noun("free square", "free squares")}."</strong>
       if @good < offers.size { " It would be drowned out itself on {offers.size - @good}." }
     </p>
     <p class="muted">
@@ -59,7 +65,9 @@ view Decision(own: OwnExhibit, placed: Placed, trying: trial) {
 
   if not trying.out_of_reach.is_empty() {
     <p class="danger">
-      <strong>"If it stood on {@where_to}, {names_of(trying.out_of_reach)} would be out of reach."</strong>
+      <strong>
+        "If it stood on {@where_to}, {names_of(trying.out_of_reach)} would be out of reach."
+      </strong>
     </p>
   } else if trying.bothered.is_empty() {
     <p class="success"><strong>"On {@where_to} it would bother nobody."</strong></p>

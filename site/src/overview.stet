@@ -19,7 +19,9 @@ pub view Verdict(scape: Soundscape, reach: Reach) {
     } else {
       <span class="status danger">"{@drowned} of {@count} drowned out"</span>
     }
-    if not reach.has_entrance { " " <span class="status warning">"There's no entrance"</span> }
+    if not reach.has_entrance {
+      " " <span class="status warning">"There's no entrance"</span>
+    }
   </p>
 }
 

@@ -2,8 +2,8 @@
 
 A science gallery's floor plan, which adds up the noise at each exhibit and shows whose machine is drowning out whose.
 
-- **Builders** add exhibits, see the squares where each would bother nobody and what it would hear there, and try a move before they make it. They're warned before a move or a higher score bothers anyone. Picking any exhibit draws the path from each source of its noise.
-- **Designers** also paint walkways and partitions, and watch the noise change as they drag.
+- **Builders** add exhibits, see the squares where each would bother nobody and what it would hear there, and try a move before they make it. They're warned before a move or a higher score bothers anyone. Picking any exhibit draws the path from each source of its noise, and a visitor's shortest route to it.
+- **Designers** also paint entrances, walkways and partitions, and watch the noise change as they drag. While there's an entrance, nobody can put an exhibit out of a visitor's reach.
 - **Admins** are designers who give out roles. Any admin can demote or disable another.
 
 SPEC.md is the brief, and NOTES.md has the rules and any open question.
@@ -14,15 +14,20 @@ SPEC.md is the brief, and NOTES.md has the rules and any open question.
 Open http://127.0.0.1:8081. Sign in as that admin to design the floor or to appoint a designer, or create an account to be a builder. Mail, such as the code to join, is printed in the terminal. It also starts with no settings, but then has no admin. This and `stet test` need Node 22.15 or later.
 
 ## What's proved
-`stet prove` shows all of these. share/floor_rule.stet, share/noise_rule.stet, src/saved_noise.stet and the spec functions in src/warnings.stet state the rules, apart from the code that follows them.
+`stet prove` shows all of these. share/floor_rule.stet, share/noise_rule.stet, share/reach_rule.stet, src/saved_noise.stet and the spec functions in src/ state the rules, apart from the code that follows them.
 
 **Noise,** for every floor and every set of exhibits:
 - The noise on a square is the sum of each exhibit's score, less a point for each step of its shortest path around the partitions, with nothing from one that fades on the way.
 - The noise at an exhibit is that sum over all the others, and never counts its own. It's drowned out exactly when that's over its tolerance.
 - An exhibit's sources are just the others that it hears, each once and with the right amount, loudest first. They add up to what it hears. The list of those that hear it is as exact.
-- The squares offered for an exhibit are exactly the free ones, other than its own, where it would bother nobody. Taking one drowns out no other exhibit, and adds nothing for one that already was. An offer's number is the sum of what reaches its square from the others, and it's marked too loud exactly when that's over the exhibit's tolerance.
+- The squares offered for an exhibit are exactly the free ones, other than its own, where it would bother nobody and leave no exhibit out of reach, itself included. Taking one drowns out no other exhibit, and adds nothing for one that already was. An offer's number is the sum of what reaches its square from the others, and it's marked too loud exactly when that's over the exhibit's tolerance.
 - A forecast leaves out the exhibit that's being moved or edited, and no other.
 - The warning for an edit lists exactly those that the new score would bother, if that's a higher one and the exhibit is on the floor. Otherwise it's empty.
+
+**Reach,** for every floor and every set of exhibits:
+- An exhibit's walk is the fewest steps from any entrance inside the gallery to a square beside it, over entrances, walkways and empty open squares. It has none exactly when there's no such way.
+- Its route starts on an entrance, goes a step at a time over such squares, ends beside it and is as long as the walk.
+- The exhibits and the empty squares that count as out of reach are exactly those that visitors can't get to, and there are none if there's no entrance. The exhibits are listed in the order of their ids. That this is oldest first, and that a refusal names the first, are only tested.
 
 **Marks:** from one plan, no exhibit gets the letters and number of another that's on the floor, and changing an exhibit's square changes no mark. Which letters count as alike, that only those get a number, and that the plan keeps its order through a move, are only tested.
 
@@ -31,7 +36,8 @@ Open http://127.0.0.1:8081. Sign in as that admin to design the floor or to appo
 - A builder's list has all of their own exhibits, and nobody else's.
 
 **Every mutation,** including one that's added later:
-- Two exhibits are never on one square, and none is on a walkway, on a partition or outside the gallery. That's proved of the saved exhibits themselves, and not just of an index.
+- Two exhibits are never on one square, and none is on an entrance, a walkway or a partition, or outside the gallery. That's proved of the saved exhibits themselves, and not just of an index.
+- While the gallery has an entrance, visitors can reach every exhibit on the floor.
 - Only its builder adds, moves, edits or deletes an exhibit. All that a designer can do to it is take it off the floor, with a reason.
 - No exhibit is added that takes its builder over their limit. That the limit is 1,000 is only tested.
 - Only a designer or an admin changes the floor.
@@ -40,6 +46,7 @@ Open http://127.0.0.1:8081. Sign in as that admin to design the floor or to appo
 - Each is accepted exactly when NOTES.md allows it, which includes that its screen was up to date.
 - One that's accepted makes the change that was asked for, and touches nothing else in the gallery but the news. One that's refused changes nothing. Work in a workshop makes no news, and nor does a stroke that changes nothing.
 - After a move or an edit, each other exhibit that its builder wasn't warned of is within its tolerance, or hears no more than it did.
+- Taking an exhibit off, sending it back, editing it or deleting it is never refused because of reach.
 - An edit that lowers or keeps the score, or is made in a workshop, is never refused because of whom it bothers.
 
 **A designer's drag** paints just the squares of its rectangle that it's told are free. The server returns just the squares that a stroke changed, and undoing those straight away gives the floor as it was, whatever the designer had seen. Keeping the list of strokes to undo is only tested.
@@ -50,13 +57,13 @@ Open http://127.0.0.1:8081. Sign in as that admin to design the floor or to appo
 - On the page, they end at the functions that work out the answers. What the screens pass to those, and how they show the results, is only tested.
 
 ## What's checked at run time
-- The four rules for every mutation are also checked on each save.
-- A release doesn't start on data in which an exhibit shares its square, or isn't on open floor.
+- The five rules for every mutation are also checked on each save.
+- A release doesn't start on data in which an exhibit shares its square, isn't on open floor or is out of reach.
 - Only a designer or an admin sets someone else's name. That's checked on each save, and isn't proved.
 
 ## What's only tested
-- All that the page shows, including each source's drawn path, and that it warns of the exhibits that it tells the server it warned of.
-- That the squares meet and no badge covers a mark, in Chromium at a few sizes. The colors were only checked by hand.
+- All that the page shows, including each source's drawn path and which squares it marks as out of reach, and that it warns of the exhibits that it tells the server it warned of.
+- That the squares meet, no badge covers a mark and the notice of no entrance doesn't move the design screen's plan, in Chromium at a few sizes. The colors, the patterns and the look of the lines were only checked by hand.
 - That the running server accepts and keeps what a plain model does, through drawn requests and restarts (src/routes.tests), and that no request panics.
 - That a visitor sees nothing, and that no reply or refusal gives away a workshop, the reason for a sending back or an email address. Exhibits aren't `Private` rows, since everyone sees them once they're placed.
 - That full workshops don't make a change to the floor costly. The compiler also checks that the plan, a move, an edit, a stroke, a resize and the rules never call `Table.all`, but not what an index walk reads.
@@ -64,7 +71,7 @@ Open http://127.0.0.1:8081. Sign in as that admin to design the floor or to appo
 - People acting at once, lost replies and crashes. Each race is tried in only about a dozen orders.
 
 ## The code
-- share/ has the floor and the noise model. The page uses it for previews, and the server to check a move.
+- share/ has the floor, the noise model and visitors' reach. The page uses it for previews, and the server to check a change.
 - src/ is the server. Start with state.stet, for the data and its rules, and access.stet, for who sees what.
 - site/ is the page, which starts in site/src/app.stet.
 
@@ -72,6 +79,8 @@ The page uses Stet's look, data_table, dialog, toasts, menus, tooltips, shortcut
 
 ## Putting it online
 Stet's pages are experimental, and `stet doc KNOWN.pages` lists their known bugs.
+
+Once an entrance has been painted, a release from before there were entrances can't open the data. So back it up first if you may want to go back.
 
 For a hosting service, run `stet release --verify --target x86_64-linux-gnu` and then `stet deploy docker`, which adds a Dockerfile and out/backup. Ship everything in out/, and give it these settings. `stet doc DEPLOY BACKUPS` has the rest.
 - HOST=0.0.0.0 serves other machines, and PORT is 8080 by default. HOSTS lists the names that people call it by, separated by commas, such as notes.example.com or a router's nas.lan or nas.fritz.box. The server refuses any other, apart from an address or a local name such as localhost.

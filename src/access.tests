@@ -148,7 +148,7 @@ fn set_up_users(name: Str) -> Customer {
   })))
 
   drum = placed(user, "{name}'s drum", "{column}1")
-  ears = ["{column}6", "{column}7"].map(place => placed(user, "{name}'s ear", place))
+  ears = ["{column}6", "{column}11"].map(place => placed(user, "{name}'s ear", place))
   user.send(Server.placing.move(drum, Move { from: at("{column}1"), to: at("{column}3") }))
 
   // The test sends this one many times, so it stays on its square.
@@ -162,6 +162,8 @@ fn set_up_users(name: Str) -> Customer {
   _ = admin.send(Server.design.paint(stroke_over("{column}5", :partition)))
   _ = admin.send(Server.design.paint(stroke_over("{column}8", :partition)))
   _ = admin.send(Server.design.paint(stroke_over("{column}8", :open, was: :partition)))
+  _ = admin.send(Server.design.paint(stroke_over("{column}8", :entrance)))
+  _ = admin.send(Server.design.paint(stroke_over("{column}8", :open, was: :entrance)))
   horn = placed(user, "{name}'s horn", "{column}9")
   shown = admin.send(Server.gallery.plan()).exhibits.first_where(it => it.id == horn)
   admin.send(Server.design.send_back(Seen.of(shown else panic("it was placed")), "No, {name}."))

@@ -3,13 +3,13 @@
 ## Open questions
 Each has the answer that the app gives today.
 
-- **Should an Undo that's refused because of reach be kept, to try again later?** No. It's dropped like any other that the floor refuses, so that it doesn't hold up the earlier ones.
+- **Should a swap that would bother an exhibit be made there and then, as its ticket says of every swap?** No. Nobody's move may bother an exhibit that they weren't warned of, so that swap asks first, with "Swap anyway". Every other swap is made at once.
 
 ## Rules that always hold
 ### Who may do what
 - Someone who isn't signed in sees nothing of the gallery.
 - Everyone who is signed in is a builder. They see the floor, every exhibit on it and who built it.
-- Only its builder can place, move, edit or delete an exhibit, and it never changes hands.
+- Only its builder can place, move, swap, edit or delete an exhibit, and it never changes hands.
 - An exhibit that's off the floor is in its builder's workshop, where nobody else sees it.
 - Only a designer marks entrances and walkways, adds partitions, resizes the gallery, or sends someone else's exhibit back.
 - A designer can't move, edit or delete a builder's exhibit. They can only send it back to its builder's workshop, with a reason.
@@ -18,9 +18,11 @@ Each has the answer that the app gives today.
 ### The floor
 - Two exhibits never end up on one square.
 - No exhibit ever stands on an entrance or a walkway, in a partition or outside the gallery, whichever of them came first.
-- Nobody's move, and nobody's turning an exhibit up, bothers an exhibit that they weren't warned of. Noise never stops a builder who has been warned.
+- Nobody's move or swap, and nobody's turning an exhibit up, bothers an exhibit that they weren't warned of. Noise never stops a builder who has been warned.
 - Turning an exhibit down is never held up because of whom it bothers.
 - No two exhibits on the floor have the same mark. Everyone sees the same marks, on every screen, and moving an exhibit to another square changes none.
+- A swap moves both exhibits or neither, whatever people do at the same time.
+- A swap changes nothing that's saved but those two exhibits' squares and the news.
 - A change is refused if what it would replace is no longer what the person saw.
 
 ### Noise
@@ -56,6 +58,14 @@ Each has the answer that the app gives today.
 - A warning names three of the exhibits that would be bothered, and counts the rest.
 - A warning counts even if it has only just changed. If it gains an exhibit just before its "anyway" button is pressed, the move or the edit is made.
 
+### Swapping
+- A builder can swap two different exhibits of their own that are both on the floor. "Swap with…" on the selected one's card lists the others, oldest first, with their marks, names and squares. It isn't there during a preview, or if there are no others. Picking a square that isn't free starts no preview.
+- The selected exhibit stays selected, and comes first in the message and in the swap's one line of news.
+- A swap is refused if either exhibit has left the square where the builder saw it, even by being deleted. The refusal names that one, or the selected one if both have.
+- A swap warns of each exhibit that either of the two would bother once both have moved, even one that it bothers already. Each of the two can bother the other. As with a move, there's no warning for one that only the rest of the floor would drown out.
+- That warning is of the floor as it was when they chose. If the swap would by then bother another exhibit, it's refused, naming the oldest such, and they can choose it again.
+- A swap is never refused because of reach, since the same squares stay taken.
+
 ### Visitors
 - An exhibit's walk is the fewest steps from any entrance to a square beside it, so it's 0 beside an entrance.
 - Picking an exhibit on the floor, or previewing one, gives its walk and draws one shortest route. The report has a Walk column while there's an entrance.
@@ -79,4 +89,4 @@ Each has the answer that the app gives today.
 - There may be any number of entrances, anywhere, and the last one may be erased or hidden.
 - Shrinking the gallery hides the entrances, walkways and partitions that fall outside it, and growing it brings them back.
 - A stroke isn't refused for a square that someone has since painted the same way, as it replaces nothing there. Undo leaves that square alone, and a stroke that changes nothing makes no news.
-- A designer's drag paints a rectangle and skips the exhibits in it. Undo covers their own strokes, until they leave the screen. An Undo that's lost in an outage can be pressed again, and one that the floor no longer allows is dropped.
+- A designer's drag paints a rectangle and skips the exhibits in it. Undo covers their own strokes, until they leave the screen. An Undo that's lost in an outage can be pressed again, and one that the floor no longer allows is dropped, even if that's because of reach.

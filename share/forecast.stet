@@ -1,5 +1,5 @@
-// What would happen if an exhibit stood on some square. Each function takes the soundscape of the
-// others, so that the exhibit's noise from where it stands now isn't counted as well.
+// What would happen if an exhibit stood on some square. A function that's about one exhibit takes
+// the soundscape of the others, so that its noise from where it stands now isn't counted as well.
 import ./exhibit { Placed, Points }
 import ./floor { Floor }
 import ./floor_rule { can_stand_on }
@@ -39,6 +39,31 @@ pub fn bothered(others: Soundscape, noise: Points, spot: Square) -> List<Placed>
     .filter(reading => {
       added = sound.at(reading.exhibit.square)
       added > 0 and reading.excess() + added > 0
+    })
+    .map(reading => reading.exhibit)
+}
+
+// The exhibits that either of two would bother once they had traded squares, which may include
+// those two. Each is given as it would then stand.
+pub fn bothered_by_swap(
+  ground: Floor,
+  exhibits: [Placed],
+  one: Placed,
+  other: Placed,
+) -> List<Placed> {
+  after = exhibits.map(placed => {
+    if placed.id == one.id { return Placed { ..placed, square: other.square } }
+    if placed.id == other.id { Placed { ..placed, square: one.square } } else { placed }
+  })
+
+  from_one = Spread(ground, other.square, one.details.noise)
+  from_other = Spread(ground, one.square, other.details.noise)
+  Soundscape(ground, after).readings
+    .filter(reading => {
+      Placed { id, square, .. } = reading.exhibit
+      hears_one = id != one.id and from_one.at(square) > 0
+      hears_other = id != other.id and from_other.at(square) > 0
+      reading.is_drowned() and (hears_one or hears_other)
     })
     .map(reading => reading.exhibit)
 }

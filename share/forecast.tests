@@ -36,6 +36,34 @@ test "a forecast leaves out the mover, and not another exhibit that's just like 
   expect without("", Floor {}, twins).exhibits == twins
 }
 
+// Who would be bothered if the first two traded squares, whichever of them was selected.
+fn swap_warning(exhibits: [Placed]) -> List<Text> {
+  listed = bothered_by_swap(Floor {}, exhibits, exhibits[0], exhibits[1])
+  expect bothered_by_swap(Floor {}, exhibits, exhibits[1], exhibits[0]) == listed
+  listed.map(it => it.id)
+}
+
+test "a swap counts the noise of both from their new squares, and of neither from its old one" {
+  pair = [standing("Drum", "A1", 9, 99), standing("Bell", "E1", 7, 99)]
+
+  // On F1 it would hear 8 of the drum and 2 of the bell.
+  expect swap_warning(pair + [standing("Ear", "F1", 0, 10)]).is_empty()
+  expect swap_warning(pair + [standing("Ear", "F1", 0, 9)]) == ["Ear"]
+}
+
+test "a swap bothers one that's already drowned out only if either's noise would reach it" {
+  pair = [standing("Drum", "A1", 3, 99), standing("Bell", "E1", 0, 99)]
+  rest = [standing("Near", "G1", 0, 0), standing("Far", "H1", 0, 0), standing("Jet", "H2", 9, 99)]
+  expect swap_warning(pair[..] + rest) == ["Near"]
+}
+
+test "one of a swapped pair can be bothered by the other, but not by its own noise" {
+  (bell, jet) = (standing("Bell", "E1", 5, 1), standing("Jet", "A2", 3, 99))
+  expect swap_warning([standing("Drum", "A1", 5, 99), bell]).is_empty()
+  expect swap_warning([standing("Drum", "A1", 5, 99), bell, jet]) == ["Bell"]
+  expect swap_warning([standing("Drum", "A1", 4, 99), bell, jet]).is_empty()
+}
+
 test "the squares that keep every exhibit in reach agree with a plain model" (seed: u32) {
   layout = any_picture(seed)
   (entrances, taken, free) = (marked(layout, ">"), marked(layout, "E"), marked(layout, "."))

@@ -71,19 +71,20 @@ pub fn own_exhibits(db: State, user: User) -> List<(Text, Exhibit)> {
 }
 
 // Returns an exhibit for its builder to change. To anyone else, one in a workshop doesn't exist.
-pub fn own_exhibit(db: State, user_id: Str, id: Str) -> Exhibit {
+// `called` is how to refer to one that doesn't.
+pub fn own_exhibit(db: State, user_id: Str, id: Str, called: Str = "That exhibit") -> Exhibit {
   claim succeeds == (db.exhibits.row(id)?.builder_id == user_id)
 
-  saved = db.exhibits.get(id) else fail calls.not_found(gone)
+  saved = db.exhibits.get(id) else fail calls.not_found(gone(called))
   if saved.builder_id == user_id { return saved }
-  if saved.square is none { fail calls.not_found(gone) }
+  if saved.square is none { fail calls.not_found(gone(called)) }
   fail calls.forbidden("Only its builder can change that exhibit.")
 }
 
 // Even to a designer, an exhibit in a workshop doesn't exist.
 pub fn exhibit_to_send_back(db: State, _designer: Staff, id: Str) -> Exhibit {
   if db.exhibits.get(id) is some(saved) and saved.square is not none { return saved }
-  fail calls.not_found(gone)
+  fail calls.not_found(gone("That exhibit"))
 }
 
-const gone = "That exhibit is no longer there."
+fn gone(called: Str) -> Text { "{called} is no longer there." }

@@ -11,7 +11,7 @@ import ./design { stroke_over }
 import ./exhibits
 import ./main { play }
 import ./people { invited }
-import ./placing { Move, built, placed }
+import ./placing { Move, Sighting, built, placed, sighted }
 import ./reset
 import ./roles { Role }
 import ./gallery
@@ -74,6 +74,7 @@ test "nobody can tell what's in a builder's workshop, not even an admin" with sc
     )
     bell = placed(bo, "Bell", "B2", noise: 9)
     _ = placed(admin, "Harp", "T12")
+    bo.send(Server.placing.swap(sighted(bo, "Gong", "K1"), sighted(bo, "Horn", "L1")))
     expect bo.post_call(Server.exhibits.update(bell, turning_up)).contains("would now bother Harp")
     _ = admin.send(Server.design.paint(stroke_over("A1", :walkway)))
 
@@ -115,6 +116,9 @@ test "nobody can tell that a workshop has anything in it, even by naming its id"
     bo.send(Server.placing.move(bell, Move { from: none, to: at("B2"), warned_of: [secret_id] }))
     _ = bo.post_call(Server.exhibits.update(secret_id, turning_up))
     _ = bo.send(Server.exhibits.update(bell, turning_up, [secret_id]))
+    (gong, horn) = (sighted(bo, "Gong", "K1"), sighted(bo, "Horn", "L1"))
+    _ = bo.post_call(Server.placing.swap(gong, Sighting { ..horn, id: secret_id }))
+    bo.send(Server.placing.swap(gong, horn, warned_of: [secret_id]))
   })
 }
 
@@ -168,6 +172,15 @@ fn set_up_users(name: Str) -> Customer {
   shown = admin.send(Server.gallery.plan()).exhibits.first_where(it => it.id == horn)
   admin.send(Server.design.send_back(Seen.of(shown else panic("it was placed")), "No, {name}."))
   user.send(Server.placing.take_off(placed(user, "{name}'s bell", "{column}2"), at("{column}2")))
+
+  row = if column == "A" { 1 } else { 3 }
+  (lute, oboe) =
+    (sighted(user, "{name}'s lute", "K{row}"), sighted(user, "{name}'s oboe", "L{row}"))
+  user.send(Server.placing.swap(lute, oboe))
+
+  // The search replays that swap with new exhibits, which need its squares.
+  user.send(Server.placing.take_off(lute.id, oboe.square))
+  user.send(Server.placing.take_off(oboe.id, lute.square))
 
   // This gives the test an id that works for the leaver, and has to stop working.
   gong = copy leaver.send(Server.exhibits.mine())[0]

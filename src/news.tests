@@ -14,7 +14,7 @@ import ./placing { Move, placed }
 
 with scenarios
 
-fn headlines(reader: TestClient) -> List<Text> {
+pub fn headlines(reader: TestClient) -> List<Text> {
   reader.send(Server.news.latest()).map(item => item.text)
 }
 

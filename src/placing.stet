@@ -1,8 +1,8 @@
-// Putting exhibits on the floor, moving them and taking them off.
+// Putting exhibits on the floor, moving them, swapping them and taking them off.
 import calls
 import server/backend { Tx }
 import server/store
-import ../share/exhibit { Placed }
+import ../share/exhibit { Name, Placed }
 import ../share/floor_rule { can_stand_on }
 import ../share/reach
 import ../share/reach_rule { leaves_none_out }
@@ -85,6 +85,45 @@ export mutation take_off(edit db: State, edit tx: Tx, id: Text, from: Square) {
   check_still_at(saved, from)
   db.exhibits.put(id, Exhibit { ..saved, square: none })
   news.announce(edit db, edit tx, "took {saved.details.name} off the floor")
+}
+
+// An exhibit as its builder saw it. The name is only for saying that it has since been deleted.
+pub data Sighting { id: Text, name: Name, square: Square }
+
+// `one` is the exhibit that's selected, and `warned_of` has the ids of those that the builder was
+// told the swap would bother. The same squares stay taken, so it can't put anything out of reach.
+export mutation swap(
+  edit db: State,
+  edit tx: Tx,
+  one: Sighting,
+  other: Sighting,
+  warned_of: ExhibitIds = [],
+) {
+  claim never uses store.Table.all
+
+  first = own_as_seen(db, tx.user_id, one)
+  second = own_as_seen(db, tx.user_id, other)
+  if one.id == other.id { fail calls.invalid("An exhibit can't be swapped with itself.") }
+  names = "{first.details.name} and {second.details.name}"
+  if warnings.first_missed_by_swap(db, one.id, other.id, warned_of) is some(missed) {
+    fail calls.invalid(
+      "Swapping {names} would now bother {missed.details.name}, so neither has been moved."
+    )
+  }
+
+  db.exhibits.put(one.id, Exhibit { ..first, square: other.square })
+  db.exhibits.put(other.id, Exhibit { ..second, square: one.square })
+  news.announce(
+    edit db,
+    edit tx,
+    "swapped {names}, now on {other.square.name()} and {one.square.name()}",
+  )
+}
+
+fn own_as_seen(db: State, user_id: Str, seen: Sighting) -> Exhibit {
+  saved = access.own_exhibit(db, user_id, seen.id, called: seen.name)
+  check_still_at(saved, seen.square)
+  saved
 }
 
 fn check_still_at(saved: Exhibit, seen: Square?) {

@@ -29,6 +29,11 @@ pub fn placed(
   id
 }
 
+// The same, for an exhibit that's to be swapped.
+pub fn sighted(builder: TestClient, name: Name, place: Str, noise: Points = 0, tolerance: Points = 0) -> Sighting {
+  Sighting { id: placed(builder, name, place, noise, tolerance), name, square: at(place) }
+}
+
 pub fn onto(name: Str) -> Move { Move { from: none, to: at(name) } }
 
 // Where each of a builder's exhibits is.

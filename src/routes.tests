@@ -12,7 +12,7 @@ import ./account { joined, signed_in }
 import ./design { Dimensions }
 import ./exhibits { OwnExhibit }
 import ./main { play }
-import ./placing { Move }
+import ./placing { Move, Sighting }
 
 type Person = ann | bo | admin
 
@@ -105,6 +105,41 @@ fn Model.try_move(edit self, clients: [TestClient], at: Int, who: Person) {
   @settle(next, who == owner and from == own.square and is_warned, reply.status())
 }
 
+fn any_sighting(own: OwnExhibit) -> Sighting {
+  square = if own.square is some(spot) and not is_seldom() {
+    spot
+  } else {
+    sim.one_of(all_squares())
+  }
+
+  Sighting { id: own.id, name: own.details.name, square }
+}
+
+fn Model.try_swap(edit self, clients: [TestClient], at: Int, who: Person) {
+  Owned { owner, own } = copy @rows[at]
+  partners = List
+    .filled_by(@rows.size, i => i)
+    .filter(i => i != at and @rows[i].owner == owner and @rows[i].own.square is not none)
+  other_at = if partners.is_empty() or is_seldom() {
+    Sim.below(@rows.size)
+  } else {
+    sim.one_of(partners)
+  }
+
+  partner = copy @rows[other_at]
+  (one, other) = (any_sighting(own), any_sighting(partner.own))
+  var next = copy self
+  next.rows[at].own.square = partner.own.square
+  next.rows[other_at].own.square = own.square
+  bothered = next.bothered_by(one.id) + next.bothered_by(other.id)
+  warned_of = bothered.filter(_ => Sim.below(3) > 0)
+  is_warned = bothered.all(id => warned_of.has(id))
+  are_theirs = who == owner and who == partner.owner and at != other_at
+  is_current = own.square == one.square and partner.own.square == other.square
+  reply = clients[Int(who)].post_call(Server.placing.swap(one, other, warned_of))
+  @settle(next, are_theirs and is_current and is_warned, reply.status())
+}
+
 fn Model.try_take_off(edit self, clients: [TestClient], at: Int, who: Person) {
   Owned { owner, own } = copy @rows[at]
   from = if own.square is some(spot) and not is_seldom() { spot } else { sim.one_of(all_squares()) }
@@ -181,7 +216,7 @@ fn Model.take_a_step(edit self, clients: [TestClient]) {
   at = Sim.below(@rows.size)
   builder = if is_seldom() { sim.one_of(Person.all) } else { @rows[at].owner }
   designer = if is_seldom() { sim.one_of(Person.all) } else { Person.admin }
-  match Sim.below(24) {
+  match Sim.below(30) {
     0..=9 => @try_move(clients, at, builder)
     10..=13 => @try_paint(clients, designer)
     14 => @try_take_off(clients, at, builder)
@@ -189,6 +224,7 @@ fn Model.take_a_step(edit self, clients: [TestClient]) {
     20 => @try_delete(clients, at, builder)
     21 => @try_send_back(clients, at, designer)
     22 => @try_resize(clients, designer)
+    23..=28 => @try_swap(clients, at, builder)
     else => {
       kill()
       start([])
@@ -214,7 +250,7 @@ test "the server accepts just what a plain model does, and saves the same" (_see
     _ = clients[2].send(
       Server.design.resize(Edit.of(Dimensions { width: 20, depth: 12 }, model.size))
     )
-    for _ in 0..72 {
+    for _ in 0..90 {
       model.take_a_step(clients)
       for person in Person.all { model.expect_shown_to(person, clients[Int(person)]) }
     }

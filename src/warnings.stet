@@ -1,5 +1,5 @@
-// A move, or an edit that turns an exhibit up, may bother only those that its builder was warned
-// of.
+// A move, a swap, or an edit that turns an exhibit up, may bother only those that its builder was
+// warned of.
 import ../share/exhibit { Placed, Points }
 import ../share/forecast
 import ../share/noise_rule { reaching }
@@ -41,4 +41,12 @@ pub fn first_missed(db: State, id: Str, noise: Points, spot: Square, warned_of: 
   others = forecast.without(id, db.floor, listed)
   proof saved_noise.a_forecast_sums_the_other_rows(db, listed, id)
   forecast.bothered(others, noise, spot).first_where(other => not warned_of.has(other.id))
+}
+
+// The same, for a swap of two exhibits that are on the floor.
+pub fn first_missed_by_swap(db: State, one_id: Str, other_id: Str, warned_of: [Text]) -> Placed? {
+  listed = access.on_floor(db)
+  one = listed.first_where(placed => placed.id == one_id) else panic("it's on the floor")
+  other = listed.first_where(placed => placed.id == other_id) else panic("it's on the floor")
+  forecast.bothered_by_swap(db.floor, listed, one, other).first_where(placed => not warned_of.has(placed.id))
 }

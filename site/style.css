@@ -149,6 +149,11 @@ a.entry { align-items: start; color: inherit; text-decoration: none }
 .words strong { font-weight: 600 }
 .words small { color: var(--muted-foreground) }
 
+/* An exhibit's name can be wider than a phone. */
+.swaps [role=menuitem] { height: auto; padding-block: .4rem; white-space: normal }
+.swaps .words { max-width: 14rem; overflow-wrap: anywhere }
+dialog.confirm, .toast { overflow-wrap: anywhere }
+
 .news {
   display: grid;
   gap: .4rem;

@@ -103,7 +103,10 @@ export mutation swap(
 
   first = own_as_seen(db, tx.user_id, one)
   second = own_as_seen(db, tx.user_id, other)
-  if one.id == other.id { fail calls.invalid("An exhibit can't be swapped with itself.") }
+  if one.id == other.id {
+    fail calls.invalid("An exhibit can't be swapped with itself.")
+  }
+
   names = "{first.details.name} and {second.details.name}"
   if warnings.first_missed_by_swap(db, one.id, other.id, warned_of) is some(missed) {
     fail calls.invalid(

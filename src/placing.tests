@@ -30,7 +30,13 @@ pub fn placed(
 }
 
 // The same, for an exhibit that's to be swapped.
-pub fn sighted(builder: TestClient, name: Name, place: Str, noise: Points = 0, tolerance: Points = 0) -> Sighting {
+pub fn sighted(
+  builder: TestClient,
+  name: Name,
+  place: Str,
+  noise: Points = 0,
+  tolerance: Points = 0,
+) -> Sighting {
   Sighting { id: placed(builder, name, place, noise, tolerance), name, square: at(place) }
 }
 

@@ -48,5 +48,6 @@ pub fn first_missed_by_swap(db: State, one_id: Str, other_id: Str, warned_of: [T
   listed = access.on_floor(db)
   one = listed.first_where(placed => placed.id == one_id) else panic("it's on the floor")
   other = listed.first_where(placed => placed.id == other_id) else panic("it's on the floor")
-  forecast.bothered_by_swap(db.floor, listed, one, other).first_where(placed => not warned_of.has(placed.id))
+  forecast.bothered_by_swap(db.floor, listed, one, other)
+    .first_where(placed => not warned_of.has(placed.id))
 }

@@ -9,7 +9,8 @@ import ../../src/placing
 import ./exhibit_forms { EditExhibitDialog }
 import ./layout { Field }
 
-pub view BuilderActions(own: OwnExhibit, others: Soundscape) {
+// `children` go in the row of buttons, after Edit.
+pub view BuilderActions(own: OwnExhibit, others: Soundscape, children: view()) {
   live decision = calls.deciding_on(own)
   var is_editing = false
 
@@ -25,6 +26,7 @@ pub view BuilderActions(own: OwnExhibit, others: Soundscape) {
 
   <div class="row actions">
     <button class="small" on.click={@is_editing = true}>"Edit"</button>
+    children()
     if own.square is some(spot) {
       <button class="small" on.click={await Server.placing.take_off(own.id, spot)}>
         "Take off the floor"

@@ -15,6 +15,7 @@ import ./marks { Marks }
 import ./move_prompt { MovePrompt }
 import ./overview { Conflicts, LatestChanges, OwnExhibits, Verdict }
 import ./sources { Sources }
+import ./swap_menu { SwapMenu }
 import ./trial { trial }
 
 // The selected exhibit's id is in the address, so a builder can send a neighbor a link to it.
@@ -119,7 +120,9 @@ view FloorScreen(edit selected: Text = "") at "/" in Shell {
             <p class="alert warning">"A designer sent it back: {reason}"</p>
           }
           <MovePrompt own={own} trying={@trying}/>
-          <BuilderActions own={own} others={@trying.others}/>
+          <BuilderActions own={own} others={@trying.others}>
+            <SwapMenu id={own.id} mine={@own_ids} plan={@plan} marks={@marks} trying={@trying}/>
+          </BuilderActions>
         </ExhibitCard>
       } else if @reading?.exhibit is some(placed) {
         <ExhibitCard

@@ -3,7 +3,7 @@
 import ./exhibit { Placed, Points }
 import ./floor { Floor }
 import ./floor_rule { can_stand_on }
-import ./noise_rule { heard, would_bother }
+import ./noise_rule { heard, is_bothered_by_swap, traded, would_bother }
 import ./reach { Reach }
 import ./reach_rule { leaves_none_out }
 import ./soundscape { Soundscape }
@@ -51,11 +51,20 @@ pub fn bothered_by_swap(
   one: Placed,
   other: Placed,
 ) -> List<Placed> {
+  claim every placed: Placed {
+    if one.id != other.id {
+      result.has(placed)
+        == (exhibits.map(it => traded(it, one, other)).has(placed)
+          and is_bothered_by_swap(ground, exhibits, one, other, placed))
+    }
+  }
+
   after = exhibits.map(placed => {
     if placed.id == one.id { return Placed { ..placed, square: other.square } }
     if placed.id == other.id { Placed { ..placed, square: one.square } } else { placed }
   })
 
+  prove identical(after, exhibits.map(placed => traded(placed, one, other)))
   from_one = Spread(ground, other.square, one.details.noise)
   from_other = Spread(ground, one.square, other.details.noise)
   Soundscape(ground, after).readings

@@ -65,12 +65,68 @@ pub spec fn would_bother(
   added > 0 and heard(ground, exhibits, listener) + added > listener.details.tolerance
 }
 
+// An exhibit as it would stand once these two had traded squares.
+pub spec fn traded(placed: Placed, one: Placed, other: Placed) -> Placed {
+  if placed.id == one.id { return Placed { ..placed, square: other.square } }
+  if placed.id == other.id { Placed { ..placed, square: one.square } } else { placed }
+}
+
+// What two exhibits add to the noise at a listener, from where they stand and once they've swapped.
+pub spec fn from_both(ground: Floor, one: Placed, other: Placed, listener: Placed) -> Int {
+  contribution(ground, one, listener) + contribution(ground, other, listener)
+}
+
+pub spec fn from_both_swapped(ground: Floor, one: Placed, other: Placed, listener: Placed) -> Int {
+  from_both(ground, traded(one, one, other), traded(other, one, other), listener)
+}
+
+// A swap bothers an exhibit if some noise of either gets to it afterward, and its total is then
+// over its tolerance. All but `after` are given as they stood before.
+pub spec fn is_bothered_by_swap(
+  ground: Floor,
+  exhibits: [Placed],
+  one: Placed,
+  other: Placed,
+  after: Placed,
+) -> Bool {
+  from_both_swapped(ground, one, other, after) > 0
+    and heard(ground, exhibits.map(placed => traded(placed, one, other)), after)
+      > after.details.tolerance
+}
+
 // This checks the rule itself. What's lost on the way is the length of a path, and none is shorter.
 pub proof fn noise_takes_a_shortest_path(ground: Floor, from: Square, noise: Points, to: Square) {
   spec lost = noise - reaching(ground, from, noise, to)
   claim 0 <= lost <= noise
   claim if lost < noise { is_within(ground, from, to, lost) }
   claim every steps in 0..lost { not is_within(ground, from, to, steps) }
+}
+
+// A swap changes only what those two add to a sum.
+pub proof fn a_swap_changes_two_parts(
+  ground: Floor,
+  exhibits: [Placed],
+  one: Placed,
+  other: Placed,
+  listener: Placed,
+) {
+  require one.id != other.id, exhibits.all_distinct(placed => placed.id)
+  require every placed in exhibits {
+    (placed.id != one.id or placed == one) and (placed.id != other.id or placed == other)
+  }
+
+  spec gain_of_one =
+    contribution(ground, traded(one, one, other), listener) - contribution(ground, one, listener)
+  spec gain_of_other = contribution(ground, traded(other, one, other), listener)
+    - contribution(ground, other, listener)
+  claim heard(ground, exhibits.map(placed => traded(placed, one, other)), listener)
+    == heard(ground, exhibits, listener)
+      + (if exhibits.has(one) { gain_of_one } else { 0 })
+      + (if exhibits.has(other) { gain_of_other } else { 0 })
+
+  if exhibits.size > 0 {
+    a_swap_changes_two_parts(ground, exhibits[..exhibits.size - 1], one, other, listener)
+  }
 }
 
 // Nowhere hears more of an exhibit that has been turned down.

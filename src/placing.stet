@@ -4,6 +4,7 @@ import server/backend { Tx }
 import server/store
 import ../share/exhibit { Name, Placed }
 import ../share/floor_rule { can_stand_on }
+import ../share/noise_rule { contribution, traded }
 import ../share/reach
 import ../share/reach_rule { leaves_none_out }
 import ../share/square { Square }
@@ -11,7 +12,7 @@ import ./access
 import ./news
 import ./saved_noise { noise_at }
 import ./state { Exhibit, State }
-import ./warnings { ExhibitIds, is_unwarned, warns_of_all }
+import ./warnings { ExhibitIds, is_unwarned, warns_of_all, warns_of_swap }
 
 pub data Move {
   from: Square?,  // Where the builder saw the exhibit, or none if that was in their workshop.
@@ -99,6 +100,45 @@ export mutation swap(
   other: Sighting,
   warned_of: ExhibitIds = [],
 ) {
+  spec before = old db
+  claim succeeds
+    == (one.id != other.id
+      and as_seen(before, old tx.user_id, one) is some(selected)
+      and as_seen(before, old tx.user_id, other) is some(chosen)
+      and warns_of_swap(before, selected, chosen, warned_of))
+
+  // Both move and nothing else changes but the news, or else nothing changes at all.
+  claim if succeeds {
+    identical(db, State { ..before, exhibits: db.exhibits, news: db.news }) and every id: Text {
+      db.exhibits.row(id) == match before.exhibits.row(id) {
+        some(was) if id == one.id => some(Exhibit { ..was, square: other.square })
+        some(was) if id == other.id => some(Exhibit { ..was, square: one.square })
+        else => before.exhibits.row(id)
+      }
+    }
+  } else {
+    identical(db, before)
+  }
+
+  // An exhibit that they weren't warned of ends up within its tolerance, or hears neither of the
+  // two.
+  claim every listener: Placed {
+    if succeeds and access.is_as_saved(db, listener) and not warned_of.has(listener.id) {
+      noise_at(db, listener) <= listener.details.tolerance or every source: Placed {
+        if access.is_as_saved(db, source) and (source.id == one.id or source.id == other.id) {
+          contribution(db.floor, source, listener) == 0
+        }
+      }
+    }
+  }
+
+  // So if it isn't one of the two, it's within its tolerance or hears no more than it did.
+  claim every listener: Placed {
+    if is_unwarned(before, one.id, warned_of, listener) and listener.id != other.id {
+      noise_at(db, listener) <= max(listener.details.tolerance, noise_at(before, listener))
+    }
+  }
+
   claim never uses store.Table.all
 
   first = own_as_seen(db, tx.user_id, one)
@@ -108,14 +148,41 @@ export mutation swap(
   }
 
   names = "{first.details.name} and {second.details.name}"
-  if warnings.first_missed_by_swap(db, one.id, other.id, warned_of) is some(missed) {
+  shown = access.shown(db, one.id, first) else panic("it has a square")
+  other_shown = access.shown(db, other.id, second) else panic("it has a square")
+  if warnings.first_missed_by_swap(db, shown, other_shown, warned_of) is some(missed) {
     fail calls.invalid(
       "Swapping {names} would now bother {missed.details.name}, so neither has been moved."
     )
   }
 
+  // The invariants have seen to this already, but their proofs start from any rows at all.
+  is_sound =
+    is_sound_on(db, one.square) and is_sound_on(db, other.square) and db.can_all_be_reached()
+  if not is_sound { panic("the saved rows break an invariant") }
+
   db.exhibits.put(one.id, Exhibit { ..first, square: other.square })
+  spec halfway = db
   db.exhibits.put(other.id, Exhibit { ..second, square: one.square })
+  prove every listener: Placed {
+    noise_at(db, listener) == saved_noise.noise_after_swap(before, shown, other_shown, listener)
+  } by {
+    saved_noise.replaces_one_part(
+      before,
+      halfway,
+      shown,
+      traded(shown, shown, other_shown),
+      listener,
+    )
+    saved_noise.replaces_one_part(
+      halfway,
+      db,
+      other_shown,
+      traded(other_shown, shown, other_shown),
+      listener,
+    )
+  }
+
   news.announce(
     edit db,
     edit tx,
@@ -123,10 +190,26 @@ export mutation swap(
   )
 }
 
+// The exhibit, if it's this builder's and is on the square where they saw it.
+spec fn as_seen(db: State, user_id: Str, seen: Sighting) -> Placed? {
+  saved = try db.exhibits.row(seen.id)
+  if saved.builder_id != user_id or saved.square != seen.square { return none }
+  Placed {
+    id: seen.id,
+    builder: db.names.row(user_id) else "",
+    details: saved.details,
+    square: seen.square,
+  }
+}
+
 fn own_as_seen(db: State, user_id: Str, seen: Sighting) -> Exhibit {
   saved = access.own_exhibit(db, user_id, seen.id, called: seen.name)
   check_still_at(saved, seen.square)
   saved
+}
+
+fn is_sound_on(db: State, spot: Square) -> Bool {
+  db.floor.is_open(spot) and db.count_on(spot) == 1
 }
 
 fn check_still_at(saved: Exhibit, seen: Square?) {

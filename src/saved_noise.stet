@@ -1,7 +1,7 @@
 // The noise at an exhibit, stated over the saved rows. Nothing here runs.
 import ../share/exhibit { Placed }
 import ../share/floor { Floor }
-import ../share/noise_rule { contribution, heard, reaching }
+import ../share/noise_rule { contribution, from_both, from_both_swapped, heard, reaching }
 import ./access { lists_the_floor }
 import ./state { Exhibit, State }
 
@@ -12,6 +12,13 @@ pub spec fn noise_at(db: State, listener: Placed) -> Int {
 // What it would be if one exhibit were off the floor.
 pub spec fn noise_without(db: State, id: Str, listener: Placed) -> Int {
   db.exhibits.entries().filter(row => row.0 != id).sum(row => added_by(db.floor, row, listener))
+}
+
+// What it would be if two exhibits traded squares. The listener is where it would then stand.
+pub spec fn noise_after_swap(db: State, one: Placed, other: Placed, listener: Placed) -> Int {
+  noise_at(db, listener)
+    - from_both(db.floor, one, other, listener)
+    + from_both_swapped(db.floor, one, other, listener)
 }
 
 spec fn added_by(ground: Floor, row: (Text, Exhibit), listener: Placed) -> Int {
@@ -57,6 +64,27 @@ pub proof fn changes_by_one_row(before: State, after: State, id: Text, listener:
   if after.exhibits.row(id) is some(saved) {
     counts_a_row_once(before.floor, after.exhibits.entries(), (id, saved), listener)
   }
+}
+
+// Setting one row replaces what that row adds, and nothing else.
+pub proof fn replaces_one_part(
+  before: State,
+  after: State,
+  was: Placed,
+  now: Placed,
+  listener: Placed,
+) {
+  require was.id == now.id, was.id.size <= Size.max_items()
+  require after.exhibits.differs_only_at(before.exhibits, was.id),
+    identical(after.floor, before.floor)
+  require access.is_as_saved(before, was), access.is_as_saved(after, now)
+  claim noise_at(after, listener)
+    == noise_at(before, listener)
+      - contribution(before.floor, was, listener)
+      + contribution(before.floor, now, listener)
+
+  changes_by_one_row(before, after, was.id, listener)
+  changes_by_one_row(before, before, was.id, listener)
 }
 
 // An exhibit that stays where it is, and gets no louder, adds nothing to what another hears.

@@ -68,7 +68,7 @@ pub fn State.blocker_of(self, ground: Floor) -> Exhibit? {
   @exhibits.all_by(it => it.square).values().first_where(saved => not saved.fits_on(ground))
 }
 
-fn State.can_all_be_reached(self) -> Bool {
+pub fn State.can_all_be_reached(self) -> Bool {
   claim result == @leaves_none_out_on(@floor)
 
   taken = @exhibits.all_by(it => it.square).values().filter_map(saved => saved.square)

@@ -2,7 +2,7 @@
 
 A science gallery's floor plan, which adds up the noise at each exhibit and shows whose machine is drowning out whose.
 
-- **Builders** add exhibits, see the squares where each would bother nobody and what it would hear there, and try a move before they make it. They're warned before a move or a higher score bothers anyone. Picking any exhibit draws the path from each source of its noise, and a visitor's shortest route to it.
+- **Builders** add exhibits, see the squares where each would bother nobody and what it would hear there, and try a move before they make it. They can swap two of their own in one change. They're warned before a move, a swap or a higher score bothers anyone. Picking any exhibit draws the path from each source of its noise, and a visitor's shortest route to it.
 - **Designers** also paint entrances, walkways and partitions, and watch the noise change as they drag. While there's an entrance, nobody can put an exhibit out of a visitor's reach.
 - **Admins** are designers who give out roles. Any admin can demote or disable another.
 
@@ -23,6 +23,7 @@ Open http://127.0.0.1:8081. Sign in as that admin to design the floor or to appo
 - The squares offered for an exhibit are exactly the free ones, other than its own, where it would bother nobody and leave no exhibit out of reach, itself included. Taking one drowns out no other exhibit, and adds nothing for one that already was. An offer's number is the sum of what reaches its square from the others, and it's marked too loud exactly when that's over the exhibit's tolerance.
 - A forecast leaves out the exhibit that's being moved or edited, and no other.
 - The warning for an edit lists exactly those that the new score would bother, if that's a higher one and the exhibit is on the floor. Otherwise it's empty.
+- The warning for a swap lists exactly those that either exhibit would bother once both had moved, which may include one of the two.
 
 **Reach,** for every floor and every set of exhibits:
 - An exhibit's walk is the fewest steps from any entrance inside the gallery to a square beside it, over entrances, walkways and empty open squares. It has none exactly when there's no such way.
@@ -42,11 +43,12 @@ Open http://127.0.0.1:8081. Sign in as that admin to design the floor or to appo
 - No exhibit is added that takes its builder over their limit. That the limit is 1,000 is only tested.
 - Only a designer or an admin changes the floor.
 
-**Today's eight changes,** which add, edit, delete, move, take off or send back an exhibit, or paint or resize the floor:
+**Today's nine changes,** which add, edit, delete, move, take off or send back an exhibit, swap two, or paint or resize the floor:
 - Each is accepted exactly when NOTES.md allows it, which includes that its screen was up to date.
 - One that's accepted makes the change that was asked for, and touches nothing else in the gallery but the news. One that's refused changes nothing. Work in a workshop makes no news, and nor does a stroke that changes nothing.
-- After a move or an edit, each other exhibit that its builder wasn't warned of is within its tolerance, or hears no more than it did.
-- Taking an exhibit off, sending it back, editing it or deleting it is never refused because of reach.
+- A swap puts each exhibit on the other's square, or else moves neither. It changes nothing else about them, and no other exhibit.
+- After a move, a swap or an edit, each other exhibit that its builder wasn't warned of is within its tolerance, or hears no more than it did. One of a swapped pair that they weren't warned of is within its tolerance, or doesn't hear the other.
+- Swapping an exhibit, taking it off, sending it back, editing it or deleting it is never refused because of reach.
 - An edit that lowers or keeps the score, or is made in a workshop, is never refused because of whom it bothers.
 
 **A designer's drag** paints just the squares of its rectangle that it's told are free. The server returns just the squares that a stroke changed, and undoing those straight away gives the floor as it was, whatever the designer had seen. Keeping the list of strokes to undo is only tested.
@@ -59,14 +61,15 @@ Open http://127.0.0.1:8081. Sign in as that admin to design the floor or to appo
 ## What's checked at run time
 - The five rules for every mutation are also checked on each save.
 - A release doesn't start on data in which an exhibit shares its square, isn't on open floor or is out of reach.
+- A swap checks again that its two squares are open and unshared, and that every exhibit is in reach, and panics if not. The proof that it keeps those rules starts from that check.
 - Only a designer or an admin sets someone else's name. That's checked on each save, and isn't proved.
 
 ## What's only tested
 - All that the page shows, including each source's drawn path and which squares it marks as out of reach, and that it warns of the exhibits that it tells the server it warned of.
-- That the squares meet, no badge covers a mark and the notice of no entrance doesn't move the design screen's plan, in Chromium at a few sizes. The colors, the patterns and the look of the lines were only checked by hand.
+- That the squares meet, no badge covers a mark, the list of exhibits to swap with fits a phone and the notice of no entrance doesn't move the design screen's plan, in Chromium at a few sizes. The colors, the patterns and the look of the lines were only checked by hand.
 - That the running server accepts and keeps what a plain model does, through drawn requests and restarts (src/routes.tests), and that no request panics.
 - That a visitor sees nothing, and that no reply or refusal gives away a workshop, the reason for a sending back or an email address. Exhibits aren't `Private` rows, since everyone sees them once they're placed.
-- That full workshops don't make a change to the floor costly. The compiler also checks that the plan, a move, an edit, a stroke, a resize and the rules never call `Table.all`, but not what an index walk reads.
+- That full workshops don't make a change to the floor costly. The compiler also checks that the plan, a move, a swap, an edit, a stroke, a resize and the rules never call `Table.all`, but not what an index walk reads.
 - The news, the order of the exhibits, the words of each refusal, and accounts.
 - People acting at once, lost replies and crashes. Each race is tried in only about a dozen orders.
 

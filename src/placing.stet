@@ -164,23 +164,22 @@ export mutation swap(
   db.exhibits.put(one.id, Exhibit { ..first, square: other.square })
   spec halfway = db
   db.exhibits.put(other.id, Exhibit { ..second, square: one.square })
+
+  spec now_one = traded(shown, shown, other_shown)
+  spec now_other = traded(other_shown, shown, other_shown)
   prove every listener: Placed {
     noise_at(db, listener) == saved_noise.noise_after_swap(before, shown, other_shown, listener)
   } by {
-    saved_noise.replaces_one_part(
-      before,
-      halfway,
-      shown,
-      traded(shown, shown, other_shown),
-      listener,
-    )
-    saved_noise.replaces_one_part(
-      halfway,
-      db,
-      other_shown,
-      traded(other_shown, shown, other_shown),
-      listener,
-    )
+    saved_noise.replaces_one_part(before, halfway, shown, now_one, listener)
+    saved_noise.replaces_one_part(halfway, db, other_shown, now_other, listener)
+  }
+
+  // Each exhibit is now where the forecast had it, since trading back gives what was saved before.
+  prove every placed: Placed {
+    if access.is_as_saved(db, placed) {
+      was = traded(placed, now_one, now_other)
+      access.is_as_saved(before, was) and identical(traded(was, shown, other_shown), placed)
+    }
   }
 
   news.announce(

@@ -14,26 +14,29 @@ SPEC.md is the brief, and NOTES.md has the rules and any open question.
 Open http://127.0.0.1:8081. Sign in as that admin to design the floor or to appoint a designer, or create an account to be a builder. Mail, such as the code to join, is printed in the terminal. It also starts with no settings, but then has no admin. This and `stet test` need Node 22.15 or later.
 
 ## What's proved
-`stet prove` shows all of these. share/floor_rule.stet, share/noise_rule.stet, share/reach_rule.stet, src/saved_noise.stet and the spec functions in src/ state the rules, apart from the code that follows them.
+`stet prove` shows all of these. share/floor_rule.stet, share/noise_rule.stet, share/reach_rule.stet, src/saved_noise.stet and the spec functions in src/ state the rules, separately from the code that follows them.
+
+One exhibit *bothers* another if some of its noise reaches the other, and the other's total is over its tolerance.
 
 **Noise,** for every floor and every set of exhibits:
 - The noise on a square is the sum of each exhibit's score, less a point for each step of its shortest path around the partitions, with nothing from one that fades on the way.
 - The noise at an exhibit is that sum over all the others, and never counts its own. It's drowned out exactly when that's over its tolerance.
-- An exhibit's sources are just the others that it hears, each once and with the right amount, loudest first. They add up to what it hears. The list of those that hear it is as exact.
-- The squares offered for an exhibit are exactly the free ones, other than its own, where it would bother nobody and leave no exhibit out of reach, itself included. Taking one drowns out no other exhibit, and adds nothing for one that already was. An offer's number is the sum of what reaches its square from the others, and it's marked too loud exactly when that's over the exhibit's tolerance.
-- A forecast leaves out the exhibit that's being moved or edited, and no other.
+- An exhibit's sources are just the others that it hears, each once and with the right amount, loudest first. They add up to what it hears. The list of those that hear it is proved in the same way.
+- The squares offered for an exhibit are exactly the free ones, other than its own, where it would bother nobody and leave no exhibit out of reach, itself included. Taking one drowns out no other exhibit, and adds no noise at one that's already drowned out.
+- An offered square's number is what the exhibit would hear there. It's marked too loud exactly when that's over the exhibit's tolerance.
+- The warning for a move lists exactly those that the exhibit would bother from its new square. Its noise from the old square isn't counted as well, and every other exhibit's is.
 - The warning for an edit lists exactly those that the new score would bother, if that's a higher one and the exhibit is on the floor. Otherwise it's empty.
 - The warning for a swap lists exactly those that either exhibit would bother once both had moved, which may include one of the two.
 
 **Reach,** for every floor and every set of exhibits:
 - An exhibit's walk is the fewest steps from any entrance inside the gallery to a square beside it, over entrances, walkways and empty open squares. It has none exactly when there's no such way.
 - Its route starts on an entrance, goes a step at a time over such squares, ends beside it and is as long as the walk.
-- The exhibits and the empty squares that count as out of reach are exactly those that visitors can't get to, and there are none if there's no entrance. The exhibits are listed in the order of their ids. That this is oldest first, and that a refusal names the first, are only tested.
+- The exhibits and the empty squares that count as out of reach are exactly those that visitors can't get to, and there are none if there's no entrance. That a preview or a refusal names the oldest first is only tested.
 
-**Marks:** from one plan, no exhibit gets the letters and number of another that's on the floor, and changing an exhibit's square changes no mark. Which letters count as alike, that only those get a number, and that the plan keeps its order through a move, are only tested.
+**Marks:** no exhibit has the same letters and number as another that's on the floor. A move changes no mark, as long as the exhibits stay listed in the same order. That order, which letters a name gets and which marks are numbered for looking alike are only tested.
 
 **What the server sends:**
-- The plan has the saved floor and every placed exhibit, once each and as it's saved, and none from a workshop. So a sum over the plan is the sum over what's saved.
+- The plan has the saved floor and every placed exhibit, once each and as it's saved, and none from a workshop. So the noise that's worked out from the plan is that of the saved exhibits.
 - A builder's list has all of their own exhibits, and nobody else's.
 
 **Every mutation,** including one that's added later:
@@ -41,17 +44,18 @@ Open http://127.0.0.1:8081. Sign in as that admin to design the floor or to appo
 - While the gallery has an entrance, visitors can reach every exhibit on the floor.
 - Only its builder adds, moves, edits or deletes an exhibit. All that a designer can do to it is take it off the floor, with a reason.
 - No exhibit is added that takes its builder over their limit. That the limit is 1,000 is only tested.
-- Only a designer or an admin changes the floor.
+- Only a designer or an admin paints or resizes the floor.
 
 **Today's nine changes,** which add, edit, delete, move, take off or send back an exhibit, swap two, or paint or resize the floor:
-- Each is accepted exactly when NOTES.md allows it, which includes that its screen was up to date.
+- Each is accepted exactly when NOTES.md allows it, and is refused if what it replaces has changed since the person saw it. For a move, a swap or taking off, that means just the exhibits' squares. So a late move can still clear a designer's reason that its builder hasn't read.
 - One that's accepted makes the change that was asked for, and touches nothing else in the gallery but the news. One that's refused changes nothing. Work in a workshop makes no news, and nor does a stroke that changes nothing.
 - A swap puts each exhibit on the other's square, or else moves neither. It changes nothing else about them, and no other exhibit.
-- After a move, a swap or an edit, each other exhibit that its builder wasn't warned of is within its tolerance, or hears no more than it did. One of a swapped pair that they weren't warned of is within its tolerance, or doesn't hear the other.
+- After a move, a swap or an edit, each other exhibit that its builder wasn't warned of is within its tolerance, or hears no more than it did.
+- An exhibit that's moved or swapped may itself end up drowned out. A swap always warns of that if the exhibit would hear the one that it's swapped with, and never otherwise.
 - Swapping an exhibit, taking it off, sending it back, editing it or deleting it is never refused because of reach.
 - An edit that lowers or keeps the score, or is made in a workshop, is never refused because of whom it bothers.
 
-**A designer's drag** paints just the squares of its rectangle that it's told are free. The server returns just the squares that a stroke changed, and undoing those straight away gives the floor as it was, whatever the designer had seen. Keeping the list of strokes to undo is only tested.
+**A designer's drag** paints its whole rectangle and nothing else, skipping the squares that it's told have exhibits. An Undo straight after a stroke asks for just the floor as it was before. That the server accepts that Undo, and that the page keeps the right list of strokes, are only tested.
 
 ### Where the proofs stop
 - They trust Stet's store, its sign-in, its test that a form's edit is up to date, and its refusal of a builder who calls a designer's export. They say nothing of a call that panics.
@@ -62,6 +66,7 @@ Open http://127.0.0.1:8081. Sign in as that admin to design the floor or to appo
 - The five rules for every mutation are also checked on each save.
 - A release doesn't start on data in which an exhibit shares its square, isn't on open floor or is out of reach.
 - A swap checks again that its two squares are open and unshared, and that every exhibit is in reach, and panics if not. The proof that it keeps those rules starts from that check.
+- That a visitor's route can be traced all the way back to an entrance is checked each time one is drawn, and the page panics if not.
 - Only a designer or an admin sets someone else's name. That's checked on each save, and isn't proved.
 
 ## What's only tested

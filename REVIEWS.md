@@ -1,5 +1,38 @@
 # Reviews
 
+## 2027-01-08, of de10dd8
+This looked where the review below didn't, on the same code, so that one's bugs still stand. Two more were found, both in dragging with a mouse. There was no wrong noise or reach, and no panic.
+
+The examples use the ticket's floor, which is described below, in a Chromium window of 1366 by 768.
+
+### Bugs, worst first
+1. **On a page that's scrolled down, the plan jumps during a drag, and the wrong squares are painted.**
+   - Input: grow the floor to 20 by 12 and move Drum to B5. Bo adds four exhibits on E3 to E6, each with score 0 and tolerance 0, so Drum drowns them out. On Design, scroll down 100 pixels, and drag a partition from D3 to where D10 is.
+   - Right answer: partitions on D3 to D10, which is what the same drag gives with no scrolling. A drag paints the rectangle that the designer drew, so the plan has to stay still under the pointer.
+   - What it did: as the stroke quieted the four, the plan jumped down 88 pixels. D3 to D8 were saved, with no message. Walling off a loud exhibit is what this screen is for.
+   - The floor does it too. Ann scrolls down 200 pixels and drags Drum from B5 to where N9 is. The plan jumps 156 pixels, and she's offered a move to N5.
+2. **Escape doesn't cancel a designer's drag while the pointer rests on an exhibit, and the stroke is saved.**
+   - Input: on Design, press on E3 and drag to Dishes on G4. Wait half a second, press Escape once, and let go.
+   - Right answer: nothing is painted, as when the pointer is on an empty square. src/design.tests has the rule as "Escape drops a stroke wherever the pointer goes".
+   - What it did: Escape closed only Dishes' tooltip. Partitions were saved on E3, F3, G3, E4 and F4, and the news announced a change. Undo does remove them.
+   - A builder meets this too, though nothing is saved. After Ann picked Drum and then C4, and left the pointer there, it took three presses of Escape to end the preview.
+
+### For the owner to decide
+Each of these was seen.
+- **A disabled admin can get back in by an invitation that they sent earlier.** Eve, an admin, invites a second address of hers as an admin, and is then disabled. The link still works, and her new account then disabled the admin who had removed her. People lists the invitation, but not who sent it.
+- **One invisible character in a name can reverse other text that everyone reads.** With a right-to-left override (U+202E) after "Gong", the news of its move from P11 to R12 is drawn as "moved Gongwon 21R ot 11P morf". Hebrew names without one were fine.
+- **A preview that has ended can come back.** Ann previews Drum from C2 on C4, and then takes it off the floor, which ends the preview. Once she has put it back on C2 from elsewhere, the first tab shows "Preview" and "Move to C4" again.
+- **More names get odd marks,** which bears on bug 2 below. With its accent as a separate character, "Écho" is "É" and not "Éc", and "Écho Lab" is "EL". A name that starts with a flag gets half of it, and `"Big" drum` is `"D`.
+
+### What was tried
+All of it was on the built server, with the page in Chromium.
+- An independent model of what the last one left out, on five random floors from 4 by 20 to 26 by 20. It matched 60 exhibits' lists of sources and listeners, 369 drawn paths of noise, 60 routes, 60 rows of the report and 180 edits' warnings, of which 130 named someone.
+- Drags that overshoot, return or change brush, the design screen's keys, double clicks and double taps, and painting on a phone. A move made offline, and strokes made while the server was down, were saved once it was back.
+- A delete, a sending back, a preview and a sorted report, each while someone changed what it showed.
+- Inviting a member or a disabled person, joining while invited, resetting a password, and a session that ends during an edit. In 30 races of two admins demoting each other, one was always left. Restarts with another ADMIN_EMAIL promoted nobody.
+- The data folder through a link, with a second server on it, and with each file cut short, emptied or missing. With its journal cut in half, the server starts on the earlier data, and says so in its log. In each other case it kept the exhibits or refused to start.
+- Drags among 300 exhibits at score 99, which took up to 0.4 s a square, or 2.4 s with the processor slowed four times.
+
 ## 2027-01-08, of b128e90
 Two bugs were found, both on the page. There was no wrong noise, reach or swap, no lost data and no panic of the server.
 

@@ -1,9 +1,7 @@
 # Notes
 
 ## Open questions
-Each has the answer that the app gives today.
-
-- **Should a swap that would bother an exhibit be made there and then, as its ticket says of every swap?** No. Nobody's move may bother an exhibit that they weren't warned of, so that swap asks first, with "Swap anyway". Every other swap is made at once.
+There are none.
 
 ## Rules that always hold
 ### Who may do what
@@ -62,6 +60,7 @@ Each has the answer that the app gives today.
 - A builder can swap two different exhibits of their own that are both on the floor. "Swap with…" on the selected one's card lists the others, oldest first, with their marks, names and squares. It isn't there during a preview, or if there are no others. Picking a square that isn't free starts no preview.
 - The selected exhibit stays selected, and comes first in the message and in the swap's one line of news.
 - A swap is refused if either exhibit has left the square where the builder saw it, even by being deleted. The refusal names that one, or the selected one if both have.
+- A swap that would bother an exhibit asks first, with "Swap anyway". Every other swap is made at once.
 - A swap warns of each exhibit that either of the two would bother once both have moved, even one that it bothers already. Each of the two can bother the other. As with a move, there's no warning for one that only the rest of the floor would drown out.
 - That warning is of the floor as it was when they chose. If the swap would by then bother another exhibit, it's refused, naming the oldest such, and they can choose it again.
 - A swap is never refused because of reach, since the same squares stay taken.

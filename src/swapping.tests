@@ -14,7 +14,7 @@ import ./placing { Move, Sighting, built, onto, placed, places, sighted }
 
 with scenarios
 
-data Hall {
+pub data Hall {
   admin: TestClient,
   ann: TestClient,
   bo: TestClient,
@@ -26,7 +26,7 @@ data Hall {
 
 // An 8 by 5 floor with an entrance on A1. Ann has Drum on B2, Dishes on G4 and Harp in her
 // workshop, and Bo has Fan on H2.
-fn small_hall() -> Hall {
+pub fn small_hall() -> Hall {
   (admin, ann, bo) = (signed_in("admin"), joined("ann"), joined("bo"))
   _ = admin.send(Server.design.resize(Edit.of(sized(20, 12), sized(8, 5))))
   _ = admin.send(Server.design.paint(stroke_over("A1", :entrance)))

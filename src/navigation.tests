@@ -2,6 +2,8 @@
 import test_tabs { BrowserTab, css }
 import server/scenarios
 import ./main { play }
+import ./people { invited }
+import ./roles { Role }
 import ./swapping { small_hall }
 
 with scenarios, test_tabs
@@ -38,6 +40,33 @@ test "Floor opens the gallery floor, by a click, the keyboard or a tap on a phon
         if way == :tap { tab.resize(390, 800) } else { tab.resize(1366, 768) }
         follow(tab, "Floor", way)
         expect tab.texts(css("h1")) == ["Gallery floor"] and tab.count(css(".square")) == 8 * 5
+      }
+    }
+  })
+}
+
+table heading_of(label: Str) -> Str {
+  "Floor"  => "Gallery floor"
+  "Report" => "Noise report"
+  "Design" => "Design the gallery"
+  "People" => "People"
+  else     => "Add this link's screen to heading_of."
+}
+
+// The links are read from the page, so one that's added later is followed too.
+test "every link in the navigation opens its screen, from every screen, for every role" {
+  set_time_limit(3m)
+  (role, way) = (each(Role.builder, Role.designer, Role.admin), each(Way.click, Way.keyboard))
+  play(() => {
+    tab = invited("ann", role).0.open_tab("/account")
+    labels = tab.texts(css("nav a"))
+    expect labels.size == if role == :builder { 2 } else { 4 }
+    for label in labels {
+      for start in [none] + labels.map(it => some(it)) {
+        if start is some(other) { follow(tab, other, way) } else { tab.visit("/account") }
+        follow(tab, label, way)
+        expect tab.texts(css("h1")) == [heading_of(label)]
+        expect tab.texts(css("nav a[aria-current=page]")) == [label]
       }
     }
   })

@@ -12,6 +12,7 @@ There are none.
 - Only a designer marks entrances and walkways, adds partitions, resizes the gallery, or sends someone else's exhibit back.
 - A designer can't move, edit or delete a builder's exhibit. They can only send it back to its builder's workshop, with a reason.
 - A designer invites and disables builders. An admin is a designer who also gives out roles. Only those two see email addresses.
+- Every link in the navigation opens its screen, for everyone who's shown it.
 
 ### The floor
 - Two exhibits never end up on one square.

@@ -37,11 +37,11 @@ pub view Shell(children: view()) in Layout {
     <header>
       <a class="brand" href="/"><Icon name={icons.audio_lines}/>"Quiet Enough"</a>
       <nav>
-        <NavLink section="" icon={icons.map} label="Floor"/>
-        <NavLink section="report" icon={icons.clipboard_list} label="Report"/>
+        <NavLink href="/" icon={icons.map} label="Floor"/>
+        <NavLink href="/report" icon={icons.clipboard_list} label="Report"/>
         if @is_designer {
-          <NavLink section="design" icon={icons.pencil_ruler} label="Design"/>
-          <NavLink section="people" icon={icons.users} label="People"/>
+          <NavLink href="/design" icon={icons.pencil_ruler} label="Design"/>
+          <NavLink href="/people" icon={icons.users} label="People"/>
         }
       </nav>
       <div class="row"><AccountMenu name={@name}/></div>
@@ -53,8 +53,10 @@ pub view Shell(children: view()) in Layout {
   <tooltips.Tooltips/>
 }
 
-view NavLink(section: Str, icon: icons.Drawing, label: Str) {
-  <a href="/{section}" aria-current={if (router.segments().first() else "") == section { "page" }}>
+view NavLink(href: Href, icon: icons.Drawing, label: Str) {
+  live section = router.segments().first() else ""
+
+  <a href={href} aria-current={if href.text() == "/{@section}" { "page" }}>
     <Icon name={icon}/>
     {label}
   </a>

@@ -12,6 +12,7 @@ There are none.
 - Only a designer marks entrances and walkways, adds partitions, resizes the gallery, or sends someone else's exhibit back.
 - A designer can't move, edit or delete a builder's exhibit. They can only send it back to its builder's workshop, with a reason.
 - A designer invites and disables builders. An admin is a designer who also gives out roles. Only those two see email addresses.
+- Nobody gets in by an invitation whose sender has since been disabled or given a lower role, whatever people do at the same time. The only exception is one that was sent before senders were recorded.
 - Every link in the navigation opens its screen, for everyone who's shown it.
 
 ### The floor
@@ -40,6 +41,8 @@ There are none.
 ### People
 - Anyone with an email address may join, as a builder. share/joining.stet can make it by invitation only.
 - Two people may have one name, even "Admin", and nobody can change theirs once they've joined.
+- An invitation belongs to whoever last sent it. Changing an invitee's role, or their asking for the link again, doesn't count as sending it.
+- Disabling someone or lowering their role withdraws every invitation of theirs that hasn't been accepted, even one that they could still send. People no longer lists those, and their addresses can be invited afresh. Enabling or promoting the sender brings none back, and accounts that were accepted stay.
 - A builder may have 1,000 exhibits, on the floor and in their workshop together, even if those take every square.
 
 ### Noise

@@ -6,6 +6,8 @@ A science gallery's floor plan, which adds up the noise at each exhibit and show
 - **Designers** also paint entrances, walkways and partitions, and watch the noise change as they drag. While there's an entrance, nobody can put an exhibit out of a visitor's reach.
 - **Admins** are designers who give out roles. Any admin can demote or disable another.
 
+Disabling someone or lowering their role withdraws the invitations that they sent and that haven't been accepted. That has two limits. Accounts that have already been accepted stay, and so do invitations from a release that didn't record their senders. So when you remove someone, look through People for both, and disable or withdraw any that you don't know.
+
 SPEC.md is the brief, and NOTES.md has the rules and any open question.
 
 ## Starting it
@@ -75,6 +77,7 @@ One exhibit *bothers* another if some of its noise reaches the other, and the ot
 - That the running server accepts and keeps what a plain model does, through drawn requests and restarts (src/routes.tests), and that no request panics.
 - That a visitor sees nothing, and that no reply or refusal gives away a workshop, the reason for a sending back or an email address. Exhibits aren't `Private` rows, since everyone sees them once they're placed.
 - That full workshops don't make a change to the floor costly. The compiler also checks that the plan, a move, a swap, an edit, a stroke, a resize and the rules never call `Table.all`, but not what an index walk reads.
+- That an invitation ends when its sender is disabled or demoted, against a plain model and in races (src/invitations.tests). The compiler checks that only the exports in src/people.stet disable anyone or set a role.
 - The news, the order of the exhibits, the words of each refusal, and accounts.
 - People acting at once, lost replies and crashes. Each race is tried in only about a dozen orders.
 
@@ -88,7 +91,7 @@ The page uses Stet's look, data_table, dialog, toasts, menus, tooltips, shortcut
 ## Putting it online
 Stet's pages are experimental, and `stet doc KNOWN.pages` lists their known bugs.
 
-Once an entrance has been painted, a release from before there were entrances can't open the data. So back it up first if you may want to go back.
+Once an entrance has been painted, a release from before there were entrances can't open the data. Once someone has been invited, nor can a release that didn't record senders. So back it up first if you may want to go back.
 
 For a hosting service, run `stet release --verify --target x86_64-linux-gnu` and then `stet deploy docker`, which adds a Dockerfile and out/backup. Ship everything in out/, and give it these settings. `stet doc DEPLOY BACKUPS` has the rest.
 - HOST=0.0.0.0 serves other machines, and PORT is 8080 by default. HOSTS lists the names that people call it by, separated by commas, such as notes.example.com or a router's nas.lan or nas.fritz.box. The server refuses any other, apart from an address or a local name such as localhost.

@@ -43,12 +43,24 @@ pub ExhibitIndexes is store.Indexes<Text, Exhibit> {
 
 pub data Announcement { id: Text, at: Moment, user_id: Text, deed: Text }
 
+// Who last sent someone's invitation, whether or not they've accepted it since.
+pub data Inviter { id: Text }
+
+pub data InviterIndexes { id: store.Index<Text> }
+
+pub InviterIndexes is store.Indexes<Text, Inviter> {
+  fn add_keys(edit self, _invitee_id: Text, inviter: Inviter) { @id.add(inviter.id) }
+}
+
 pub type State {
   // By user id. Show these to others, and not email addresses.
   pub names: store.Table<Text, UserName> = store.Table(),
   pub exhibits: store.Table<Text, Exhibit, store.InMemory, ExhibitIndexes> = store.Table(),
   pub floor: Floor = Floor {},
   pub news: List<Announcement> = [],  // Only the last few are kept, oldest first.
+
+  // By the invitee's id. An invitation from before senders were recorded has no row.
+  pub inviters: store.Table<Text, Inviter, store.InMemory, InviterIndexes> = store.Table(),
 }
 
 pub State is store.Tables
@@ -171,7 +183,7 @@ pub State is saved_state.Stored {
   fn rules(before: State, after: State, edit tx: saved_state.Tx) {
     claim never uses store.Table.all
 
-    State { names, exhibits, floor: _, news: _ } = after
+    State { names, exhibits, floor: _, news: _, inviters: _ } = after
     is_designer = tx.role >= Role.designer.rank()
 
     only_own_name = names.all_changes(before.names, (member_id, _, _) => member_id == tx.user_id)

@@ -1,0 +1,85 @@
+// Dragging over the plan with a mouse.
+import calls { Edit }
+import test_tabs { BoundingBox, BrowserTab, css }
+import server/scenarios { TestClient, wait }
+import ../share/square { at }
+import ./design { sized }
+import ./gallery { on_plan }
+import ./main { play }
+import ./placing { Move, placed }
+import ./swapping { Hall, small_hall }
+
+with scenarios, test_tabs
+
+fn open_on_a_laptop(person: TestClient, address: Str) -> BrowserTab {
+  tab = person.open_tab(address)
+  tab.resize(1366, 768)
+  tab
+}
+
+fn partitions(viewer: TestClient) -> Text {
+  ground = viewer.send(Server.gallery.plan()).floor
+  ground.squares().filter(spot => ground.tile(spot) == :partition).map(it => it.name()).join(" ")
+}
+
+// ## The plan stays still
+
+// The small hall at 20 by 12, with Drum on B5 drowning out four of Bo's exhibits on E3 to E6.
+fn noisy_hall() -> Hall {
+  hall = small_hall()
+  _ = hall.admin.send(Server.design.resize(Edit.of(sized(8, 5), sized(20, 12))))
+  hall.ann.send(Server.placing.move(hall.drum.id, Move { from: at("B2"), to: at("B5") }))
+  for row in 3..=6 { _ = placed(hall.bo, "Ear {row}", "E{row}") }
+  hall
+}
+
+fn plan_box(tab: BrowserTab) -> BoundingBox { tab.bounding_box(css(".squares")) }
+
+// The page may end a little short of that.
+fn scroll_down(tab: BrowserTab, pixels: F64) {
+  top = plan_box(tab).y
+  tab.scroll_by(css("h1"), 0.0, pixels)
+  wait(1s)
+  expect top - plan_box(tab).y > 0.9 * pixels
+}
+
+// Drags through the points of the window where these squares were at the press, with a pause on
+// each, and expects the plan to stay there until after the release.
+fn drag_steadily(tab: BrowserTab, names: Str) {
+  start = plan_box(tab)
+  boxes = names.words().list().map(name => tab.bounding_box(on_plan(name)))
+  for i, box in boxes {
+    (x, y) = (box.x + box.width / 2.0, box.y + box.height / 2.0)
+    tab.point_at(css(".squares"), x - start.x, y - start.y)
+    if i == 0 { tab.pointer_down() }
+    wait(500ms)
+    expect plan_box(tab) == start
+  }
+
+  tab.pointer_up()
+  wait(1s)
+  expect plan_box(tab) == start
+}
+
+test "on a page that's scrolled down, a stroke that shortens the list of conflicts paints its squares" {
+  set_time_limit(2m)
+  play(() => {
+    hall = noisy_hall()
+    tab = open_on_a_laptop(hall.admin, "/design")
+    scroll_down(tab, 100.0)
+    expect tab.count(css("#conflicts li")) == 4
+    drag_steadily(tab, "D3 D4 D5 D6 D7 D8 D9 D10")
+    expect partitions(hall.ann) == "D3 D4 D5 D6 D7 D8 D9 D10"
+    expect tab.count(css("#conflicts li")) < 4
+  })
+}
+
+test "on a page that's scrolled down, an exhibit is previewed where it's dragged to" {
+  set_time_limit(2m)
+  play(() => {
+    tab = open_on_a_laptop(noisy_hall().ann, "/")
+    scroll_down(tab, 200.0)
+    drag_steadily(tab, "B5 C6 H8 N9")
+    expect tab.is_visible("Move to N9")
+  })
+}

@@ -2,7 +2,7 @@
 import calls { Edit }
 import test_tabs { BoundingBox, BrowserTab, css }
 import server/scenarios { TestClient, wait }
-import ../share/square { at }
+import ../share/square { Square, at }
 import ./design { sized }
 import ./gallery { on_plan }
 import ./main { play }
@@ -44,16 +44,19 @@ fn scroll_down(tab: BrowserTab, pixels: F64) {
 }
 
 // Drags through the points of the window where these squares were at the press, with a pause on
-// each, and expects the plan to stay there until after the release.
-fn drag_steadily(tab: BrowserTab, names: Str) {
+// each, and expects the plan to stay there until after the release. `check` is given each square
+// after the first.
+fn drag_steadily(tab: BrowserTab, names: Str, check: fn(Str)) {
   start = plan_box(tab)
-  boxes = names.words().list().map(name => tab.bounding_box(on_plan(name)))
+  path = names.words().list()
+  boxes = path.map(name => tab.bounding_box(on_plan(name)))
   for i, box in boxes {
     (x, y) = (box.x + box.width / 2.0, box.y + box.height / 2.0)
     tab.point_at(css(".squares"), x - start.x, y - start.y)
     if i == 0 { tab.pointer_down() }
     wait(500ms)
     expect plan_box(tab) == start
+    if i > 0 { check(path[i]) }
   }
 
   tab.pointer_up()
@@ -68,7 +71,7 @@ test "on a page that's scrolled down, a stroke that shortens the list of conflic
     tab = open_on_a_laptop(hall.admin, "/design")
     scroll_down(tab, 100.0)
     expect tab.count(css("#conflicts li")) == 4
-    drag_steadily(tab, "D3 D4 D5 D6 D7 D8 D9 D10")
+    drag_steadily(tab, "D3 D4 D5 D6 D7 D8 D9 D10", _ => {})
     expect partitions(hall.ann) == "D3 D4 D5 D6 D7 D8 D9 D10"
     expect tab.count(css("#conflicts li")) < 4
   })
@@ -79,7 +82,68 @@ test "on a page that's scrolled down, an exhibit is previewed where it's dragged
   play(() => {
     tab = open_on_a_laptop(noisy_hall().ann, "/")
     scroll_down(tab, 200.0)
-    drag_steadily(tab, "B5 C6 H8 N9")
+    drag_steadily(tab, "B5 C6 H8 N9", _ => {})
     expect tab.is_visible("Move to N9")
+  })
+}
+
+// Each of these has another layout, or wraps the header in another place.
+const windows = [
+  (1920, 1080), (1366, 768), (1000, 600), (900, 800), (560, 700), (390, 800), (320, 700),
+]
+
+// Scrolls as far down as leaves the plan's third row in sight, or to the top.
+fn scroll_to_an_end(tab: BrowserTab, is_down: Bool) {
+  tab.scroll_by(
+    css("html"),
+    0.0,
+    if is_down { tab.bounding_box(on_plan("A3")).y - 80.0 } else { 0.0 },
+  )
+  wait(1s)
+}
+
+// The squares of the rectangle from one corner to another that have no exhibit, in the plan's
+// order.
+fn empty_between(hall: Hall, from: Square, to: Square) -> Text {
+  plan = hall.ann.send(Server.gallery.plan())
+  plan.floor.squares()
+    .filter(spot => min(from.column, to.column) <= spot.column <= max(from.column, to.column))
+    .filter(spot => min(from.row, to.row) <= spot.row <= max(from.row, to.row))
+    .filter(spot => plan.exhibits.all(it => it.square != spot))
+    .map(spot => spot.name())
+    .join(" ")
+}
+
+// These two paths rest on exhibits, which have tooltips, and go to and fro between squares that
+// change what the header and the lists say.
+test "a stroke has just the squares that were pointed at, in any window and however it's scrolled" {
+  set_time_limit(5m)
+  ((width, height), is_down) = (each(windows), each(false, true))
+  play(() => {
+    hall = noisy_hall()
+    tab = hall.admin.open_tab("/design")
+    tab.resize(width, height)
+    scroll_to_an_end(tab, is_down)
+    drag_steadily(tab, "D3 B5 B6 E4 E3 C9 D4 D9", name => {
+      expected = empty_between(hall, at("D3"), at(name)).words().list()
+      expect tab.count(css(".square.partition")) == expected.size
+    })
+
+    expect partitions(hall.ann) == empty_between(hall, at("D3"), at("D9"))
+  })
+}
+
+test "a preview is on the square that's pointed at, in any window and however it's scrolled" {
+  set_time_limit(5m)
+  ((width, height), is_down) = (each(windows), each(false, true))
+  play(() => {
+    tab = noisy_hall().ann.open_tab("/")
+    tab.resize(width, height)
+    scroll_to_an_end(tab, is_down)
+    drag_steadily(tab, "B5 B6 B7 B6 B5 I12 C4 I9", name => {
+      expect tab.name_of(css(".square[aria-current]")).starts_with("{name}: Drum")
+    })
+
+    expect tab.is_visible(css("button", showing: "Move to I9"))
   })
 }

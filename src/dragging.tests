@@ -3,7 +3,7 @@ import calls { Edit }
 import test_tabs { BoundingBox, BrowserTab, css }
 import server/scenarios { TestClient, wait }
 import ../share/square { Square, at }
-import ./design { sized }
+import ./design { sized, stroke_over }
 import ./gallery { on_plan }
 import ./main { play }
 import ./placing { Move, placed }
@@ -50,13 +50,15 @@ fn drag_steadily(tab: BrowserTab, names: Str, check: fn(Str)) {
   start = plan_box(tab)
   path = names.words().list()
   boxes = path.map(name => tab.bounding_box(on_plan(name)))
-  for i, box in boxes {
+  tab.hover(on_plan(path[0]))
+  tab.pointer_down()
+  for i in 1..path.size {
+    box = boxes[i]
     (x, y) = (box.x + box.width / 2.0, box.y + box.height / 2.0)
     tab.point_at(css(".squares"), x - start.x, y - start.y)
-    if i == 0 { tab.pointer_down() }
     wait(500ms)
     expect plan_box(tab) == start
-    if i > 0 { check(path[i]) }
+    check(path[i])
   }
 
   tab.pointer_up()
@@ -146,4 +148,45 @@ test "a preview is on the square that's pointed at, in any window and however it
 
     expect tab.is_visible(css("button", showing: "Move to I9"))
   })
+}
+
+// Where the plan's top is in a window of each width.
+fn tops_by_width(tab: BrowserTab) -> List<(Int, F64)> {
+  List.filled_by(45, i => {
+    width = 320 + 16 * i
+    tab.resize(width, 800)
+    (width, plan_box(tab).y)
+  })
+}
+
+test "nothing that a builder's drag changes in the header moves the plan, however that wraps" {
+  set_time_limit(3m)
+  has_entrance = each(true, false)
+  play(() => {
+    hall = noisy_hall()
+    if not has_entrance { erase_the_entrance(hall) }
+    tab = hall.ann.open_tab("/")
+    tops = tops_by_width(tab)
+    tab.drag(on_plan("B5"), on_plan("N9"))
+    expect tab.is_visible("Preview") and tab.has_text(css(".verdict"), "none drowned out")
+    expect tops_by_width(tab).filter(it => not tops.has(it)) == []
+  })
+}
+
+test "nothing that a stroke changes in the header moves the plan, however that wraps" {
+  set_time_limit(3m)
+  play(() => {
+    hall = noisy_hall()
+    tab = hall.admin.open_tab("/design")
+    tops = tops_by_width(tab)
+    erase_the_entrance(hall)
+    tab.drag(on_plan("D1"), on_plan("D12"))
+    expect tab.is_visible("There's no entrance")
+      and tab.has_text(css(".verdict"), "none drowned out")
+    expect tops_by_width(tab).filter(it => not tops.has(it)) == []
+  })
+}
+
+fn erase_the_entrance(hall: Hall) {
+  _ = hall.admin.send(Server.design.paint(stroke_over("A1", :open, was: :entrance)))
 }

@@ -23,6 +23,7 @@ There are none.
 - No two exhibits on the floor have the same mark. Everyone sees the same marks, on every screen, and moving an exhibit to another square changes none.
 - A swap moves both exhibits or neither, whatever people do at the same time.
 - A swap changes nothing that's saved but those two exhibits' squares and the news.
+- A drag paints or previews exactly the squares that the person pointed at.
 - A change is refused if what it would replace is no longer what the person saw.
 
 ### Noise
@@ -84,6 +85,8 @@ There are none.
 - Those that look alike are numbered from 1, oldest first, so placing, renaming or taking off one can renumber the rest.
 - An exhibit in a workshop that looks like some on the floor has the next number. Their marks stay as they are until it's placed, even in a preview.
 - A preview marks the square that the exhibit is leaving.
+- The plan stays where it is in the window through a drag and its release, unless the person scrolls. If the lists get shorter, the page keeps blank room below them until the person scrolls back up.
+- A drag reaches the squares under a tooltip, a toast or the question about a move.
 - The badge that says how far an exhibit is over its tolerance never covers a mark.
 - Everyone sees the last eight changes to the floor. A run of one designer's strokes counts as one, which mentions entrances if any of them changed one.
 

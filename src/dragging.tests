@@ -89,6 +89,30 @@ test "on a page that's scrolled down, an exhibit is previewed where it's dragged
   })
 }
 
+test "the plan stays where a person scrolls it during a drag, with no spare room once they go back" {
+  set_time_limit(2m)
+  play(() => {
+    tab = open_on_a_laptop(noisy_hall().ann, "/")
+    top = plan_box(tab).y
+    tab.hover(on_plan("B5"))
+    tab.pointer_down()
+    tab.point_at(on_plan("C5"), 10.0, 10.0)
+    tab.scroll_by(on_plan("C5"), 0.0, 150.0)
+    wait(1s)
+    tab.point_at(on_plan("N9"), 10.0, 10.0)
+    tab.pointer_up()
+    wait(1s)
+    expect plan_box(tab).y == top - 150.0 and tab.is_visible("Move to N9")
+
+    for pixels in [-150.0, 150.0] {
+      tab.scroll_by(on_plan("N9"), 0.0, pixels)
+      wait(1s)
+    }
+
+    expect plan_box(tab).y > top - 100.0
+  })
+}
+
 // Each of these has another layout, or wraps the header in another place.
 const windows = [
   (1920, 1080), (1366, 768), (1000, 600), (900, 800), (560, 700), (390, 800), (320, 700),

@@ -1,4 +1,5 @@
 // Follows a drag from square to square. A finger scrolls the plan instead, so it only taps.
+import browser
 import ../../share/square { Square }
 
 pub data Span { from: Square, to: Square }
@@ -9,6 +10,20 @@ pub helper dragging(on.grab: Square, on.drag: Span, on.drop: Span?) {
   var span: Span? = none
   var has_moved = false
   var is_canceled = false
+  var scrolled = 0.0
+
+  pub live is_on = @span is not none
+
+  // A drag changes the lists, and a page that got shorter would scroll, and so move the plan. It
+  // has to stay long enough to be scrolled this many pixels, until the person scrolls back up.
+  pub live kept_scroll = @scrolled
+
+  task follow_scrolling {
+    loop {
+      await Window.wait_for(["scroll"])
+      @scrolled = if @is_on { window.scroll_y } else { min(@scrolled, window.scroll_y) }
+    }
+  }
 
   pub fn press(spot: Square, event: PointerEvent) {
     @is_canceled = false
@@ -25,6 +40,7 @@ pub helper dragging(on.grab: Square, on.drag: Span, on.drop: Span?) {
 
     @span = Span { from: spot, to: spot }
     @has_moved = false
+    @scrolled = window.scroll_y
     await Window.wait_for(["pointerup"])
     if @span is some(span) and @has_moved {
       on.drop(if span.from != span.to { span } else { none })

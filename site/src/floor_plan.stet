@@ -42,7 +42,8 @@ pub view FloorPlan(
     if @ground.tile(next) is not none { Window.focus("square-{next.index()}") }
   }
 
-  <div class="plan-frame">
+  <div class="strut" style.top="{@pointer.kept_scroll}px"></div>
+  <div class="plan-frame" class.dragging={@pointer.is_on}>
     <div class="plan" style.--columns={@ground.width} style.--rows={@ground.depth}>
       <div class="letters" aria-hidden="true">
         for column in 0..@ground.width { <span>{column_letter(column)}</span> }

@@ -1,11 +1,12 @@
 // Dragging over the plan with a mouse.
 import calls { Edit }
-import test_tabs { BoundingBox, BrowserTab, css }
+import test_tabs { BoundingBox, BrowserTab, css, role }
 import server/scenarios { TestClient, wait }
 import ../share/square { Square, at }
 import ./design { sized, stroke_over }
-import ./gallery { on_plan }
+import ./gallery { label_of, on_plan }
 import ./main { play }
+import ./news { headlines }
 import ./placing { Move, placed }
 import ./swapping { Hall, small_hall }
 
@@ -213,4 +214,35 @@ test "nothing that a stroke changes in the header moves the plan, however that w
 
 fn erase_the_entrance(hall: Hall) {
   _ = hall.admin.send(Server.design.paint(stroke_over("A1", :open, was: :entrance)))
+}
+
+// ## Escape
+
+test "one Escape cancels a stroke whose pointer rests on an exhibit" {
+  set_time_limit(2m)
+  play(() => {
+    hall = small_hall()
+    (tab, news) = (open_on_a_laptop(hall.admin, "/design"), headlines(hall.ann))
+    tab.hover(on_plan("E3"))
+    tab.pointer_down()
+    tab.point_at(on_plan("G4"), 20.0, 20.0)
+    wait(1s)
+    expect tab.count(css(".square.partition")) == 5 and tab.count(role(:tooltip)) == 1
+    tab.press("escape")
+    tab.pointer_up()
+    expect partitions(hall.ann) == "" and headlines(hall.ann) == news
+  })
+}
+
+test "one Escape ends a preview that the pointer rests on, and the exhibit stays selected" {
+  set_time_limit(2m)
+  play(() => {
+    tab = open_on_a_laptop(small_hall().ann, "/")
+    for name in ["B2", "C4"] { tab.click(on_plan(name)) }
+    wait(1s)
+    expect tab.is_visible("Preview")
+    tab.press("escape")
+    expect not tab.is_visible("Preview") and tab.texts(css("#selected h2")) == ["Drum"]
+    expect label_of(tab, "B2") == "B2: Drum hears 0 and tolerates 20"
+  })
 }

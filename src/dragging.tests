@@ -246,3 +246,79 @@ test "one Escape ends a preview that the pointer rests on, and the exhibit stays
     expect label_of(tab, "B2") == "B2: Drum hears 0 and tolerates 20"
   })
 }
+
+// The squares of Dishes and of Fan, which have tooltips, an empty one, and somewhere off the plan.
+fn resting_places() -> List<Text> { [on_plan("G4"), on_plan("H2"), on_plan("F5"), css("h1")] }
+
+// A tooltip can also come from the focus, and some browsers don't give that to a pressed button.
+test "one Escape cancels a stroke, wherever the pointer rests and the focus is" {
+  set_time_limit(3m)
+  focused = each(on_plan("E3"), on_plan("B2"), "Squares across", css(".brand"))
+  play(() => {
+    hall = small_hall()
+    tab = open_on_a_laptop(hall.admin, "/design")
+    for place in resting_places() + [css("button", text: "Walkway")] {
+      tab.hover(on_plan("E3"))
+      tab.pointer_down()
+      tab.point_at(on_plan("F4"), 20.0, 20.0)
+      tab.focus(focused)
+      tab.point_at(place, 20.0, 20.0)
+      wait(1s)
+      expect tab.count(css(".square.partition")) > 0
+      tab.press("escape")
+      expect tab.count(css(".square.partition")) == 0
+      tab.pointer_up()
+      expect partitions(hall.ann) == ""
+    }
+  })
+}
+
+test "one Escape ends a preview or its drag and nothing more, wherever the pointer rests and the focus is" {
+  set_time_limit(3m)
+  (focused, is_held) =
+    (each(on_plan("C4"), on_plan("G4"), "Edit", "New exhibit"), each(false, true))
+  play(() => {
+    tab = open_on_a_laptop(small_hall().ann, "/")
+    for place in resting_places() + [on_plan("C4"), on_plan("B2")] {
+      tab.hover(on_plan("B2"))
+      tab.pointer_down()
+      tab.point_at(on_plan("C4"), 20.0, 20.0)
+      expect tab.is_visible("Move to C4")
+      if not is_held { tab.pointer_up() }
+      tab.focus(focused)
+      tab.point_at(place, 20.0, 20.0)
+      wait(1s)
+      tab.press("escape")
+      if is_held {
+        tab.point_at(on_plan("D5"), 20.0, 20.0)
+        tab.pointer_up()
+      }
+
+      expect tab.count(css(".deciding")) == 0 and tab.texts(css("#selected h2")) == ["Drum"]
+      expect tab.name_of(css(".square[aria-current]")).starts_with("B2: Drum")
+    }
+  })
+}
+
+test "an open dialog or menu takes Escape before a preview does" {
+  set_time_limit(3m)
+  play(() => {
+    tab = open_on_a_laptop(small_hall().ann, "/")
+    popup = css("dialog[open], [role=menu]")
+    for opener in ["Edit", "Delete", "New exhibit", "Signed in as ann", "Swap with…"] {
+      // There's no swapping during a preview, but there is after picking a square that isn't free.
+      for name in ["B2", if opener == "Swap with…" { "A1" } else { "C4" }] {
+        tab.click(on_plan(name))
+      }
+
+      tab.click(opener)
+      wait(1s)
+      expect tab.count(popup) == 1
+      tab.press("escape")
+      expect tab.count(popup) == 0 and tab.count(css(".deciding")) == 1
+      wait(1s)
+      tab.press("escape")
+      expect tab.count(css(".deciding")) == 0 and tab.texts(css("#selected h2")) == ["Drum"]
+    }
+  })
+}

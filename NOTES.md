@@ -23,7 +23,7 @@ There are none.
 - No two exhibits on the floor have the same mark. Everyone sees the same marks, on every screen, and moving an exhibit to another square changes none.
 - A swap moves both exhibits or neither, whatever people do at the same time.
 - A swap changes nothing that's saved but those two exhibits' squares and the news.
-- A drag paints or previews exactly the squares that the person pointed at.
+- A drag paints or previews exactly the squares that the person pointed at, and one that's canceled saves nothing.
 - A change is refused if what it would replace is no longer what the person saw.
 
 ### Noise
@@ -54,6 +54,7 @@ There are none.
 - Noise scores and tolerances are whole numbers from 0 to 99.
 
 ### Moving and editing
+- One press of Escape cancels a drag or ends a preview, wherever the pointer and the focus are, and the exhibit stays selected. An open dialog or menu takes it first.
 - A move can't be canceled once it has been sent.
 - An exhibit that was sent back may go straight back, even to the same square, and that clears the reason.
 - Raising the score of an exhibit that's on the floor warns of whom it would bother at the new score. That's from the square that it's on, even while a move is being previewed. An edit that lowers or keeps the score has no warning, and nor has one in a workshop.

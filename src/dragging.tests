@@ -322,3 +322,23 @@ test "an open dialog or menu takes Escape before a preview does" {
     }
   })
 }
+
+test "Escape also hides the tooltip, and a preview on a screen that was left doesn't take it" {
+  set_time_limit(2m)
+  play(() => {
+    tab = open_on_a_laptop(small_hall().ann, "/")
+    for name in ["B2", "C4"] { tab.click(on_plan(name)) }
+    tab.hover(on_plan("G4"))
+    wait(1s)
+    expect tab.count(role(:tooltip)) == 1
+    tab.press("escape")
+    expect tab.count(role(:tooltip)) == 0
+
+    tab.click(on_plan("C4"))
+    for label in ["Report", "Floor"] { tab.click(label) }
+    tab.click(on_plan("B2"))
+    expect not tab.is_visible("Your exhibits")
+    tab.press_in("Edit", "escape")
+    expect tab.is_visible("Your exhibits")
+  })
+}

@@ -351,7 +351,7 @@ test "dragging tries a move, but only of one's own exhibit, and Escape backs out
     expect label_of(tab, "B2") == "B2: noise 0, would hear 0, bothers nobody"
       and tab.is_visible("Move to K7")
 
-    tab.press_in(on_plan("B2"), "escape")  // On an exhibit, its tooltip would take an Escape too.
+    tab.press_in(on_plan("B2"), "escape")
     expect not tab.is_visible("Preview") and places(bo) == ["H5"]
     tab.press("escape")
     expect tab.is_visible("Your exhibits")

@@ -1,4 +1,5 @@
 // The shaded floor. Each square is a button, and the arrow keys move among them.
+import browser
 import icons { Icon }
 import ../../share/floor { Tile }
 import ../../share/reach { Reach }
@@ -12,6 +13,7 @@ import ./trial { Offer, Offers }
 
 // `mine` has the ids of the user's own exhibits. The paths of the noise and a visitor's route are
 // drawn to the one that's `selected`. In a preview, `leaving` is the square that it's really on.
+// `on.escape` comes during a drag, which it cancels, or while a square `is_picked`.
 pub view FloorPlan(
   scape: Soundscape,
   reach: Reach,
@@ -20,10 +22,12 @@ pub view FloorPlan(
   selected: Str = "",
   offers: Offers = Map(),
   leaving: Square? = none,
+  is_picked: Bool = false,
   on.pick: Square,
   on.grab: Square,
   on.drag: Span,
   on.drop: Span?,
+  on.escape,
 ) {
   var focused = Square { column: 0, row: 0 }
   live ground = scape.ground
@@ -40,6 +44,20 @@ pub view FloorPlan(
   fn go(direction: Direction) {
     next = @tab_stop.step(direction) else return
     if @ground.tile(next) is not none { Window.focus("square-{next.index()}") }
+  }
+
+  // A tooltip keeps Escape from the page's elements, so this hears it at the window, on its way
+  // down.
+  task hear_escape {
+    window.on_keydown(press => if press.key == "Escape" { escape(press) }, capture: true)
+  }
+
+  fn escape(press: KeyboardEvent) {
+    if not @pointer.is_on and not is_picked { return }
+    if document.query_selector("dialog[open], [role=menu]") is not none { return }
+    press.stop_propagation()
+    @pointer.cancel()
+    on.escape()
   }
 
   <div class="strut" style.top="{@pointer.kept_scroll}px"></div>
@@ -59,7 +77,6 @@ pub view FloorPlan(
         on.keydown.down.prevent={go(:down)}
         on.keydown.left.prevent={go(:left)}
         on.keydown.right.prevent={go(:right)}
-        on.keydown.escape={@pointer.cancel()}
         on.pointercancel={@pointer.cancel()}
       >
         for spot in @ground.squares() key spot.index() {

@@ -74,10 +74,7 @@ view FloorScreen(edit selected: Text = "") at "/" in Shell {
       <Icon name={icons.plus}/>"New exhibit"
     </button>
   </header>
-  <div
-    class="workspace"
-    on.keydown.escape={if @trying.target is none { select("") } else { @trying.cancel() }}
-  >
+  <div class="workspace" on.keydown.escape={select("")}>
     <div class="stack">
       <FloorPlan
         scape={@scape}
@@ -87,10 +84,12 @@ view FloorScreen(edit selected: Text = "") at "/" in Shell {
         selected={@selected}
         offers={@trying.offers}
         leaving={@trying.leaving}
+        is_picked={@trying.target is not none}
         on.pick={pick(value)}
         on.grab={grab(value)}
         on.drag={if @held is some(id) { @trying.try_on(id, value.to) }}
         on.drop={@held = none}
+        on.escape={@trying.cancel()}
       />
       <Legend reach={@trying.reach}>
         <li><span class="swatch token mine"></span>"Yours"</li>

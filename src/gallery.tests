@@ -6,7 +6,9 @@ import ./account { joined, signed_in }
 import ./design { Dimensions, stroke_over }
 import ./main { play }
 import ./placing { Move, built, placed }
+import ./swapping { small_hall }
 import ./warnings { dishes_and_drum }
+import ./exhibits
 
 with scenarios
 
@@ -277,6 +279,26 @@ test "a preview from a workshop has a mark of its own, and changes no other" wit
     tab.click("Place on B1")
     expect marks_on(tab, "A1 B1") == "TC 2, TC 1"
     expect tab.texts(css("#incoming .token, #outgoing .token")) == ["TC 2", "TC 2"]
+  })
+}
+
+test "a pasted name has the same mark as one that was typed, and is saved as it was"
+    with test_tabs {
+  play(() => {
+    bo = small_hall().bo
+    names: List<Text> = [
+      "Tesla\u{a0}Coil",
+      "\u{200e}Tesla Coil",
+      "Tesla Coil",
+      "E\u{301}cho",
+      "\u{c9}cho",
+    ]
+    for i, place in ["B5", "C5", "D5", "E5", "F5"] {
+      _ = placed(bo, names[i], place, tolerance: 99)
+    }
+
+    expect marks_on(bo.open_tab("/"), "B5 C5 D5 E5 F5") == "TC 1, TC 2, TC 3, \u{c9}c 1, \u{c9}c 2"
+    expect bo.send(Server.exhibits.mine())[1..].map(it => it.details.name) == names
   })
 }
 

@@ -1,3 +1,4 @@
+import sim
 import ../../share/exhibit { Details, Name }
 
 // The number of each of these exhibits, or 0 if it has none.
@@ -22,4 +23,98 @@ test "letters that are hard to tell apart look alike" {
   expect numbers_of(["Comet", "Cold Oven", "AI", "Alarm"]) == [1, 2, 1, 2]
   expect numbers_of(["X", "X\u{200b}ray", "X\u{a0}ray", "X\tray"]) == [1, 2, 3, 4]
   expect numbers_of(["\u{c9}", "E\u{301}", "E"]) == [1, 2, 0]
+}
+
+// ## However a name is spelled
+
+// What reads as one character, as it's usually written, in capitals, and in another way.
+table Glyph    | usual: Str       | capital: Str     | other: Str {
+  small        | "t"              | "T"              | "t"
+  digit        | "3"              | "3"              | "3"
+  accented     | "\u{e9}"         | "\u{c9}"         | "e\u{301}"
+  two_accents  | "\u{1ec7}"       | "\u{1ec6}"       | "e\u{302}\u{323}"
+  loose_accent | "q\u{303}"       | "Q\u{303}"       | "q\u{200e}\u{303}"
+  hangul       | "\u{d55c}"       | "\u{d55c}"       | "\u{1112}\u{1161}\u{11ab}"
+  devanagari   | "\u{915}\u{93f}" | "\u{915}\u{93f}" | "\u{915}\u{93f}"
+}
+
+// These are several characters too, and some of those are invisible.
+table Emoji | text: Str {
+  france    | "\u{1f1eb}\u{1f1f7}"
+  wales     | "\u{1f3f4}\u{e0067}\u{e0062}\u{e0077}\u{e006c}\u{e0073}\u{e007f}"
+  scientist | "\u{1f469}\u{1f3fd}\u{200d}\u{1f52c}"
+  heart     | "\u{2764}\u{fe0f}"
+  keycap    | "1\u{fe0f}\u{20e3}"
+}
+
+const spaces: List<Text> = [
+  " ",
+  "  ",
+  "\t",
+  "\n",
+  "\u{a0}",
+  "\u{1680}",
+  "\u{2003}",
+  "\u{2009}",
+  "\u{2028}",
+  "\u{202f}",
+  "\u{3000}",
+]
+
+// The first three would become part of an emoji that they followed.
+const invisibles: List<Text> = [
+  "\u{200c}",
+  "\u{200d}",
+  "\u{fe0f}",
+  "",
+  "\u{1}",
+  "\u{ad}",
+  "\u{200b}",
+  "\u{200e}",
+  "\u{202e}",
+  "\u{2060}",
+  "\u{2066}",
+  "\u{3164}",
+  "\u{feff}",
+]
+
+type Character = glyph(Glyph) | emoji(Emoji)
+type Word = List<Character> where 1 <= it.size <= 3
+type Words = List<Word> where 1 <= it.size <= 3
+
+fn Character.read(self, is_capital: Bool) -> Text {
+  match self {
+    :glyph(glyph) => if is_capital { glyph.capital } else { glyph.usual }
+    :emoji(emoji) => emoji.text
+  }
+}
+
+fn Character.pasted(self) -> Text {
+  match self {
+    :glyph(glyph) => "{sim.one_of([glyph.usual, glyph.other])}{sim.one_of(invisibles)}"
+    :emoji(emoji) => "{emoji.text}{sim.one_of(invisibles[3..])}"
+  }
+}
+
+// Some spaces, with invisible characters among them.
+fn gap(least: Int) -> Text {
+  parts = List.filled_by(least + Sim.below(2), _ => "{sim.one_of(invisibles)}{sim.one_of(spaces)}")
+  parts.join("") + sim.one_of(invisibles)
+}
+
+test "a mark has the characters that a person reads, however the name is spelled" (words: Words) {
+  var name = gap(0)
+  for i, word in words {
+    name.add(word.map(it => it.pasted()).join(""))
+    name.add(gap(if i + 1 < words.size { 1 } else { 0 }))
+  }
+
+  shown = if words.size > 1 {
+    [words[0][0], words[1][0]]
+  } else {
+    words[0][..min(2, words[0].size)]
+  }
+
+  expected = shown.map(it => it.read(is_capital: words.size > 1)).join("")
+  expect Marks([]).of("id", name).letters == expected
 }

@@ -83,6 +83,7 @@ There are none.
 - The scale of shades is fixed. They start at 0, 1, 4, 8, 12, 18, 25, 40, 60 and 100.
 - An offered square shows what the selected exhibit would hear there, even if that's 0. Its shade is still that of all the noise on it.
 - An exhibit's mark is the first letters of its name's first two words, or the first two of its only word. If several on the floor would look alike, each has a number under its letters. Letters look alike if they differ only in case or by something invisible, and a small l counts as an I.
+- In making a mark, any kind of space separates words, invisible characters are skipped, and what reads as one character stays whole, such as an accented letter, a flag or another emoji. A space that has no width counts as invisible, so it separates nothing. Names are saved as they were typed.
 - Those that look alike are numbered from 1, oldest first, so placing, renaming or taking off one can renumber the rest.
 - An exhibit in a workshop that looks like some on the floor has the next number. Their marks stay as they are until it's placed, even in a preview.
 - A preview marks the square that the exhibit is leaving.

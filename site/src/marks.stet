@@ -57,18 +57,35 @@ fn look_of(letters: Str) -> Text {
 
 // The first letters of a name's first two words, or the start of its only word.
 fn initials(name: Str) -> Text {
-  words = name.split(' ').list().filter(word => not word.is_empty())
-  [first, second, ..] = words else return start_of(name.trim(), 2)
-  unicode.upper(start_of(first, 1) + start_of(second, 1))
+  words =
+    unicode.split_where(as_read(name), it => it.is_space()).filter(word => not word.is_empty())
+  [first, second, ..] = words else return unicode.first_graphemes(words.first() else "", 2)
+  unicode.upper(unicode.first_graphemes(first, 1) + unicode.first_graphemes(second, 1))
 }
 
-fn start_of(word: Str, length: Int) -> Text {
-  var start = ""
-  for letter in word.chars {
-    if start.char_count() < length { start.push_char(letter) }
+// A name with each accent joined to its letter, and no invisible characters but an emoji's own.
+fn as_read(name: Str) -> Text {
+  var kept = ""
+  for character in unicode.graphemes(name) {
+    may_be_emoji = character.chars.any(it => unicode.is_punctuation_or_symbol(it) or it == keycap)
+    for part in unicode.trim_where(character, it => it == joiner).chars {
+      if not is_invisible(part) or (may_be_emoji and shapes_an_emoji(part)) { kept.push_char(part) }
+    }
   }
 
-  start
+  unicode.nfc(kept)
+}
+
+const joiner: Char = '\u{200d}'
+const keycap: Char = '\u{20e3}'
+
+// These join two emoji into one, ask for color, and spell the flag of a place such as Wales.
+fn shapes_an_emoji(part: Char) -> Bool {
+  part == joiner or part is '\u{fe0f}' | '\u{e0020}'..='\u{e007f}'
+}
+
+fn is_invisible(part: Char) -> Bool {
+  unicode.is_default_ignorable(part) or (unicode.category(part) == :control and not part.is_space())
 }
 
 expect initials(" Tesla  coil show") == "TC"

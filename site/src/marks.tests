@@ -21,8 +21,18 @@ test "only those that would look alike are numbered, oldest first" {
 
 test "letters that are hard to tell apart look alike" {
   expect numbers_of(["Comet", "Cold Oven", "AI", "Alarm"]) == [1, 2, 1, 2]
-  expect numbers_of(["X", "X\u{200b}ray", "X\u{a0}ray", "X\tray"]) == [1, 2, 3, 4]
+  expect numbers_of(["X", "X\u{200b}ray", "X\u{a0}ray", "X\tray"]) == [0, 1, 2, 3]
+  expect numbers_of(["X", "X\u{200b}", "\u{2764}", "\u{2764}\u{fe0f}"]) == [1, 2, 1, 2]
   expect numbers_of(["\u{c9}", "E\u{301}", "E"]) == [1, 2, 0]
+}
+
+test "an emoji has none of the invisible characters that merely follow it" {
+  heart = "\u{2764}\u{fe0f}"
+  expect Marks([]).of("id", "{heart}{each("\u{200c}", "\u{200d}")}").letters == heart
+}
+
+test "a name that shows nothing has no letters" {
+  expect Marks([]).of("id", each("\u{ad}", "\u{a0}", "\u{200e} \u{200e}")).letters == ""
 }
 
 // ## However a name is spelled
@@ -61,15 +71,12 @@ const spaces: List<Text> = [
   "\u{3000}",
 ]
 
-// The first three would become part of an emoji that they followed.
 const invisibles: List<Text> = [
-  "\u{200c}",
-  "\u{200d}",
-  "\u{fe0f}",
   "",
   "\u{1}",
   "\u{ad}",
   "\u{200b}",
+  "\u{200c}",
   "\u{200e}",
   "\u{202e}",
   "\u{2060}",
@@ -77,6 +84,10 @@ const invisibles: List<Text> = [
   "\u{3164}",
   "\u{feff}",
 ]
+
+// A joiner between two emoji is part of them, and so is a selector after one.
+const but_between_emoji: List<Text> = invisibles + ["\u{200d}"]
+const but_after_emoji: List<Text> = but_between_emoji + ["\u{fe0f}"]
 
 type Character = glyph(Glyph) | emoji(Emoji)
 type Word = List<Character> where 1 <= it.size <= 3
@@ -91,15 +102,16 @@ fn Character.read(self, is_capital: Bool) -> Text {
 
 fn Character.pasted(self) -> Text {
   match self {
-    :glyph(glyph) => "{sim.one_of([glyph.usual, glyph.other])}{sim.one_of(invisibles)}"
-    :emoji(emoji) => "{emoji.text}{sim.one_of(invisibles[3..])}"
+    :glyph(glyph) => "{sim.one_of([glyph.usual, glyph.other])}{sim.one_of(but_after_emoji)}"
+    :emoji(emoji) => "{emoji.text}{sim.one_of(invisibles)}"
   }
 }
 
 // Some spaces, with invisible characters among them.
 fn gap(least: Int) -> Text {
-  parts = List.filled_by(least + Sim.below(2), _ => "{sim.one_of(invisibles)}{sim.one_of(spaces)}")
-  parts.join("") + sim.one_of(invisibles)
+  parts =
+    List.filled_by(least + Sim.below(2), _ => "{sim.one_of(but_between_emoji)}{sim.one_of(spaces)}")
+  parts.join("") + sim.one_of(but_between_emoji)
 }
 
 test "a mark has the characters that a person reads, however the name is spelled" (words: Words) {

@@ -120,6 +120,11 @@ export mutation swap(
     identical(db, before)
   }
 
+  // Each has its square to itself.
+  claim if succeeds {
+    db.number_on(one.square) == 1 and db.number_on(other.square) == 1
+  }
+
   // An exhibit that they weren't warned of ends up within its tolerance, or hears neither of the
   // two.
   claim every listener: Placed {
@@ -161,9 +166,9 @@ export mutation swap(
     is_sound_on(db, one.square) and is_sound_on(db, other.square) and db.can_all_be_reached()
   if not is_sound { panic("the saved rows break an invariant") }
 
-  db.exhibits.put(one.id, Exhibit { ..first, square: other.square })
+  shift(edit db, one.id, first, one.square, other.square)
   spec halfway = db
-  db.exhibits.put(other.id, Exhibit { ..second, square: one.square })
+  shift(edit db, other.id, second, other.square, one.square)
 
   spec now_one = traded(shown, shown, other_shown)
   spec now_other = traded(other_shown, shown, other_shown)
@@ -187,6 +192,20 @@ export mutation swap(
     edit tx,
     "swapped {names}, now on {other.square.name()} and {one.square.name()}",
   )
+}
+
+// Half of a swap. Between the two halves, one square has both exhibits.
+fn shift(edit db: State, id: Str, saved: Exhibit, from: Square, to: Square) {
+  proved require db.exhibits.row(id) == saved and saved.square == from
+  spec before = old db
+  spec moved = Int(from != to)
+  claim db.has_only_set(before, id, Exhibit { ..saved, square: to })
+  claim if before.number_on(from) <= 2 and before.number_on(to) <= 2 {
+    db.number_on(from) == before.number_on(from) - moved
+      and db.number_on(to) == before.number_on(to) + moved
+  }
+
+  db.exhibits.put(id, Exhibit { ..saved, square: to })
 }
 
 // The exhibit, if it's this builder's and is on the square where they saw it.
@@ -259,6 +278,12 @@ fn check_reach(db: State, id: Str, saved: Exhibit, to: Square) {
 
   // The two lists have the same squares, though not in the same order.
   spec taken = standing.map(placed => placed.square)
+  prove every other: Text {
+    if other != id and db.exhibits.row(other)?.square is some(spot) {
+      any placed in standing { placed.id == other and placed.square == spot }
+    }
+  }
+
   prove every spot: Square { taken.has(spot) == taken_after(db, id, to).has(spot) }
   proof reach_rule.fewer_leave_none_out(db.floor, taken, taken_after(db, id, to))
   proof reach_rule.fewer_leave_none_out(db.floor, taken_after(db, id, to), taken)

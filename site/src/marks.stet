@@ -57,23 +57,33 @@ fn look_of(letters: Str) -> Text {
 
 // The first letters of a name's first two words, or the start of its only word.
 fn initials(name: Str) -> Text {
-  words =
-    unicode.split_where(as_read(name), it => it.is_space()).filter(word => not word.is_empty())
-  [first, second, ..] = words else return unicode.first_graphemes(words.first() else "", 2)
-  unicode.upper(unicode.first_graphemes(first, 1) + unicode.first_graphemes(second, 1))
+  var first = ""
+  for word in unicode.split_where(name, it => it.is_space()) {
+    start = start_of(word)
+    if first.is_empty() {
+      first = start
+    } else if not start.is_empty() {
+      return unicode.upper(unicode.first_graphemes(first, 1) + unicode.first_graphemes(start, 1))
+    }
+  }
+
+  first
 }
 
-// A name with each accent joined to its letter, and no invisible characters but an emoji's own.
-fn as_read(name: Str) -> Text {
+// The first two characters that a person reads in a word, with each accent joined to its letter,
+// and nothing invisible but an emoji's own parts.
+fn start_of(word: Str) -> Text {
   var kept = ""
-  for character in unicode.graphemes(name) {
+  for character in unicode.graphemes(word) {
     may_be_emoji = character.chars.any(it => unicode.is_punctuation_or_symbol(it) or it == keycap)
     for part in unicode.trim_where(character, it => it == joiner).chars {
       if not is_invisible(part) or (may_be_emoji and shapes_an_emoji(part)) { kept.push_char(part) }
     }
+
+    if unicode.grapheme_count(kept) > 2 { break }  // A full floor has hundreds of marks to draw.
   }
 
-  unicode.nfc(kept)
+  unicode.nfc(unicode.first_graphemes(kept, 2))
 }
 
 const joiner: Char = '\u{200d}'
@@ -85,7 +95,7 @@ fn shapes_an_emoji(part: Char) -> Bool {
 }
 
 fn is_invisible(part: Char) -> Bool {
-  unicode.is_default_ignorable(part) or (unicode.category(part) == :control and not part.is_space())
+  unicode.is_default_ignorable(part) or unicode.category(part) == :control
 }
 
 expect initials(" Tesla  coil show") == "TC"

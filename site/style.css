@@ -43,10 +43,10 @@ h1 .badge {
 @media (max-width: 60rem) { .workspace { grid-template-columns: minmax(0, 1fr) } }
 
 /* A scroll bar that came or went during a drag would move the plan sideways. */
-:root:has(.plan) { scrollbar-gutter: stable }
+:root { scrollbar-gutter: stable }
 
 /* A drag reaches the squares under a tooltip, a toast or the question about a move. */
-:root:has(.dragging) :is([popover], [popover] *, .deciding) { pointer-events: none }
+.dragging :is([popover], .toast, .deciding) { pointer-events: none }
 
 /* The floor's colors, which its key shares. Each has a contrast of 3 to 1 or more with a partition. */
 .shade-0 { background-color: light-dark(#fcfbf8, #1c1b20) }

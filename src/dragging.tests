@@ -175,6 +175,28 @@ test "a preview is on the square that's pointed at, in any window and however it
   })
 }
 
+test "a stroke reaches a square that's under a toast" {
+  set_time_limit(2m)
+  play(() => {
+    hall = noisy_hall()
+    tab = hall.admin.open_tab("/design")
+    tab.resize(900, 560)
+    tab.click(on_plan("B5"))
+    wait(1s)
+    toast = tab.bounding_box(css(".toast"))
+    boxes = tab.bounding_boxes(css(".square"))
+    i = boxes.find_last_where(
+      it => it.overlaps(toast) and it.y + it.height < toast.y + toast.height
+    ) else panic("the toast is over the plan")
+    under = Square { column: i % 20, row: i / 20 }
+    tab.hover(on_plan("J1"))
+    tab.pointer_down()
+    tab.point_at(on_plan(under.name()), boxes[i].width - 2.0, boxes[i].height - 2.0)
+    tab.pointer_up()
+    expect partitions(hall.ann) == empty_between(hall, at("J1"), under)
+  })
+}
+
 // Where the plan's top is in a window of each width.
 fn tops_by_width(tab: BrowserTab) -> List<(Int, F64)> {
   List.filled_by(45, i => {

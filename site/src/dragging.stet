@@ -10,18 +10,17 @@ pub helper dragging(on.grab: Square, on.drag: Span, on.drop: Span?) {
   var span: Span? = none
   var has_moved = false
   var is_canceled = false
-  var scrolled = 0.0
-
-  pub live is_on = @span is not none
 
   // A drag changes the lists, and a page that got shorter would scroll, and so move the plan. It
   // has to stay long enough to be scrolled this many pixels, until the person scrolls back up.
-  pub live kept_scroll = @scrolled
+  pub var kept_scroll = 0.0
+
+  pub live is_on = @span is not none
 
   task follow_scrolling {
     loop {
       await Window.wait_for(["scroll"])
-      @scrolled = if @is_on { window.scroll_y } else { min(@scrolled, window.scroll_y) }
+      @kept_scroll = if @is_on { window.scroll_y } else { min(@kept_scroll, window.scroll_y) }
     }
   }
 
@@ -40,7 +39,11 @@ pub helper dragging(on.grab: Square, on.drag: Span, on.drop: Span?) {
 
     @span = Span { from: spot, to: spot }
     @has_moved = false
-    @scrolled = window.scroll_y
+    @kept_scroll = window.scroll_y
+
+    // A style that looked for the drag with `:has` would slow down each change to a full floor.
+    document.body.class_list.add("dragging")
+    on_exit(() => document.body.class_list.remove("dragging"))
     await Window.wait_for(["pointerup"])
     if @span is some(span) and @has_moved {
       on.drop(if span.from != span.to { span } else { none })
@@ -62,5 +65,6 @@ pub helper dragging(on.grab: Square, on.drag: Span, on.drop: Span?) {
     on.drop(none)
     @is_canceled = true
     @span = none
+    follow.stop()
   }
 }

@@ -61,7 +61,7 @@ pub view FloorPlan(
   }
 
   <div class="strut" style.top="{@pointer.kept_scroll}px"></div>
-  <div class="plan-frame" class.dragging={@pointer.is_on}>
+  <div class="plan-frame">
     <div class="plan" style.--columns={@ground.width} style.--rows={@ground.depth}>
       <div class="letters" aria-hidden="true">
         for column in 0..@ground.width { <span>{column_letter(column)}</span> }

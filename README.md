@@ -79,6 +79,7 @@ One exhibit *bothers* another if some of its noise reaches the other, and the ot
 - That a visitor sees nothing, and that no reply or refusal gives away a workshop, the reason for a sending back or an email address. Exhibits aren't `Private` rows, since everyone sees them once they're placed.
 - That full workshops don't make a change to the floor costly. The compiler also checks that the plan, a move, a swap, an edit, a stroke, a resize and the rules never call `Table.all`, but not what an index walk reads.
 - That an invitation ends when its sender is disabled or demoted, against a plain model and in races (src/invitations.tests). The compiler checks that only the exports in src/people.stet disable anyone or set a role.
+- That every link in the navigation opens its screen, for each role.
 - The news, the order of the exhibits, the words of each refusal, and accounts.
 - People acting at once, lost replies and crashes. Each race is tried in only about a dozen orders.
 

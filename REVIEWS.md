@@ -1,5 +1,7 @@
 # Reviews
 
+The four bugs below have since been fixed. So have the disabled admin's way back in and the marks of separate accents and flags. It's been settled that a swap that would bother an exhibit asks first. The other points stand.
+
 ## 2027-01-08, of de10dd8
 This looked where the review below didn't, on the same code, so that one's bugs still stand. Two more were found, both in dragging with a mouse. There was no wrong noise or reach, and no panic.
 

@@ -6,15 +6,16 @@ import server/scenarios { anonymous, checkpoint }
 import server/two_worlds
 import ../share/exhibit { Details }
 import ../share/square { at }
-import ./account { joined, mailed_code, signed_in }
-import ./design { stroke_over }
+import ./design
 import ./exhibits
+import ./gallery
 import ./main { play }
-import ./people { invited }
-import ./placing { Move, Sighting, built, placed, sighted }
+import ./people
+import ./placing { Move, Sighting }
 import ./reset
 import ./roles { Role }
-import ./gallery
+import ./setup/accounts { invited, joined, mailed_code, signed_in }
+import ./setup/requests { built, placed, sighted, stroke_over }
 
 // This fails if a user can see or change what's another's, or use what's only for designers. It
 // finds each export by itself. What the app is meant to share is listed here.

@@ -7,27 +7,16 @@ import server/scenarios { TestClient, becomes_true, kill, start, wait }
 import ../share/exhibit { Details }
 import ../share/floor { Dab, Tile }
 import ../share/square { at }
-import ./account { joined, signed_in }
-import ./gallery { label_of, neighbors, on_plan }
+import ./gallery { neighbors }
 import ./main { play }
-import ./people { invited }
-import ./placing { Move, built, placed, places }
+import ./placing { Move }
 import ./roles { Role }
+import ./setup/accounts { invited, joined, signed_in }
+import ./setup/requests { built, placed, places, sized, stroke_over, tiles }
+import ./setup/tabs { label_of, on_plan }
 import ./state { database }
 
 with scenarios
-
-// A stroke over the squares that are named, as in "B1 B2".
-pub fn stroke_over(names: Str, now: Tile, was: Tile = :open) -> Stroke {
-  names.split(' ').list().map(name => Dab { square: at(name), was, now })
-}
-
-pub fn tiles(viewer: TestClient, names: Str) -> List<Text> {
-  ground = viewer.send(Server.gallery.plan()).floor
-  names.split(' ').list().map(name => Text(ground.tile(at(name))?.name else "outside"))
-}
-
-pub fn sized(width: Width, depth: Depth) -> Dimensions { Dimensions { width, depth } }
 
 test "walkways and partitions last through a restart, and keep exhibits off" {
   play(() => {

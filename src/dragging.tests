@@ -3,25 +3,15 @@ import calls { Edit }
 import test_tabs { BoundingBox, BrowserTab, css, role }
 import server/scenarios { TestClient, wait }
 import ../share/square { Square, at }
-import ./design { sized, stroke_over }
-import ./gallery { label_of, on_plan }
+import ./design
+import ./gallery
 import ./main { play }
-import ./news { headlines }
-import ./placing { Move, placed }
+import ./placing { Move }
+import ./setup/requests { headlines, partitions, placed, sized, stroke_over }
+import ./setup/tabs { label_of, on_plan, open_on_a_laptop }
 import ./swapping { Hall, small_hall }
 
 with scenarios, test_tabs
-
-fn open_on_a_laptop(person: TestClient, address: Str) -> BrowserTab {
-  tab = person.open_tab(address)
-  tab.resize(1366, 768)
-  tab
-}
-
-fn partitions(viewer: TestClient) -> Text {
-  ground = viewer.send(Server.gallery.plan()).floor
-  ground.squares().filter(spot => ground.tile(spot) == :partition).map(it => it.name()).join(" ")
-}
 
 // ## The plan stays still
 

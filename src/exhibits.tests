@@ -1,9 +1,10 @@
 import test_tabs { css }
 import server/scenarios { anonymous, kill, start }
-import ./account { joined, signed_in }
-import ./gallery { label_of, neighbors, on_plan }
+import ./gallery { neighbors }
 import ./main { play }
-import ./placing { placed, places }
+import ./setup/accounts { joined, signed_in }
+import ./setup/requests { placed, places }
+import ./setup/tabs { label_of, on_plan }
 
 const drum = Details { name: "Drum", noise: 8, tolerance: 5 }
 

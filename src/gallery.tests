@@ -2,21 +2,17 @@ import calls { Edit }
 import test_tabs { BrowserTab, css }
 import server/scenarios { TestClient, anonymous, becomes_true }
 import ../share/square { at }
-import ./account { joined, signed_in }
-import ./design { Dimensions, stroke_over }
+import ./design { Dimensions }
+import ./exhibits
 import ./main { play }
-import ./placing { Move, built, placed }
+import ./placing { Move }
+import ./setup/accounts { joined, signed_in }
+import ./setup/requests { built, placed, stroke_over }
+import ./setup/tabs { label_of, on_plan }
 import ./swapping { small_hall }
 import ./warnings { dishes_and_drum }
-import ./exhibits
 
 with scenarios
-
-// The target for a square of the plan.
-pub fn on_plan(name: Str) -> Text { css("#square-{at(name).index()}") }
-
-// What the plan says of a square to a screen reader.
-pub fn label_of(tab: BrowserTab, name: Str) -> Text { tab.name_of(on_plan(name)) }
 
 // What the key says of a square's shade.
 fn shade_on(tab: BrowserTab, name: Str) -> Text {

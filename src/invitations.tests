@@ -2,30 +2,13 @@
 import sim
 import tasks
 import server/scenarios { TestClient, anonymous, checkpoint, kill, start, wait }
-import ./account { mailed_code, signed_in }
+import ./account
 import ./main { play }
-import ./people { id_of, invited }
-import ./reset
+import ./people
 import ./roles { Role }
+import ./setup/accounts { id_of, invite_by_mail, invited, lets_in, mailed_code, signed_in }
 
 with scenarios
-
-// Sends an invitation, and returns the code in its link.
-fn invite(sender: TestClient, name: Str, role: Role = :builder) -> Text {
-  since = checkpoint()
-  sender.send(Server.people.invite(name, "{name}@example.com", role))
-  mailed_code(name, since)
-}
-
-// Uses a link, and returns whether it worked.
-fn lets_in(code: Str) -> Bool {
-  anonymous().send(Server.reset.set_password(code, "a-password")) catch refusal {
-    expect refusal.code == "bad-link"
-    return false
-  }
-
-  true
-}
 
 fn names_listed(staff: TestClient) -> List<Text> {
   staff.send(Server.people.list()).map(person => person.name)
@@ -34,9 +17,9 @@ fn names_listed(staff: TestClient) -> List<Text> {
 test "disabling an admin withdraws their invitations for good, and nobody else's" {
   play(() => {
     (admin, (eve, eve_id)) = (signed_in("admin"), invited("eve", :admin))
-    to_eve2 = invite(eve, "eve2", :admin)
-    expect lets_in(invite(eve, "cy"))
-    to_di = invite(admin, "di")
+    to_eve2 = invite_by_mail(eve, "eve2", :admin)
+    expect lets_in(invite_by_mail(eve, "cy"))
+    to_di = invite_by_mail(admin, "di")
     admin.send(Server.people.set_disabled(eve_id, true))
     expect not lets_in(to_eve2)
     expect names_listed(admin) == ["Admin", "eve", "cy", "di"]
@@ -45,20 +28,20 @@ test "disabling an admin withdraws their invitations for good, and nobody else's
     expect not lets_in(to_eve2)
     expect signed_in("cy").send(Server.account.my_name()) == "cy"
     expect lets_in(to_di)
-    expect lets_in(invite(admin, "eve2", :admin))
+    expect lets_in(invite_by_mail(admin, "eve2", :admin))
   })
 }
 
 test "a lower role withdraws the invitations that they sent last, and a higher one withdraws none" {
   play(() => {
     (admin, (eve, eve_id)) = (signed_in("admin"), invited("eve", :admin))
-    (to_eve2, _) = (invite(eve, "eve2", :admin), invite(eve, "di"))
-    to_di = invite(admin, "di")
+    (to_eve2, _) = (invite_by_mail(eve, "eve2", :admin), invite_by_mail(eve, "di"))
+    to_di = invite_by_mail(admin, "di")
     admin.send(Server.people.set_role(eve_id, :designer))
     expect not lets_in(to_eve2)
     expect lets_in(to_di)
 
-    to_flo = invite(eve, "flo")
+    to_flo = invite_by_mail(eve, "flo")
     admin.send(Server.people.set_role(eve_id, :admin))
     expect lets_in(to_flo)
     expect not lets_in(to_eve2)
@@ -83,7 +66,7 @@ fn Office.invite(edit self, sender: Str, name: Str, role: Role) {
   }
 
   given = if is_admin { role } else { Role.builder }
-  code = invite(signed_in(sender), name, given)
+  code = invite_by_mail(signed_in(sender), name, given)
   @mailed.push(code)
   @accounts[name] = Account { role: given, sender, code }
 }
@@ -187,7 +170,7 @@ test "an invitation that's sent as its sender is removed is refused or withdrawn
   (is_disabling, is_resent) = (each(true, false), each(true, false))
   play(() => {
     (admin, (eve, eve_id)) = (signed_in("admin"), invited("eve", :admin))
-    if is_resent { _ = invite(admin, "eve2") }
+    if is_resent { _ = invite_by_mail(admin, "eve2") }
     inviting = Server.people.invite("eve2", "eve2@example.com", :admin)
     simulate(only: [], () => {
       is_sent = while_removing(eve_id, is_disabling, () => eve.post_call(inviting).status() == 200)
@@ -201,7 +184,7 @@ test "an invitation that's accepted as its sender is removed gives an account th
   is_disabling = each(true, false)
   play(() => {
     (admin, (eve, eve_id)) = (signed_in("admin"), invited("eve", :admin))
-    code = invite(eve, "cy", :admin)
+    code = invite_by_mail(eve, "cy", :admin)
     simulate(only: [], () => {
       is_in = while_removing(eve_id, is_disabling, () => lets_in(code))
       expect guests_listed(admin) == if is_in { [(Role.admin, false)] } else { [] }
@@ -213,7 +196,7 @@ test "an invitation that another admin sends again as its first sender is remove
   is_disabling = each(true, false)
   play(() => {
     (admin, (eve, eve_id)) = (signed_in("admin"), invited("eve", :admin))
-    (from_eve, since) = (invite(eve, "di", :admin), checkpoint())
+    (from_eve, since) = (invite_by_mail(eve, "di", :admin), checkpoint())
     inviting = Server.people.invite("di", "di@example.com", :builder)
     simulate(only: [], () => {
       expect while_removing(eve_id, is_disabling, () => admin.post_call(inviting).status() == 200)

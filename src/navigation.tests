@@ -2,8 +2,8 @@
 import test_tabs { BrowserTab, css }
 import server/scenarios
 import ./main { play }
-import ./people { invited }
 import ./roles { Role }
+import ./setup/accounts { invited }
 import ./swapping { small_hall }
 
 with scenarios, test_tabs

@@ -4,19 +4,15 @@ import server/scenarios { TestClient, wait }
 import ../share/exhibit { Details }
 import ../share/floor { Tile }
 import ../share/square { at }
-import ./account { joined, signed_in }
-import ./design { Dimensions, stroke_over }
+import ./design { Dimensions }
 import ./exhibits
 import ./gallery
 import ./main { play }
-import ./people { invited }
-import ./placing { Move, placed }
+import ./placing { Move }
+import ./setup/accounts { invited, joined, signed_in }
+import ./setup/requests { headlines, placed, stroke_over }
 
 with scenarios
-
-pub fn headlines(reader: TestClient) -> List<Text> {
-  reader.send(Server.news.latest()).map(item => item.text)
-}
 
 fn set_noise(builder: TestClient, noise: Int) {
   own = copy builder.send(Server.exhibits.mine())[0]

@@ -1,23 +1,8 @@
 import test_tabs { css }
 import server/scenarios { TestClient, anonymous, checkpoint }
-import ./account { mailed_code, signed_in }
 import ./main { play }
 import ./people
-import ./reset
-import ./roles { Role }
-
-// Returns someone whom the admin has invited, and their account's id.
-pub fn invited(name: Str, role: Role = :builder) -> (TestClient, Text) {
-  (admin, since) = (signed_in("admin"), checkpoint())
-  admin.send(Server.people.invite(name, "{name}@example.com", role))
-  anonymous().send(Server.reset.set_password(mailed_code(name, since), "a-password"))
-  (signed_in(name), id_of(admin, name))
-}
-
-pub fn id_of(staff: TestClient, name: Str) -> Text {
-  everyone = staff.send(Server.people.list())
-  copy (everyone.first_where(it => it.email == "{name}@example.com") else panic("not listed")).id
-}
+import ./setup/accounts { id_of, invite_by_mail, invited, lets_in, mailed_code, signed_in }
 
 test "an admin invites someone as a designer, demotes them, and disables them"
     with scenarios, test_tabs {
@@ -28,7 +13,7 @@ test "an admin invites someone as a designer, demotes them, and disables them"
     office.type("Their email", "ann@example.com")
     office.type("Their role", "designer")
     office.click("Invite")
-    anonymous().send(Server.reset.set_password(mailed_code("ann", since), "a-password"))
+    expect lets_in(mailed_code("ann", since))
 
     ann = signed_in("ann")
     expect ann.send(Server.people.list()).size == 2
@@ -65,11 +50,10 @@ test "an admin can disable another, even the first, but not themselves" with sce
 test "an invitation that's withdrawn lets nobody in, and one that was accepted can't be"
     with scenarios {
   play(() => {
-    (admin, (_, bo_id), since) = (signed_in("admin"), invited("bo"), checkpoint())
-    admin.send(Server.people.invite("ann", "ann@example.com", :designer))
-    code = mailed_code("ann", since)
+    (admin, (_, bo_id)) = (signed_in("admin"), invited("bo"))
+    code = invite_by_mail(admin, "ann", :designer)
     admin.send(Server.people.withdraw(id_of(admin, "ann")))
-    expect anonymous().send(Server.reset.set_password(code, "a-password")) fails _
+    expect not lets_in(code)
     expect admin.send(Server.people.withdraw(bo_id)) fails _
     expect admin.send(Server.people.list()).map(it => it.name) == ["Admin", "bo"]
   })

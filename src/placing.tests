@@ -1,51 +1,14 @@
 import tasks
 import test_tabs { BrowserTab, css }
 import server/scenarios { TestClient, anonymous, becomes_true, wait }
-import ../share/exhibit { Details, Name, Points }
 import ../share/square { at }
-import ./account { joined, signed_in }
-import ./exhibits
-import ./gallery { label_of, on_plan }
 import ./main { play }
+import ./setup/accounts { joined, signed_in }
+import ./setup/requests { built, onto, placed, places }
+import ./setup/tabs { label_of, on_plan }
 import ./warnings { dishes_and_drum }
 
 with scenarios
-
-// Adds an exhibit to a builder's workshop, and returns its id.
-pub fn built(builder: TestClient, name: Name, noise: Points = 0, tolerance: Points = 0) -> Text {
-  builder.send(Server.exhibits.add(Details { name, noise, tolerance }))
-}
-
-// Adds an exhibit and puts it on the floor, and returns its id.
-pub fn placed(
-  builder: TestClient,
-  name: Name,
-  place: Str,
-  noise: Points = 0,
-  tolerance: Points = 0,
-) -> Text {
-  id = built(builder, name, noise, tolerance)
-  builder.send(Server.placing.move(id, onto(place)))
-  id
-}
-
-// The same, for an exhibit that's to be swapped.
-pub fn sighted(
-  builder: TestClient,
-  name: Name,
-  place: Str,
-  noise: Points = 0,
-  tolerance: Points = 0,
-) -> Sighting {
-  Sighting { id: placed(builder, name, place, noise, tolerance), name, square: at(place) }
-}
-
-pub fn onto(name: Str) -> Move { Move { from: none, to: at(name) } }
-
-// Where each of a builder's exhibits is.
-pub fn places(builder: TestClient) -> List<Text> {
-  builder.send(Server.exhibits.mine()).map(own => own.square?.name() else "workshop")
-}
 
 test "a builder places an exhibit, moves it and takes it off, which frees each square" {
   play(() => {

@@ -6,13 +6,15 @@ import server/scenarios { TestClient, kill, start, wait }
 import ../share/exhibit { Details }
 import ../share/floor { Floor, Tile }
 import ../share/square { at }
-import ./account { joined, signed_in }
-import ./design { sized, stroke_over, tiles }
+import ./design
 import ./exhibits
-import ./gallery { label_of, on_plan }
+import ./gallery
 import ./main { play }
 import ./news
-import ./placing { Move, built, onto, placed, places }
+import ./placing { Move }
+import ./setup/accounts { joined, signed_in }
+import ./setup/requests { built, onto, placed, places, sized, stroke_over, tiles }
+import ./setup/tabs { label_of, on_plan }
 
 with scenarios
 

@@ -8,11 +8,11 @@ import ../share/floor { Dab, Tile }
 import ../share/noise_rule { plain_amount }
 import ../share/reach_rule { plain_steps, plain_walk }
 import ../share/square { Square }
-import ./account { joined, signed_in }
 import ./design { Dimensions }
 import ./exhibits { OwnExhibit }
 import ./main { play }
 import ./placing { Move, Sighting }
+import ./setup/accounts { joined, signed_in }
 
 type Person = ann | bo | admin
 

@@ -4,13 +4,15 @@ import tasks
 import test_tabs { BrowserTab, css }
 import server/scenarios { TestClient, anonymous, becomes_true, kill, start, wait }
 import ../share/square { at }
-import ./account { joined, signed_in }
-import ./design { sized, stroke_over }
+import ./design
 import ./exhibits
-import ./gallery { label_of, on_plan }
+import ./gallery
 import ./main { play }
-import ./news { headlines }
-import ./placing { Move, Sighting, built, onto, placed, places, sighted }
+import ./news
+import ./placing { Move, Sighting }
+import ./setup/accounts { joined, signed_in }
+import ./setup/requests { built, headlines, onto, placed, places, sighted, sized, stroke_over }
+import ./setup/tabs { label_of, on_plan }
 
 with scenarios
 

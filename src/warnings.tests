@@ -5,12 +5,13 @@ import test_tabs { BrowserTab, css }
 import server/scenarios { TestClient, becomes_true, wait }
 import ../share/exhibit { Details }
 import ../share/square { at }
-import ./account { joined }
 import ./exhibits
-import ./gallery { label_of, on_plan }
 import ./main { play }
 import ./news
-import ./placing { Move, built, placed }
+import ./placing { Move }
+import ./setup/accounts { joined }
+import ./setup/requests { built, placed }
+import ./setup/tabs { label_of, on_plan }
 
 with scenarios
 

@@ -15,7 +15,7 @@ import ./placing { Move, Sighting }
 import ./reset
 import ./roles { Role }
 import ./setup/accounts { invited, joined, mailed_code, signed_in }
-import ./setup/requests { built, placed, sighted, stroke_over }
+import ./setup/requests { built, paint_over, placed, sighted, stroke_over }
 
 // This fails if a user can see or change what's another's, or use what's only for designers. It
 // finds each export by itself. What the app is meant to share is listed here.
@@ -77,7 +77,7 @@ test "nobody can tell what's in a builder's workshop, not even an admin" with sc
     _ = placed(admin, "Harp", "T12")
     bo.send(Server.placing.swap(sighted(bo, "Gong", "K1"), sighted(bo, "Horn", "L1")))
     expect bo.post_call(Server.exhibits.update(bell, turning_up)).contains("would now bother Harp")
-    _ = admin.send(Server.design.paint(stroke_over("A1", :walkway)))
+    paint_over(admin, "A1", :walkway)
 
     // A mailed code can't be made up, so each outsider is given one that resets someone's password.
     for i, outsider in [bo, admin, anonymous()] {
@@ -163,12 +163,12 @@ fn set_up_users(name: Str) -> Customer {
     warned_of: ears,
   }))
 
-  _ = admin.send(Server.design.paint(stroke_over("{column}4", :walkway)))
-  _ = admin.send(Server.design.paint(stroke_over("{column}5", :partition)))
-  _ = admin.send(Server.design.paint(stroke_over("{column}8", :partition)))
-  _ = admin.send(Server.design.paint(stroke_over("{column}8", :open, was: :partition)))
-  _ = admin.send(Server.design.paint(stroke_over("{column}8", :entrance)))
-  _ = admin.send(Server.design.paint(stroke_over("{column}8", :open, was: :entrance)))
+  paint_over(admin, "{column}4", :walkway)
+  paint_over(admin, "{column}5", :partition)
+  paint_over(admin, "{column}8", :partition)
+  paint_over(admin, "{column}8", :open, was: :partition)
+  paint_over(admin, "{column}8", :entrance)
+  paint_over(admin, "{column}8", :open, was: :entrance)
   horn = placed(user, "{name}'s horn", "{column}9")
   shown = admin.send(Server.gallery.plan()).exhibits.first_where(it => it.id == horn)
   admin.send(Server.design.send_back(Seen.of(shown else panic("it was placed")), "No, {name}."))

@@ -12,7 +12,7 @@ import ./main { play }
 import ./placing { Move }
 import ./roles { Role }
 import ./setup/accounts { invited, joined, signed_in }
-import ./setup/requests { built, placed, places, sized, stroke_over, tiles }
+import ./setup/requests { built, paint_over, placed, places, resize_to, sized, stroke_over, tiles }
 import ./setup/tabs { label_of, on_plan }
 import ./state { database }
 
@@ -38,11 +38,11 @@ test "an entrance lasts through a restart and a shrinking, and keeps exhibits of
     painting = Server.design.paint(stroke_over("H5", :entrance))
     expect bo.send(painting) fails e and e.kind is :forbidden
     _ = admin.send(painting)
-    _ = admin.send(Server.design.resize(Edit.of(sized(20, 12), sized(8, 4))))
+    resize_to(admin, 8, 4)
     kill()
     start([])
     expect tiles(bo, "H5") == ["outside"]
-    _ = admin.send(Server.design.resize(Edit.of(sized(8, 4), sized(8, 5))))
+    resize_to(admin, 8, 5, seen: sized(8, 4))
     expect bo.send(Server.placing.move(built(bo, "Drum"), Move {
       from: none,
       to: at("H5"),
@@ -53,10 +53,8 @@ test "an entrance lasts through a restart and a shrinking, and keeps exhibits of
 test "a builder can't change the floor" {
   play(() => {
     ann = joined("ann")
-    expect ann.send(Server.design.paint(stroke_over("A1", :partition))) fails e
-      and e.kind is :forbidden
-    expect ann.send(Server.design.resize(Edit.of(sized(20, 12), sized(4, 4)))) fails e
-      and e.kind is :forbidden
+    expect paint_over(ann, "A1", :partition) fails e and e.kind is :forbidden
+    expect resize_to(ann, 4, 4, seen: sized(20, 12)) fails e and e.kind is :forbidden
   })
 }
 
@@ -65,10 +63,9 @@ test "a stroke that covers an exhibit or leaves the gallery saves nothing" {
     admin = signed_in("admin")
     _ = placed(joined("ann"), "Drum", "B1")
     for tile in [Tile.walkway, Tile.partition, Tile.entrance] {
-      expect admin.send(Server.design.paint(stroke_over("A1 B1", tile))) fails e
+      expect paint_over(admin, "A1 B1", tile) fails e
         and e.message == "Drum is in the way, so the floor hasn't been changed."
-      expect admin.send(Server.design.paint(stroke_over("A1 U1", tile))) fails e
-        and e.message == "U1 is outside the gallery."
+      expect paint_over(admin, "A1 U1", tile) fails e and e.message == "U1 is outside the gallery."
     }
 
     expect tiles(admin, "A1 B1") == ["open", "open"]
@@ -78,10 +75,10 @@ test "a stroke that covers an exhibit or leaves the gallery saves nothing" {
 test "a designer can't paint over a change that they haven't seen" {
   play(() => {
     ((dana, _), admin) = (invited("dana", :designer), signed_in("admin"))
-    _ = dana.send(Server.design.paint(stroke_over("B1", :partition)))
-    expect admin.send(Server.design.paint(stroke_over("A1 B1", :walkway))) fails e
+    paint_over(dana, "B1", :partition)
+    expect paint_over(admin, "A1 B1", :walkway) fails e
       and e.message == "B1 has been changed since you saw it."
-    _ = admin.send(Server.design.paint(stroke_over("B1 C1", :partition)))  // They agree about B1.
+    paint_over(admin, "B1 C1", :partition)  // They agree about B1.
     expect tiles(dana, "A1 B1 C1") == ["open", "partition", "partition"]
   })
 }
@@ -90,17 +87,16 @@ test "the gallery can't shrink past an exhibit, and its partitions come back whe
   play(() => {
     admin = signed_in("admin")
     _ = placed(joined("ann"), "Drum", "H6")
-    _ = admin.send(Server.design.paint(stroke_over("I1", :partition)))
-    for too_small in [sized(7, 6), sized(8, 5)] {
-      expect admin.send(Server.design.resize(Edit.of(sized(20, 12), too_small))) fails e
+    paint_over(admin, "I1", :partition)
+    for (width, depth) in [(7, 6), (8, 5)] {
+      expect resize_to(admin, width, depth, seen: sized(20, 12)) fails e
         and e.message.contains("Drum is in the way")
     }
 
-    _ = admin.send(Server.design.resize(Edit.of(sized(20, 12), sized(8, 6))))
+    resize_to(admin, 8, 6, seen: sized(20, 12))
     expect tiles(admin, "H6 I1 A7") == ["open", "outside", "outside"]
-    expect admin.send(Server.design.resize(Edit.of(sized(20, 12), sized(9, 9)))) fails e
-      and e.code == "changed_elsewhere"
-    _ = admin.send(Server.design.resize(Edit.of(sized(8, 6), sized(26, 20))))
+    expect resize_to(admin, 9, 9, seen: sized(20, 12)) fails e and e.code == "changed_elsewhere"
+    resize_to(admin, 26, 20, seen: sized(8, 6))
     expect tiles(admin, "I1 Z20") == ["partition", "open"]
   })
 }
@@ -306,7 +302,7 @@ test "Undo leaves a square that another designer painted first" with test_tabs {
     (admin, tab) = (signed_in("admin"), invited("dana", :designer).0.open_tab("/design"))
     tab.set_network(:late_request(2s))
     tab.drag(on_plan("A1"), on_plan("C1"))
-    _ = admin.send(Server.design.paint(stroke_over("B1", :partition)))
+    paint_over(admin, "B1", :partition)
     wait(4s)
     tab.click("Undo")
     expect tiles(admin, "A1 B1 C1") == ["open", "partition", "open"]
@@ -373,7 +369,7 @@ test "an Undo that the floor refuses is dropped, so that it doesn't hold up the 
     with test_tabs {
   play(() => {
     (ann, admin) = (joined("ann"), signed_in("admin"))
-    _ = admin.send(Server.design.paint(stroke_over("B1", :partition)))
+    paint_over(admin, "B1", :partition)
     tab = admin.open_tab("/design")
     tab.click(on_plan("A1"))
     tab.click("Erase")

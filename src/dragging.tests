@@ -3,11 +3,10 @@ import calls { Edit }
 import test_tabs { BoundingBox, BrowserTab, css, role }
 import server/scenarios { TestClient, wait }
 import ../share/square { Square, at }
-import ./design
 import ./gallery
 import ./main { play }
 import ./placing { Move }
-import ./setup/requests { headlines, partitions, placed, sized, stroke_over }
+import ./setup/requests { headlines, paint_over, partitions, placed, resize_to }
 import ./setup/tabs { label_of, on_plan, open_on_a_laptop }
 import ./swapping { Hall, small_hall }
 
@@ -18,7 +17,7 @@ with scenarios, test_tabs
 // The small hall at 20 by 12, with Drum on B5 drowning out four of Bo's exhibits on E3 to E6.
 fn noisy_hall() -> Hall {
   hall = small_hall()
-  _ = hall.admin.send(Server.design.resize(Edit.of(sized(8, 5), sized(20, 12))))
+  resize_to(hall.admin, 20, 12)
   hall.ann.send(Server.placing.move(hall.drum.id, Move { from: at("B2"), to: at("B5") }))
   for row in 3..=6 { _ = placed(hall.bo, "Ear {row}", "E{row}") }
   hall
@@ -224,9 +223,7 @@ test "nothing that a stroke changes in the header moves the plan, however that w
   })
 }
 
-fn erase_the_entrance(hall: Hall) {
-  _ = hall.admin.send(Server.design.paint(stroke_over("A1", :open, was: :entrance)))
-}
+fn erase_the_entrance(hall: Hall) { paint_over(hall.admin, "A1", :open, was: :entrance) }
 
 // ## Escape
 

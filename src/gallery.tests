@@ -2,12 +2,10 @@ import calls { Edit }
 import test_tabs { BrowserTab, css }
 import server/scenarios { TestClient, anonymous, becomes_true }
 import ../share/square { at }
-import ./design { Dimensions }
 import ./exhibits
 import ./main { play }
-import ./placing { Move }
 import ./setup/accounts { joined, signed_in }
-import ./setup/requests { built, placed, stroke_over }
+import ./setup/requests { built, paint_over, place_a_crowd, placed, resize_to }
 import ./setup/tabs { label_of, on_plan }
 import ./swapping { small_hall }
 import ./warnings { dishes_and_drum }
@@ -39,8 +37,7 @@ test "a visitor can't see the plan" {
 test "the plan has each placed exhibit once, oldest first, out to the largest gallery's corners" {
   play(() => {
     (ann, admin) = (joined("ann"), signed_in("admin"))
-    size = admin.send(Server.design.dimensions())
-    _ = admin.send(Server.design.resize(Edit.of(size, Dimensions { width: 26, depth: 20 })))
+    resize_to(admin, 26, 20)
     corners: List<Text> = ["Z20", "A1", "Z1", "A20"]
     for corner in corners { _ = (placed(ann, "Drum", corner), built(ann, "Spare")) }
     expect admin.send(Server.gallery.plan()).exhibits.map(it => it.square.name()) == corners
@@ -145,7 +142,7 @@ test "picking an exhibit shows the sources of its noise, and who hears its own" 
 test "a source's path is drawn around a partition" with test_tabs {
   play(() => {
     (ann, _) = neighbors()
-    _ = signed_in("admin").send(Server.design.paint(stroke_over("B1 C1 D1 E1", :partition)))
+    paint_over(signed_in("admin"), "B1 C1 D1 E1", :partition)
     tab = ann.open_tab("/")
     tab.click(on_plan("A1"))
     expect tab.is_visible("It hears 4")
@@ -178,21 +175,9 @@ test "a crowded gallery of the largest size names only the worst few" with test_
   set_time_limit(3m)
   play(() => {
     (ann, admin) = (joined("ann"), signed_in("admin"))
-    size = admin.send(Server.design.dimensions())
-    _ = admin.send(Server.design.resize(Edit.of(size, Dimensions { width: 26, depth: 20 })))
-    var ids = List<Text>()
-    for column in ["A", "M", "Z"] {
-      for row in 1..=20 {
-        id = built(ann, "Jet {column}{row}", noise: 99)
-        ann.send(Server.placing.move(id, Move {
-          from: none,
-          to: at("{column}{row}"),
-          warned_of: ids,
-        }))
-
-        ids.push(id)
-      }
-    }
+    resize_to(admin, 26, 20)
+    squares = ["A", "M", "Z"].flat_map(column => List.filled_by(20, i => "{column}{i + 1}"))
+    place_a_crowd(ann, squares, place => "Jet {place}")
 
     tab = ann.open_tab("/")
     expect tab.is_visible("60 of 60 exhibits drowned out")
@@ -321,14 +306,9 @@ test "no badge covers its own exhibit's mark or a neighbor's, however small the 
   (columns, rows) = each((26, 20), (20, 12), (4, 4))
   play(() => {
     (ann, admin) = (joined("ann"), signed_in("admin"))
-    size = admin.send(Server.design.dimensions())
-    _ = admin.send(Server.design.resize(Edit.of(size, Dimensions { width: columns, depth: rows })))
-    var ids = List<Text>()
-    for place in "A1 B1 C1 D1 A2 B2 C2 D2 A3 B3 C3 D3".words() {
-      id = built(ann, if place == "B2" { "Ear" } else { "Wind Wall" }, noise: 99)
-      ann.send(Server.placing.move(id, Move { from: none, to: at(place), warned_of: ids }))
-      ids.push(id)
-    }
+    resize_to(admin, columns, rows)
+    squares: List<Text> = ["A1", "B1", "C1", "D1", "A2", "B2", "C2", "D2", "A3", "B3", "C3", "D3"]
+    place_a_crowd(ann, squares, place => if place == "B2" { "Ear" } else { "Wind Wall" })
 
     tab = ann.open_tab("/")
     expect tab.texts(on_plan("D3")) == ["WW 11 +1059"]

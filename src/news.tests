@@ -10,7 +10,7 @@ import ./gallery
 import ./main { play }
 import ./placing { Move }
 import ./setup/accounts { invited, joined, signed_in }
-import ./setup/requests { headlines, placed, stroke_over }
+import ./setup/requests { headlines, paint_over, placed, resize_to }
 
 with scenarios
 
@@ -61,13 +61,11 @@ test "two changes that read alike are both announced" {
 test "strokes count as one only while they're by one designer, with nothing in between" {
   play(() => {
     (admin, (dana, _)) = (signed_in("admin"), invited("dana", :designer))
-    _ = admin.send(Server.design.paint(stroke_over("A1", :walkway)))
-    for name in ["A2", "A3"] {
-      _ = dana.send(Server.design.paint(stroke_over(name, :walkway)))
-    }
+    paint_over(admin, "A1", :walkway)
+    for name in ["A2", "A3"] { paint_over(dana, name, :walkway) }
 
     _ = placed(dana, "Drum", "B1")
-    _ = dana.send(Server.design.paint(stroke_over("A4", :walkway)))
+    paint_over(dana, "A4", :walkway)
     expect headlines(admin).reversed() == [
       "Admin changed the walkways or partitions",
       "dana changed the walkways or partitions",
@@ -81,11 +79,11 @@ test "a run of strokes mentions entrances if any of them painted or erased one" 
   play(() => {
     (admin, (dana, _)) = (signed_in("admin"), invited("dana", :designer))
     for (name, tile) in [("A1", Tile.walkway), ("A2", :entrance), ("A3", :partition)] {
-      _ = admin.send(Server.design.paint(stroke_over(name, tile)))
+      paint_over(admin, name, tile)
     }
 
-    _ = dana.send(Server.design.paint(stroke_over("A2", :open, was: :entrance)))
-    _ = admin.send(Server.design.paint(stroke_over("A4", :walkway)))
+    paint_over(dana, "A2", :open, was: :entrance)
+    paint_over(admin, "A4", :walkway)
     expect headlines(admin).reversed() == [
       "Admin changed the entrances, walkways or partitions",
       "dana changed the entrances, walkways or partitions",
@@ -97,9 +95,7 @@ test "a run of strokes mentions entrances if any of them painted or erased one" 
 test "a stroke that changes nothing isn't announced" {
   play(() => {
     (admin, (dana, _)) = (signed_in("admin"), invited("dana", :designer))
-    for designer in [admin, dana] {
-      _ = designer.send(Server.design.paint(stroke_over("A1", :walkway)))
-    }
+    for designer in [admin, dana] { paint_over(designer, "A1", :walkway) }
 
     expect headlines(dana) == ["Admin changed the walkways or partitions"]
   })
@@ -118,15 +114,12 @@ test "the overview has a designer's changes, with a run of strokes as one" with 
     (ann, admin) = (joined("ann"), signed_in("admin"))
     _ = placed(ann, "Drum", "A1")
     wait(2h)
-    for name in ["B1", "B2"] {
-      _ = admin.send(Server.design.paint(stroke_over(name, :partition)))
-    }
+    for name in ["B1", "B2"] { paint_over(admin, name, :partition) }
 
     admin.send(
       Server.design.send_back(Seen.of(admin.send(Server.gallery.plan()).exhibits[0]), "No.")
     )
-    size = admin.send(Server.design.dimensions())
-    _ = admin.send(Server.design.resize(Edit.of(size, Dimensions { width: 9, depth: 5 })))
+    resize_to(admin, 9, 5)
     tab = ann.open_tab("/")
     expect tab.texts(css("#news li span")) == [
       "Admin made the gallery 9 by 5",

@@ -13,7 +13,7 @@ import ./main { play }
 import ./news
 import ./placing { Move }
 import ./setup/accounts { joined, signed_in }
-import ./setup/requests { built, onto, placed, places, sized, stroke_over, tiles }
+import ./setup/requests { built, onto, paint_over, placed, places, resize_to, stroke_over, tiles }
 import ./setup/tabs { label_of, on_plan }
 
 with scenarios
@@ -32,7 +32,7 @@ data Hall {
 // Dishes is on G2. Bo's Drum and Cy's Fan are in their workshops.
 fn divided_hall() -> Hall {
   (admin, ann, bo, cy) = (signed_in("admin"), joined("ann"), joined("bo"), joined("cy"))
-  _ = admin.send(Server.design.resize(Edit.of(sized(20, 12), sized(8, 5))))
+  resize_to(admin, 8, 5)
   _ = admin.send(
     Server.design.paint(stroke_over("A1", :entrance) + stroke_over("D1 D2 D4 D5", :partition))
   )
@@ -40,15 +40,6 @@ fn divided_hall() -> Hall {
   dishes = placed(ann, "Dishes", "G2", noise: 1, tolerance: 3)
   (drum, fan) = (built(bo, "Drum", tolerance: 30), built(cy, "Fan", tolerance: 30))
   Hall { admin, ann, bo, cy, dishes, drum, fan }
-}
-
-fn Hall.paint(self, names: Str, now: Tile, was: Tile = :open) {
-  _ = @admin.send(Server.design.paint(stroke_over(names, now, was)))
-}
-
-fn Hall.resize(self, width: Int, depth: Int) {
-  size = @admin.send(Server.design.dimensions())
-  _ = @admin.send(Server.design.resize(Edit.of(size, sized(width, depth))))
 }
 
 fn floor_refusal(name: Str) -> Text {
@@ -76,17 +67,18 @@ test "a stroke that blocks the way is refused whole, unless there's another entr
     hall = divided_hall()
     headlines = hall.bo.send(Server.news.latest())
     for names in ["E1 E2 E3 E4 E5", "D3"] {
-      expect hall.paint(names, :partition) fails e and e.message == floor_refusal("Dishes")
+      expect paint_over(hall.admin, names, :partition) fails e
+        and e.message == floor_refusal("Dishes")
     }
 
     expect tiles(hall.bo, "D3 E1 E2 E3 E4 E5").all(tile => tile == "open")
     expect hall.bo.send(Server.news.latest()) == headlines
 
-    hall.paint("H5", :entrance)
-    hall.paint("D3", :partition)
-    expect hall.paint("H5", each(Tile.open, Tile.walkway), was: :entrance) fails e
+    paint_over(hall.admin, "H5", :entrance)
+    paint_over(hall.admin, "D3", :partition)
+    expect paint_over(hall.admin, "H5", each(Tile.open, Tile.walkway), was: :entrance) fails e
       and e.message == floor_refusal("Dishes")
-    for name in ["A1", "H5"] { hall.paint(name, :open, was: :entrance) }
+    for name in ["A1", "H5"] { paint_over(hall.admin, name, :open, was: :entrance) }
   })
 }
 
@@ -110,12 +102,12 @@ test "a refusal names the oldest of several, even if that's the one that's movin
     Hall { ann, bo, cy, dishes, drum, fan, .. } = hall
     cy.send(Server.placing.move(fan, onto("E1")))
     bo.send(Server.placing.move(drum, onto("H1")))
-    expect hall.paint("D3", :partition) fails e and e.message == floor_refusal("Dishes")
+    expect paint_over(hall.admin, "D3", :partition) fails e and e.message == floor_refusal("Dishes")
 
     // On H2, Dishes would be shut in by G2 and H3, and would take the last way to Drum.
     ann.send(Server.placing.take_off(dishes, at("G2")))
-    expect hall.paint("D3", :partition) fails e and e.message == floor_refusal("Drum")
-    hall.paint("G2 H3", :partition)
+    expect paint_over(hall.admin, "D3", :partition) fails e and e.message == floor_refusal("Drum")
+    paint_over(hall.admin, "G2 H3", :partition)
     expect ann.send(Server.placing.move(dishes, onto("H2"))) fails e
       and e.message == move_refusal("H2", "Dishes")
   })
@@ -124,16 +116,16 @@ test "a refusal names the oldest of several, even if that's the one that's movin
 test "a resize can't hide the way to an exhibit, or bring back an entrance that doesn't lead to it" {
   play(() => {
     hall = divided_hall()
-    hall.paint("D5", :open, was: :partition)
-    hall.paint("D3", :partition)
-    expect hall.resize(8, 4) fails e and e.message == floor_refusal("Dishes")
-    hall.paint("H5", :entrance)
-    expect hall.resize(8, 4) fails e and e.message == floor_refusal("Dishes")
+    paint_over(hall.admin, "D5", :open, was: :partition)
+    paint_over(hall.admin, "D3", :partition)
+    expect resize_to(hall.admin, 8, 4) fails e and e.message == floor_refusal("Dishes")
+    paint_over(hall.admin, "H5", :entrance)
+    expect resize_to(hall.admin, 8, 4) fails e and e.message == floor_refusal("Dishes")
 
-    hall.paint("A1", :open, was: :entrance)
-    hall.resize(8, 4)
-    hall.paint("G1 G3 F2 H2", :partition)
-    expect hall.resize(8, 5) fails e and e.message == floor_refusal("Dishes")
+    paint_over(hall.admin, "A1", :open, was: :entrance)
+    resize_to(hall.admin, 8, 4)
+    paint_over(hall.admin, "G1 G3 F2 H2", :partition)
+    expect resize_to(hall.admin, 8, 5) fails e and e.message == floor_refusal("Dishes")
     expect tiles(hall.bo, "H5") == ["outside"]
   })
 }
@@ -159,7 +151,7 @@ test "an exhibit in the only gap can still be edited, taken off, sent back or de
 test "of two exhibits that are placed in the last two gaps at once, exactly one is saved" {
   play(() => {
     hall = divided_hall()
-    hall.paint("D1", :open, was: :partition)
+    paint_over(hall.admin, "D1", :open, was: :partition)
     builders = [copy hall.bo, copy hall.cy]
     moves = [Server.placing.move(hall.drum, onto("D3")), Server.placing.move(hall.fan, onto("D1"))]
     simulate(only: [], () => {
@@ -174,7 +166,7 @@ test "of two exhibits that are placed in the last two gaps at once, exactly one 
 test "of an exhibit and a partition that go in the last two gaps at once, exactly one is saved" {
   play(() => {
     hall = divided_hall()
-    hall.paint("D1", :open, was: :partition)
+    paint_over(hall.admin, "D1", :open, was: :partition)
     simulate(only: [], () => {
       replies = tasks.map_index(2, i => if i == 0 {
         hall.admin.post_call(Server.design.paint(stroke_over("D1", :partition)))
@@ -296,7 +288,7 @@ test "the empty squares that visitors can't get to are marked, and that follows 
     with test_tabs {
   play(() => {
     hall = divided_hall()
-    hall.paint("H5", :walkway)
+    paint_over(hall.admin, "H5", :walkway)
     tab = hall.bo.open_tab("/?selected={hall.drum}")
     expect squares_with(tab, "cut-off") == "" and tab.is_visible("Out of visitors' reach")
     tab.click(on_plan("D3"))
@@ -346,7 +338,7 @@ test "each screen says that there's no entrance, once the last has been erased" 
     tabs = ["/", "/design", "/report"].map(address => hall.admin.open_tab(address))
     quiet = "Quiet enough: 1 exhibit, none drowned out"
     for tab in tabs { expect tab.texts(css(".verdict span")) == [quiet] }
-    hall.paint("A1", :open, was: :entrance)
+    paint_over(hall.admin, "A1", :open, was: :entrance)
     wait(2s)
     for tab in tabs {
       expect tab.texts(css(".verdict span")) == [quiet, "There's no entrance"]
@@ -357,8 +349,8 @@ test "each screen says that there's no entrance, once the last has been erased" 
 // It's as a gallery was before there were entrances, with Dishes walled in.
 fn hall_with_no_entrance() -> Hall {
   hall = divided_hall()
-  hall.paint("A1", :open, was: :entrance)
-  hall.paint("G1 G3 F2 H2", :partition)
+  paint_over(hall.admin, "A1", :open, was: :entrance)
+  paint_over(hall.admin, "G1 G3 F2 H2", :partition)
   kill()
   start([])
   hall
@@ -374,9 +366,9 @@ test "with no entrance nothing is withheld or marked, and the first has to lead 
     expect tab.count(css(".cut-off, .stranded")) == 0 and tab.is_visible("Place on D3")
     expect tab.count(css("#walk, .route")) == 0
 
-    expect hall.paint("A1", :entrance) fails e and e.message == floor_refusal("Dishes")
-    hall.paint("G3", :open, was: :partition)
-    hall.paint("A1", :entrance)
+    expect paint_over(hall.admin, "A1", :entrance) fails e and e.message == floor_refusal("Dishes")
+    paint_over(hall.admin, "G3", :open, was: :partition)
+    paint_over(hall.admin, "A1", :entrance)
     expect walk_to(hall.bo.open_tab("/"), "G2") == 8
   })
 }
@@ -390,7 +382,7 @@ test "the plan stays under a designer's pointer as the notice of no entrance com
     widths = [320, 390, 500, 700, 800, 900, 1000, 1100, 1360]
     var tops = List<F64>()
     for (was, now) in [(Tile.entrance, Tile.open), (:open, :entrance)] {
-      hall.paint("A1", now, was)
+      paint_over(hall.admin, "A1", now, was)
       wait(2s)
       for width in widths {
         tab.resize(width, 900)
@@ -438,9 +430,9 @@ test "a walk goes around exhibits from the nearest entrance, on the floor and in
     report.click("Walk")
     expect walks_in(report) == ["Dishes 10", "Fan 7", "Drum 6"]
 
-    hall.paint("H5", :entrance)
+    paint_over(hall.admin, "H5", :entrance)
     expect walk_to(tab, "G2") == 3
-    hall.paint("H2", :entrance)
+    paint_over(hall.admin, "H2", :entrance)
     expect walk_to(tab, "G2") == 0 and route_on(tab) == "M7,1 6,1"
     expect walks_in(report) == ["Fan 3", "Drum 2", "Dishes 0"]
   })
@@ -451,11 +443,11 @@ test "the report has a Walk column only while there's an entrance" with test_tab
     hall = divided_hall()
     report = hall.bo.open_tab("/report")
     report.click("Walk")
-    hall.paint("A1", :open, was: :entrance)
+    paint_over(hall.admin, "A1", :open, was: :entrance)
     wait(2s)
     expect not report.is_visible("Walk")
     expect report.texts(css("tbody tr")) == ["Di Dishes ann G2 1 3 0 3 to spare"]
-    hall.paint("A1", :entrance)
+    paint_over(hall.admin, "A1", :entrance)
     wait(2s)
     expect report.texts(css("tbody tr")) == ["Di Dishes ann G2 8 1 3 0 3 to spare"]
   })
@@ -464,8 +456,8 @@ test "the report has a Walk column only while there's an entrance" with test_tab
 test "a route is drawn apart from the paths of noise, and follows a preview" with test_tabs {
   play(() => {
     hall = divided_hall()
-    hall.paint("D5", :open, was: :partition)
-    hall.paint("D3", :partition)
+    paint_over(hall.admin, "D5", :open, was: :partition)
+    paint_over(hall.admin, "D3", :partition)
     _ = placed(hall.cy, "Bell", "H1", noise: 3, tolerance: 9)
     tab = hall.ann.open_tab("/")
     expect walk_to(tab, "G2") == 12 and tab.count(css(".paths polyline")) == 1
@@ -481,7 +473,7 @@ test "visitors have to get beside an exhibit, and not just to its corner" with t
   play(() => {
     hall = divided_hall()
     hall.ann.send(Server.placing.move(hall.dishes, Move { from: at("G2"), to: at("H1") }))
-    hall.paint("G1", :partition)
+    paint_over(hall.admin, "G1", :partition)
     tab = hall.admin.open_tab("/")
     expect walk_to(tab, "H1") == 10
     expect hall.bo.send(Server.placing.move(hall.drum, onto("H2"))) fails e

@@ -13,6 +13,7 @@ import ./exhibits { OwnExhibit }
 import ./main { play }
 import ./placing { Move, Sighting }
 import ./setup/accounts { joined, signed_in }
+import ./setup/requests { resize_to }
 
 type Person = ann | bo | admin
 
@@ -247,9 +248,7 @@ test "the server accepts just what a plain model does, and saves the same" (_see
   play(() => {
     clients = [joined("ann"), joined("bo"), signed_in("admin")]
     var model = Model {}
-    _ = clients[2].send(
-      Server.design.resize(Edit.of(Dimensions { width: 20, depth: 12 }, model.size))
-    )
+    resize_to(clients[2], model.size.width, model.size.depth)
     for _ in 0..90 {
       model.take_a_step(clients)
       for person in Person.all { model.expect_shown_to(person, clients[Int(person)]) }

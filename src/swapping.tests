@@ -4,14 +4,13 @@ import tasks
 import test_tabs { BrowserTab, css }
 import server/scenarios { TestClient, anonymous, becomes_true, kill, start, wait }
 import ../share/square { at }
-import ./design
 import ./exhibits
 import ./gallery
 import ./main { play }
 import ./news
 import ./placing { Move, Sighting }
 import ./setup/accounts { joined, signed_in }
-import ./setup/requests { built, headlines, onto, placed, places, sighted, sized, stroke_over }
+import ./setup/requests { built, headlines, onto, paint_over, placed, places, resize_to, sighted }
 import ./setup/tabs { label_of, on_plan }
 
 with scenarios
@@ -30,8 +29,8 @@ pub data Hall {
 // workshop, and Bo has Fan on H2.
 pub fn small_hall() -> Hall {
   (admin, ann, bo) = (signed_in("admin"), joined("ann"), joined("bo"))
-  _ = admin.send(Server.design.resize(Edit.of(sized(20, 12), sized(8, 5))))
-  _ = admin.send(Server.design.paint(stroke_over("A1", :entrance)))
+  resize_to(admin, 8, 5)
+  paint_over(admin, "A1", :entrance)
   drum = sighted(ann, "Drum", "B2", noise: 9, tolerance: 20)
   dishes = sighted(ann, "Dishes", "G4", noise: 1, tolerance: 8)
   harp_id = built(ann, "Harp", tolerance: 20)
@@ -270,7 +269,7 @@ test "the list is oldest first, and exhibits that are side by side can be swappe
 test "two exhibits can be swapped across a partition" with test_tabs {
   play(() => {
     hall = small_hall()
-    _ = hall.admin.send(Server.design.paint(stroke_over("D1 D2 D3 D4", :partition)))
+    paint_over(hall.admin, "D1 D2 D3 D4", :partition)
     tab = hall.selecting(hall.drum)
     expect heard_on(tab, "G4 H2") == "Dishes hears 1, Fan hears 0"
     swap_with(tab, "Dishes")

@@ -1,4 +1,5 @@
 // Calls that scenes make straight to the server, to arrange the gallery and to read it back.
+import calls { Edit }
 import server/scenarios { TestClient }
 import ../../share/exhibit { Details, Name, Points }
 import ../../share/floor { Dab, Depth, Stroke, Tile, Width }
@@ -42,6 +43,16 @@ pub fn sighted(
 
 pub fn onto(name: Str) -> Move { Move { from: none, to: at(name) } }
 
+// Puts an exhibit with a score of 99 on each of these squares, whoever that bothers.
+pub fn place_a_crowd(builder: TestClient, squares: [Text], name_for: fn(Str) -> Name) {
+  var ids = List<Text>()
+  for place in squares {
+    id = built(builder, name_for(place), noise: 99)
+    builder.send(Server.placing.move(id, Move { ..onto(place), warned_of: ids }))
+    ids.push(id)
+  }
+}
+
 // ## The floor
 
 // A stroke over the squares that are named, as in "B1 B2".
@@ -49,7 +60,17 @@ pub fn stroke_over(names: Str, now: Tile, was: Tile = :open) -> Stroke {
   names.split(' ').list().map(name => Dab { square: at(name), was, now })
 }
 
+pub fn paint_over(sender: TestClient, names: Str, now: Tile, was: Tile = :open) {
+  _ = sender.send(Server.design.paint(stroke_over(names, now, was)))
+}
+
 pub fn sized(width: Width, depth: Depth) -> Dimensions { Dimensions { width, depth } }
+
+// `seen` is the size that the sender last saw. If that's left out, they look first.
+pub fn resize_to(sender: TestClient, width: Width, depth: Depth, seen: Dimensions? = none) {
+  was = seen else sender.send(Server.design.dimensions())
+  _ = sender.send(Server.design.resize(Edit.of(was, sized(width, depth))))
+}
 
 // ## Reading back
 

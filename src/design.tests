@@ -7,14 +7,17 @@ import server/scenarios { TestClient, becomes_true, kill, start, wait }
 import ../share/exhibit { Details }
 import ../share/floor { Dab, Tile }
 import ../share/square { at }
-import ./gallery { neighbors }
 import ./main { play }
 import ./placing { Move }
 import ./roles { Role }
 import ./setup/accounts { invited, joined, signed_in }
-import ./setup/requests { built, paint_over, placed, places, resize_to, sized, stroke_over, tiles }
+import ./setup/galleries { neighbors }
+import ./setup/requests {
+  built, move_exhibit, paint_over, placed, places, resize_to, sized, stroke_over, tiles,
+}
 import ./setup/tabs { label_of, on_plan }
 import ./state { database }
+import ./gallery
 
 with scenarios
 
@@ -151,7 +154,7 @@ test "only a designer sends an exhibit back, and only from where they saw it" {
     drum = placed(ann, "Drum", "A1")
     sending = Server.design.send_back(Seen.of(admin.send(Server.gallery.plan()).exhibits[0]), "No.")
     expect joined("bo").send(sending) fails e and e.kind is :forbidden
-    ann.send(Server.placing.move(drum, Move { from: at("A1"), to: at("B1") }))
+    move_exhibit(ann, drum, "A1", "B1")
     expect admin.send(sending) fails e and e.code == "changed_elsewhere"
     ann.send(Server.placing.take_off(drum, at("B1")))
     expect admin.send(sending) fails e and e.kind is :not_found

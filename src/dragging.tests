@@ -5,10 +5,9 @@ import server/scenarios { TestClient, wait }
 import ../share/square { Square, at }
 import ./gallery
 import ./main { play }
-import ./placing { Move }
-import ./setup/requests { headlines, paint_over, partitions, placed, resize_to }
+import ./setup/galleries { Hall, small_hall }
+import ./setup/requests { headlines, move_exhibit, partitions, placed, resize_to }
 import ./setup/tabs { label_of, on_plan, open_on_a_laptop }
-import ./swapping { Hall, small_hall }
 
 with scenarios, test_tabs
 
@@ -18,7 +17,7 @@ with scenarios, test_tabs
 fn noisy_hall() -> Hall {
   hall = small_hall()
   resize_to(hall.admin, 20, 12)
-  hall.ann.send(Server.placing.move(hall.drum.id, Move { from: at("B2"), to: at("B5") }))
+  move_exhibit(hall.ann, hall.drum, "B2", "B5")
   for row in 3..=6 { _ = placed(hall.bo, "Ear {row}", "E{row}") }
   hall
 }
@@ -200,7 +199,7 @@ test "nothing that a builder's drag changes in the header moves the plan, howeve
   has_entrance = each(true, false)
   play(() => {
     hall = noisy_hall()
-    if not has_entrance { erase_the_entrance(hall) }
+    if not has_entrance { hall.erase_the_entrance() }
     tab = hall.ann.open_tab("/")
     tops = tops_by_width(tab)
     tab.drag(on_plan("B5"), on_plan("N9"))
@@ -215,15 +214,13 @@ test "nothing that a stroke changes in the header moves the plan, however that w
     hall = noisy_hall()
     tab = hall.admin.open_tab("/design")
     tops = tops_by_width(tab)
-    erase_the_entrance(hall)
+    hall.erase_the_entrance()
     tab.drag(on_plan("D1"), on_plan("D12"))
     expect tab.is_visible("There's no entrance")
       and tab.has_text(css(".verdict"), "none drowned out")
     expect tops_by_width(tab).filter(it => not tops.has(it)) == []
   })
 }
-
-fn erase_the_entrance(hall: Hall) { paint_over(hall.admin, "A1", :open, was: :entrance) }
 
 // ## Escape
 

@@ -1,8 +1,8 @@
 import test_tabs { css }
 import server/scenarios { anonymous, kill, start }
-import ./gallery { neighbors }
 import ./main { play }
 import ./setup/accounts { joined, signed_in }
+import ./setup/galleries { neighbors }
 import ./setup/requests { placed, places }
 import ./setup/tabs { label_of, on_plan }
 

@@ -5,10 +5,9 @@ import ../share/square { at }
 import ./exhibits
 import ./main { play }
 import ./setup/accounts { joined, signed_in }
+import ./setup/galleries { dishes_and_drum, neighbors, small_hall }
 import ./setup/requests { built, paint_over, place_a_crowd, placed, resize_to }
 import ./setup/tabs { label_of, on_plan }
-import ./swapping { small_hall }
-import ./warnings { dishes_and_drum }
 
 with scenarios
 
@@ -17,15 +16,6 @@ fn shade_on(tab: BrowserTab, name: Str) -> Text {
   classes = tab.attribute(on_plan(name), "class") else ""
   shade = classes.words().list().first_where(it => it.starts_with("shade-")) else panic("no shade")
   tab.texts(css(".scale .{shade}")).join("")
-}
-
-// Ann's ear on A1 hears 4 of Bo's drum on F1, and 2 of his bell on A4, which is 1 too many.
-pub fn neighbors() -> (TestClient, TestClient) {
-  (ann, bo) = (joined("ann"), joined("bo"))
-  _ = placed(bo, "Bell", "A4", noise: 5, tolerance: 1)
-  _ = placed(bo, "Drum", "F1", noise: 9, tolerance: 20)
-  _ = placed(ann, "Ear", "A1", noise: 2, tolerance: 5)
-  (ann, bo)
 }
 
 test "a visitor can't see the plan" {

@@ -4,7 +4,7 @@ import server/scenarios
 import ./main { play }
 import ./roles { Role }
 import ./setup/accounts { invited }
-import ./swapping { small_hall }
+import ./setup/galleries { small_hall }
 
 with scenarios, test_tabs
 

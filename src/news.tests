@@ -10,7 +10,7 @@ import ./gallery
 import ./main { play }
 import ./placing { Move }
 import ./setup/accounts { invited, joined, signed_in }
-import ./setup/requests { headlines, paint_over, placed, resize_to }
+import ./setup/requests { delete_exhibit, headlines, move_exhibit, paint_over, placed, resize_to }
 
 with scenarios
 
@@ -22,21 +22,16 @@ fn set_noise(builder: TestClient, noise: Int) {
   })))
 }
 
-fn delete_first(builder: TestClient) {
-  builder.send(Server.exhibits.delete(Seen.of(builder.send(Server.exhibits.mine())[0])))
-}
-
 test "what a builder does on the floor is announced, and not what they do in their workshop" {
   play(() => {
     ann = joined("ann")
     drum = placed(ann, "Drum", "A1")
-    ann.send(Server.placing.move(drum, Move { from: at("A1"), to: at("B2") }))
+    move_exhibit(ann, drum, "A1", "B2")
     set_noise(ann, 7)
     ann.send(Server.placing.take_off(drum, at("B2")))
     set_noise(ann, 9)
-    delete_first(ann)
-    _ = placed(ann, "Bell", "C3")
-    delete_first(ann)
+    delete_exhibit(ann, drum)
+    delete_exhibit(ann, placed(ann, "Bell", "C3"))
     expect headlines(joined("bo")).reversed() == [
       "ann placed Drum on A1",
       "ann moved Drum from A1 to B2",

@@ -4,9 +4,9 @@ import server/scenarios { TestClient, anonymous, becomes_true, wait }
 import ../share/square { at }
 import ./main { play }
 import ./setup/accounts { joined, signed_in }
-import ./setup/requests { built, onto, placed, places }
+import ./setup/galleries { dishes_and_drum }
+import ./setup/requests { built, move_exhibit, onto, placed, places }
 import ./setup/tabs { label_of, on_plan }
-import ./warnings { dishes_and_drum }
 
 with scenarios
 
@@ -15,12 +15,12 @@ test "a builder places an exhibit, moves it and takes it off, which frees each s
     (ann, bo) = (joined("ann"), joined("bo"))
     (drum, bell) = (built(ann, "Drum"), built(bo, "Bell"))
     ann.send(Server.placing.move(drum, onto("A1")))
-    ann.send(Server.placing.move(drum, Move { from: at("A1"), to: at("T12") }))
+    move_exhibit(ann, drum, "A1", "T12")
     bo.send(Server.placing.move(bell, onto("A1")))
     expect places(ann) == ["T12"] and places(bo) == ["A1"]
 
     ann.send(Server.placing.take_off(drum, at("T12")))
-    bo.send(Server.placing.move(bell, Move { from: at("A1"), to: at("T12") }))
+    move_exhibit(bo, bell, "A1", "T12")
     expect places(ann) == ["workshop"] and places(bo) == ["T12"]
   })
 }
@@ -91,7 +91,7 @@ test "a builder may bother a neighbor, but only one that they were warned of" {
     bo.send(Server.placing.move(drum, Move { ..onto("D1"), warned_of: [ear] }))
 
     // Its noise from D1 doesn't count against it on E1.
-    bo.send(Server.placing.move(drum, Move { from: at("D1"), to: at("E1") }))
+    move_exhibit(bo, drum, "D1", "E1")
   })
 }
 

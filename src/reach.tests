@@ -12,35 +12,14 @@ import ./gallery
 import ./main { play }
 import ./news
 import ./placing { Move }
-import ./setup/accounts { joined, signed_in }
-import ./setup/requests { built, onto, paint_over, placed, places, resize_to, stroke_over, tiles }
+import ./setup/galleries { Hall, divided_hall }
+import ./setup/requests {
+  built, delete_exhibit, move_exhibit, onto, paint_over, placed, places, resize_to, stroke_over,
+  tiles,
+}
 import ./setup/tabs { label_of, on_plan }
 
 with scenarios
-
-data Hall {
-  admin: TestClient,
-  ann: TestClient,
-  bo: TestClient,
-  cy: TestClient,
-  dishes: Text,
-  drum: Text,
-  fan: Text,
-}
-
-// An 8 by 5 floor with an entrance on A1, and a wall down column D whose only gap is D3. Ann's
-// Dishes is on G2. Bo's Drum and Cy's Fan are in their workshops.
-fn divided_hall() -> Hall {
-  (admin, ann, bo, cy) = (signed_in("admin"), joined("ann"), joined("bo"), joined("cy"))
-  resize_to(admin, 8, 5)
-  _ = admin.send(
-    Server.design.paint(stroke_over("A1", :entrance) + stroke_over("D1 D2 D4 D5", :partition))
-  )
-
-  dishes = placed(ann, "Dishes", "G2", noise: 1, tolerance: 3)
-  (drum, fan) = (built(bo, "Drum", tolerance: 30), built(cy, "Fan", tolerance: 30))
-  Hall { admin, ann, bo, cy, dishes, drum, fan }
-}
 
 fn floor_refusal(name: Str) -> Text {
   "That would leave {name} out of reach, so the floor hasn't been changed."
@@ -92,7 +71,7 @@ test "an exhibit can't go where it's out of reach itself, and the square that it
         and e.message == move_refusal(place, name)
     }
 
-    bo.send(Server.placing.move(drum, Move { from: at("D3"), to: at("G2") }))
+    move_exhibit(bo, drum, "D3", "G2")
   })
 }
 
@@ -122,7 +101,7 @@ test "a resize can't hide the way to an exhibit, or bring back an entrance that 
     paint_over(hall.admin, "H5", :entrance)
     expect resize_to(hall.admin, 8, 4) fails e and e.message == floor_refusal("Dishes")
 
-    paint_over(hall.admin, "A1", :open, was: :entrance)
+    hall.erase_the_entrance()
     resize_to(hall.admin, 8, 4)
     paint_over(hall.admin, "G1 G3 F2 H2", :partition)
     expect resize_to(hall.admin, 8, 5) fails e and e.message == floor_refusal("Dishes")
@@ -141,7 +120,7 @@ test "an exhibit in the only gap can still be edited, taken off, sent back or de
     match each("take off", "send back", "delete") {
       "take off" => bo.send(Server.placing.take_off(drum, at("D3")))
       "send back" => admin.send(Server.design.send_back(Seen.of(shown), "It's in the way."))
-      else => bo.send(Server.exhibits.delete(Seen.of(bo.send(Server.exhibits.mine())[0])))
+      else => delete_exhibit(bo, drum)
     }
 
     expect admin.send(Server.gallery.plan()).exhibits.is_empty()
@@ -338,7 +317,7 @@ test "each screen says that there's no entrance, once the last has been erased" 
     tabs = ["/", "/design", "/report"].map(address => hall.admin.open_tab(address))
     quiet = "Quiet enough: 1 exhibit, none drowned out"
     for tab in tabs { expect tab.texts(css(".verdict span")) == [quiet] }
-    paint_over(hall.admin, "A1", :open, was: :entrance)
+    hall.erase_the_entrance()
     wait(2s)
     for tab in tabs {
       expect tab.texts(css(".verdict span")) == [quiet, "There's no entrance"]
@@ -349,7 +328,7 @@ test "each screen says that there's no entrance, once the last has been erased" 
 // It's as a gallery was before there were entrances, with Dishes walled in.
 fn hall_with_no_entrance() -> Hall {
   hall = divided_hall()
-  paint_over(hall.admin, "A1", :open, was: :entrance)
+  hall.erase_the_entrance()
   paint_over(hall.admin, "G1 G3 F2 H2", :partition)
   kill()
   start([])
@@ -443,7 +422,7 @@ test "the report has a Walk column only while there's an entrance" with test_tab
     hall = divided_hall()
     report = hall.bo.open_tab("/report")
     report.click("Walk")
-    paint_over(hall.admin, "A1", :open, was: :entrance)
+    hall.erase_the_entrance()
     wait(2s)
     expect not report.is_visible("Walk")
     expect report.texts(css("tbody tr")) == ["Di Dishes ann G2 1 3 0 3 to spare"]
@@ -472,7 +451,7 @@ test "a route is drawn apart from the paths of noise, and follows a preview" wit
 test "visitors have to get beside an exhibit, and not just to its corner" with test_tabs {
   play(() => {
     hall = divided_hall()
-    hall.ann.send(Server.placing.move(hall.dishes, Move { from: at("G2"), to: at("H1") }))
+    move_exhibit(hall.ann, hall.dishes, "G2", "H1")
     paint_over(hall.admin, "G1", :partition)
     tab = hall.admin.open_tab("/")
     expect walk_to(tab, "H1") == 10

@@ -4,60 +4,38 @@ import tasks
 import test_tabs { BrowserTab, css }
 import server/scenarios { TestClient, anonymous, becomes_true, kill, start, wait }
 import ../share/square { at }
-import ./exhibits
 import ./gallery
 import ./main { play }
 import ./news
 import ./placing { Move, Sighting }
-import ./setup/accounts { joined, signed_in }
-import ./setup/requests { built, headlines, onto, paint_over, placed, places, resize_to, sighted }
+import ./setup/galleries { Hall, small_hall }
+import ./setup/requests {
+  built, delete_exhibit, headlines, move_exhibit, onto, paint_over, placed, places,
+}
 import ./setup/tabs { label_of, on_plan }
 
 with scenarios
 
-pub data Hall {
-  admin: TestClient,
-  ann: TestClient,
-  bo: TestClient,
-  drum: Sighting,
-  dishes: Sighting,
-  harp_id: Text,
-  fan: Sighting,
-}
-
-// An 8 by 5 floor with an entrance on A1. Ann has Drum on B2, Dishes on G4 and Harp in her
-// workshop, and Bo has Fan on H2.
-pub fn small_hall() -> Hall {
-  (admin, ann, bo) = (signed_in("admin"), joined("ann"), joined("bo"))
-  resize_to(admin, 8, 5)
-  paint_over(admin, "A1", :entrance)
-  drum = sighted(ann, "Drum", "B2", noise: 9, tolerance: 20)
-  dishes = sighted(ann, "Dishes", "G4", noise: 1, tolerance: 8)
-  harp_id = built(ann, "Harp", tolerance: 20)
-  fan = sighted(bo, "Fan", "H2", noise: 4, tolerance: 10)
-  Hall { admin, ann, bo, drum, dishes, harp_id, fan }
-}
-
-fn Hall.move(self, exhibit: Sighting, to: Str) {
-  @ann.send(Server.placing.move(exhibit.id, Move { from: exhibit.square, to: at(to) }))
-}
-
-fn Hall.delete(self, exhibit: Sighting) {
-  own = @ann.send(Server.exhibits.mine()).first_where(it => it.id == exhibit.id)
-  @ann.send(Server.exhibits.delete(Seen.of(own else panic("it's Ann's"))))
+// Ann's Drum and Dishes, as she saw them at the start of the small hall.
+fn first_seen(hall: Hall) -> (Sighting, Sighting) {
+  (
+    Sighting { id: hall.drum, name: "Drum", square: at("B2") },
+    Sighting { id: hall.dishes, name: "Dishes", square: at("G4") },
+  )
 }
 
 // Sends a swap that has to be refused and to change nothing, and returns why.
-fn Hall.refusal(
-  self,
+fn refusal(
+  hall: Hall,
   sender: TestClient,
   one: Sighting,
   other: Sighting,
   warned_of: [Text] = [],
 ) -> Text {
-  before = (@bo.send(Server.gallery.plan()), places(@ann), @bo.send(Server.news.latest()))
+  Hall { ann, bo, .. } = hall
+  before = (bo.send(Server.gallery.plan()), places(ann), bo.send(Server.news.latest()))
   sender.send(Server.placing.swap(one, other, warned_of)) catch e {
-    expect (@bo.send(Server.gallery.plan()), places(@ann), @bo.send(Server.news.latest())) == before
+    expect (bo.send(Server.gallery.plan()), places(ann), bo.send(Server.news.latest())) == before
     return "{e.message}"
   }
 
@@ -68,7 +46,9 @@ const swap_news = "ann swapped Drum and Dishes, now on G4 and B2"
 
 test "a swap trades two squares, and makes one line of news" {
   play(() => {
-    Hall { ann, bo, drum, dishes, .. } = small_hall()
+    hall = small_hall()
+    Hall { ann, bo, .. } = hall
+    (drum, dishes) = first_seen(hall)
     earlier = headlines(bo)
     ann.send(Server.placing.swap(drum, Sighting { ..dishes, name: "Not its name" }))
     expect places(ann) == ["G4", "B2", "workshop"] and places(bo) == ["H2"]
@@ -79,19 +59,21 @@ test "a swap trades two squares, and makes one line of news" {
 test "only two different exhibits of one's own, both on the floor, can be swapped" {
   play(() => {
     hall = small_hall()
-    Hall { admin, ann, bo, drum, dishes, harp_id, fan } = hall
-    harp = Sighting { id: harp_id, name: "Harp", square: at("C2") }
+    Hall { admin, ann, bo, .. } = hall
+    (drum, dishes) = first_seen(hall)
+    fan = Sighting { id: hall.fan, name: "Fan", square: at("H2") }
+    harp = Sighting { id: hall.harp, name: "Harp", square: at("C2") }
     not_theirs = "Only its builder can change that exhibit."
     for (one, other) in [(drum, fan), (fan, drum)] {
-      expect hall.refusal(ann, one, other) == not_theirs
+      expect refusal(hall, ann, one, other) == not_theirs
     }
 
     for (one, other) in [(drum, harp), (harp, drum)] {
-      expect hall.refusal(ann, one, other) == "Harp has been moved off the floor since you saw it."
+      expect refusal(hall, ann, one, other) == "Harp has been moved off the floor since you saw it."
     }
 
-    expect hall.refusal(ann, drum, drum) == "An exhibit can't be swapped with itself."
-    for stranger in [bo, admin] { expect hall.refusal(stranger, drum, dishes) == not_theirs }
+    expect refusal(hall, ann, drum, drum) == "An exhibit can't be swapped with itself."
+    for stranger in [bo, admin] { expect refusal(hall, stranger, drum, dishes) == not_theirs }
     expect anonymous().send(Server.placing.swap(drum, dishes)) fails e and e.kind is :signed_out
   })
 }
@@ -99,17 +81,18 @@ test "only two different exhibits of one's own, both on the floor, can be swappe
 test "a swap from a screen that's out of date names the one that has gone, or the selected one" {
   play(() => {
     hall = small_hall()
-    Hall { ann, drum, dishes, .. } = hall
-    hall.move(dishes, "F5")
+    Hall { ann, .. } = hall
+    (drum, dishes) = first_seen(hall)
+    move_exhibit(ann, dishes.id, "G4", "F5")
     dishes_moved = "Dishes has been moved to F5 since you saw it."
-    expect hall.refusal(ann, drum, dishes) == dishes_moved
-    expect hall.refusal(ann, dishes, drum) == dishes_moved
+    expect refusal(hall, ann, drum, dishes) == dishes_moved
+    expect refusal(hall, ann, dishes, drum) == dishes_moved
     expect places(ann) == ["B2", "F5", "workshop"]
 
-    hall.delete(drum)
-    expect hall.refusal(ann, drum, dishes) == "Drum is no longer there."
-    expect hall.refusal(ann, dishes, drum) == dishes_moved
-    expect hall.refusal(ann, Sighting { ..dishes, square: at("F5") }, drum)
+    delete_exhibit(ann, drum.id)
+    expect refusal(hall, ann, drum, dishes) == "Drum is no longer there."
+    expect refusal(hall, ann, dishes, drum) == dishes_moved
+    expect refusal(hall, ann, Sighting { ..dishes, square: at("F5") }, drum)
       == "Drum is no longer there."
   })
 }
@@ -117,13 +100,14 @@ test "a swap from a screen that's out of date names the one that has gone, or th
 test "a swap may bother other exhibits, but only those that its builder was warned of" {
   play(() => {
     hall = small_hall()
-    Hall { ann, bo, drum, dishes, .. } = hall
+    Hall { ann, bo, .. } = hall
+    (drum, dishes) = first_seen(hall)
 
     // Each would hear 8 of the drum, and the ear hears 2 of the fan as well.
     (ear, mic) = (placed(bo, "Ear", "H4", tolerance: 9), placed(bo, "Mic", "G5", tolerance: 7))
-    expect hall.refusal(ann, drum, dishes)
+    expect refusal(hall, ann, drum, dishes)
       == "Swapping Drum and Dishes would now bother Ear, so neither has been moved."
-    expect hall.refusal(ann, dishes, drum, [ear])
+    expect refusal(hall, ann, dishes, drum, [ear])
       == "Swapping Dishes and Drum would now bother Mic, so neither has been moved."
     ann.send(Server.placing.swap(drum, dishes, [mic, "one that has gone", ear]))
     expect places(ann) == ["G4", "B2", "workshop"]
@@ -133,7 +117,9 @@ test "a swap may bother other exhibits, but only those that its builder was warn
 test "of a swap and a change to either exhibit at once, just one is made, and whole" {
   rival = each("swap", "move", "take off")
   play(() => {
-    Hall { ann, bo, drum, dishes, .. } = small_hall()
+    hall = small_hall()
+    Hall { ann, bo, .. } = hall
+    (drum, dishes) = first_seen(hall)
     earlier = headlines(bo)
     simulate(only: [], () => {
       replies = tasks.map_index(2, i => match (i, rival) {
@@ -159,7 +145,9 @@ test "of a swap and a change to either exhibit at once, just one is made, and wh
 
 test "nobody can take either square while a swap is being made" {
   play(() => {
-    Hall { ann, bo, drum, dishes, .. } = small_hall()
+    hall = small_hall()
+    Hall { ann, bo, .. } = hall
+    (drum, dishes) = first_seen(hall)
     bells = [built(bo, "Bell", tolerance: 99), built(bo, "Gong", tolerance: 99)]
     simulate(only: [], () => {
       replies = tasks.map_index(3, i => match i {
@@ -177,7 +165,9 @@ test "nobody can take either square while a swap is being made" {
 
 test "a swap moves both or neither, and only once, even if the server crashes or its disk fails" {
   play(() => {
-    Hall { ann, bo, drum, dishes, .. } = small_hall()
+    hall = small_hall()
+    Hall { ann, bo, .. } = hall
+    (drum, dishes) = first_seen(hall)
     swapping = Server.placing.swap(drum, dishes)
     same_call = ann.with_header("idempotency-key", "first-swap")
     _ = simulate(() => same_call.post_call(swapping))
@@ -193,9 +183,7 @@ test "a swap moves both or neither, and only once, even if the server crashes or
 
 const swap_button = "Swap with…"
 
-fn Hall.selecting(self, exhibit: Sighting) -> BrowserTab {
-  @ann.open_tab("/?selected={exhibit.id}")
-}
+fn selecting_drum(hall: Hall) -> BrowserTab { hall.ann.open_tab("/?selected={hall.drum}") }
 
 fn choice(name: Str) -> Text { css("[role=menuitem]", showing: name) }
 
@@ -251,8 +239,8 @@ test "choosing from the list makes the swap, which others see and a restart keep
 test "the list is oldest first, and exhibits that are side by side can be swapped" with test_tabs {
   play(() => {
     hall = small_hall()
-    hall.ann.send(Server.placing.move(hall.harp_id, onto("C2")))
-    tab = hall.ann.open_tab("/?selected={hall.harp_id}")
+    hall.ann.send(Server.placing.move(hall.harp, onto("C2")))
+    tab = hall.ann.open_tab("/?selected={hall.harp}")
     tab.click(swap_button)
     expect tab.texts(css("[role=menuitem]")) == ["Dr Drum B2", "Di Dishes G4"]
     tab.click(choice("Drum"))
@@ -270,7 +258,7 @@ test "two exhibits can be swapped across a partition" with test_tabs {
   play(() => {
     hall = small_hall()
     paint_over(hall.admin, "D1 D2 D3 D4", :partition)
-    tab = hall.selecting(hall.drum)
+    tab = selecting_drum(hall)
     expect heard_on(tab, "G4 H2") == "Dishes hears 1, Fan hears 0"
     swap_with(tab, "Dishes")
     expect heard_on(tab, "B2 G4 H2") == "Dishes hears 0, Drum hears 1, Fan hears 6"
@@ -281,13 +269,13 @@ test "two exhibits can be swapped across a partition" with test_tabs {
 test "the button is only for a builder with two on the floor, and not in a preview" with test_tabs {
   play(() => {
     hall = small_hall()
-    Hall { admin, ann, bo, drum, harp_id, fan, .. } = hall
-    for (viewer, id) in [(ann, harp_id), (ann, fan.id), (bo, fan.id), (admin, drum.id)] {
+    Hall { admin, ann, bo, drum, harp, fan, .. } = hall
+    for (viewer, id) in [(ann, harp), (ann, fan), (bo, fan), (admin, drum)] {
       viewing = viewer.open_tab("/?selected={id}")
       expect viewing.is_visible(css("#selected")) and not viewing.is_visible(swap_button)
     }
 
-    tab = hall.selecting(drum)
+    tab = selecting_drum(hall)
     tab.click(on_plan("B3"))
     expect tab.is_visible("Preview") and not tab.is_visible(swap_button)
     tab.click("Cancel")
@@ -299,14 +287,14 @@ test "a swap that's refused says why, even if that has taken its button away" wi
   meanwhile = each("move", "take off", "delete", "delete the selected one")
   play(() => {
     hall = small_hall()
-    tab = hall.selecting(hall.drum)
+    tab = selecting_drum(hall)
     tab.set_network(:late_request(2s))
     swap_with(tab, "Dishes")
     match meanwhile {
-      "move" => hall.move(hall.dishes, "F5")
-      "take off" => hall.ann.send(Server.placing.take_off(hall.dishes.id, at("G4")))
-      "delete" => hall.delete(hall.dishes)
-      else => hall.delete(hall.drum)
+      "move" => move_exhibit(hall.ann, hall.dishes, "G4", "F5")
+      "take off" => hall.ann.send(Server.placing.take_off(hall.dishes, at("G4")))
+      "delete" => delete_exhibit(hall.ann, hall.dishes)
+      else => delete_exhibit(hall.ann, hall.drum)
     }
 
     (why, left) = match meanwhile {
@@ -327,7 +315,7 @@ test "of the same swap in two tabs at once, one is made and the other is refused
   play(() => {
     hall = small_hall()
     earlier = headlines(hall.bo)
-    tabs = [hall.selecting(hall.drum), hall.selecting(hall.drum)]
+    tabs = [selecting_drum(hall), selecting_drum(hall)]
     for tab in tabs {
       tab.set_network(:late_request(2s))
       swap_with(tab, "Dishes")
@@ -346,7 +334,7 @@ test "of the same swap in two tabs at once, one is made and the other is refused
 test "a swap whose reply is lost is neither made twice nor refused" with test_tabs {
   play(() => {
     hall = small_hall()
-    tab = hall.selecting(hall.drum)
+    tab = selecting_drum(hall)
     tab.set_network(:lost_reply(1))
     swap_with(tab, "Dishes")
     expect becomes_true(40s, () => tab.is_visible("Drum is now on G4, and Dishes is on B2."))
@@ -357,7 +345,7 @@ test "a swap whose reply is lost is neither made twice nor refused" with test_ta
 test "a slow swap is still reported once they've selected something else" with test_tabs {
   play(() => {
     hall = small_hall()
-    tab = hall.selecting(hall.drum)
+    tab = selecting_drum(hall)
     tab.set_network(:late_request(2s))
     swap_with(tab, "Dishes")
     tab.click(on_plan("H2"))
@@ -370,7 +358,7 @@ test "a preview that a slow swap has ended doesn't return when they're swapped b
     with test_tabs {
   play(() => {
     hall = small_hall()
-    tab = hall.selecting(hall.drum)
+    tab = selecting_drum(hall)
     tab.set_network(:late_request(2s))
     swap_with(tab, "Dishes")
     tab.click(on_plan("B3"))
@@ -389,7 +377,7 @@ test "a swap that would bother someone asks first, and asks again if there's a n
   play(() => {
     hall = small_hall()
     _ = placed(hall.bo, "Ear", "H4", tolerance: 9)
-    tab = hall.selecting(hall.drum)
+    tab = selecting_drum(hall)
     swap_with(tab, "Dishes")
     expect tab.is_visible("Swap Drum with Dishes?")
       and tab.is_visible("That would bother bo's Ear.")
@@ -415,11 +403,11 @@ test "a swap is refused if an exhibit leaves its square while the warning is ope
   play(() => {
     hall = small_hall()
     _ = placed(hall.bo, "Ear", "H4", tolerance: 9)
-    tab = hall.selecting(hall.drum)
+    tab = selecting_drum(hall)
     swap_with(tab, "Dishes")
-    hall.move(hall.dishes, "F5")
+    move_exhibit(hall.ann, hall.dishes, "G4", "F5")
     if is_taken_off {
-      hall.ann.send(Server.placing.take_off(hall.dishes.id, at("F5")))
+      hall.ann.send(Server.placing.take_off(hall.dishes, at("F5")))
     }
 
     wait(2s)
@@ -434,7 +422,7 @@ test "a swap can be made by keyboard, and Escape closes only the list" with test
   play(() => {
     hall = small_hall()
     _ = placed(hall.ann, "Tesla coil", "C5", tolerance: 99)
-    tab = hall.selecting(hall.drum)
+    tab = selecting_drum(hall)
     tab.focus("Edit")
     for key in ["tab", "enter", "escape"] { tab.press(key) }
     expect tab.count(css("[role=menuitem]")) == 0 and tab.is_focused(swap_button)
@@ -454,7 +442,7 @@ test "on a phone, a long list stays on the screen and its last exhibit can be ta
       _ = placed(hall.ann, "W".repeat(57) + " {place}", place, tolerance: 99)
     }
 
-    tab = hall.selecting(hall.drum)
+    tab = selecting_drum(hall)
     tab.resize(320, 600)
     tab.tap(swap_button)
     list = tab.bounding_box(css("[role=menu]"))

@@ -10,21 +10,13 @@ import ./main { play }
 import ./news
 import ./placing { Move }
 import ./setup/accounts { joined }
+import ./setup/galleries { Pair, dishes_and_drum }
 import ./setup/requests { built, placed }
 import ./setup/tabs { label_of, on_plan }
 
 with scenarios
 
 const drum = Details { name: "Drum", noise: 0, tolerance: 30 }
-
-// Ann's Dishes is on C2, and Bo's Drum is five squares from it, on H2.
-pub data Pair { ann: TestClient, bo: TestClient, dishes_id: Text, drum_id: Text }
-
-pub fn dishes_and_drum(noise: Points = 0) -> Pair {
-  (ann, bo) = (joined("ann"), joined("bo"))
-  drum_id = placed(bo, "Drum", "H2", noise, tolerance: 30)
-  Pair { ann, bo, dishes_id: placed(ann, "Dishes", "C2", noise: 1, tolerance: 3), drum_id }
-}
 
 // What's saved of a builder's oldest exhibit.
 fn first_of(builder: TestClient) -> Details { builder.send(Server.exhibits.mine())[0].details }

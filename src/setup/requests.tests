@@ -1,5 +1,5 @@
 // Calls that scenes make straight to the server, to arrange the gallery and to read it back.
-import calls { Edit }
+import calls { Edit, Seen }
 import server/scenarios { TestClient }
 import ../../share/exhibit { Details, Name, Points }
 import ../../share/floor { Dab, Depth, Stroke, Tile, Width }
@@ -42,6 +42,15 @@ pub fn sighted(
 }
 
 pub fn onto(name: Str) -> Move { Move { from: none, to: at(name) } }
+
+pub fn move_exhibit(builder: TestClient, id: Str, from: Str, to: Str) {
+  builder.send(Server.placing.move(id, Move { from: at(from), to: at(to) }))
+}
+
+pub fn delete_exhibit(builder: TestClient, id: Str) {
+  own = builder.send(Server.exhibits.mine()).first_where(it => it.id == id)
+  builder.send(Server.exhibits.delete(Seen.of(own else panic("it's theirs"))))
+}
 
 // Puts an exhibit with a score of 99 on each of these squares, whoever that bothers.
 pub fn place_a_crowd(builder: TestClient, squares: [Text], name_for: fn(Str) -> Name) {

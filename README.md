@@ -74,8 +74,8 @@ One exhibit *bothers* another if some of its noise reaches the other, and the ot
 ## What's only tested
 - All that the page shows, including each source's drawn path and which squares it marks as out of reach, and that it warns of the exhibits that it tells the server it warned of.
 - That the squares meet, no badge covers a mark, the list of exhibits to swap with fits a phone and the notice of no entrance doesn't move the design screen's plan, in Chromium at a few sizes. The colors, the patterns and the look of the lines were only checked by hand.
-- That the plan stays still through a drag, which gets just the squares that were pointed at, in Chromium at seven sizes, scrolled and not, and that one Escape cancels it (src/dragging.tests). That a scroll bar doesn't move it sideways was only checked by hand.
-- That the running server accepts and keeps what a plain model does, through drawn requests and restarts (src/routes.tests), and that no request panics.
+- That the plan stays still through a drag, which gets just the squares that were pointed at, in Chromium at seven sizes, scrolled and not, and that one Escape cancels it (src/dragging.tests and src/escape.tests). That a scroll bar doesn't move it sideways was only checked by hand.
+- That the running server accepts and keeps what a plain model does, through drawn requests and restarts (src/server_model.tests), and that no request panics.
 - That a visitor sees nothing, and that no reply or refusal gives away a workshop, the reason for a sending back or an email address. Exhibits aren't `Private` rows, since everyone sees them once they're placed.
 - That full workshops don't make a change to the floor costly. The compiler also checks that the plan, a move, a swap, an edit, a stroke, a resize and the rules never call `Table.all`, but not what an index walk reads.
 - That an invitation ends when its sender is disabled or demoted, against a plain model and in races (src/invitations.tests). The compiler checks that only the exports in src/people.stet disable anyone or set a role.

@@ -2,9 +2,9 @@ import calls { Edit, Seen }
 import json
 import server/access_test { Customer }
 import server/request_search
-import server/scenarios { anonymous, checkpoint }
+import server/scenarios { TestClient, anonymous, checkpoint }
 import server/two_worlds
-import ../share/exhibit { Details }
+import ../share/exhibit { Details, Name }
 import ../share/square { at }
 import ./design
 import ./exhibits
@@ -15,7 +15,7 @@ import ./placing { Move, Sighting }
 import ./reset
 import ./roles { Role }
 import ./setup/accounts { invited, joined, mailed_code, signed_in }
-import ./setup/requests { built, paint_over, placed, sighted, stroke_over }
+import ./setup/requests { built, paint_over, placed, stroke_over }
 
 // This fails if a user can see or change what's another's, or use what's only for designers. It
 // finds each export by itself. What the app is meant to share is listed here.
@@ -58,6 +58,11 @@ test "only designers can tell what a builder's email address is" with scenarios 
     )
     _ = bo.post_call(Server.design.paint(stroke_over("A1", :walkway)))
   })
+}
+
+// Places an exhibit that's to be swapped.
+fn sighted(builder: TestClient, name: Name, place: Str) -> Sighting {
+  Sighting { id: placed(builder, name, place), name, square: at(place) }
 }
 
 const bell_at_9 = Details { name: "Bell", noise: 9, tolerance: 0 }

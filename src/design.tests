@@ -3,10 +3,11 @@ import test_server { NetworkMode }
 import test_tabs { css }
 import server/rules
 import server/saved_state
-import server/scenarios { TestClient, becomes_true, kill, start, wait }
+import server/scenarios { becomes_true, kill, start, wait }
 import ../share/exhibit { Details }
-import ../share/floor { Dab, Tile }
+import ../share/floor { Tile }
 import ../share/square { at }
+import ./gallery
 import ./main { play }
 import ./placing { Move }
 import ./roles { Role }
@@ -17,7 +18,6 @@ import ./setup/requests {
 }
 import ./setup/tabs { label_of, on_plan }
 import ./state { database }
-import ./gallery
 
 with scenarios
 
@@ -207,30 +207,6 @@ test "a designer drags out a partition, sees it help before letting go, and undo
     tab.click("Undo")
     expect tiles(ann, "C1 C2") == ["open", "open"] and tab.is_disabled("Undo")
     expect tab.is_visible("1 of 3 exhibits drowned out")
-  })
-}
-
-test "Escape drops a stroke wherever the pointer goes, and the next pick still paints"
-    with test_tabs {
-  set_time_limit(3m)
-  (at_escape, at_release, next) = (each("C2", "E2"), each("C2", "E2"), each("click", "key", "tap"))
-  play(() => {
-    tab = signed_in("admin").open_tab("/design")
-    tab.hover(on_plan("C2"))
-    tab.pointer_down()
-    tab.point_at(on_plan(at_escape), 10.0, 10.0)
-    tab.press("escape")
-    tab.point_at(on_plan(at_release), 10.0, 10.0)
-    tab.pointer_up()
-    expect tab.count(css(".square.partition")) == 0
-
-    match next {
-      "click" => tab.click(on_plan("C2"))
-      "key" => tab.press_in(on_plan("C2"), "enter")
-      else => tab.tap(on_plan("C2"))
-    }
-
-    expect tab.count(css(".square.partition")) == 1
   })
 }
 

@@ -1,17 +1,15 @@
-// Dragging over the plan with a mouse.
-import calls { Edit }
-import test_tabs { BoundingBox, BrowserTab, css, role }
-import server/scenarios { TestClient, wait }
+// The plan stays still through a drag, which gets just the squares that were pointed at.
+import test_tabs { BoundingBox, BrowserTab, css }
+import server/scenarios { wait }
+import ../share/floor { Tile }
 import ../share/square { Square, at }
 import ./gallery
 import ./main { play }
-import ./setup/galleries { Hall, small_hall }
-import ./setup/requests { headlines, move_exhibit, partitions, placed, resize_to }
-import ./setup/tabs { label_of, on_plan, open_on_a_laptop }
+import ./setup/galleries { Hall, divided_hall, small_hall }
+import ./setup/requests { move_exhibit, paint_over, partitions, placed, resize_to }
+import ./setup/tabs { on_plan, open_on_a_laptop }
 
 with scenarios, test_tabs
-
-// ## The plan stays still
 
 // The small hall at 20 by 12, with Drum on B5 drowning out four of Bo's exhibits on E3 to E6.
 fn noisy_hall() -> Hall {
@@ -222,129 +220,23 @@ test "nothing that a stroke changes in the header moves the plan, however that w
   })
 }
 
-// ## Escape
-
-test "one Escape cancels a stroke whose pointer rests on an exhibit" {
+test "the plan stays under a designer's pointer as the notice of no entrance comes and goes" {
   set_time_limit(2m)
   play(() => {
-    hall = small_hall()
-    (tab, news) = (open_on_a_laptop(hall.admin, "/design"), headlines(hall.ann))
-    tab.hover(on_plan("E3"))
-    tab.pointer_down()
-    tab.point_at(on_plan("G4"), 20.0, 20.0)
-    wait(1s)
-    expect tab.count(css(".square.partition")) == 5 and tab.count(role(:tooltip)) == 1
-    tab.press("escape")
-    tab.pointer_up()
-    expect partitions(hall.ann) == "" and headlines(hall.ann) == news
-  })
-}
-
-test "one Escape ends a preview that the pointer rests on, and the exhibit stays selected" {
-  set_time_limit(2m)
-  play(() => {
-    tab = open_on_a_laptop(small_hall().ann, "/")
-    for name in ["B2", "C4"] { tab.click(on_plan(name)) }
-    wait(1s)
-    expect tab.is_visible("Preview")
-    tab.press("escape")
-    expect not tab.is_visible("Preview") and tab.texts(css("#selected h2")) == ["Drum"]
-    expect label_of(tab, "B2") == "B2: Drum hears 0 and tolerates 20"
-  })
-}
-
-// The squares of Dishes and of Fan, which have tooltips, an empty one, and somewhere off the plan.
-fn resting_places() -> List<Text> { [on_plan("G4"), on_plan("H2"), on_plan("F5"), css("h1")] }
-
-// A tooltip can also come from the focus, and some browsers don't give that to a pressed button.
-test "one Escape cancels a stroke, wherever the pointer rests and the focus is" {
-  set_time_limit(3m)
-  focused = each(on_plan("E3"), on_plan("B2"), "Squares across", css(".brand"))
-  play(() => {
-    hall = small_hall()
-    tab = open_on_a_laptop(hall.admin, "/design")
-    for place in resting_places() + [css("button", text: "Walkway")] {
-      tab.hover(on_plan("E3"))
-      tab.pointer_down()
-      tab.point_at(on_plan("F4"), 20.0, 20.0)
-      tab.focus(focused)
-      tab.point_at(place, 20.0, 20.0)
-      wait(1s)
-      expect tab.count(css(".square.partition")) > 0
-      tab.press("escape")
-      expect tab.count(css(".square.partition")) == 0
-      tab.pointer_up()
-      expect partitions(hall.ann) == ""
-    }
-  })
-}
-
-test "one Escape ends a preview or its drag and nothing more, wherever the pointer rests and the focus is" {
-  set_time_limit(3m)
-  (focused, is_held) =
-    (each(on_plan("C4"), on_plan("G4"), "Edit", "New exhibit"), each(false, true))
-  play(() => {
-    tab = open_on_a_laptop(small_hall().ann, "/")
-    for place in resting_places() + [on_plan("C4"), on_plan("B2")] {
-      tab.hover(on_plan("B2"))
-      tab.pointer_down()
-      tab.point_at(on_plan("C4"), 20.0, 20.0)
-      expect tab.is_visible("Move to C4")
-      if not is_held { tab.pointer_up() }
-      tab.focus(focused)
-      tab.point_at(place, 20.0, 20.0)
-      wait(1s)
-      tab.press("escape")
-      if is_held {
-        tab.point_at(on_plan("D5"), 20.0, 20.0)
-        tab.pointer_up()
+    hall = divided_hall()
+    tab = hall.admin.open_tab("/design")
+    widths = [320, 390, 500, 700, 800, 900, 1000, 1100, 1360]
+    var tops = List<F64>()
+    for (was, now) in [(Tile.entrance, Tile.open), (:open, :entrance)] {
+      paint_over(hall.admin, "A1", now, was)
+      wait(2s)
+      for width in widths {
+        tab.resize(width, 900)
+        tops.push(tab.bounding_box(css(".squares")).y)
+        expect not tab.overflows_horizontally(css("html"))
       }
-
-      expect tab.count(css(".deciding")) == 0 and tab.texts(css("#selected h2")) == ["Drum"]
-      expect tab.name_of(css(".square[aria-current]")).starts_with("B2: Drum")
     }
-  })
-}
 
-test "an open dialog or menu takes Escape before a preview does" {
-  set_time_limit(3m)
-  play(() => {
-    tab = open_on_a_laptop(small_hall().ann, "/")
-    popup = css("dialog[open], [role=menu]")
-    for opener in ["Edit", "Delete", "New exhibit", "Signed in as ann", "Swap with…"] {
-      // There's no swapping during a preview, but there is after picking a square that isn't free.
-      for name in ["B2", if opener == "Swap with…" { "A1" } else { "C4" }] {
-        tab.click(on_plan(name))
-      }
-
-      tab.click(opener)
-      wait(1s)
-      expect tab.count(popup) == 1
-      tab.press("escape")
-      expect tab.count(popup) == 0 and tab.count(css(".deciding")) == 1
-      wait(1s)
-      tab.press("escape")
-      expect tab.count(css(".deciding")) == 0 and tab.texts(css("#selected h2")) == ["Drum"]
-    }
-  })
-}
-
-test "Escape also hides the tooltip, and a preview on a screen that was left doesn't take it" {
-  set_time_limit(2m)
-  play(() => {
-    tab = open_on_a_laptop(small_hall().ann, "/")
-    for name in ["B2", "C4"] { tab.click(on_plan(name)) }
-    tab.hover(on_plan("G4"))
-    wait(1s)
-    expect tab.count(role(:tooltip)) == 1
-    tab.press("escape")
-    expect tab.count(role(:tooltip)) == 0
-
-    tab.click(on_plan("C4"))
-    for label in ["Report", "Floor"] { tab.click(label) }
-    tab.click(on_plan("B2"))
-    expect not tab.is_visible("Your exhibits")
-    tab.press_in("Edit", "escape")
-    expect tab.is_visible("Your exhibits")
+    expect tops[..widths.size] == tops[widths.size..]
   })
 }

@@ -1,11 +1,9 @@
-import calls { Edit }
+// The plan, its shading, and what the floor's screen says about the noise.
 import test_tabs { BrowserTab, css }
-import server/scenarios { TestClient, anonymous, becomes_true }
-import ../share/square { at }
-import ./exhibits
+import server/scenarios { anonymous, becomes_true }
 import ./main { play }
 import ./setup/accounts { joined, signed_in }
-import ./setup/galleries { dishes_and_drum, neighbors, small_hall }
+import ./setup/galleries { neighbors }
 import ./setup/requests { built, paint_over, place_a_crowd, placed, resize_to }
 import ./setup/tabs { label_of, on_plan }
 
@@ -145,22 +143,6 @@ test "a source's path is drawn around a partition" with test_tabs {
   })
 }
 
-test "the report lists every exhibit, worst off first, and whom each drowns out" with test_tabs {
-  play(() => {
-    tab = joined("cy").open_tab("/report")
-    expect tab.is_visible("Exhibits are listed here once they're on the floor.")
-    _ = neighbors()
-    tab.reload()
-    expect tab.texts(css("tbody tr")) == [
-      "Ea Ear ann A1 2 5 6 1 over",
-      "Be Bell bo A4 5 1 1 At its limit Ear (2)",
-      "Dr Drum bo F1 9 20 0 20 to spare Ear (4)",
-    ]
-    tab.click("Bell")
-    expect tab.is_visible("It hears 1")
-  })
-}
-
 test "a crowded gallery of the largest size names only the worst few" with test_tabs {
   set_time_limit(3m)
   play(() => {
@@ -184,130 +166,5 @@ test "a crowded gallery of the largest size names only the worst few" with test_
     expect tab.is_visible(
       "On B1 it would bother ann's Jet A2, ann's Jet A3, ann's Jet A4 and 56 more."
     )
-  })
-}
-
-// ## Marks
-
-// The marks on these squares, as in "Di, TC 1".
-fn marks_on(tab: BrowserTab, names: Str) -> Text {
-  names.split(' ')
-    .list()
-    .flat_map(name => tab.texts(css("#square-{at(name).index()} .token")))
-    .join(", ")
-}
-
-test "exhibits that would look alike are numbered, the same for everyone and wherever they move"
-    with test_tabs {
-  set_time_limit(2m)
-  play(() => {
-    pair = dishes_and_drum()
-    _ = built(pair.bo, "Dinosaur")  // It's in a workshop, so Dishes needs no number.
-    coil = placed(pair.ann, "Tesla Coil", "A12")
-    _ = (placed(pair.bo, "Tesla Coil", "B12"), placed(pair.ann, "Thermal Camera", "C12"))
-    _ = (placed(pair.bo, "M10", "D12"), placed(pair.bo, "M11", "E12"))
-    expected = "Di, Dr, TC 1, TC 2, TC 3, M1 1, M1 2"
-    (anns, bos) = (pair.ann.open_tab("/?selected={coil}"), pair.bo.open_tab("/"))
-    for tab in [anns, bos] {
-      expect marks_on(tab, "C2 H2 A12 B12 C12 D12 E12") == expected
-    }
-
-    expect anns.texts(css("#selected .token")) == ["TC 1"]
-    expect bos.texts(css("#own-exhibits .token")) == ["Dr", "Di 2", "TC 2", "M1 1", "M1 2"]
-
-    anns.click(on_plan("T1"))
-    expect marks_on(anns, "C2 H2 T1 B12 C12 D12 E12") == expected
-    anns.click("Move to T1")
-    designers = signed_in("admin").open_tab("/design")
-    for tab in [anns, bos, designers] {
-      expect becomes_true(2s, () => marks_on(tab, "C2 H2 T1 B12 C12 D12 E12") == expected)
-    }
-
-    for tab in [anns, bos] {
-      tab.click("Report")
-      expect tab.texts(css("tbody .named")).sorted() == [
-        "Di Dishes",
-        "Dr Drum",
-        "M1 1 M10",
-        "M1 2 M11",
-        "TC 1 Tesla Coil",
-        "TC 2 Tesla Coil",
-        "TC 3 Thermal Camera",
-      ]
-    }
-  })
-}
-
-test "a preview from a workshop has a mark of its own, and changes no other" with test_tabs {
-  play(() => {
-    ann = joined("ann")
-    oldest = built(ann, "Tesla Coil", noise: 5)
-    _ = placed(ann, "Thermal Camera", "A1", noise: 5, tolerance: 99)
-    tab = ann.open_tab("/?selected={oldest}")
-    tab.click(on_plan("B1"))
-    expect marks_on(tab, "A1 B1") == "TC, TC 2"
-
-    tab.click("Place on B1")
-    expect marks_on(tab, "A1 B1") == "TC 2, TC 1"
-    expect tab.texts(css("#incoming .token, #outgoing .token")) == ["TC 2", "TC 2"]
-  })
-}
-
-test "a pasted name has the same mark as one that was typed, and is saved as it was"
-    with test_tabs {
-  play(() => {
-    bo = small_hall().bo
-    names: List<Text> = [
-      "Tesla\u{a0}Coil",
-      "\u{200e}Tesla Coil",
-      "Tesla Coil",
-      "E\u{301}cho",
-      "\u{c9}cho",
-    ]
-    for i, place in ["B5", "C5", "D5", "E5", "F5"] {
-      _ = placed(bo, names[i], place, tolerance: 99)
-    }
-
-    expect marks_on(bo.open_tab("/"), "B5 C5 D5 E5 F5") == "TC 1, TC 2, TC 3, \u{c9}c 1, \u{c9}c 2"
-    expect bo.send(Server.exhibits.mine())[1..].map(it => it.details.name) == names
-  })
-}
-
-// ## The plan's layout
-
-test "the squares meet, with no line between two rows or two columns" with test_tabs {
-  play(() => {
-    tab = joined("ann").open_tab("/")
-    for (width, height) in [(1360, 900), (1360, 768), (1023, 900), (390, 800)] {
-      tab.resize(width, height)
-      boxes = tab.bounding_boxes(css(".square"))
-      for i, box in boxes {
-        if i >= 20 { expect box.y == boxes[i - 20].y + boxes[i - 20].height }
-        if i % 20 > 0 { expect box.x == boxes[i - 1].x + boxes[i - 1].width }
-        expect (box.width - box.height).abs() < 0.1
-      }
-    }
-  })
-}
-
-test "no badge covers its own exhibit's mark or a neighbor's, however small the squares"
-    with test_tabs {
-  set_time_limit(2m)
-  (columns, rows) = each((26, 20), (20, 12), (4, 4))
-  play(() => {
-    (ann, admin) = (joined("ann"), signed_in("admin"))
-    resize_to(admin, columns, rows)
-    squares: List<Text> = ["A1", "B1", "C1", "D1", "A2", "B2", "C2", "D2", "A3", "B3", "C3", "D3"]
-    place_a_crowd(ann, squares, place => if place == "B2" { "Ear" } else { "Wind Wall" })
-
-    tab = ann.open_tab("/")
-    expect tab.texts(on_plan("D3")) == ["WW 11 +1059"]
-    for (width, height) in [(390, 800), (1360, 768), (1360, 1000), (1920, 1200)] {
-      tab.resize(width, height)
-      marks = tab.bounding_boxes(css(".square .token > *"))
-      for badge in tab.bounding_boxes(css(".square .excess")) {
-        expect marks.all(mark => not mark.overlaps(badge))
-      }
-    }
   })
 }

@@ -1,7 +1,7 @@
 // An invitation ends when its sender is disabled or given a lower role.
 import sim
 import tasks
-import server/scenarios { TestClient, anonymous, checkpoint, kill, start, wait }
+import server/scenarios { TestClient, checkpoint, kill, start, wait }
 import ./account
 import ./main { play }
 import ./people

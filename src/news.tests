@@ -4,11 +4,11 @@ import server/scenarios { TestClient, wait }
 import ../share/exhibit { Details }
 import ../share/floor { Tile }
 import ../share/square { at }
-import ./design { Dimensions }
+import ./design
 import ./exhibits
 import ./gallery
 import ./main { play }
-import ./placing { Move }
+import ./placing
 import ./setup/accounts { invited, joined, signed_in }
 import ./setup/requests { delete_exhibit, headlines, move_exhibit, paint_over, placed, resize_to }
 

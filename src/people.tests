@@ -1,5 +1,5 @@
 import test_tabs { css }
-import server/scenarios { TestClient, anonymous, checkpoint }
+import server/scenarios { checkpoint }
 import ./main { play }
 import ./people
 import ./setup/accounts { id_of, invite_by_mail, invited, lets_in, mailed_code, signed_in }

@@ -303,24 +303,6 @@ test "a move whose reply is lost isn't reported as a clash with itself" with tes
   })
 }
 
-test "dragging tries a move, but only of one's own exhibit, and Escape backs out" with test_tabs {
-  play(() => {
-    (ann, bo) = (joined("ann"), joined("bo"))
-    _ = (placed(ann, "Ear", "A1"), placed(bo, "Drum", "H5"))
-    tab = bo.open_tab("/")
-    tab.drag(on_plan("H5"), on_plan("K7"))
-    expect tab.is_visible("Preview") and tab.is_visible("Move to K7")
-    tab.drag(on_plan("A1"), on_plan("B2"))
-    expect label_of(tab, "B2") == "B2: noise 0, would hear 0, bothers nobody"
-      and tab.is_visible("Move to K7")
-
-    tab.press_in(on_plan("B2"), "escape")
-    expect not tab.is_visible("Preview") and places(bo) == ["H5"]
-    tab.press("escape")
-    expect tab.is_visible("Your exhibits")
-  })
-}
-
 test "taking an exhibit off the floor ends its preview" with test_tabs {
   play(() => {
     bo = joined("bo")

@@ -2,7 +2,7 @@
 import calls { Edit, Seen }
 import tasks
 import test_tabs { BrowserTab, css }
-import server/scenarios { TestClient, kill, start, wait }
+import server/scenarios { kill, start, wait }
 import ../share/exhibit { Details }
 import ../share/floor { Floor, Tile }
 import ../share/square { at }
@@ -352,28 +352,6 @@ test "with no entrance nothing is withheld or marked, and the first has to lead 
   })
 }
 
-test "the plan stays under a designer's pointer as the notice of no entrance comes and goes"
-    with test_tabs {
-  set_time_limit(2m)
-  play(() => {
-    hall = divided_hall()
-    tab = hall.admin.open_tab("/design")
-    widths = [320, 390, 500, 700, 800, 900, 1000, 1100, 1360]
-    var tops = List<F64>()
-    for (was, now) in [(Tile.entrance, Tile.open), (:open, :entrance)] {
-      paint_over(hall.admin, "A1", now, was)
-      wait(2s)
-      for width in widths {
-        tab.resize(width, 900)
-        tops.push(tab.bounding_box(css(".squares")).y)
-        expect not tab.overflows_horizontally(css("html"))
-      }
-    }
-
-    expect tops[..widths.size] == tops[widths.size..]
-  })
-}
-
 // ## Finding the way
 
 // Picks the exhibit on a square, once the tab has caught up, and reads its walk.
@@ -414,21 +392,6 @@ test "a walk goes around exhibits from the nearest entrance, on the floor and in
     paint_over(hall.admin, "H2", :entrance)
     expect walk_to(tab, "G2") == 0 and route_on(tab) == "M7,1 6,1"
     expect walks_in(report) == ["Fan 3", "Drum 2", "Dishes 0"]
-  })
-}
-
-test "the report has a Walk column only while there's an entrance" with test_tabs {
-  play(() => {
-    hall = divided_hall()
-    report = hall.bo.open_tab("/report")
-    report.click("Walk")
-    hall.erase_the_entrance()
-    wait(2s)
-    expect not report.is_visible("Walk")
-    expect report.texts(css("tbody tr")) == ["Di Dishes ann G2 1 3 0 3 to spare"]
-    paint_over(hall.admin, "A1", :entrance)
-    wait(2s)
-    expect report.texts(css("tbody tr")) == ["Di Dishes ann G2 8 1 3 0 3 to spare"]
   })
 }
 

@@ -1,5 +1,4 @@
 // Swapping two of a builder's exhibits.
-import calls { Edit, Seen }
 import tasks
 import test_tabs { BrowserTab, css }
 import server/scenarios { TestClient, anonymous, becomes_true, kill, start, wait }

@@ -8,7 +8,7 @@ import ../design { Dimensions }
 import ../exhibits
 import ../gallery
 import ../news
-import ../placing { Move, Sighting }
+import ../placing { Move }
 
 // ## Exhibits
 
@@ -28,17 +28,6 @@ pub fn placed(
   id = built(builder, name, noise, tolerance)
   builder.send(Server.placing.move(id, onto(place)))
   id
-}
-
-// The same, for an exhibit that's to be swapped.
-pub fn sighted(
-  builder: TestClient,
-  name: Name,
-  place: Str,
-  noise: Points = 0,
-  tolerance: Points = 0,
-) -> Sighting {
-  Sighting { id: placed(builder, name, place, noise, tolerance), name, square: at(place) }
 }
 
 pub fn onto(name: Str) -> Move { Move { from: none, to: at(name) } }

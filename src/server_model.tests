@@ -10,6 +10,7 @@ import ../share/reach_rule { plain_steps, plain_walk }
 import ../share/square { Square }
 import ./design { Dimensions }
 import ./exhibits { OwnExhibit }
+import ./gallery
 import ./main { play }
 import ./placing { Move, Sighting }
 import ./setup/accounts { joined, signed_in }

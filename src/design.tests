@@ -12,9 +12,10 @@ import ./main { play }
 import ./placing { Move }
 import ./roles { Role }
 import ./setup/accounts { invited, joined, signed_in }
-import ./setup/galleries { neighbors }
+import ./setup/galleries { Hall, neighbors, small_hall }
 import ./setup/requests {
-  built, move_exhibit, paint_over, placed, places, resize_to, sized, stroke_over, tiles,
+  built, headlines, move_exhibit, paint_over, partitions, placed, places, resize_to, sized,
+  stroke_over, tiles,
 }
 import ./setup/tabs { label_of, on_plan }
 import ./state { database }
@@ -180,6 +181,29 @@ test "a builder sees why their exhibit was sent back, until they place it again"
     tab.click(on_plan("B2"))
     tab.click("Place on B2")
     expect tab.count(css(".alert")) == 0
+  })
+}
+
+test "a reason has up to 300 characters, and goes if the exhibit is put straight back"
+    with test_tabs {
+  set_time_limit(2m)
+  (refused, longest) = (each(" ".repeat(3), "a".repeat(301)), "a".repeat(300))
+  play(() => {
+    Hall { admin, bo, fan, .. } = small_hall()
+    office = admin.open_tab("/?selected={fan}")
+    office.click("Send back to its builder")
+    office.type("Reason", refused)
+    office.click("Send back")
+    expect office.is_visible("Give a reason, in up to 300 characters.") and places(bo) == ["H2"]
+    office.type("Reason", longest)
+    office.click("Send back")
+
+    tab = bo.open_tab("/?selected={fan}")
+    expect tab.texts(css(".alert")) == ["A designer sent it back: {longest}"]
+    tab.click(on_plan("H2"))
+    tab.click("Place on H2")
+    expect tab.count(css(".alert")) == 0 and tab.is_visible("It hears 3")
+    expect headlines(bo)[0] == "bo placed Fan on H2"
   })
 }
 
@@ -361,6 +385,19 @@ test "an Undo that the floor refuses is dropped, so that it doesn't hold up the 
   })
 }
 
+test "a stroke can't be undone once its designer has left the screen" with test_tabs {
+  play(() => {
+    admin = small_hall().admin
+    tab = admin.open_tab("/design")
+    tab.click(on_plan("E3"))
+    expect not tab.is_disabled("Undo")
+    for label in ["Report", "Design"] { tab.click(label) }
+    expect tab.is_disabled("Undo")
+    tab.press_in(on_plan("E3"), "ctrl+z")
+    expect label_of(tab, "E3") == "E3: partition" and partitions(admin) == "E3"
+  })
+}
+
 test "a designer resizes the gallery, within its limits" with test_tabs {
   play(() => {
     tab = signed_in("admin").open_tab("/design")
@@ -371,5 +408,21 @@ test "a designer resizes the gallery, within its limits" with test_tabs {
     tab.type("Squares across", "26")
     tab.click("Resize")
     expect tab.count(css(".square")) == 130 and label_of(tab, "Z5") == "Z5: noise 0"
+  })
+}
+
+test "the gallery is from 4 to 20 squares deep" with test_tabs {
+  set_time_limit(2m)
+  refused = each("3", "21")
+  play(() => {
+    admin = small_hall().admin
+    tab = admin.open_tab("/design")
+    tab.type("Squares down", refused)
+    tab.click("Resize")
+    expect tab.is_visible("Enter a whole number from 4 to 20.") and tab.count(css(".square")) == 40
+    tab.type("Squares down", "20")
+    tab.click("Resize")
+    expect tab.count(css(".square")) == 160
+    expect headlines(admin)[0] == "Admin made the gallery 8 by 20"
   })
 }

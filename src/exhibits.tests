@@ -2,7 +2,7 @@ import test_tabs { css }
 import server/scenarios { anonymous, kill, start }
 import ./main { play }
 import ./setup/accounts { joined, signed_in }
-import ./setup/galleries { neighbors }
+import ./setup/galleries { Hall, neighbors, small_hall }
 import ./setup/requests { placed, places }
 import ./setup/tabs { label_of, on_plan }
 
@@ -88,6 +88,27 @@ test "a builder adds an exhibit, once its numbers make sense" with scenarios, te
   })
 }
 
+test "a name can't be blank, and has up to 60 characters, however many bytes those take"
+    with scenarios, test_tabs {
+  set_time_limit(2m)
+  (refused, longest) = (each(" ".repeat(3), "a".repeat(61)), "\u{c9}".repeat(60))
+  play(() => {
+    ann = small_hall().ann
+    tab = ann.open_tab("/")
+    tab.click("New exhibit")
+    for field in ["#noise", "#tolerance"] { tab.type(css(field), "0") }
+    tab.type("Name", refused)
+    tab.click("Add exhibit")
+    expect tab.is_visible("Enter a name of up to 60 characters.") and places(ann).size == 3
+
+    tab.type("Name", longest)
+    tab.click("Add exhibit")
+    expect tab.texts(css("#selected .words")) == ["{longest} Yours · in your workshop"]
+    expect ann.send(Server.exhibits.mine())[3].details
+      == Details { name: longest, noise: 0, tolerance: 0 }
+  })
+}
+
 test "turning an exhibit down, taking it off or deleting it relieves its neighbor"
     with scenarios, test_tabs {
   play(() => {
@@ -109,5 +130,16 @@ test "turning an exhibit down, taking it off or deleting it relieves its neighbo
     tab.click("Delete exhibit")
     expect label_of(tab, "A1") == "A1: Ear hears 0 and tolerates 5"
     expect places(bo) == ["workshop"] and tab.is_visible("Your exhibits")
+  })
+}
+
+test "a link to an exhibit in someone else's workshop shows nothing of it"
+    with scenarios, test_tabs {
+  play(() => {
+    Hall { ann, bo, harp, .. } = small_hall()
+    expect ann.open_tab("/?selected={harp}").texts(css("#selected h2")) == ["Harp"]
+    tab = bo.open_tab("/?selected={harp}")
+    expect tab.is_visible("Your exhibits") and tab.count(css("#selected")) == 0
+    expect not tab.screen().contains("Harp")
   })
 }

@@ -1,12 +1,14 @@
 // An invitation ends when its sender is disabled or given a lower role.
 import sim
 import tasks
-import server/scenarios { TestClient, checkpoint, kill, start, wait }
+import server/scenarios { TestClient, anonymous, checkpoint, kill, start, wait }
 import ./account
 import ./main { play }
 import ./people
+import ./reset
 import ./roles { Role }
 import ./setup/accounts { id_of, invite_by_mail, invited, lets_in, mailed_code, signed_in }
+import ./setup/galleries { small_hall }
 
 with scenarios
 
@@ -45,6 +47,23 @@ test "a lower role withdraws the invitations that they sent last, and a higher o
     admin.send(Server.people.set_role(eve_id, :admin))
     expect lets_in(to_flo)
     expect not lets_in(to_eve2)
+  })
+}
+
+test "an invitation stays its sender's, though its link is asked for again and its role is changed" {
+  play(() => {
+    (admin, (eve, eve_id)) = (small_hall().admin, invited("eve", :admin))
+    first_code = invite_by_mail(eve, "di", :admin)
+    wait(10m)
+    since = checkpoint()
+    anonymous().send(Server.reset.send_link("di@example.com"))
+    second_code = mailed_code("di", since)
+    expect second_code != first_code
+
+    admin.send(Server.people.set_role(id_of(admin, "di"), :designer))
+    admin.send(Server.people.set_disabled(eve_id, true))
+    expect not lets_in(first_code) and not lets_in(second_code)
+    expect names_listed(admin) == ["Admin", "ann", "bo", "cy", "eve"]
   })
 }
 

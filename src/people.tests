@@ -3,6 +3,7 @@ import server/scenarios { checkpoint }
 import ./main { play }
 import ./people
 import ./setup/accounts { id_of, invite_by_mail, invited, lets_in, mailed_code, signed_in }
+import ./setup/galleries { small_hall }
 
 test "an admin invites someone as a designer, demotes them, and disables them"
     with scenarios, test_tabs {
@@ -56,5 +57,18 @@ test "an invitation that's withdrawn lets nobody in, and one that was accepted c
     expect not lets_in(code)
     expect admin.send(Server.people.withdraw(bo_id)) fails _
     expect admin.send(Server.people.list()).map(it => it.name) == ["Admin", "bo"]
+  })
+}
+
+test "an invitation is withdrawn from its row on People" with scenarios, test_tabs {
+  play(() => {
+    admin = small_hall().admin
+    code = invite_by_mail(admin, "di")
+    office = admin.open_tab("/people")
+    rows = office.texts(css("tbody tr"))
+    expect rows.last() == "di Invited di@example.com Builder"
+    office.click("Change di@example.com")
+    office.click("Withdraw the invitation")
+    expect office.texts(css("tbody tr")) == rows[..rows.size - 1] and not lets_in(code)
   })
 }

@@ -1,9 +1,9 @@
 // The noise report. The numbers in its Walk column are tested in reach.tests.
-import test_tabs { css }
+import test_tabs { BrowserTab, css }
 import server/scenarios { wait }
 import ./main { play }
 import ./setup/accounts { joined }
-import ./setup/galleries { divided_hall, neighbors }
+import ./setup/galleries { divided_hall, neighbors, small_hall }
 import ./setup/requests { paint_over }
 
 with scenarios, test_tabs
@@ -37,4 +37,21 @@ test "the report has a Walk column only while there's an entrance" {
     wait(2s)
     expect report.texts(css("tbody tr")) == ["Di Dishes ann G2 8 1 3 0 3 to spare"]
   })
+}
+
+test "a search of the report finds an exhibit or a builder, and nothing in a workshop" {
+  play(() => {
+    tab = small_hall().bo.open_tab("/report")
+    expect tab.texts(css(".row-link")) == ["Dishes", "Fan", "Drum"]
+    expect names_found(tab, "fan") == ["Fan"]
+    expect tab.texts(css("tbody tr")) == ["Fa Fan bo H2 7 4 10 3 7 to spare"]
+    expect names_found(tab, "ann") == ["Dishes", "Drum"]
+    expect names_found(tab, "harp") == []
+  })
+}
+
+fn names_found(report: BrowserTab, words: Str) -> List<Text> {
+  report.type(css("input[type=search]"), words)
+  wait(1s)
+  report.texts(css(".row-link"))
 }

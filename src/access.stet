@@ -3,6 +3,7 @@
 import calls
 import server/backend { Staff, User }
 import ../share/exhibit { Placed }
+import ../share/square { Square }
 import ./account
 import ./state { Exhibit, State }
 
@@ -50,12 +51,12 @@ pub spec fn is_as_saved(db: State, placed: Placed) -> Bool {
 
 // An exhibit as everyone sees it, or none if it's in a workshop.
 pub fn shown(db: State, id: Str, saved: Exhibit) -> Placed? {
-  Placed {
-    id,
-    builder: account.name_of(db, saved.builder_id),
-    details: saved.details,
-    square: try saved.square,
-  }
+  shown_on(db, id, saved, try saved.square)
+}
+
+// An exhibit as everyone would see it on that square.
+pub fn shown_on(db: State, id: Str, saved: Exhibit, square: Square) -> Placed {
+  Placed { id, builder: account.name_of(db, saved.builder_id), details: saved.details, square }
 }
 
 // The user's own exhibits with their ids, oldest first.
@@ -81,9 +82,13 @@ pub fn own_exhibit(db: State, user_id: Str, id: Str, called: Str = "That exhibit
   fail calls.forbidden("Only its builder can change that exhibit.")
 }
 
-// Even to a designer, an exhibit in a workshop doesn't exist.
-pub fn exhibit_to_send_back(db: State, _designer: Staff, id: Str) -> Exhibit {
-  if db.exhibits.get(id) is some(saved) and saved.square is not none { return saved }
+// Returns an exhibit as it's saved and as it's shown. Even to a designer, one in a workshop doesn't
+// exist.
+pub fn exhibit_to_send_back(db: State, _designer: Staff, id: Str) -> (Exhibit, Placed) {
+  if db.exhibits.get(id) is some(saved) and shown(db, id, saved) is some(placed) {
+    return (saved, placed)
+  }
+
   fail calls.not_found(gone("That exhibit"))
 }
 

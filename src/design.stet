@@ -134,8 +134,8 @@ export mutation send_back(
   }
 
   id = seen.value.id
-  saved = access.exhibit_to_send_back(db, designer, id)
-  seen.check_unchanged(access.shown(db, id, saved) else panic("it's on the floor"))
+  (saved, shown) = access.exhibit_to_send_back(db, designer, id)
+  seen.check_unchanged(shown)
   db.exhibits.put(id, Exhibit { ..saved, square: none, sent_back: reason })
   news.announce(edit db, edit tx, "sent {saved.details.name} back to its builder")
 }

@@ -122,7 +122,7 @@ export mutation swap(
 
   // Each has its square to itself.
   claim if succeeds {
-    db.number_on(one.square) == 1 and db.number_on(other.square) == 1
+    db.count_on_for_claims(one.square) == 1 and db.count_on_for_claims(other.square) == 1
   }
 
   // An exhibit that they weren't warned of ends up within its tolerance, or hears neither of the
@@ -153,8 +153,8 @@ export mutation swap(
   }
 
   names = "{first.details.name} and {second.details.name}"
-  shown = access.shown(db, one.id, first) else panic("it has a square")
-  other_shown = access.shown(db, other.id, second) else panic("it has a square")
+  shown = access.shown_on(db, one.id, first, one.square)
+  other_shown = access.shown_on(db, other.id, second, other.square)
   if warnings.first_missed_by_swap(db, shown, other_shown, warned_of) is some(missed) {
     fail calls.invalid(
       "Swapping {names} would now bother {missed.details.name}, so neither has been moved."
@@ -200,9 +200,9 @@ fn shift(edit db: State, id: Str, saved: Exhibit, from: Square, to: Square) {
   spec before = old db
   spec moved = Int(from != to)
   claim db.has_only_set(before, id, Exhibit { ..saved, square: to })
-  claim if before.number_on(from) <= 2 and before.number_on(to) <= 2 {
-    db.number_on(from) == before.number_on(from) - moved
-      and db.number_on(to) == before.number_on(to) + moved
+  claim if before.count_on_for_claims(from) <= 2 and before.count_on_for_claims(to) <= 2 {
+    db.count_on_for_claims(from) == before.count_on_for_claims(from) - moved
+      and db.count_on_for_claims(to) == before.count_on_for_claims(to) + moved
   }
 
   db.exhibits.put(id, Exhibit { ..saved, square: to })
@@ -273,17 +273,18 @@ spec fn taken_after(db: State, id: Str, to: Square) -> [Square] {
 fn check_reach(db: State, id: Str, saved: Exhibit, to: Square) {
   claim succeeds == keeps_reach(db, id, to)
 
-  moved = access.shown(db, id, Exhibit { ..saved, square: to }) else panic("it has a square")
+  moved = access.shown_on(db, id, saved, to)
   standing = access.on_floor(db).filter(placed => placed.id != id) + [moved]
 
-  // The two lists have the same squares, though not in the same order.
-  spec taken = standing.map(placed => placed.square)
+  // This step only steadies the proof of the next, which otherwise can fail when State changes.
   prove every other: Text {
     if other != id and db.exhibits.row(other)?.square is some(spot) {
       any placed in standing { placed.id == other and placed.square == spot }
     }
   }
 
+  // The two lists have the same squares, though not in the same order.
+  spec taken = standing.map(placed => placed.square)
   prove every spot: Square { taken.has(spot) == taken_after(db, id, to).has(spot) }
   proof reach_rule.fewer_leave_none_out(db.floor, taken, taken_after(db, id, to))
   proof reach_rule.fewer_leave_none_out(db.floor, taken_after(db, id, to), taken)

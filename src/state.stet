@@ -68,13 +68,13 @@ pub State is store.Tables
 // How many exhibits stand on a square.
 pub fn State.count_on(self, spot: Square) -> Int {
   claim (result > 0) == @is_taken(spot)
-  claim result == @number_on(spot)
+  claim result == @count_on_for_claims(spot)
 
   @exhibits.count_by(it => it.square, spot.index())
 }
 
-// The same for a claim, which can't tell that a call of `count_on` returns.
-pub spec fn State.number_on(self, spot: Square) -> Int {
+// A claim has to use this, since it can't tell that a call of `count_on` returns.
+pub spec fn State.count_on_for_claims(self, spot: Square) -> Int {
   @exhibits.count_by(it => it.square, spot.index())
 }
 

@@ -4,7 +4,7 @@ import server/backend { Tx }
 import server/store
 import ../share/exhibit { Name, Placed }
 import ../share/floor_rule { can_stand_on }
-import ../share/noise_rule { contribution, traded }
+import ../share/noise_rule { contribution }
 import ../share/reach
 import ../share/reach_rule { leaves_none_out }
 import ../share/square { Square }
@@ -13,6 +13,8 @@ import ./news
 import ./saved_noise { noise_at }
 import ./state { Exhibit, State }
 import ./warnings { ExhibitIds, is_unwarned, warns_of_all, warns_of_swap }
+
+// ## Moving
 
 pub data Move {
   from: Square?,  // Where the builder saw the exhibit, or none if that was in their workshop.
@@ -88,11 +90,13 @@ export mutation take_off(edit db: State, edit tx: Tx, id: Text, from: Square) {
   news.announce(edit db, edit tx, "took {saved.details.name} off the floor")
 }
 
+// ## Swapping
+
 // An exhibit as its builder saw it. The name is only for saying that it has since been deleted.
 pub data Sighting { id: Text, name: Name, square: Square }
 
 // `one` is the exhibit that's selected, and `warned_of` has the ids of those that the builder was
-// told the swap would bother. The same squares stay taken, so it can't put anything out of reach.
+// told the swap would bother.
 export mutation swap(
   edit db: State,
   edit tx: Tx,
@@ -101,111 +105,79 @@ export mutation swap(
   warned_of: ExhibitIds = [],
 ) {
   spec before = old db
-  claim succeeds
-    == (one.id != other.id
-      and as_seen(before, old tx.user_id, one) is some(selected)
-      and as_seen(before, old tx.user_id, other) is some(chosen)
-      and warns_of_swap(before, selected, chosen, warned_of))
+  claim succeeds == may_swap(before, old tx.user_id, one, other, warned_of)
+  claim if succeeds { has_only_swapped(db, before, one, other) } else { identical(db, before) }
+  claim if succeeds { bothers_only(db, one.id, other.id, warned_of) }
 
-  // Both move and nothing else changes but the news, or else nothing changes at all.
-  claim if succeeds {
-    identical(db, State { ..before, exhibits: db.exhibits, news: db.news }) and every id: Text {
-      db.exhibits.row(id) == match before.exhibits.row(id) {
-        some(was) if id == one.id => some(Exhibit { ..was, square: other.square })
-        some(was) if id == other.id => some(Exhibit { ..was, square: one.square })
-        else => before.exhibits.row(id)
-      }
-    }
-  } else {
-    identical(db, before)
-  }
-
-  // Each has its square to itself.
-  claim if succeeds {
-    db.count_on_for_claims(one.square) == 1 and db.count_on_for_claims(other.square) == 1
-  }
-
-  // An exhibit that they weren't warned of ends up within its tolerance, or hears neither of the
-  // two.
-  claim every listener: Placed {
-    if succeeds and access.is_as_saved(db, listener) and not warned_of.has(listener.id) {
-      noise_at(db, listener) <= listener.details.tolerance or every source: Placed {
-        if access.is_as_saved(db, source) and (source.id == one.id or source.id == other.id) {
-          contribution(db.floor, source, listener) == 0
-        }
-      }
-    }
-  }
-
-  // So if it isn't one of the two, it's within its tolerance or hears no more than it did.
+  // Any other exhibit that they weren't warned of is within its tolerance, or hears no more than it
+  // did.
   claim every listener: Placed {
     if is_unwarned(before, one.id, warned_of, listener) and listener.id != other.id {
       noise_at(db, listener) <= max(listener.details.tolerance, noise_at(before, listener))
     }
   }
 
+  // These two repeat the invariants in state.stet, and are here only to steady their proofs.
+  // Each exhibit has its square to itself, and all are in reach, since the same squares stay taken.
+  claim if succeeds { db.is_unshared(one.square) and db.is_unshared(other.square) }
+  claim if succeeds { db.leaves_none_out_on(db.floor) } by {
+    prove every spot in db.taken_squares() { before.is_taken(spot) }
+  }
+
   claim never uses store.Table.all
 
   first = own_as_seen(db, tx.user_id, one)
   second = own_as_seen(db, tx.user_id, other)
-  if one.id == other.id {
-    fail calls.invalid("An exhibit can't be swapped with itself.")
-  }
+  selected = access.shown_on(db, one.id, first, one.square)
+  chosen = access.shown_on(db, other.id, second, other.square)
+  check_swap(db, selected, chosen, warned_of)
+  recheck_invariants(db, one.square, other.square)
+
+  db.exhibits.put(one.id, Exhibit { ..first, square: other.square })
+  spec halfway = db
+  db.exhibits.put(other.id, Exhibit { ..second, square: one.square })
+  proof saved_noise.a_swap_goes_as_forecast(before, halfway, db, selected, chosen)
 
   names = "{first.details.name} and {second.details.name}"
-  shown = access.shown_on(db, one.id, first, one.square)
-  other_shown = access.shown_on(db, other.id, second, other.square)
-  if warnings.first_missed_by_swap(db, shown, other_shown, warned_of) is some(missed) {
-    fail calls.invalid(
-      "Swapping {names} would now bother {missed.details.name}, so neither has been moved."
-    )
-  }
-
-  // The invariants have seen to this already, but their proofs start from any rows at all.
-  is_sound =
-    is_sound_on(db, one.square) and is_sound_on(db, other.square) and db.can_all_be_reached()
-  if not is_sound { panic("the saved rows break an invariant") }
-
-  shift(edit db, one.id, first, one.square, other.square)
-  spec halfway = db
-  shift(edit db, other.id, second, other.square, one.square)
-
-  spec now_one = traded(shown, shown, other_shown)
-  spec now_other = traded(other_shown, shown, other_shown)
-  prove every listener: Placed {
-    noise_at(db, listener) == saved_noise.noise_after_swap(before, shown, other_shown, listener)
-  } by {
-    saved_noise.replaces_one_part(before, halfway, shown, now_one, listener)
-    saved_noise.replaces_one_part(halfway, db, other_shown, now_other, listener)
-  }
-
-  // Each exhibit is now where the forecast had it, since trading back gives what was saved before.
-  prove every placed: Placed {
-    if access.is_as_saved(db, placed) {
-      was = traded(placed, now_one, now_other)
-      access.is_as_saved(before, was) and identical(traded(was, shown, other_shown), placed)
-    }
-  }
-
-  news.announce(
-    edit db,
-    edit tx,
-    "swapped {names}, now on {other.square.name()} and {one.square.name()}",
-  )
+  places = "{other.square.name()} and {one.square.name()}"
+  news.announce(edit db, edit tx, "swapped {names}, now on {places}")
 }
 
-// Half of a swap. Between the two halves, one square has both exhibits.
-fn shift(edit db: State, id: Str, saved: Exhibit, from: Square, to: Square) {
-  proved require db.exhibits.row(id) == saved and saved.square == from
-  spec before = old db
-  spec moved = Int(from != to)
-  claim db.has_only_set(before, id, Exhibit { ..saved, square: to })
-  claim if before.count_on_for_claims(from) <= 2 and before.count_on_for_claims(to) <= 2 {
-    db.count_on_for_claims(from) == before.count_on_for_claims(from) - moved
-      and db.count_on_for_claims(to) == before.count_on_for_claims(to) + moved
-  }
+spec fn may_swap(
+  db: State,
+  user_id: Str,
+  one: Sighting,
+  other: Sighting,
+  warned_of: [Text],
+) -> Bool {
+  one.id != other.id
+    and as_seen(db, user_id, one) is some(selected)
+    and as_seen(db, user_id, other) is some(chosen)
+    and warns_of_swap(db, selected, chosen, warned_of)
+}
 
-  db.exhibits.put(id, Exhibit { ..saved, square: to })
+// Whether each is on the other's square, and nothing else has changed but the news.
+spec fn has_only_swapped(db: State, before: State, one: Sighting, other: Sighting) -> Bool {
+  identical(db, State { ..before, exhibits: db.exhibits, news: db.news }) and every id: Text {
+    db.exhibits.row(id) == match before.exhibits.row(id) {
+      some(was) if id == one.id => some(Exhibit { ..was, square: other.square })
+      some(was) if id == other.id => some(Exhibit { ..was, square: one.square })
+      else => before.exhibits.row(id)
+    }
+  }
+}
+
+// Whether each exhibit that isn't listed is within its tolerance, or hears neither of the two.
+spec fn bothers_only(db: State, one_id: Str, other_id: Str, warned_of: [Text]) -> Bool {
+  every listener: Placed {
+    if access.is_as_saved(db, listener) and not warned_of.has(listener.id) {
+      noise_at(db, listener) <= listener.details.tolerance or every source: Placed {
+        if access.is_as_saved(db, source) and (source.id == one_id or source.id == other_id) {
+          contribution(db.floor, source, listener) == 0
+        }
+      }
+    }
+  }
 }
 
 // The exhibit, if it's this builder's and is on the square where they saw it.
@@ -226,9 +198,36 @@ fn own_as_seen(db: State, user_id: Str, seen: Sighting) -> Exhibit {
   saved
 }
 
+fn check_swap(db: State, one: Placed, other: Placed, warned_of: [Text]) {
+  proved require access.is_as_saved(db, one) and access.is_as_saved(db, other)
+  claim succeeds == (one.id != other.id and warns_of_swap(db, one, other, warned_of))
+
+  if one.id == other.id {
+    fail calls.invalid("An exhibit can't be swapped with itself.")
+  }
+
+  missed = warnings.first_missed_by_swap(db, one, other, warned_of) else return
+  fail calls.invalid(
+    "Swapping {one.details.name} and {other.details.name} would now bother {missed.details.name}, so neither has been moved."
+  )
+}
+
+// Saved rows always pass this. But the proof that a swap keeps the invariants starts from any rows
+// at all, so it needs to be told that these two squares were sound.
+fn recheck_invariants(db: State, one: Square, other: Square) {
+  claim db.is_unshared(one) and db.is_unshared(other)
+  claim can_stand_on(db.floor, one) and can_stand_on(db.floor, other)
+  claim db.leaves_none_out_on(db.floor)
+
+  is_sound = is_sound_on(db, one) and is_sound_on(db, other) and db.can_all_be_reached()
+  if not is_sound { panic("the saved rows break an invariant") }
+}
+
 fn is_sound_on(db: State, spot: Square) -> Bool {
   db.floor.is_open(spot) and db.count_on(spot) == 1
 }
+
+// ## Checks
 
 fn check_still_at(saved: Exhibit, seen: Square?) {
   if saved.square == seen { return }

@@ -1,7 +1,7 @@
 // The noise at an exhibit, stated over the saved rows. Nothing here runs.
 import ../share/exhibit { Placed }
 import ../share/floor { Floor }
-import ../share/noise_rule { contribution, from_both, from_both_swapped, heard, reaching }
+import ../share/noise_rule { contribution, from_both, from_both_swapped, heard, reaching, traded }
 import ./access { lists_the_floor }
 import ./state { Exhibit, State }
 
@@ -67,7 +67,7 @@ pub proof fn changes_by_one_row(before: State, after: State, id: Text, listener:
 }
 
 // Setting one row replaces what that row adds, and nothing else.
-pub proof fn replaces_one_part(
+proof fn replaces_one_part(
   before: State,
   after: State,
   was: Placed,
@@ -85,6 +85,39 @@ pub proof fn replaces_one_part(
 
   changes_by_one_row(before, after, was.id, listener)
   changes_by_one_row(before, before, was.id, listener)
+}
+
+// A swap that's saved one row at a time leaves the noise and the exhibits as its warning had them.
+pub proof fn a_swap_goes_as_forecast(
+  before: State,
+  halfway: State,
+  after: State,
+  one: Placed,
+  other: Placed,
+) {
+  require one.id != other.id, one.id.size <= Size.max_items(), other.id.size <= Size.max_items()
+  require access.is_as_saved(before, one), access.is_as_saved(before, other)
+  require before.exhibits.row(one.id) is some(was)
+    and halfway.has_only_set(before, one.id, Exhibit { ..was, square: other.square })
+  require before.exhibits.row(other.id) is some(was)
+    and after.has_only_set(halfway, other.id, Exhibit { ..was, square: one.square })
+
+  spec now_one = traded(one, one, other)
+  spec now_other = traded(other, one, other)
+  claim every listener: Placed {
+    noise_at(after, listener) == noise_after_swap(before, one, other, listener)
+  } by {
+    replaces_one_part(before, halfway, one, now_one, listener)
+    replaces_one_part(halfway, after, other, now_other, listener)
+  }
+
+  // Trading back gives what was saved before.
+  claim every placed: Placed {
+    if access.is_as_saved(after, placed) {
+      was = traded(placed, now_one, now_other)
+      access.is_as_saved(before, was) and identical(traded(was, one, other), placed)
+    }
+  }
 }
 
 // An exhibit that stays where it is, and gets no louder, adds nothing to what another hears.

@@ -68,13 +68,8 @@ pub State is store.Tables
 // How many exhibits stand on a square.
 pub fn State.count_on(self, spot: Square) -> Int {
   claim (result > 0) == @is_taken(spot)
-  claim result == @count_on_for_claims(spot)
+  claim (result <= 1) == @is_unshared(spot)
 
-  @exhibits.count_by(it => it.square, spot.index())
-}
-
-// A claim has to use this, since it can't tell that a call of `count_on` returns.
-pub spec fn State.count_on_for_claims(self, spot: Square) -> Int {
   @exhibits.count_by(it => it.square, spot.index())
 }
 
@@ -101,6 +96,16 @@ pub fn State.can_all_be_reached(self) -> Bool {
 // These speak of the saved rows, so an exhibit that an index left out wouldn't escape them.
 pub spec fn State.is_taken(self, spot: Square) -> Bool {
   any id: Text { @exhibits.row(id)?.square == spot }
+}
+
+pub spec fn State.is_unshared(self, spot: Square) -> Bool {
+  every one: Text {
+    every other: Text {
+      if @exhibits.row(one)?.square == spot and @exhibits.row(other)?.square == spot {
+        one == other
+      }
+    }
+  }
 }
 
 pub spec fn State.all_fit_on(self, ground: Floor) -> Bool {

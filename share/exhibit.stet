@@ -17,3 +17,10 @@ pub data Details { name: Name, noise: Points, tolerance: Points }
 pub data Placed { key id: Text, builder: Text, details: Details, square: Square }
 
 pub fn Placed.full_name(self) -> Text { "{@builder}'s {@details.name}" }
+
+// For a warning. It names three, and counts the rest.
+pub fn names_of(exhibits: [Placed]) -> Text {
+  named = min(exhibits.size, 3)
+  names = exhibits[..named].map(it => it.full_name()).join(", ")
+  if named == exhibits.size { names } else { "{names} and {exhibits.size - named} more" }
+}

@@ -5,7 +5,7 @@ import ./marks { Mark }
 import ./token { Token }
 
 // `whereabouts` says whose it is and where it stands, and `children` are what can be done with it.
-// In a preview, `walk` is to the square that's being tried.
+// In a preview, `walk` is to the square that has been picked.
 pub view ExhibitCard(
   details: Details,
   mark: Mark,

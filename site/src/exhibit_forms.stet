@@ -1,13 +1,12 @@
 // The dialogs in which a builder describes an exhibit.
 import editing { Draft }
 import widgets/dialog
-import ../../share/exhibit { Details, Placed, Points }
+import ../../share/exhibit { Details, Placed, Points, names_of }
 import ../../share/forecast
 import ../../share/noise_rule { would_bother }
 import ../../share/soundscape { Soundscape }
 import ../../src/exhibits { OwnExhibit }
 import ./layout { Field }
-import ./move_prompt { names_of }
 
 // `on.add` is given the new exhibit's id.
 pub view NewExhibitDialog(on.add: Text, on.close) {

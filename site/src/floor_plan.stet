@@ -7,9 +7,9 @@ import ../../share/soundscape { Reading, Soundscape }
 import ../../share/square { Direction, Square, column_letter }
 import ./dragging { Span, dragging }
 import ./marks { Marks }
+import ./previewing { Offer, Offers }
 import ./shading { shade_of }
 import ./token { Token }
-import ./trial { Offer, Offers }
 
 // `mine` has the ids of the user's own exhibits. The paths of the noise and a visitor's route are
 // drawn to the one that's `selected`. In a preview, `leaving` is the square that it's really on.

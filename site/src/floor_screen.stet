@@ -1,9 +1,10 @@
 // The first screen has the floor, and a panel about the exhibit that's selected.
 import icons { Icon }
+import ../../share/exhibit { Details, Placed }
 import ../../share/soundscape { Soundscape }
 import ../../share/square { Square }
 import ../../src/account
-import ../../src/exhibits
+import ../../src/exhibits { OwnExhibit }
 import ../../src/gallery
 import ../../src/news
 import ./exhibit_actions { BuilderActions, DesignerActions }
@@ -14,9 +15,9 @@ import ./layout { Shell }
 import ./marks { Marks }
 import ./move_prompt { MovePrompt }
 import ./overview { Conflicts, LatestChanges, OwnExhibits, Verdict }
+import ./previewing { previewing }
 import ./sources { Sources }
 import ./swap_menu { SwapMenu }
-import ./trial { trial }
 
 // The selected exhibit's id is in the address, so a builder can send a neighbor a link to it.
 view FloorScreen(edit selected: Text = "") at "/" in Shell {
@@ -27,21 +28,23 @@ view FloorScreen(edit selected: Text = "") at "/" in Shell {
   live is_designer = await Server.account.is_designer()
   live own_ids = @mine.map(it => it.id)
   live own = @mine.first_where(it => it.id == @selected)
-  live trying = trial(@plan, @own, @my_name)
-  live scape = Soundscape(@plan.floor, @trying.shown)
+  live preview = previewing(@plan, @own, @my_name)
+  live scape = Soundscape(@plan.floor, @preview.shown)
   live marks = Marks(@plan.exhibits)
   live reading = @scape.reading_of(@selected)
   live walk: Int? = if @reading is some(reading) {
-    @trying.reach.walk_to(reading.exhibit.square)
+    @preview.reach.walk_to(reading.exhibit.square)
   } else {
     none
   }
+
+  live card = card_for(@own, @reading?.exhibit)
 
   var is_adding = false
   var held: Text? = none  // The id of the exhibit that's being dragged.
 
   fn select(id: Str) {
-    if id != @selected { @trying.cancel() }
+    if id != @selected { @preview.cancel() }
     @selected = id
   }
 
@@ -49,7 +52,7 @@ view FloorScreen(edit selected: Text = "") at "/" in Shell {
     if @scape.reading_on(spot) is some(occupant) {
       select(occupant.exhibit.id)
     } else if @own is some(own) {
-      @trying.try_on(own.id, spot)
+      @preview.pick(own.id, spot)
     } else {
       select("")
     }
@@ -66,9 +69,9 @@ view FloorScreen(edit selected: Text = "") at "/" in Shell {
     <hgroup>
       <h1>
         "Gallery floor"
-        if @trying.moved is not none { <span class="badge primary">"Preview"</span> }
+        if @preview.is_on { <span class="badge primary">"Preview"</span> }
       </h1>
-      <Verdict scape={@scape} reach={@trying.reach}/>
+      <Verdict scape={@scape} reach={@preview.reach}/>
     </hgroup>
     <button class="primary" on.click={@is_adding = true}>
       <Icon name={icons.plus}/>"New exhibit"
@@ -78,62 +81,54 @@ view FloorScreen(edit selected: Text = "") at "/" in Shell {
     <div class="stack">
       <FloorPlan
         scape={@scape}
-        reach={@trying.reach}
+        reach={@preview.reach}
         marks={@marks}
         mine={@own_ids}
         selected={@selected}
-        offers={@trying.offers}
-        leaving={@trying.leaving}
-        is_picked={@trying.target is not none}
+        offers={@preview.offers}
+        leaving={@preview.leaving}
+        is_picked={@preview.picked_square is not none}
         on.pick={pick(value)}
         on.grab={grab(value)}
-        on.drag={if @held is some(id) { @trying.try_on(id, value.to) }}
+        on.drag={if @held is some(id) { @preview.pick(id, value.to) }}
         on.drop={@held = none}
-        on.escape={@trying.cancel()}
+        on.escape={@preview.cancel()}
       />
-      <Legend reach={@trying.reach}>
+      <Legend reach={@preview.reach}>
         <li><span class="swatch token mine"></span>"Yours"</li>
         if @own is some(own) {
           <li><span class="offer good"></span>"Bothers nobody"</li>
           <li><span class="offer too_loud"></span>"Bothers nobody, but too loud for it"</li>
           <li>"The number in each is what {own.details.name} would hear there."</li>
         }
-        if @trying.leaving is not none {
+        if @preview.leaving is not none {
           <li><span class="swatch leaving"></span>"The square that it's leaving"</li>
         }
         if @reading is not none { <LinesLegend has_route={@walk is not none}/> }
       </Legend>
     </div>
     <aside class="stack" tabindex="-1">
-      if @own is some(own) {
+      if @card is some(Card { details, whereabouts }) {
         <ExhibitCard
-          key={own.id}
-          details={own.details}
-          mark={@marks.of(own.id, own.details.name)}
+          key={@selected}
+          details={details}
+          mark={@marks.of(@selected, details.name)}
           walk={@walk}
-          whereabouts="Yours · {own.square?.name() else "in your workshop"}"
-          is_mine={true}
+          whereabouts={whereabouts}
+          is_mine={@own is not none}
           on.close={select("")}
         >
-          if own.sent_back is some(reason) {
-            <p class="alert warning">"A designer sent it back: {reason}"</p>
+          if @own is some(own) {
+            if own.sent_back is some(reason) {
+              <p class="alert warning">"A designer sent it back: {reason}"</p>
+            }
+            <MovePrompt own={own} preview={@preview}/>
+            <BuilderActions own={own} others={@preview.others}>
+              <SwapMenu id={own.id} mine={@own_ids} plan={@plan} marks={@marks} preview={@preview}/>
+            </BuilderActions>
+          } else if @is_designer and @reading?.exhibit is some(placed) {
+            <DesignerActions placed={placed}/>
           }
-          <MovePrompt own={own} trying={@trying}/>
-          <BuilderActions own={own} others={@trying.others}>
-            <SwapMenu id={own.id} mine={@own_ids} plan={@plan} marks={@marks} trying={@trying}/>
-          </BuilderActions>
-        </ExhibitCard>
-      } else if @reading?.exhibit is some(placed) {
-        <ExhibitCard
-          key={placed.id}
-          details={placed.details}
-          mark={@marks.of(placed.id, placed.details.name)}
-          walk={@walk}
-          whereabouts="{placed.builder} · {placed.square.name()}"
-          is_mine={false}
-          on.close={select("")}
-        >
-          if @is_designer { <DesignerActions placed={placed}/> }
         </ExhibitCard>
       } else {
         <OwnExhibits scape={@scape} marks={@marks} mine={@mine} on.select={select(value)}/>
@@ -146,7 +141,7 @@ view FloorScreen(edit selected: Text = "") at "/" in Shell {
           marks={@marks}
           reading={reading}
           mine={@own_ids}
-          is_trial={@trying.moved is not none}
+          is_preview={@preview.is_on}
           on.select={select(value)}
         />
       }
@@ -161,4 +156,16 @@ view FloorScreen(edit selected: Text = "") at "/" in Shell {
       on.close={@is_adding = false}
     />
   }
+}
+
+data Card { details: Details, whereabouts: Text }
+
+// The selected exhibit has a card if it's the user's own, or is on the floor.
+fn card_for(own: OwnExhibit?, placed: Placed?) -> Card? {
+  if own is some(OwnExhibit { details, square, .. }) {
+    return Card { details, whereabouts: "Yours · {square?.name() else "in your workshop"}" }
+  }
+
+  Placed { details, builder, square, .. } = try placed
+  Card { details, whereabouts: "{builder} · {square.name()}" }
 }

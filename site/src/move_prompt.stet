@@ -1,21 +1,21 @@
 // Helps a builder to choose a square, and says what the move would do before it's made.
 import widgets/toasts
-import ../../share/exhibit { Placed }
+import ../../share/exhibit { Placed, names_of }
 import ../../src/exhibits { OwnExhibit }
 import ../../src/placing { Move }
-import ./trial { Offers, trial }
+import ./previewing { Offers, previewing }
 
-pub view MovePrompt(own: OwnExhibit, trying: trial) {
-  <div class="move" class.deciding={trying.target is not none} role="status">
-    if trying.moved is some(placed) {
-      <Decision own={own} placed={placed} trying={trying}/>
-    } else if trying.target is some(spot) {
+pub view MovePrompt(own: OwnExhibit, preview: previewing) {
+  <div class="move" class.deciding={preview.picked_square is not none} role="status">
+    if preview.moved is some(placed) {
+      <Decision own={own} placed={placed} preview={preview}/>
+    } else if preview.picked_square is some(spot) {
       <p class="danger">"{spot.name()} isn't free. Pick another square."</p>
     } else {
       <Prospects
-        offers={trying.offers}
+        offers={preview.offers}
         is_placed={own.square is not none}
-        has_entrance={trying.reach.has_entrance}
+        has_entrance={preview.reach.has_entrance}
       />
     }
   </div>
@@ -46,7 +46,7 @@ view Prospects(offers: Offers, is_placed: Bool, has_entrance: Bool) {
   }
 }
 
-view Decision(own: OwnExhibit, placed: Placed, trying: trial) {
+view Decision(own: OwnExhibit, placed: Placed, preview: previewing) {
   live where_to = placed.square.name()
   live verb = if own.square is none { "Place on" } else { "Move to" }
 
@@ -54,43 +54,36 @@ view Decision(own: OwnExhibit, placed: Placed, trying: trial) {
     wanted = Move {
       from: own.square,
       to: placed.square,
-      warned_of: trying.bothered.map(it => it.id),
+      warned_of: preview.bothered.map(it => it.id),
     }
 
     news = "{own.details.name} is now on {@where_to}."
     await Server.placing.move(placed.id, wanted)
-    trying.finish(placed.id)
+    preview.finish(placed.id)
     toasts.show(news, kind: :success)
   }
 
-  if not trying.out_of_reach.is_empty() {
+  if not preview.out_of_reach.is_empty() {
     <p class="danger">
       <strong>
-        "If it stood on {@where_to}, {names_of(trying.out_of_reach)} would be out of reach."
+        "If it stood on {@where_to}, {names_of(preview.out_of_reach)} would be out of reach."
       </strong>
     </p>
-  } else if trying.bothered.is_empty() {
+  } else if preview.bothered.is_empty() {
     <p class="success"><strong>"On {@where_to} it would bother nobody."</strong></p>
   } else {
     <p class="danger">
-      <strong>"On {@where_to} it would bother {names_of(trying.bothered)}."</strong>
+      <strong>"On {@where_to} it would bother {names_of(preview.bothered)}."</strong>
     </p>
   }
   <div class="row">
-    if trying.out_of_reach.is_empty() {
-      if trying.bothered.is_empty() {
+    if preview.out_of_reach.is_empty() {
+      if preview.bothered.is_empty() {
         <button class="primary" on.click={await save()}>"{@verb} {@where_to}"</button>
       } else {
         <button class="danger" on.click={await save()}>"{@verb} {@where_to} anyway"</button>
       }
     }
-    <button disabled={trying.is_saving(own.id)} on.click={trying.cancel()}>"Cancel"</button>
+    <button disabled={preview.is_saving(own.id)} on.click={preview.cancel()}>"Cancel"</button>
   </div>
-}
-
-// Names three, and counts the rest.
-pub fn names_of(exhibits: [Placed]) -> Text {
-  named = min(exhibits.size, 3)
-  names = exhibits[..named].map(it => it.full_name()).join(", ")
-  if named == exhibits.size { names } else { "{names} and {exhibits.size - named} more" }
 }

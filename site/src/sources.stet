@@ -10,7 +10,7 @@ pub view Sources(
   marks: Marks,
   reading: Reading,
   mine: [Text],
-  is_trial: Bool,
+  is_preview: Bool,
   on.select: Text,
 ) {
   live incoming = scape.shares_to(reading)
@@ -19,7 +19,7 @@ pub view Sources(
   <section class="card panel" id="incoming">
     <div class="row">
       <h2>
-        if is_trial { "It would hear {reading.hears}" } else { "It hears {reading.hears}" }
+        if is_preview { "It would hear {reading.hears}" } else { "It hears {reading.hears}" }
       </h2>
       <span class="end"><StatusBadge excess={reading.excess()}/></span>
     </div>
@@ -41,7 +41,7 @@ pub view Sources(
   </section>
   <section class="card panel" id="outgoing">
     <h2>
-      if is_trial { "Who would hear it" } else { "Who hears it" }
+      if is_preview { "Who would hear it" } else { "Who hears it" }
     </h2>
     if @outgoing.is_empty() { <p class="muted">"Its noise reaches no other exhibit."</p> }
     <ul class="entries">

@@ -2,17 +2,16 @@
 import widgets/dialog
 import widgets/menus
 import widgets/toasts
-import ../../share/exhibit { Placed }
+import ../../share/exhibit { Placed, names_of }
 import ../../share/forecast
 import ../../src/gallery { Plan }
 import ../../src/placing { Sighting }
 import ./marks { Marks }
-import ./move_prompt { names_of }
+import ./previewing { previewing }
 import ./token { Token }
-import ./trial { trial }
 
 // `id` is the selected exhibit's, and `mine` has the ids of all the builder's own.
-pub view SwapMenu(id: Str, mine: [Text], plan: Plan, marks: Marks, trying: trial) {
+pub view SwapMenu(id: Str, mine: [Text], plan: Plan, marks: Marks, preview: previewing) {
   live partners = plan.exhibits.filter(placed => placed.id != id and mine.has(placed.id))
 
   fn swap(one: Placed, other: Placed) {
@@ -31,7 +30,7 @@ pub view SwapMenu(id: Str, mine: [Text], plan: Plan, marks: Marks, trying: trial
     await Server.placing.swap(sighting_of(one), sighting_of(other), bothered.map(it => it.id))
 
     // A preview that began meanwhile has lapsed, and mustn't come back if they're swapped again.
-    trying.finish(one.id)
+    preview.finish(one.id)
     toasts.show(
       "{name} is now on {other.square.name()}, and {other_name} is on {one.square.name()}.",
       kind: :success,
@@ -40,7 +39,7 @@ pub view SwapMenu(id: Str, mine: [Text], plan: Plan, marks: Marks, trying: trial
 
   selected = plan.exhibits.first_where(placed => placed.id == id) else return
 
-  if @partners.is_empty() or trying.moved is not none { return }
+  if @partners.is_empty() or preview.is_on { return }
   <menus.Menu class="small" popup_class="swaps">
     view label() { "Swap with…" }
     for partner in @partners {

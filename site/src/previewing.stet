@@ -1,4 +1,5 @@
-// A builder tries an exhibit on a square before they move it there. Nobody else sees that.
+// A builder picks a square for an exhibit, and if that's free, sees a preview of the move before
+// they make it. Nobody else sees that.
 import ../../share/exhibit { Placed }
 import ../../share/floor_rule { can_stand_on }
 import ../../share/forecast
@@ -21,18 +22,18 @@ pub data Offer { fit: Fit, hears: Int }
 
 pub type Offers = Map<Square, Offer>
 
-// An attempt lapses once its exhibit is no longer where it started `from`.
-data Attempt { id: Text, from: Square?, to: Square }
+// A pick lapses once its exhibit is no longer where it started `from`.
+data Pick { id: Text, from: Square?, to: Square }
 
 // `own` is the selected exhibit, if that's one of the user's.
-pub helper trial(plan: Plan, own: OwnExhibit?, builder: Str) {
-  var tried: Attempt? = none
+pub helper previewing(plan: Plan, own: OwnExhibit?, builder: Str) {
+  var last_pick: Pick? = none
 
   // The noise of every exhibit on the floor but that one.
   pub live others = forecast.without(own?.id else "", plan.floor, plan.exhibits)
 
   // The square that they've picked for it, even if that isn't free.
-  pub live target: Square? = if @tried is some(Attempt { id, from, to })
+  pub live picked_square: Square? = if @last_pick is some(Pick { id, from, to })
       and own?.id == id
       and own?.square == from
       and from != to {
@@ -43,15 +44,17 @@ pub helper trial(plan: Plan, own: OwnExhibit?, builder: Str) {
 
   // The exhibit as it would stand there.
   pub live moved: Placed? = if own is some(mover)
-      and @target is some(spot)
+      and @picked_square is some(spot)
       and forecast.is_free(@others, spot) {
     Placed { id: mover.id, builder, details: mover.details, square: spot }
   } else {
     none
   }
 
+  pub live is_on = @moved is not none
+
   // The square that it would leave, unless it's coming from a workshop.
-  pub live leaving: Square? = if @moved is none { none } else { own?.square }
+  pub live leaving: Square? = if @is_on { own?.square } else { none }
 
   // What to draw on the floor.
   pub live shown: List<Placed> = if @moved is some(placed) {
@@ -69,22 +72,22 @@ pub helper trial(plan: Plan, own: OwnExhibit?, builder: Str) {
 
   pub live offers: Offers = own.map(mover => offers_for(mover, @others)) else Map()
 
-  // A move that has been sent can't be called back, so its attempt stays until that's over.
+  // A move that has been sent can't be called back, so its preview stays until that's over.
   pub fn is_saving(id: Str) -> Bool { Server.placing.move.pending_for(id) is not none }
 
-  pub fn try_on(id: Str, spot: Square) {
+  pub fn pick(id: Str, spot: Square) {
     if is_saving(id) { return }
     from = plan.exhibits.first_where(placed => placed.id == id)?.square
-    @tried = Attempt { id, from, to: spot }
+    @last_pick = Pick { id, from, to: spot }
   }
 
   pub fn cancel() {
-    if not is_saving(@tried?.id else return) { @tried = none }
+    if not is_saving(@last_pick?.id else return) { @last_pick = none }
   }
 
-  // By the time that a move has been saved, they may be trying another exhibit.
+  // By the time that a move has been saved, they may be previewing another exhibit.
   pub fn finish(id: Str) {
-    if @tried?.id == id { @tried = none }
+    if @last_pick?.id == id { @last_pick = none }
   }
 }
 

@@ -124,7 +124,7 @@ pub fn Reach.among(ground: Floor, exhibits: [Placed]) -> Reach {
 }
 
 // Whether it's an empty square that visitors can't get to.
-pub fn Reach.is_cut_off(self, spot: Square) -> Bool {
+pub fn Reach.is_square_out_of_reach(self, spot: Square) -> Bool {
   claim result
     == (reach_rule.has_entrance(@ground)
       and can_walk_on(@ground, @taken, spot)
@@ -183,7 +183,8 @@ pub fn Reach.route_to(self, spot: Square) -> List<Square> {
   route
 }
 
-pub fn Reach.is_out_of_reach(self, spot: Square) -> Bool {
+// Whether visitors can't get beside the exhibit on that square.
+pub fn Reach.is_exhibit_out_of_reach(self, spot: Square) -> Bool {
   claim result == reach_rule.is_out_of_reach(@ground, @taken, spot)
 
   prove if @walk_to(spot) is some(walk) { can_reach(@ground, @taken, spot, walk) }
@@ -194,11 +195,11 @@ pub fn Reach.is_out_of_reach(self, spot: Square) -> Bool {
 pub fn Reach.leaves_none_out(self) -> Bool {
   claim result == reach_rule.leaves_none_out(@ground, @taken)
 
-  @taken.all(spot => not @is_out_of_reach(spot))
+  @taken.all(spot => not @is_exhibit_out_of_reach(spot))
 }
 
 // The exhibits that visitors couldn't reach if all of these stood on this floor, oldest first.
-pub fn stranded(ground: Floor, exhibits: [Placed]) -> List<Placed> {
+pub fn exhibits_out_of_reach(ground: Floor, exhibits: [Placed]) -> List<Placed> {
   spec taken = exhibits.map(placed => placed.square)
   claim every placed: Placed {
     result.has(placed)
@@ -209,5 +210,7 @@ pub fn stranded(ground: Floor, exhibits: [Placed]) -> List<Placed> {
   claim every i in 1..result.size { result[i - 1].id <= result[i].id }
 
   reach = Reach.among(ground, exhibits)
-  exhibits.filter(placed => reach.is_out_of_reach(placed.square)).sorted_by(placed => placed.id)
+  exhibits
+    .filter(placed => reach.is_exhibit_out_of_reach(placed.square))
+    .sorted_by(placed => placed.id)
 }

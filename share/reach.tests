@@ -22,8 +22,8 @@ test "a walk goes over walkways and around exhibits, and starts from the nearest
 
 test "touching an exhibit's corner doesn't reach it, and nor does squeezing between two corners" {
   reach = reach_in(">.#E\n...E\n.#..\n#.#.")
-  expect reach.is_out_of_reach(at("D1")) and not reach.is_out_of_reach(at("D2"))
-  expect reach.ground.squares().filter(spot => reach.is_cut_off(spot)) == [at("B4")]
+  expect reach.is_exhibit_out_of_reach(at("D1")) and not reach.is_exhibit_out_of_reach(at("D2"))
+  expect reach.ground.squares().filter(spot => reach.is_square_out_of_reach(spot)) == [at("B4")]
   expect not reach.leaves_none_out()
 }
 
@@ -31,12 +31,13 @@ test "with no entrance inside the gallery, nothing is out of reach and there are
   ground = Floor { ..drawn("E#..>\n#....\n.....\n....."), width: 4 }
   reach = Reach(ground, [at("A1")])
   expect not reach.has_entrance and reach.leaves_none_out() and reach.walk_to(at("A1")) is none
-  expect not ground.squares().any(spot => reach.is_cut_off(spot))
+  expect not ground.squares().any(spot => reach.is_square_out_of_reach(spot))
 }
 
 test "those that are out of reach are listed oldest first" {
   exhibits = [standing("c", "D1", 0, 0), standing("b", "A2", 0, 0), standing("a", "D2", 0, 0)]
-  expect stranded(drawn(">#..\n.#..\n.#..\n.#.."), exhibits).map(it => it.id) == ["a", "c"]
+  expect exhibits_out_of_reach(drawn(">#..\n.#..\n.#..\n.#.."), exhibits).map(it => it.id)
+    == ["a", "c"]
 }
 
 test "a walk can wind through the whole of the largest gallery, far beyond any noise" {
@@ -63,10 +64,10 @@ test "walks, and what's out of reach, agree with a plain model" (seed: u32) {
   for spot in marked(picture, "E") {
     walk = plain_walk(fewest, spot)
     expect reach.walk_to(spot) == walk
-    expect reach.is_out_of_reach(spot) == (entrances.size > 0 and walk is none)
+    expect reach.is_exhibit_out_of_reach(spot) == (entrances.size > 0 and walk is none)
   }
 
-  expect reach.ground.squares().filter(spot => reach.is_cut_off(spot))
+  expect reach.ground.squares().filter(spot => reach.is_square_out_of_reach(spot))
     == empty.filter(spot => entrances.size > 0 and not fewest.has(spot))
 }
 

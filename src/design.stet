@@ -107,7 +107,7 @@ fn replace_floor(edit db: State, ground: Floor) {
     fail calls.invalid("{blocker.details.name} is in the way, so the floor hasn't been changed.")
   }
 
-  if reach.stranded(ground, access.on_floor(db)).first() is some(oldest) {
+  if reach.exhibits_out_of_reach(ground, access.on_floor(db)).first() is some(oldest) {
     fail calls.invalid(
       "That would leave {oldest.details.name} out of reach, so the floor hasn't been changed."
     )

@@ -287,7 +287,7 @@ fn check_reach(db: State, id: Str, saved: Exhibit, to: Square) {
   prove every spot: Square { taken.has(spot) == taken_after(db, id, to).has(spot) }
   proof reach_rule.fewer_leave_none_out(db.floor, taken, taken_after(db, id, to))
   proof reach_rule.fewer_leave_none_out(db.floor, taken_after(db, id, to), taken)
-  if reach.stranded(db.floor, standing).first() is some(oldest) {
+  if reach.exhibits_out_of_reach(db.floor, standing).first() is some(oldest) {
     fail calls.invalid(
       "A move to {to.name()} would leave {oldest.details.name} out of reach, so it hasn't been made."
     )

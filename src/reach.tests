@@ -269,21 +269,24 @@ test "the empty squares that visitors can't get to are marked, and that follows 
     hall = divided_hall()
     paint_over(hall.admin, "H5", :walkway)
     tab = hall.bo.open_tab("/?selected={hall.drum}")
-    expect squares_with(tab, "cut-off") == "" and tab.is_visible("Out of visitors' reach")
+    expect squares_with(tab, "square-out-of-reach") == ""
+      and tab.is_visible("Out of visitors' reach")
     tab.click(on_plan("D3"))
-    expect tab.count(css(".square .cut-off")) == 19 and squares_with(tab, "stranded") == "G2"
+    expect tab.count(css(".square .square-out-of-reach")) == 19
+      and squares_with(tab, "exhibit-out-of-reach") == "G2"
 
     hall.ann.send(Server.placing.take_off(hall.dishes, at("G2")))
     wait(2s)
     tab.click("Place on D3")
-    expect squares_with(tab, "cut-off")
+    expect squares_with(tab, "square-out-of-reach")
       == "E1 F1 G1 H1 E2 F2 G2 H2 E3 F3 G3 H3 E4 F4 G4 H4 E5 F5 G5 H5"
     expect label_of(tab, "H5") == "H5: walkway, noise 0, out of reach"
     expect label_of(tab, "G2") == "G2: noise 0, would hear 0, bothers nobody, out of reach"
     expect label_of(tab, "C3") == "C3: noise 0, would hear 0, bothers nobody"
 
     tab.click(on_plan("G2"))
-    expect squares_with(tab, "cut-off") == "" and squares_with(tab, "stranded") == ""
+    expect squares_with(tab, "square-out-of-reach") == ""
+      and squares_with(tab, "exhibit-out-of-reach") == ""
   })
 }
 
@@ -296,15 +299,17 @@ test "a drag marks the exhibits that it would put out of reach, and dropping it 
     tab.hover(on_plan("E1"))
     tab.pointer_down()
     tab.point_at(on_plan("E2"), 10.0, 10.0)
-    expect squares_with(tab, "stranded") == "" and squares_with(tab, "cut-off") == ""
+    expect squares_with(tab, "exhibit-out-of-reach") == ""
+      and squares_with(tab, "square-out-of-reach") == ""
     tab.point_at(on_plan("E5"), 10.0, 10.0)
-    expect squares_with(tab, "stranded") == "G2" and tab.count(css(".square .cut-off")) == 14
+    expect squares_with(tab, "exhibit-out-of-reach") == "G2"
+      and tab.count(css(".square .square-out-of-reach")) == 14
     expect label_of(tab, "G2") == "G2: Dishes hears 0 and tolerates 3, out of reach"
     expect tab.is_visible("An exhibit that would be out of reach")
 
     tab.pointer_up()
     expect tab.has_text(css("body"), floor_refusal("Dishes")) and tab.is_disabled("Undo")
-    expect tab.count(css(".square.partition")) == 4 and tab.count(css(".stranded")) == 0
+    expect tab.count(css(".square.partition")) == 4 and tab.count(css(".exhibit-out-of-reach")) == 0
   })
 }
 
@@ -342,7 +347,8 @@ test "with no entrance nothing is withheld or marked, and the first has to lead 
     tab = hall.bo.open_tab("/?selected={hall.drum}")
     expect tab.is_visible("It would bother nobody on 31 free squares.")
     tab.click(on_plan("D3"))
-    expect tab.count(css(".cut-off, .stranded")) == 0 and tab.is_visible("Place on D3")
+    expect tab.count(css(".square-out-of-reach, .exhibit-out-of-reach")) == 0
+      and tab.is_visible("Place on D3")
     expect tab.count(css("#walk, .route")) == 0
 
     expect paint_over(hall.admin, "A1", :entrance) fails e and e.message == floor_refusal("Dishes")

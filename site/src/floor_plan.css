@@ -101,15 +101,15 @@
 .square .door :global(svg) { width: 1.45em; height: 1.45em }
 
 /* Dots in the color of the square's text, so that its shade and a walkway's stripes still show. */
-.cut-off {
+.square-out-of-reach {
   background-image: radial-gradient(currentColor 20%, transparent 26%);
   background-size: 25% 25%;
 }
 
-.stranded { background: repeating-linear-gradient(45deg, black 0 10%, #ffd900 10% 20%) }
-.square :is(.cut-off, .stranded) { position: absolute; inset: 0 }
-.square .cut-off { opacity: .5 }
-.square .stranded { inset: -6%; z-index: 2; box-shadow: 0 0 0 1px white }
+.exhibit-out-of-reach { background: repeating-linear-gradient(45deg, black 0 10%, #ffd900 10% 20%) }
+.square :is(.square-out-of-reach, .exhibit-out-of-reach) { position: absolute; inset: 0 }
+.square .square-out-of-reach { opacity: .5 }
+.square .exhibit-out-of-reach { inset: -6%; z-index: 2; box-shadow: 0 0 0 1px white }
 
 .square :global(.offer) { z-index: 2 }
 .square :global(.leaving) { position: absolute; inset: 7%; z-index: 2 }

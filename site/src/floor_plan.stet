@@ -87,8 +87,8 @@ pub view FloorPlan(
             mine={mine}
             offer={offers.get(spot)}
             is_left={leaving == spot}
-            is_cut_off={reach.is_cut_off(spot)}
-            is_stranded={reach.taken.has(spot) and reach.is_out_of_reach(spot)}
+            is_square_out_of_reach={reach.is_square_out_of_reach(spot)}
+            is_exhibit_out_of_reach={reach.taken.has(spot) and reach.is_exhibit_out_of_reach(spot)}
             tabindex={if spot == @tab_stop { 0 } else { -1 }}
             on.focus={@focused = spot}
             aria-current={if @listener?.exhibit.square == spot { "true" }}
@@ -105,7 +105,6 @@ pub view FloorPlan(
   </div>
 }
 
-// Visitors can't get to an empty square that `is_cut_off`, or to an exhibit that `is_stranded`.
 view FloorSquare(
   scape: Soundscape,
   marks: Marks,
@@ -113,8 +112,8 @@ view FloorSquare(
   mine: [Text],
   offer: Offer?,
   is_left: Bool,
-  is_cut_off: Bool,
-  is_stranded: Bool,
+  is_square_out_of_reach: Bool,
+  is_exhibit_out_of_reach: Bool,
   ...button,
 ) {
   live tile = scape.ground.tile(spot) else :open
@@ -133,7 +132,11 @@ view FloorSquare(
     }
   }
 
-  live label = if is_cut_off or is_stranded { "{@contents}, out of reach" } else { @contents }
+  live label = if is_square_out_of_reach or is_exhibit_out_of_reach {
+    "{@contents}, out of reach"
+  } else {
+    @contents
+  }
 
   <button
     id="square-{spot.index()}"
@@ -142,8 +145,8 @@ view FloorSquare(
     data-tip={if @occupant is not none { @label }}
     ...
   >
-    if is_cut_off { <span class="cut-off"></span> }
-    if is_stranded { <span class="stranded"></span> }
+    if is_square_out_of_reach { <span class="square-out-of-reach"></span> }
+    if is_exhibit_out_of_reach { <span class="exhibit-out-of-reach"></span> }
     if @occupant is some(reading) {
       placed = reading.exhibit
       <Token mark={marks.of(placed.id, placed.details.name)} is_mine={mine.has(placed.id)}/>
@@ -223,10 +226,12 @@ pub view Legend(reach: Reach, children: view()) {
     <li><Swatch tile={:partition}/>"Partition"</li>
     <li><span class="excess">"+2"</span>"Over its tolerance"</li>
     if reach.has_entrance {
-      <li><span class="swatch shade-0 cut-off"></span>"Out of visitors' reach"</li>
+      <li><span class="swatch shade-0 square-out-of-reach"></span>"Out of visitors' reach"</li>
     }
     if not reach.leaves_none_out() {
-      <li><span class="swatch stranded"></span>"An exhibit that would be out of reach"</li>
+      <li>
+        <span class="swatch exhibit-out-of-reach"></span>"An exhibit that would be out of reach"
+      </li>
     }
     children()
   </ul>

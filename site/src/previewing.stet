@@ -4,7 +4,7 @@ import ../../share/exhibit { Placed }
 import ../../share/floor_rule { can_stand_on }
 import ../../share/forecast
 import ../../share/noise_rule { reaching, would_bother }
-import ../../share/reach { Reach, stranded }
+import ../../share/reach { Reach, exhibits_out_of_reach }
 import ../../share/soundscape { Soundscape }
 import ../../share/square { Square }
 import ../../src/exhibits { OwnExhibit }
@@ -65,7 +65,7 @@ pub helper previewing(plan: Plan, own: OwnExhibit?, builder: Str) {
 
   // Where visitors could go among those, and which of them they couldn't reach.
   pub live reach = Reach.among(plan.floor, @shown)
-  pub live out_of_reach = stranded(plan.floor, @shown)
+  pub live out_of_reach = exhibits_out_of_reach(plan.floor, @shown)
 
   pub live bothered: List<Placed> =
     @moved.map(placed => forecast.bothered(@others, placed.details.noise, placed.square)) else []

@@ -124,6 +124,38 @@ h1 .badge {
 /* The outline of an exhibit that a preview has moved away. It takes the color of its square's text. */
 .leaving { border: 2px dashed; border-radius: 50% }
 
+/* What else a square and the key both draw */
+.excess {
+  padding: .15em .35em;
+  border: 1.5px solid white;
+  border-radius: 1em;
+  background: var(--too-loud);
+  color: white;
+  font-size: .8em;
+  font-weight: 700;
+  line-height: 1;
+}
+
+/* No shade is near an entrance's color, and one of its two rims stands out on each. */
+.door {
+  display: grid;
+  place-content: center;
+  place-items: center;
+  border: 1.5px solid black;
+  background: var(--visitor);
+  color: black;
+}
+
+.door svg { width: .85rem; height: .85rem }
+
+/* Dots in the color of the square's text, so that its shade and a walkway's stripes still show. */
+.square-out-of-reach {
+  background-image: radial-gradient(currentColor 20%, transparent 26%);
+  background-size: 25% 25%;
+}
+
+.exhibit-out-of-reach { background: repeating-linear-gradient(45deg, black 0 10%, #ffd900 10% 20%) }
+
 /* The panels beside the floor */
 .panel {
   display: grid;

@@ -10,8 +10,9 @@ import ../../share/square { Square }
 import ../../src/design { Dimensions }
 import ../../src/gallery
 import ./dragging { Span }
-import ./floor_plan { FloorPlan, Legend, Swatch }
+import ./floor_plan { FloorPlan }
 import ./layout { Field, Shell }
+import ./legend { Legend, Swatch }
 import ./marks { Marks }
 import ./overview { Conflicts, Verdict }
 import ./strokes

@@ -10,8 +10,10 @@ import ../../src/news
 import ./exhibit_actions { BuilderActions, DesignerActions }
 import ./exhibit_card { ExhibitCard }
 import ./exhibit_forms { NewExhibitDialog }
-import ./floor_plan { FloorPlan, Legend, LinesLegend }
+import ./floor_plan { FloorPlan }
 import ./layout { Shell }
+import ./legend { Legend }
+import ./lines { LinesLegend }
 import ./marks { Marks }
 import ./move_prompt { MovePrompt }
 import ./overview { Conflicts, LatestChanges, OwnExhibits, Verdict }

@@ -9,7 +9,8 @@ import ../../share/soundscape { Soundscape }
 import ../../share/square { Square }
 import ../../src/design { Dimensions }
 import ../../src/gallery
-import ./dragging { Span }
+import ./dragging { Span, dragging }
+import ./escape { EscapeCancels }
 import ./floor_plan { FloorPlan }
 import ./layout { Field, Shell }
 import ./legend { Legend, Swatch }
@@ -34,6 +35,7 @@ view DesignScreen() at "/design" in Shell {
   var dragged: Span? = none
   var done: List<List<Dab>> = []
   var listener = shortcuts.Listener()
+  live drag = dragging(on.drag: @dragged = value, on.drop: drop(value))
 
   // Strokes show while they're being saved, and go again if they're refused.
   live ground: Floor =
@@ -72,6 +74,11 @@ view DesignScreen() at "/design" in Shell {
     }
   }
 
+  fn drop(span: Span?) {
+    @dragged = none
+    if span is some(drawn) { paint(drawn) }
+  }
+
   fn pick(spot: Square) {
     occupant = @scape.reading_on(spot) else return paint(Span { from: spot, to: spot })
     toasts.show("{occupant.exhibit.full_name()} is on {spot.name()}.")
@@ -93,19 +100,10 @@ view DesignScreen() at "/design" in Shell {
         <Icon name={icons.undo_2}/><span class="wide-only">"Undo"</span>
       </button>
     </header>
+    <EscapeCancels can_cancel={() => @drag.is_on} on.cancel={@drag.cancel()}/>
     <div class="workspace">
       <div class="stack">
-        <FloorPlan
-          scape={@scape}
-          reach={@reach}
-          marks={@marks}
-          on.pick={pick(value)}
-          on.drag={@dragged = value}
-          on.drop={
-            @dragged = none
-            if value is some(span) { paint(span) }
-          }
-        />
+        <FloorPlan scape={@scape} reach={@reach} marks={@marks} drag={@drag} on.pick={pick(value)}/>
         <Legend reach={@reach}/>
       </div>
       <aside class="stack">

@@ -1,9 +1,8 @@
 // The grid of squares. Each square is a button, and the arrow keys move among them.
-import browser
 import ../../share/reach { Reach }
 import ../../share/soundscape { Soundscape }
 import ../../share/square { Direction, Square, column_letter }
-import ./dragging { Span, dragging }
+import ./dragging { dragging }
 import ./floor_square { FloorSquare }
 import ./lines { Paths }
 import ./marks { Marks }
@@ -11,26 +10,20 @@ import ./previewing { Offers }
 
 // `mine` has the ids of the user's own exhibits. The paths of the noise and a visitor's route are
 // drawn to the one that's `selected`. In a preview, `leaving` is the square that it's really on.
-// `on.escape` comes during a drag, which it cancels, or while a square `is_picked`.
 pub view FloorPlan(
   scape: Soundscape,
   reach: Reach,
   marks: Marks,
+  drag: dragging,
   mine: [Text] = [],
   selected: Str = "",
   offers: Offers = Map(),
   leaving: Square? = none,
-  is_picked: Bool = false,
   on.pick: Square,
-  on.grab: Square,
-  on.drag: Span,
-  on.drop: Span?,
-  on.escape,
 ) {
   var focused = Square { column: 0, row: 0 }
   live ground = scape.ground
   live listener = scape.reading_of(selected)
-  live pointer = dragging(on.grab: on.grab(value), on.drag: on.drag(value), on.drop: on.drop(value))
 
   // The Tab key stops at just one square, which has to be there even if the floor has shrunk.
   live tab_stop = if @ground.tile(@focused) is none {
@@ -44,21 +37,7 @@ pub view FloorPlan(
     if @ground.tile(next) is not none { Window.focus("square-{next.index()}") }
   }
 
-  // A tooltip keeps Escape from the page's elements, so this hears it at the window, on its way
-  // down.
-  task hear_escape {
-    window.on_keydown(press => if press.key == "Escape" { escape(press) }, capture: true)
-  }
-
-  fn escape(press: KeyboardEvent) {
-    if not @pointer.is_on and not is_picked { return }
-    if document.query_selector("dialog[open], [role=menu]") is not none { return }
-    press.stop_propagation()
-    @pointer.cancel()
-    on.escape()
-  }
-
-  <div class="strut" style.top="{@pointer.kept_scroll}px"></div>
+  <div class="strut" style.top="{drag.kept_scroll}px"></div>
   <div class="plan-frame">
     <div class="plan" style.--columns={@ground.width} style.--rows={@ground.depth}>
       <div class="letters" aria-hidden="true">
@@ -75,7 +54,7 @@ pub view FloorPlan(
         on.keydown.down.prevent={go(:down)}
         on.keydown.left.prevent={go(:left)}
         on.keydown.right.prevent={go(:right)}
-        on.pointercancel={@pointer.cancel()}
+        on.pointercancel={drag.cancel()}
       >
         for spot in @ground.squares() key spot.index() {
           <FloorSquare
@@ -90,9 +69,9 @@ pub view FloorPlan(
             tabindex={if spot == @tab_stop { 0 } else { -1 }}
             on.focus={@focused = spot}
             aria-current={if @listener?.exhibit.square == spot { "true" }}
-            on.click={if @pointer.is_pick(event) { on.pick(spot) }}
-            on.pointerdown={@pointer.press(spot, event)}
-            on.pointerenter={@pointer.enter(spot)}
+            on.click={if drag.is_pick(event) { on.pick(spot) }}
+            on.pointerdown={drag.press(spot, event)}
+            on.pointerenter={drag.enter(spot)}
           />
         }
         if @listener is some(reading) {

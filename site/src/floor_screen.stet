@@ -7,6 +7,8 @@ import ../../src/account
 import ../../src/exhibits { OwnExhibit }
 import ../../src/gallery
 import ../../src/news
+import ./dragging { dragging }
+import ./escape { EscapeCancels }
 import ./exhibit_actions { BuilderActions, DesignerActions }
 import ./exhibit_card { ExhibitCard }
 import ./exhibit_forms { NewExhibitDialog }
@@ -44,6 +46,11 @@ view FloorScreen(edit selected: Text = "") at "/" in Shell {
 
   var is_adding = false
   var held: Text? = none  // The id of the exhibit that's being dragged.
+  live drag = dragging(
+    on.grab: grab(value),
+    on.drag: if @held is some(id) { @preview.pick(id, value.to) },
+    on.drop: @held = none,
+  )
 
   fn select(id: Str) {
     if id != @selected { @preview.cancel() }
@@ -79,22 +86,27 @@ view FloorScreen(edit selected: Text = "") at "/" in Shell {
       <Icon name={icons.plus}/>"New exhibit"
     </button>
   </header>
+
+  // One Escape cancels the drag and the picked square together. With neither, it closes the card.
+  <EscapeCancels
+    can_cancel={() => @drag.is_on or @preview.picked_square is not none}
+    on.cancel={
+      @drag.cancel()
+      @preview.cancel()
+    }
+  />
   <div class="workspace" on.keydown.escape={select("")}>
     <div class="stack">
       <FloorPlan
         scape={@scape}
         reach={@preview.reach}
         marks={@marks}
+        drag={@drag}
         mine={@own_ids}
         selected={@selected}
         offers={@preview.offers}
         leaving={@preview.leaving}
-        is_picked={@preview.picked_square is not none}
         on.pick={pick(value)}
-        on.grab={grab(value)}
-        on.drag={if @held is some(id) { @preview.pick(id, value.to) }}
-        on.drop={@held = none}
-        on.escape={@preview.cancel()}
       />
       <Legend reach={@preview.reach}>
         <li><span class="swatch token mine"></span>"Yours"</li>

@@ -42,10 +42,22 @@ h1 .badge {
 
 @media (max-width: 60rem) { .workspace { grid-template-columns: minmax(0, 1fr) } }
 
-/* A scroll bar that came or went during a drag would move the plan sideways. */
+/* Keeping the plan still. These are the parts that site/src/steadying.stet lists. */
+
+/* 1. Wherever its top is put, the page can be scrolled that far. */
+.strut { position: absolute; left: 0; width: 1px; height: 100dvh; visibility: hidden }
+
+/* 2. The header wraps in the same way, and is as tall, whatever its verdict says. */
+.floor-title { flex: 1 1 20rem }
+.design-title { flex: 1 1 32rem }
+
+@media (max-width: 44rem) { .floor-title .verdict { flex-direction: column } }
+@media (max-width: 34rem) { .design-title .verdict { min-height: 2lh; align-content: start } }
+
+/* 3. There's room for a scroll bar, even while there's none. */
 :root { scrollbar-gutter: stable }
 
-/* A drag reaches the squares under a tooltip, a toast or the question about a move. */
+/* 4. A drag reaches the squares under these. */
 .dragging :is([popover], .toast, .deciding) { pointer-events: none }
 
 /* The floor's colors, which its key shares. Each has a contrast of 3 to 1 or more with a partition. */

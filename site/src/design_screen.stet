@@ -94,7 +94,9 @@ view DesignScreen() at "/design" in Shell {
   >
     <title>"Design the gallery"</title>
     <header class="toolbar">
-      <hgroup><h1>"Design the gallery"</h1><Verdict scape={@scape} reach={@reach}/></hgroup>
+      <hgroup class="design-title">
+        <h1>"Design the gallery"</h1><Verdict scape={@scape} reach={@reach}/>
+      </hgroup>
       <Brushes brush={edit @brush}/>
       <button disabled={not @can_undo} aria-label="Undo" on.click={undo()}>
         <Icon name={icons.undo_2}/><span class="wide-only">"Undo"</span>

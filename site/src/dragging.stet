@@ -1,6 +1,6 @@
 // Follows a drag from square to square. A finger scrolls the plan instead, so it only taps.
-import browser
 import ../../share/square { Square }
+import ./steadying { steadying }
 
 pub data Span { from: Square, to: Square }
 
@@ -11,18 +11,8 @@ pub helper dragging(on.grab: Square, on.drag: Span, on.drop: Span?) {
   var has_moved = false
   var is_canceled = false
 
-  // A drag changes the lists, and a page that got shorter would scroll, and so move the plan. It
-  // has to stay long enough to be scrolled this many pixels, until the person scrolls back up.
-  pub var kept_scroll = 0.0
-
   pub live is_on = @span is not none
-
-  task follow_scrolling {
-    loop {
-      await Window.wait_for(["scroll"])
-      @kept_scroll = if @is_on { window.scroll_y } else { min(@kept_scroll, window.scroll_y) }
-    }
-  }
+  pub live steady = steadying(@is_on)
 
   pub fn press(spot: Square, event: PointerEvent) {
     @is_canceled = false
@@ -39,11 +29,8 @@ pub helper dragging(on.grab: Square, on.drag: Span, on.drop: Span?) {
 
     @span = Span { from: spot, to: spot }
     @has_moved = false
-    @kept_scroll = window.scroll_y
-
-    // A style that looked for the drag with `:has` would slow down each change to a full floor.
-    document.body.class_list.add("dragging")
-    on_exit(() => document.body.class_list.remove("dragging"))
+    @steady.hold()
+    on_exit(() => @steady.let_go())
     await Window.wait_for(["pointerup"])
     if @span is some(span) and @has_moved {
       on.drop(if span.from != span.to { span } else { none })

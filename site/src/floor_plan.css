@@ -1,9 +1,6 @@
 /* A narrow screen scrolls the plan sideways, so that a square stays large enough to tap. */
 .plan-frame { overflow-x: auto; padding: 0 6px 4px 0 }
 
-/* Wherever its top is put, the page can be scrolled that far. */
-.strut { position: absolute; left: 0; width: 1px; height: 100dvh; visibility: hidden }
-
 .plan {
   display: grid;
   grid-template: ". letters" 1.25rem "numbers squares" auto / 1.25rem minmax(0, 1fr);

@@ -7,6 +7,7 @@ import ./floor_square { FloorSquare }
 import ./lines { Paths }
 import ./marks { Marks }
 import ./previewing { Offers }
+import ./steadying { Strut }
 
 // `mine` has the ids of the user's own exhibits. The paths of the noise and a visitor's route are
 // drawn to the one that's `selected`. In a preview, `leaving` is the square that it's really on.
@@ -37,7 +38,7 @@ pub view FloorPlan(
     if @ground.tile(next) is not none { Window.focus("square-{next.index()}") }
   }
 
-  <div class="strut" style.top="{drag.kept_scroll}px"></div>
+  <Strut steady={drag.steady}/>
   <div class="plan-frame">
     <div class="plan" style.--columns={@ground.width} style.--rows={@ground.depth}>
       <div class="letters" aria-hidden="true">

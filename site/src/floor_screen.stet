@@ -75,7 +75,7 @@ view FloorScreen(edit selected: Text = "") at "/" in Shell {
   }
 
   <header>
-    <hgroup>
+    <hgroup class="floor-title">
       <h1>
         "Gallery floor"
         if @preview.is_on { <span class="badge primary">"Preview"</span> }

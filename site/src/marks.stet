@@ -46,12 +46,10 @@ pub proof fn a_move_changes_no_mark(on_floor: [Placed], id: Str, to: Square) {
 }
 
 // It's the same for letters that are hard to tell apart. A small l is drawn just as a capital I is.
+// A mark keeps an emoji's invisible parts, but they're dropped here, so that a heart looks like a
+// heart whether or not it asks for color.
 fn look_of(letters: Str) -> Text {
-  var visible = ""
-  for letter in unicode.nfkc(letters).chars {
-    if not unicode.is_default_ignorable(letter) { visible.push_char(letter) }
-  }
-
+  visible = without_invisibles(unicode.nfkc(letters), keeps_emoji_parts: false)
   unicode.name_key(visible.replace("l", "I"))
 }
 
@@ -70,20 +68,37 @@ fn initials(name: Str) -> Text {
   first
 }
 
-// The first two characters that a person reads in a word, with each accent joined to its letter,
-// and nothing invisible but an emoji's own parts.
+// The first two characters that a person reads in a word, with each accent joined to its letter.
 fn start_of(word: Str) -> Text {
   var kept = ""
   for character in unicode.graphemes(word) {
-    may_be_emoji = character.chars.any(it => unicode.is_punctuation_or_symbol(it) or it == keycap)
-    for part in unicode.trim_where(character, it => it == joiner).chars {
-      if not is_invisible(part) or (may_be_emoji and shapes_an_emoji(part)) { kept.push_char(part) }
-    }
+    kept.add(as_drawn(character))
 
-    if unicode.grapheme_count(kept) > 2 { break }  // A full floor has hundreds of marks to draw.
+    // A full floor has hundreds of marks to draw, so this stops early. It waits for a third
+    // character, since an accent of the second may come after something invisible.
+    if unicode.grapheme_count(kept) > 2 { break }
   }
 
   unicode.nfc(unicode.first_graphemes(kept, 2))
+}
+
+// A pasted name may have invisible characters anywhere, and they mustn't count as its letters. But
+// an emoji needs some of its own, other than a joiner at either end, which joins nothing.
+fn as_drawn(character: Str) -> Text {
+  may_be_emoji = character.chars.any(it => unicode.is_punctuation_or_symbol(it) or it == keycap)
+  trimmed = unicode.trim_where(character, it => it == joiner)
+  without_invisibles(trimmed, keeps_emoji_parts: may_be_emoji)
+}
+
+fn without_invisibles(text: Str, keeps_emoji_parts: Bool) -> Text {
+  var kept = ""
+  for part in text.chars {
+    if not is_invisible(part) or (keeps_emoji_parts and shapes_an_emoji(part)) {
+      kept.push_char(part)
+    }
+  }
+
+  kept
 }
 
 const joiner: Char = '\u{200d}'

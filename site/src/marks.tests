@@ -85,9 +85,10 @@ const invisibles: List<Text> = [
   "\u{feff}",
 ]
 
-// A joiner between two emoji is part of them, and so is a selector after one.
-const but_between_emoji: List<Text> = invisibles + ["\u{200d}"]
-const but_after_emoji: List<Text> = but_between_emoji + ["\u{fe0f}"]
+// A joiner between two emoji is part of them, and so is a color selector after one. So these two
+// lists are only for the places where those would be strays.
+const invisibles_and_joiner: List<Text> = invisibles + ["\u{200d}"]
+const invisibles_joiner_and_selector: List<Text> = invisibles_and_joiner + ["\u{fe0f}"]
 
 type Character = glyph(Glyph) | emoji(Emoji)
 type Word = List<Character> where 1 <= it.size <= 3
@@ -102,16 +103,19 @@ fn Character.read(self, is_capital: Bool) -> Text {
 
 fn Character.pasted(self) -> Text {
   match self {
-    :glyph(glyph) => "{sim.one_of([glyph.usual, glyph.other])}{sim.one_of(but_after_emoji)}"
+    :glyph(glyph) =>
+      "{sim.one_of([glyph.usual, glyph.other])}{sim.one_of(invisibles_joiner_and_selector)}"
     :emoji(emoji) => "{emoji.text}{sim.one_of(invisibles)}"
   }
 }
 
 // Some spaces, with invisible characters among them.
 fn gap(least: Int) -> Text {
-  parts =
-    List.filled_by(least + Sim.below(2), _ => "{sim.one_of(but_between_emoji)}{sim.one_of(spaces)}")
-  parts.join("") + sim.one_of(but_between_emoji)
+  parts = List.filled_by(
+    least + Sim.below(2),
+    _ => "{sim.one_of(invisibles_and_joiner)}{sim.one_of(spaces)}",
+  )
+  parts.join("") + sim.one_of(invisibles_and_joiner)
 }
 
 test "a mark has the characters that a person reads, however the name is spelled" (words: Words) {

@@ -1,5 +1,5 @@
-// A slow, plain model of the ticket's words, for tests to compare with. It calls none of the app's
-// code.
+// A slow, plain model of the rules for reach in NOTES.md, for tests to compare with. It calls none
+// of the app's code.
 import ./noise_rule { distances_from }
 
 // The fewest steps to each square that visitors can get to. `empty` has every square that they may

@@ -16,7 +16,9 @@ import ./people
 import ./routes
 import ./state { database }
 
-// The first two withdraw the person's invitations, and an invitee has sent none.
+// Someone who is disabled or demoted has to lose their waiting invitations. `people.set_disabled`
+// and `people.set_role` see to that, so no other code may disable anyone or set a role. The one
+// exception is sending an invitation, which sets the role of someone who can't have sent any yet.
 claim never uses members.disable except [people.set_disabled]
 claim never uses members.set_role except [people.set_role, people.Invitation.save]
 

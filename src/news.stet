@@ -24,6 +24,8 @@ pub fn announce(edit db: State, edit tx: Tx, deed: Str) {
   if db.news.size > most_kept { _ = db.news.remove(0) }
 }
 
+// Don't reword these. `announce_stroke` knows a stroke in the saved news only by its words, so it
+// wouldn't know one that an earlier release saved. Nor may any other deed have the same words.
 const plain_stroke = "changed the walkways or partitions"
 const entrance_stroke = "changed the entrances, walkways or partitions"
 

@@ -1,6 +1,6 @@
 # Notes
 
-Each subject has one section. The rules marked **Always** must hold whatever people do at the same time, and outrank any ticket that doesn't name them. The rest are those that a user would notice, and that neither SPEC.md nor README.md gives.
+Each subject has one section. The rules marked **Always** must always hold, whatever people do at the same time. The rest are those that a user would notice, and that neither SPEC.md nor README.md gives.
 
 ## Who may do what
 - **Always:** Someone who isn't signed in sees nothing of the gallery. Everyone who is signed in is a builder, and sees the floor, every exhibit on it and who built it.
@@ -13,15 +13,15 @@ Each subject has one section. The rules marked **Always** must hold whatever peo
 
 ## Invitations
 - **Always:** Nobody gets in by an invitation whose sender has since been disabled or given a lower role, even one that they could still send. The only exception is one that was sent before senders were recorded.
-- An invitation belongs to whoever last sent it. Changing an invitee's role, or their asking for the link again, doesn't count as sending it.
+- An invitation belongs to whoever last sent it. An invitee's asking for the link again doesn't count as sending it.
 - People no longer lists an invitation that has been withdrawn, and its address can be invited afresh. Enabling or promoting its sender doesn't bring it back.
 
 ## The floor
 - **Always:** Two exhibits never end up on one square, and none ever stands on an entrance or a walkway, in a partition or outside the gallery, whichever of them came first.
 - **Always:** A change is refused if what it would replace is no longer what the person saw.
-- There's one gallery. It starts at 20 by 12 squares, and can be from 4 by 4 to 26 by 20. Squares are named A1 to Z20.
+- There's one gallery, which can be from 4 by 4 to 26 by 20. Its squares are named A1 to Z20.
 - Shrinking the gallery hides the entrances, walkways and partitions that fall outside it, and growing it brings them back.
-- A builder may have 1,000 exhibits, on the floor and in their workshop together, even if those take every square.
+- A builder's limit of 1,000 exhibits is for the floor and their workshop together, and theirs may take every square.
 - An exhibit's name has up to 60 characters, and the reason for sending it back has up to 300. Neither may be blank.
 - An exhibit that was sent back may go straight back, even to the same square, and that clears the reason.
 - Everyone sees the last eight changes to the floor. A run of one designer's strokes counts as one, which mentions entrances if any of them changed one.
@@ -29,13 +29,13 @@ Each subject has one section. The rules marked **Always** must hold whatever peo
 ## Noise
 - **Always:** Noise loses a point for each square of its shortest path around the partitions, and never goes below zero. The noise at an exhibit is the sum of what reaches it from all the others, and never counts its own.
 - Noise goes up, down, left and right, and only a partition blocks it. A partition fills a square, so two that touch at their corners stop it. An exhibit in a workshop makes none.
-- Noise scores and tolerances are whole numbers from 0 to 99. An exhibit is drowned out when it hears more than its tolerance, and hearing exactly that much is fine.
+- Noise scores and tolerances are whole numbers from 0 to 99.
 - The scale of shades is fixed. They start at 0, 1, 4, 8, 12, 18, 25, 40, 60 and 100.
 
 ## Warnings
 - **Always:** An exhibit bothers another when some of its noise reaches the other, and the other's total is over its tolerance. So a square can bother nobody though a distant exhibit is already drowned out, and one point more on such an exhibit does bother it.
 - **Always:** No move, swap or higher score bothers an exhibit that its builder wasn't warned of. Noise never stops a builder who has been warned, or one who turns an exhibit down.
-- A warning is of each exhibit that would be bothered afterward, even one that's bothered already. It names three and counts the rest, and its button says "anyway".
+- A warning names three of the exhibits that would be bothered, and counts the rest.
 - An edit has a warning only if it raises the score of an exhibit on the floor. That's from the square that it's on, even during a preview.
 - A swap warns of those that either exhibit would bother once both have moved, and each of the two can bother the other. With nobody to warn of, it's made at once.
 - The warning for a move or an edit follows the floor, and counts even if it changed just before the button was pressed. A swap's is of the floor as it was when they chose.
@@ -66,8 +66,7 @@ Each subject has one section. The rules marked **Always** must hold whatever peo
 - **Always:** A drag paints or previews exactly the squares that the person pointed at, even under a tooltip, a toast or the question about a move. One that's canceled saves nothing.
 - The plan stays where it is in the window through a drag and its release, unless the person scrolls. If the lists get shorter, the page keeps blank room below them until the person scrolls back up.
 - One press of Escape cancels a drag or ends a preview, wherever the pointer and the focus are, and the exhibit stays selected. An open dialog or menu takes it first.
-- A designer's drag paints a rectangle, and skips the exhibits in it.
-- A stroke isn't refused for a square that someone has since painted the same way, and Undo leaves that square alone. A stroke that changes nothing makes no news.
+- A stroke isn't refused for a square that someone has since painted the same way, and Undo leaves that square alone.
 - Undo covers a designer's own strokes, until they leave the screen. One that's lost in an outage can be pressed again, and one that the floor no longer allows is dropped.
 
 ## Marks

@@ -1,97 +1,104 @@
 # A Quiet Enough Gallery
 
-A science gallery's floor plan, which adds up the noise at each exhibit and shows whose machine is drowning out whose.
+This is a web app for planning a science gallery's floor. It adds up the noise that reaches each exhibit, and shows whose machine is drowning out whose.
 
-- **Builders** add exhibits, see the squares where each would bother nobody and what it would hear there, and try a move before they make it. They can swap two of their own in one change. They're warned before a move, a swap or a higher score bothers anyone. Picking any exhibit draws the path from each source of its noise, and a visitor's shortest route to it.
+Each exhibit has a noise score, and a tolerance for the noise of the others. Noise loses a point for each square that it travels, and has to go around partitions. An exhibit is *drowned out* when it hears more than its tolerance, and each exhibit that it then hears is said to *bother* it.
+
+- **Builders** place, move and swap their own exhibits. They see the squares where one would bother nobody, preview a move before they make it, and are warned before they bother anyone.
 - **Designers** also paint entrances, walkways and partitions, and watch the noise change as they drag. While there's an entrance, nobody can put an exhibit out of a visitor's reach.
-- **Admins** are designers who give out roles. Any admin can demote or disable another.
+- **Admins** are designers who also give out roles. Any admin can demote or disable another.
 
-Disabling someone or lowering their role withdraws the invitations that they sent and that haven't been accepted. That has two limits. Accounts that have already been accepted stay, and so do invitations from a release that didn't record their senders. So when you remove someone, look through People for both, and disable or withdraw any that you don't know.
+SPEC.md is the brief, and NOTES.md has the rules.
 
-SPEC.md is the brief, and NOTES.md has the rules and any open question.
+## Trying it
+You need Stet, and Node 22.15 or later. Run this in the project's folder, and open http://127.0.0.1:8081.
 
-## Starting it
     ADMIN_EMAIL=you@example.com ADMIN_PASSWORD=a-long-password stet run --watch
 
-Open http://127.0.0.1:8081. Sign in as that admin to design the floor or to appoint a designer, or create an account to be a builder. Mail, such as the code to join, is printed in the terminal. It also starts with no settings, but then has no admin. This and `stet test` need Node 22.15 or later.
+The gallery starts empty, with 20 by 12 squares. In this example one exhibit drowns out another, and a partition cures that.
+
+1. Sign in with the address and the password above. Your name is Admin.
+2. Press **New exhibit**, and add Dishes, with a noise score of 1 and a tolerance of 3. Pick square C2, and press **Place on C2**.
+3. Open the same address in a private window, press **Create an account**, and join as Ann, with the address ann@example.com. The mail with her code is printed in the terminal.
+4. As Ann, add Drum, with a noise score of 9 and a tolerance of 20. Its card says "It would bother nobody on 203 free squares", and the plan marks those in green.
+5. Pick G2, which isn't one of them. The card warns, "On G2 it would bother Admin's Dishes." Press **Place on G2 anyway**, and close the card.
+6. The page now says "1 of 2 exhibits drowned out". Under **Who is drowning out whom**, Admin's Dishes has "5 from Ann's Drum" and is "2 over". Drum is four squares away, so its 9 arrives as 5, and Dishes tolerates only 3.
+7. As Admin, open **Design**, and drag from E1 down to E3 to paint a partition. The page says "Quiet enough: 2 exhibits, none drowned out".
+8. As Ann, pick Dishes. Drum's noise now "goes 8 squares around a partition", so Dishes hears 1 and has "2 to spare".
+
+The page also says that there's no entrance. A designer can paint one, and each exhibit then shows how far a visitor has to walk to it.
 
 ## What's proved
-`stet prove` shows all of these. share/floor_rule.stet, share/noise_rule.stet, share/reach_rule.stet, src/saved_noise.stet and the spec functions in src/ state the rules, separately from the code that follows them.
+`stet prove` shows that the following hold for every floor, every set of exhibits and every request. The rules that it uses are stated apart from the code, in share/floor_rule.stet, share/noise_rule.stet, share/reach_rule.stet, src/saved_noise.stet and the spec functions in src/.
 
-One exhibit *bothers* another if some of its noise reaches the other, and the other's total is over its tolerance.
+**The page works out the right answers.**
+- The noise on a square is the sum of what reaches it by the shortest paths, and the noise at an exhibit leaves out its own. Whether it's drowned out, what it hears from each source and who hears it are all exact, and those lists are loudest first.
+- The squares offered for an exhibit are exactly the other free ones where it would bother nobody and leave no exhibit out of reach. Each gives what the exhibit would hear there, and whether that's too much.
+- The warning for a move, a swap or a higher score lists exactly those that would be bothered afterward.
+- A walk is the fewest steps from an entrance, and its route is a real one of that length. What counts as out of reach is exactly what visitors can't get to.
+- No exhibit has the letters and number of another that's on the floor. A move changes no mark, as long as the exhibits stay listed in the same order.
+- A designer's drag paints just its rectangle, skipping the squares that it's told have exhibits. An Undo straight after it asks for the floor as it was.
 
-**Noise,** for every floor and every set of exhibits:
-- The noise on a square is the sum of each exhibit's score, less a point for each step of its shortest path around the partitions, with nothing from one that fades on the way.
-- The noise at an exhibit is that sum over all the others, and never counts its own. It's drowned out exactly when that's over its tolerance.
-- An exhibit's sources are just the others that it hears, each once and with the right amount, loudest first. They add up to what it hears. The list of those that hear it is proved in the same way.
-- The squares offered for an exhibit are exactly the free ones, other than its own, where it would bother nobody and leave no exhibit out of reach, itself included. Taking one drowns out no other exhibit, and adds no noise at one that's already drowned out.
-- An offered square's number is what the exhibit would hear there. It's marked too loud exactly when that's over the exhibit's tolerance.
-- The warning for a move lists exactly those that the exhibit would bother from its new square. Its noise from the old square isn't counted as well, and every other exhibit's is.
-- The warning for an edit lists exactly those that the new score would bother, if that's a higher one and the exhibit is on the floor. Otherwise it's empty.
-- The warning for a swap lists exactly those that either exhibit would bother once both had moved, which may include one of the two.
+**The server sends what's saved.** The plan has the saved floor and each placed exhibit once, and none from a workshop. A builder's list has all of their own exhibits, and nobody else's.
 
-**Reach,** for every floor and every set of exhibits:
-- An exhibit's walk is the fewest steps from any entrance inside the gallery to a square beside it, over entrances, walkways and empty open squares. It has none exactly when there's no such way.
-- Its route starts on an entrance, goes a step at a time over such squares, ends beside it and is as long as the walk.
-- The exhibits and the empty squares that count as out of reach are exactly those that visitors can't get to, and there are none if there's no entrance. That a preview or a refusal names the oldest first is only tested.
-
-**Marks:** no exhibit has the same letters and number as another that's on the floor. A move changes no mark, as long as the exhibits stay listed in the same order. That order, which letters a name gets and which marks are numbered for looking alike are only tested.
-
-**What the server sends:**
-- The plan has the saved floor and every placed exhibit, once each and as it's saved, and none from a workshop. So the noise that's worked out from the plan is that of the saved exhibits.
-- A builder's list has all of their own exhibits, and nobody else's.
-
-**Every mutation,** including one that's added later:
-- Two exhibits are never on one square, and none is on an entrance, a walkway or a partition, or outside the gallery. That's proved of the saved exhibits themselves, and not just of an index.
-- While the gallery has an entrance, visitors can reach every exhibit on the floor.
-- Only its builder adds, moves, edits or deletes an exhibit. All that a designer can do to it is take it off the floor, with a reason.
-- No exhibit is added that takes its builder over their limit. That the limit is 1,000 is only tested.
+**No change can break these five rules,** not even one that's added to the program later.
+- Each exhibit on the floor has a square to itself, which is inside the gallery and isn't an entrance, a walkway or a partition.
+- While there's an entrance, visitors can reach every exhibit on the floor.
+- Only its builder adds, changes or deletes an exhibit, except that a designer can take it off the floor with a reason.
+- No new exhibit takes its builder over their limit.
 - Only a designer or an admin paints or resizes the floor.
 
-**Today's nine changes,** which add, edit, delete, move, take off or send back an exhibit, swap two, or paint or resize the floor:
-- Each is accepted exactly when NOTES.md allows it, and is refused if what it replaces has changed since the person saw it. For a move, a swap or taking off, that means just the exhibits' squares. So a late move can still clear a designer's reason that its builder hasn't read.
-- One that's accepted makes the change that was asked for, and touches nothing else in the gallery but the news. One that's refused changes nothing. Work in a workshop makes no news, and nor does a stroke that changes nothing.
-- A swap puts each exhibit on the other's square, or else moves neither. It changes nothing else about them, and no other exhibit.
-- After a move, a swap or an edit, each other exhibit that its builder wasn't warned of is within its tolerance, or hears no more than it did.
-- An exhibit that's moved or swapped may itself end up drowned out. A swap always warns of that if the exhibit would hear the one that it's swapped with, and never otherwise.
-- Swapping an exhibit, taking it off, sending it back, editing it or deleting it is never refused because of reach.
-- An edit that lowers or keeps the score, or is made in a workshop, is never refused because of whom it bothers.
+**Each of today's nine changes does just what was asked.** They add, edit, delete, move, take off or send back an exhibit, swap two, or paint or resize the floor.
+- Each is accepted exactly when NOTES.md allows it, so it's refused if what it replaces has changed since the person saw it. A move, a swap and taking off compare only the exhibits' squares.
+- One that's accepted changes nothing else in the gallery but the news, and one that's refused changes nothing. Work in a workshop makes no news, and nor does a stroke that changes nothing.
+- After a move, a swap or an edit, every other exhibit that its builder wasn't warned of is within its tolerance, or hears no more than it did.
 
-**A designer's drag** paints its whole rectangle and nothing else, skipping the squares that it's told have exhibits. An Undo straight after a stroke asks for just the floor as it was before. That the server accepts that Undo, and that the page keeps the right list of strokes, are only tested.
+The proofs have limits. They trust Stet's store, its sign-in, its test that a form is up to date and its refusal of a builder who calls a designer's export, and they say nothing of a call that panics. On the server they end at each export, where "warned of" means that the request lists that exhibit. On the page they end at the functions that work out the answers.
 
-### Where the proofs stop
-- They trust Stet's store, its sign-in, its test that a form's edit is up to date, and its refusal of a builder who calls a designer's export. They say nothing of a call that panics.
-- On the server, they end at each export. "Warned of" there means that the request lists that exhibit's id. A new export that moved exhibits or turned them up would need its own claim about warnings.
-- On the page, they end at the functions that work out the answers. What the screens pass to those, and how they show the results, is only tested.
-
-## What's checked at run time
-- The five rules for every mutation are also checked on each save.
-- A release doesn't start on data in which an exhibit shares its square, isn't on open floor or is out of reach.
-- A swap checks again that its two squares are open and unshared, and that every exhibit is in reach, and panics if not. The proof that it keeps those rules starts from that check.
-- That a visitor's route can be traced all the way back to an entrance is checked each time one is drawn, and the page panics if not.
-- Only a designer or an admin sets someone else's name. That's checked on each save, and isn't proved.
+## What's checked as it runs
+- Each save checks the five rules again, and that only a designer or an admin sets someone else's name, which isn't proved.
+- The server doesn't start on data in which an exhibit shares its square, isn't on open floor or is out of reach.
+- A swap checks that its two squares are open and unshared and that every exhibit is in reach, and panics if not. The proof that it keeps those rules starts from that check.
+- Each visitor's route is traced back to an entrance as it's drawn, and the page panics if it can't be.
 
 ## What's only tested
-- All that the page shows, including each source's drawn path and which squares it marks as out of reach, and that it warns of the exhibits that it tells the server it warned of.
-- That the squares meet, no badge covers a mark, the list of exhibits to swap with fits a phone and the notice of no entrance doesn't move the design screen's plan, in Chromium at a few sizes. The colors, the patterns and the look of the lines were only checked by hand.
-- That the plan stays still through a drag, which gets just the squares that were pointed at, in Chromium at seven sizes, scrolled and not, and that one Escape cancels it (src/dragging.tests and src/escape.tests). That a scroll bar doesn't move it sideways was only checked by hand.
-- That the running server accepts and keeps what a plain model does, through drawn requests and restarts (src/server_model.tests), and that no request panics.
-- That a visitor sees nothing, and that no reply or refusal gives away a workshop, the reason for a sending back or an email address. Exhibits aren't `Private` rows, since everyone sees them once they're placed.
-- That full workshops don't make a change to the floor costly. The compiler also checks that the plan, a move, a swap, an edit, a stroke, a resize and the rules never call `Table.all`, but not what an index walk reads.
-- That an invitation ends when its sender is disabled or demoted, against a plain model and in races (src/invitations.tests). The compiler checks that only the exports in src/people.stet disable anyone or set a role.
-- That every link in the navigation opens its screen, for each role.
-- The news, the order of the exhibits, the words of each refusal, and accounts.
-- People acting at once, lost replies and crashes. Each race is tried in only about a dozen orders.
+`stet test` runs the tests, which include the example above. They're all that checks the following.
+- The screens pass the right things to the proved functions, show the answers, draw the paths of noise, keep the right strokes to undo, and warn of the exhibits that they tell the server they warned of. Every link in the navigation works for each role.
+- The exhibits are listed oldest first, and a preview or a refusal names the oldest first. A name gets the right letters, and marks that look alike are numbered.
+- The limit is 1,000 exhibits each, the server accepts an Undo, and the news, the words of each refusal and the accounts are right.
+- The running server agrees with a plain model through drawn requests and restarts (src/server_model.tests), and no request panics.
+- Someone who isn't signed in sees nothing, and no reply gives away a workshop, the reason for a sending back or an email address.
+- An invitation ends when its sender is disabled or demoted. The compiler also checks that only src/people.stet disables anyone or sets a role.
+- The rules hold when people act at once, a reply is lost or the server crashes. Each race is tried in only about a dozen orders.
+- Full workshops don't make a change to the floor costly. The compiler also checks that the plan, a move, a swap, an edit, a stroke, a resize and the rules never call `Table.all`, but not how much they read by an index.
+- In Chromium, at a few sizes, the squares meet, no badge covers a mark, the list of exhibits to swap with fits a phone, the plan stays still through a drag and one Escape cancels it.
+
+The colors, the patterns, the look of the lines, and that a scroll bar doesn't move the plan were only checked by hand.
+
+## Known limits
+Disabling someone or lowering their role withdraws the invitations that they sent and that haven't been accepted. That leaves three ways in, so when you remove someone, look through People and disable or withdraw anyone whom you don't know. People doesn't show who invited whom.
+- An account that has already been accepted stays.
+- An invitation from a release that didn't record senders stays.
+- An invitation stays its sender's even if another admin changes its role, so removing that admin doesn't withdraw it.
+
+The gallery has these limits too.
+- A swap has no preview. It can leave one of its own two exhibits drowned out with no warning, if that one doesn't hear the other.
+- A swap asks first about an exhibit that it would still bother, even if it makes that one quieter.
+- A move that arrives late can clear a designer's reason before its builder has read it.
+- A preview that ended when its exhibit left its square comes back if another tab puts the exhibit there again.
+- An invisible right-to-left override (U+202E) in a name reverses the text after it, such as the rest of a line of news.
+- Some marks that look alike get no number, such as "El" and "EL", or the Latin and the Cyrillic "TC". Punctuation counts as a letter, so `"Big" drum` is marked `"D`, and a name that's all invisible has a blank mark.
+- A drag is slow on a very crowded floor. Among 300 exhibits with a score of 99, it has taken up to 0.4 seconds a square.
 
 ## The code
-- share/ has the floor, the noise model and visitors' reach. The page uses it for previews, and the server to check a change.
-- src/ is the server. Start with state.stet, for the data and its rules, and access.stet, for who sees what.
+- share/ has the floor, the noise model and visitors' reach. The page uses it for previews, and the server uses it to check a change.
+- src/ is the server. Start with state.stet, for the data and its rules, and access.stet, for who sees what. Its .tests files are named for their subjects, and src/setup/ has what they share.
 - site/ is the page, which starts in site/src/app.stet.
 
 The page uses Stet's look, data_table, dialog, toasts, menus, tooltips, shortcuts, relative_time and icons. It leaves three parts that might have fitted. zoomable takes drags and the arrow keys to pan, and the plan needs those to move exhibits and to paint, so on a phone the plan scrolls. sortable puts things in order, and exhibits go on fixed squares. panes would add a divider, and the side panel only needs to drop below the plan on a narrow screen.
 
 ## Putting it online
-Stet's pages are experimental, and `stet doc KNOWN.pages` lists their known bugs.
+Stet's pages are still experimental.
 
 Once an entrance has been painted, a release from before there were entrances can't open the data. Once someone has been invited, nor can a release that didn't record senders. So back it up first if you may want to go back.
 

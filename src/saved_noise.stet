@@ -67,7 +67,7 @@ pub proof fn changes_by_one_row(before: State, after: State, id: Text, listener:
 }
 
 // Setting one row replaces what that row adds, and nothing else.
-proof fn replaces_one_part(
+pub proof fn replaces_one_part(
   before: State,
   after: State,
   was: Placed,
